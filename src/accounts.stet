@@ -1,14 +1,24 @@
-// Logging in and out. Nobody signs up by themselves.
-import server/http { Anyone, NoLimit, Request, Response, SignedIn }
+// People's accounts. The admin adds and dismisses people, and nobody signs up by themselves.
+import error
+import json { Json }
+import server/account { Password }
+import server/http { Anyone, Created, NoLimit, Reply, Request, Response, SignedIn, Staff }
 import server/members
 import server/verbs { Verbs }
-import ./state { database }
+import ./names { Code }
+import ./people { Role }
+import ./state { database, State }
 
 pub fn add_routes(edit router: http.Router<Text>) {
   router.write("POST /logout", log_out)
+  router.write("DELETE /people/:name", dismiss)
 
   // These hash a password, so they get a longer time limit.
-  router.with(members.slow, group => { group.write("POST /login", log_in) })
+  router.with(members.slow, group => {
+    group.write("POST /login", log_in)
+    group.write("POST /password", change_password)
+    group.write("POST /people", add_person)
+  })
 }
 
 // server/members limits this itself.
@@ -18,4 +28,46 @@ fn log_in(_: Anyone<NoLimit>, request: Request) -> Response {
 
 fn log_out(caller: SignedIn<Text>, request: Request) -> Response {
   members.log_out(request, caller, database)
+}
+
+data NewPassword is Json { old_password: Password, password: Password }
+
+// The response gets a new token, since the caller's sessions end.
+fn change_password(caller: SignedIn<Text>, request: Request, new: NewPassword) -> Response {
+  members.new_password(request, caller, new.old_password, new.password, database, (_, member) => {
+    member.to_response()
+  })
+}
+
+type RoleName = clerk | agent | supervisor
+data NewPerson is Json { name: Text, password: Text, role: RoleName, depot: Code? }
+data PersonReply is Json { name: Text, role: RoleName, depot: Code? }
+
+fn role_for(state: State, name: RoleName, depot: Code?) -> Role {
+  match (name, depot) {
+    (:clerk, some(code)) if state.depots.has(code) => :clerk(code)
+    (:agent, none) => :agent
+    (:supervisor, none) => :supervisor
+    (:clerk, _) => fail error.bad_request("a clerk needs a depot that exists")
+    (_, some(_)) => fail error.bad_request("only a clerk has a depot")
+  }
+}
+
+fn add_person(admin: Staff<Text>, request: Request, new: NewPerson) -> Response {
+  password = members.hash_password(new.password, database)
+  database.write(request, admin, (state, tx) => {
+    role = role_for(state, new.role, new.depot)
+    member = members.add_account(edit tx, new.name, password, database)
+    state.roles.insert(member.id, role)
+    Created(PersonReply { name: member.name, role: new.role, depot: new.depot }).respond()
+  })
+}
+
+// The account is disabled and not removed, so that its name stays with what that person did.
+fn dismiss(admin: Staff<Text>, request: Request, name: Str) -> Response {
+  database.write(request, admin, (_, tx) => {
+    member = error.found(tx.members.by_name(name))
+    members.disable(edit tx, member.id, members.as_staff(admin), database)
+    http.empty(204)
+  })
 }

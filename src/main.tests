@@ -1,24 +1,31 @@
-// These tests run the real server on a simulated network, disk and clock.
-import server/scenarios { TestClient, anonymous, as_user, kill, start }
+// Tests that find every route by themselves.
+import server/access_test { Customer }
+import server/request_search
+import server/scenarios
+import ./scene { hire, signed_in, open_depot, with_server }
 
-fn with_server(scene: fn()) {
-  scenarios.run(main, settings: ["ADMIN_NAME=root", "ADMIN_PASSWORD=root password"], scene)
+with scenarios
+
+// Depots are what this server keeps apart, so each customer is a depot.
+fn set_up_depot(name: Str) -> Customer {
+  admin = signed_in("root")
+  clerk = open_depot(admin, name)
+  spare = hire(admin, "spare-{name}", "clerk", name)
+  Customer {
+    people: [clerk],
+    staff: [admin],
+    staff_only: ["POST /depots", "/people/*"],
+    leavers: [(spare, admin.new_request("DELETE", "/people/spare-{name}", ""))],
+  }
 }
 
-fn log_in(name: Str) -> TestClient {
-  as_user(name)
-    .with_login(anonymous().post("/login", "name={name}&password={name}+password", :form))
+test "each route keeps depots apart" {
+  set_time_limit(5m)
+  access_test.run(with_server, set_up_depot, [:shared_reply("GET /depots")])
 }
 
-test "the admin adds each depot once, and it survives a crash" with scenarios {
-  with_server(() => {
-    (admin, leeds) = (log_in("root"), `{"code":"LDS","name":"Leeds"}`)
-    expect anonymous().post("/depots", leeds).status() == 401
-    expect admin.post("/depots", `{"code":"L S","name":"Leeds"}`).status() == 400
-    expect admin.post("/depots", leeds).status() == 201
-
-    kill()
-    start([])
-    expect admin.post("/depots", leeds).text_at("error") == "taken"
-  })
+// This sends thousands of generated requests, and fails if one breaks a rule in state.stet, causes
+// a panic or gets a 500.
+test "no sequence of requests breaks a rule" (seed: request_search.Seed) {
+  request_search.run(with_server, seed, set_up_depot)
 }

@@ -3,13 +3,16 @@
 import server/saved_state { Tx }
 import server/store
 import ./names { Title }
+import ./people { Role }
 
+// The admin adds depots and people, and has no Role of their own.
 pub const admin_role = 1
 
 pub data Depot { name: Title }
 
 pub type State {
   pub depots: store.Table<Text, Depot> = store.Table(),  // by code
+  pub roles: store.Table<Text, Role> = store.Table(),    // by member id
 }
 
 pub State is store.Tables
@@ -23,8 +26,14 @@ pub State is saved_state.Stored {
   // saved.
   fn rules(before: State, after: State, edit tx: Tx) {
     // A new table won't compile until it's listed here.
-    State { depots } = after
+    State { depots, roles } = after
 
     tx.guard_rule("a depot is never changed", depots.all_old_rows(before.depots, _ => false))
+
+    by_admin = roles.all_changes(before.roles, (_, old_role, _) => {
+      old_role is none and tx.role >= admin_role
+    })
+
+    tx.guard_rule("only the admin gives a role, and it never changes", by_admin)
   }
 }

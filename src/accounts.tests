@@ -1,0 +1,35 @@
+import server/scenarios { as_user }
+import ./scene { hire, signed_in, open_depot, with_server }
+
+with scenarios
+
+test "only a clerk has a depot, and it has to exist" {
+  with_server(() => {
+    admin = signed_in("root")
+    _ = open_depot(admin, "A")
+    for role in [`"clerk"`, `"clerk","depot":"Z"`, `"agent","depot":"A"`, `"admin"`] {
+      person = `{"name":"ann","password":"ann password","role":` + role + "}"
+      expect admin.post("/people", person).status() == 400
+    }
+  })
+}
+
+test "a dismissed person loses their session" {
+  with_server(() => {
+    admin = signed_in("root")
+    ann = hire(admin, "ann", "supervisor")
+    expect ann.delete("/people/root").status() == 403
+    expect admin.delete("/people/root").status() == 403
+    expect admin.delete("/people/ann").status() == 204
+    expect ann.get("/depots").status() == 401
+  })
+}
+
+test "a new password ends the old session" {
+  with_server(() => {
+    ann = hire(signed_in("root"), "ann", "agent")
+    reply = ann.post("/password", `{"old_password":"ann password","password":"only ann knows"}`)
+    expect as_user("ann").with_login(reply).get("/depots").status() == 200
+    expect ann.get("/depots").status() == 401
+  })
+}

@@ -1,0 +1,8 @@
+// The roles that people have, and what each role may do.
+
+// A clerk works at one depot. Agents and supervisors work in the claims office.
+pub type Role = clerk(Text) | agent | supervisor
+
+pub fn Role.depot(self) -> Text? {
+  if self is :clerk(depot) { depot } else { none }
+}

@@ -1,0 +1,34 @@
+// These tests break each rule in `State.rules` on purpose. The routes never do, so nothing else
+// would notice if a rule were weakened or removed.
+
+// Each person's id says what they are.
+fn staffed() -> State {
+  var state = State {}
+  for code in ["A", "B"] {
+    state.depots.put(code, Depot { name: code })
+    state.roles.put("clerk {code}", :clerk(code))
+  }
+
+  state.roles.put("agent", :agent)
+  state.roles.put("supervisor", :supervisor)
+  state
+}
+
+fn is_allowed(before: State, user_id: Str, make_edit: fn(edit State)) -> Bool {
+  rank = if user_id == "admin" { admin_role } else { 0 }
+  var after = copy before, tx = saved_state.fake_tx(user_id, Moment.epoch(), rank)
+  make_edit(edit after)
+  saved_state.run_rules(before, after, edit tx)
+  tx.broken_rule is none
+}
+
+test "a depot is never changed" {
+  expect is_allowed(staffed(), "admin", state => state.depots.put("C", Depot { name: "C" }))
+  expect not is_allowed(staffed(), "admin", state => state.depots.remove("A"))
+}
+
+test "only the admin gives a role, and it never changes" {
+  expect is_allowed(staffed(), "admin", state => state.roles.put("new", :supervisor))
+  expect not is_allowed(staffed(), "supervisor", state => state.roles.put("new", :supervisor))
+  expect not is_allowed(staffed(), "admin", state => state.roles.put("agent", :supervisor))
+}
