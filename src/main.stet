@@ -11,11 +11,13 @@ import server/members
 import server/saved_state
 import ./accounts
 import ./depots
+import ./scanning
 import ./state { admin_role, database }
 
 fn add_routes(edit router: http.Router<Text>) {
   accounts.add_routes(edit router)
   depots.add_routes(edit router)
+  scanning.add_routes(edit router)
   router.health("/healthz", () => true)
 }
 

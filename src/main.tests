@@ -2,7 +2,7 @@
 import server/access_test { Customer }
 import server/request_search
 import server/scenarios
-import ./scene { hire, signed_in, open_depot, with_server }
+import ./scene { hire, open_depot, scan_json, send, signed_in, with_server }
 
 with scenarios
 
@@ -11,6 +11,7 @@ fn set_up_depot(name: Str) -> Customer {
   admin = signed_in("root")
   clerk = open_depot(admin, name)
   spare = hire(admin, "spare-{name}", "clerk", name)
+  _ = send(clerk, [scan_json("s1", "parcel:{name} loaded bag:{name}", -1h)])
   Customer {
     people: [clerk],
     staff: [admin],

@@ -6,3 +6,10 @@ pub type Role = clerk(Text) | agent | supervisor
 pub fn Role.depot(self) -> Text? {
   if self is :clerk(depot) { depot } else { none }
 }
+
+pub type Duty = scan
+
+pub table may(role: Role, duty: Duty) -> Bool {
+  :clerk(_) | :scan => true
+  _         | _     => false
+}

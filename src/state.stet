@@ -4,6 +4,7 @@ import server/saved_state { Tx }
 import server/store
 import ./names { Title }
 import ./people { Role }
+import ./scan_log { ScanLog }
 
 // The admin adds depots and people, and has no Role of their own.
 pub const admin_role = 1
@@ -13,6 +14,7 @@ pub data Depot { name: Title }
 pub type State {
   pub depots: store.Table<Text, Depot> = store.Table(),  // by code
   pub roles: store.Table<Text, Role> = store.Table(),    // by member id
+  pub scans: ScanLog = ScanLog(),
 }
 
 pub State is store.Tables
@@ -26,7 +28,7 @@ pub State is saved_state.Stored {
   // saved.
   fn rules(before: State, after: State, edit tx: Tx) {
     // A new table won't compile until it's listed here.
-    State { depots, roles } = after
+    State { depots, roles, scans } = after
 
     tx.guard_rule("a depot is never changed", depots.all_old_rows(before.depots, _ => false))
 
@@ -35,5 +37,16 @@ pub State is saved_state.Stored {
     })
 
     tx.guard_rule("only the admin gives a role, and it never changes", by_admin)
+
+    scans_are_kept = scans.rows.all_old_rows(before.scans.rows, _ => false)
+    tx.guard_rule("a scan is never changed or removed", scans_are_kept)
+
+    own_depot = before.roles.get(tx.user_id)?.depot()
+    own_scans = scans.rows.all_new_values(
+      before.scans.rows,
+      scan => scan.depot,
+      depot => { own_depot == some(depot) },
+    )
+    tx.guard_rule("only a depot's clerks scan there", own_scans)
   }
 }

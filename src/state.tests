@@ -1,5 +1,6 @@
 // These tests break each rule in `State.rules` on purpose. The routes never do, so nothing else
 // would notice if a rule were weakened or removed.
+import ./scan { Scan, Unit }
 
 // Each person's id says what they are.
 fn staffed() -> State {
@@ -31,4 +32,15 @@ test "only the admin gives a role, and it never changes" {
   expect is_allowed(staffed(), "admin", state => state.roles.put("new", :supervisor))
   expect not is_allowed(staffed(), "supervisor", state => state.roles.put("new", :supervisor))
   expect not is_allowed(staffed(), "admin", state => state.roles.put("agent", :supervisor))
+}
+
+fn sighting(depot: Str) -> Scan {
+  unit = Unit { kind: :parcel, label: "P1" }
+  Scan { depot, reference: "s1", unit, action: :seen, at: Moment.epoch() }
+}
+
+test "only a depot's clerks scan there" {
+  expect is_allowed(staffed(), "clerk A", state => _ = state.scans.record(sighting("A")))
+  other = each("clerk B", "supervisor", "")
+  expect not is_allowed(staffed(), other, state => _ = state.scans.record(sighting("A")))
 }

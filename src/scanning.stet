@@ -1,0 +1,64 @@
+// The route by which depots send their scans.
+import error
+import json { Json }
+import server/http { Request, Response, SignedIn }
+import server/verbs { Verbs }
+import ./access
+import ./names { Code }
+import ./scan { Action, Scan, Unit }
+import ./state { database }
+
+pub fn add_routes(edit router: http.Router<Text>) {
+  router.with(http.Options { max_body: 1 << 20 }, group => group.write("POST /scans", add_scans))
+}
+
+// A scanner's clock may be a little fast. A scan from further ahead would outweigh every true one
+// until its time came.
+const max_clock_lead = 5m
+
+type ActionName = seen | loaded | emptied | delivered
+data NewScan is Json { reference: Code, unit: Unit, action: ActionName, into: Unit?, at: Moment }
+
+type Batch = List<NewScan> where 1 <= it.size <= 1_000, "must have 1 to 1000 scans"
+data NewScans is Json { scans: Batch }
+
+data Receipt is Json { added: Int, repeated: Int }
+
+fn NewScan.checked(self, position: Int, depot: Str, now: Moment) -> Scan {
+  action: Action = match (@action, @into) {
+    (:loaded, some(container)) => :loaded(container)
+    (:seen, none) => :seen
+    (:emptied, none) => :emptied
+    (:delivered, none) => :delivered
+    (:loaded, none) | (_, some(_)) =>
+      fail error.bad_request("scans[{position}]: send `into` with `loaded`, and only with that")
+  }
+
+  if not action.suits(@unit) {
+    fail error.bad_request("scans[{position}]: that can't be done to a {@unit.kind}")
+  }
+
+  if @at > now + max_clock_lead {
+    fail error.bad_request("scans[{position}]: it's in the future")
+  }
+
+  Scan { depot, reference: @reference, unit: @unit, action, at: @at }
+}
+
+// Saves all of the batch, or none of it.
+fn add_scans(caller: SignedIn<Text>, request: Request, new: NewScans) -> Response {
+  database.write(request, caller, (state, tx) => {
+    depot = access.permit(state, tx.user_id, :scan).own_depot()
+    var receipt = Receipt { added: 0, repeated: 0 }
+    for position, sent in new.scans {
+      match state.scans.record(sent.checked(position, depot, tx.now)) {
+        :added => receipt.added += 1
+        :repeated => receipt.repeated += 1
+        :clashed =>
+          fail error.conflict("scans[{position}]: another scan has that reference", code: "taken")
+      }
+    }
+
+    http.json_of(200, receipt)
+  })
+}
