@@ -1,9 +1,26 @@
 // Every scan that the depots have sent.
 import server/store
-import ./scan { Scan }
+import ./scan { Scan, Unit }
+
+// Each key begins with a unit's text.
+pub data ScanIndexes {
+  of_unit: store.Index<(Text, Moment, Int)>,
+  emptied: store.Index<(Text, Moment)>,
+  filled: store.Index<(Text, Moment)>,
+}
+
+pub ScanIndexes is store.Indexes<(Text, Text), Scan> {
+  fn add_keys(edit self, _key: (Text, Text), scan: Scan) {
+    // Of a unit's scans at one instant, a load counts as the last, so that its trail goes on.
+    @of_unit.add(("{scan.unit}", scan.at, if scan.action is :loaded(_) { 1 } else { 0 }))
+    if scan.action is :emptied { @emptied.add(("{scan.unit}", scan.at)) }
+    if scan.action is :loaded(container) { @filled.add(("{container}", scan.at)) }
+  }
+}
 
 pub type ScanLog {
-  pub readonly rows: store.Table<(Text, Text), Scan> = store.Table(),  // by depot and reference
+  // The key is the depot and its reference.
+  pub readonly rows: store.Table<(Text, Text), Scan, store.InMemory, ScanIndexes> = store.Table(),
 }
 
 pub ScanLog is store.Tables
@@ -21,4 +38,61 @@ pub fn ScanLog.record(edit self, scan: Scan) -> Recorded {
 
   @rows.insert(key, scan)
   :added
+}
+
+// The lists below are in order of time. `after` and `before` both leave out their own instant.
+
+pub fn ScanLog.scans_of(self, unit: Unit) -> List<Scan> {
+  @rows.all_by(it => it.of_unit).under("{unit}").values()
+}
+
+pub fn ScanLog.scans_between(self, unit: Unit, after: Moment, before: Moment) -> List<Scan> {
+  name = "{unit}"
+  @rows.all_by(it => it.of_unit).after((name, after)).before((name, before)).values()
+}
+
+pub fn ScanLog.latest_scan(self, unit: Unit, through: Moment) -> Scan? {
+  name = "{unit}"
+  earlier = @rows.all_by(it => it.of_unit).under(name).through((name, through))
+  for row in earlier.reversed() { return row.value() }
+  none
+}
+
+// A filling is a scan that loads something into the container.
+pub fn ScanLog.fillings_between(
+  self,
+  container: Unit,
+  after: Moment,
+  before: Moment,
+) -> List<Scan> {
+  name = "{container}"
+  @rows.all_by(it => it.filled).after((name, after)).before((name, before)).values()
+}
+
+pub fn ScanLog.first_filling_elsewhere(
+  self,
+  container: Unit,
+  depot: Str,
+  after: Moment,
+  before: Moment,
+) -> Moment? {
+  name = "{container}"
+  for row in @rows.all_by(it => it.filled).after((name, after)).before((name, before)) {
+    if row.key().0 != depot { return row.value().at }
+  }
+
+  none
+}
+
+pub fn ScanLog.first_emptying(self, container: Unit, after: Moment, before: Moment) -> Moment? {
+  name = "{container}"
+  for row in @rows.all_by(it => it.emptied).after((name, after)).before((name, before)) {
+    return row.value().at
+  }
+
+  none
+}
+
+pub fn ScanLog.emptyings_at(self, container: Unit, at: Moment) -> List<Scan> {
+  @rows.all_with_key(it => it.emptied, ("{container}", at)).values()
 }

@@ -1,0 +1,93 @@
+// Unfolds the scans of bags, cages and trucks into the journey of one parcel.
+import ./scan { Scan, Unit }
+import ./scan_log { ScanLog }
+
+// Containers are reused, and aren't always scanned as emptied. Without a limit, a parcel that fell
+// out of a bag would be assumed to follow it forever.
+const longest_assumption = 720h
+
+// A time in which the parcel is assumed to have been inside a container, at any depth. It includes
+// `from`, and not `until`.
+pub data Stay { container: Unit, from: Moment, until: Moment, ends_by_emptying: Bool }
+
+// A scan that shows where a container was, while the parcel is assumed to have been in it.
+pub data Inference { container: Unit, scan: Scan }
+
+// A direct scan of the parcel, and what's assumed from then until the next one.
+pub data Leg { sighting: Scan, stays: List<Stay>, assumed: List<Inference> }
+
+// The legs are in order of time.
+pub data Journey { legs: List<Leg> } where legs.size > 0
+
+// Returns none if the parcel has never been scanned.
+pub fn trace(log: ScanLog, parcel: Unit) -> Journey? {
+  sightings = log.scans_of(parcel)
+  if sightings.is_empty() { return none }
+
+  var legs = List<Leg>()
+  for i, sighting in sightings {
+    expires = sighting.at + longest_assumption
+    until = if sightings.get(i + 1) is some(next) { min(next.at, expires) } else { expires }
+    legs.push(follow(log, sighting, until))
+  }
+
+  Journey { legs }
+}
+
+fn follow(log: ScanLog, sighting: Scan, until: Moment) -> Leg {
+  stays = stays_after(log, sighting, sighting.at, until)
+  var evidence = stays.flat_map(stay => evidence_during(log, stay))
+  evidence.sort_by(it => (it.scan.at, it.scan.depot[..], it.scan.reference[..]))
+
+  // A truck may take thousands of other loads. One matters only if it shows the truck somewhere
+  // new.
+  var assumed = List<Inference>()
+  for inference in take evidence {
+    depot = assumed.last()?.scan.depot else sighting.depot
+    if inference.scan.unit == inference.container or inference.scan.depot != depot {
+      assumed.push(inference)
+    }
+  }
+
+  Leg { sighting, stays, assumed }
+}
+
+// Returns the container that `scan` put its unit in, and each that then held that one, between
+// `from` and `until`. The unit itself isn't scanned again before `until`.
+fn stays_after(log: ScanLog, scan: Scan, from: Moment, until: Moment) -> List<Stay> {
+  :loaded(container) = scan.action else return []
+
+  // A bag that's being filled at another depot has been seen there, so it has left its cage.
+  taken_out = log.first_filling_elsewhere(scan.unit, scan.depot, scan.at, until) else until
+  emptied = log.first_emptying(container, scan.at, taken_out)
+  stay = Stay {
+    container,
+    from: max(scan.at, from),
+    until: emptied else taken_out,
+    ends_by_emptying: emptied is not none,
+  }
+
+  if stay.from >= stay.until { return [] }
+
+  // The container may have been loaded into another before this stay began.
+  var moves = log.scans_between(container, stay.from, stay.until)
+  if log.latest_scan(container, stay.from) is some(earlier) { moves.insert(0, earlier) }
+
+  var stays: List<Stay> = [stay]
+  for i, move in moves {
+    stays.append(stays_after(log, move, stay.from, moves.get(i + 1)?.at else stay.until))
+  }
+
+  stays
+}
+
+// A stay begins and ends with a scan of something inside the container, unless that's emptied. So
+// leaving out its first and last instants is what lets the inner scan win a tie.
+fn evidence_during(log: ScanLog, stay: Stay) -> List<Inference> {
+  var scans = log.scans_between(stay.container, stay.from, stay.until)
+  scans.append(log.fillings_between(stay.container, stay.from, stay.until))
+  if stay.ends_by_emptying { scans.append(log.emptyings_at(stay.container, stay.until)) }
+  scans.map(scan => Inference { container: stay.container, scan })
+}
+
+pub fn Journey.last_leg(self) -> read Leg { @legs[@legs.size - 1] }
