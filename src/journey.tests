@@ -1,4 +1,5 @@
-import ./sample { log_of, unit }
+import random
+import ./sample { hour, log_of, unit }
 
 fn journey_of(lines: [Str]) -> Journey {
   trace(log_of(lines), unit("parcel:P")) else panic("the parcel was scanned")
@@ -75,4 +76,122 @@ test "a bag that's filled at another depot has left its cage" {
 
 test "a container is followed for 30 days" {
   expect route(["0 A parcel:P loaded bag:B", "719 B bag:B seen", "720 C bag:B seen"]) == "A B(bag)"
+}
+
+// A plain model, which plays all of the scans forward an hour at a time. It keeps the load that put
+// each unit where it is.
+type World { loads: Map<Text, Scan> = Map() }
+
+fn World.holder(self, item: Unit) -> Unit? {
+  if @loads.get("{item}")?.action is some(:loaded(container)) { container } else { none }
+}
+
+fn World.is_taken_out(self, item: Unit, now: [Scan]) -> Bool {
+  loaded_at = @loads.get("{item}")?.depot
+  now.any(it => it.unit == item or (it.action == :loaded(item) and some(it.depot) != loaded_at))
+}
+
+fn World.containers(self) -> List<Text> {
+  var item = unit("parcel:P"), found = List<Text>()
+  while @holder(item) is some(container) {
+    found.push("{container}")
+    item = container
+  }
+
+  found
+}
+
+// Which of one hour's scans say where the parcel is assumed to be.
+fn World.evidence(self, now: [Scan]) -> List<Scan> {
+  var item = unit("parcel:P"), found = List<Scan>()
+  while not @is_taken_out(item, now) {
+    container = @holder(item) else break
+    emptyings = now.filter(it => it.unit == container and it.action is :emptied)
+    if not emptyings.is_empty() { return found + emptyings }
+    found.append(now.filter(it => it.unit == container or it.action == :loaded(container)))
+    item = container
+  }
+
+  found
+}
+
+fn World.after(self, now: [Scan]) -> World {
+  var next = copy self
+  next.loads.retain((_, load) => {
+    is_emptied = now.any(it => it.action is :emptied and load.action == :loaded(it.unit))
+    not is_emptied and not @is_taken_out(load.unit, now)
+  })
+
+  for scan in now.sorted_by(it => (it.depot[..], it.reference[..])) {
+    if scan.action is :loaded(_) { next.loads["{scan.unit}"] = scan }
+  }
+
+  next
+}
+
+// There are few hours and units, so that scans often tie and contradict each other.
+fn random_scan(edit rng: random.Rng) -> Text {
+  events: List<Text> = [
+    "parcel:P loaded bag:B",
+    "parcel:P loaded bag:B",
+    "parcel:P loaded truck:T",
+    "parcel:P seen",
+    "parcel:Q loaded bag:B",
+    "parcel:Q loaded cage:C",
+    "parcel:Q loaded truck:T",
+    "bag:B loaded cage:C",
+    "bag:B loaded cage:C",
+    "bag:B loaded cage:D",
+    "bag:B seen",
+    "bag:B emptied",
+    "cage:C loaded truck:T",
+    "cage:D loaded truck:T",
+    "cage:C seen",
+    "cage:C emptied",
+    "truck:T seen",
+    "truck:T seen",
+    "truck:T emptied",
+  ]
+
+  "{rng.below(12)} D{rng.below(3)} {events[rng.below(events.size)]}"
+}
+
+fn compare_with_model(log: ScanLog) {
+  scans = log.rows.all().values()
+  legs = trace(log, unit("parcel:P"))?.legs else []
+  expect legs.size == scans.count(it => it.unit == unit("parcel:P"))
+
+  var world = World {}, places = List<Text>()
+  for n in 0..12 {
+    now = scans.filter(it => it.at == hour(n)).sorted_by(it => (it.depot[..], it.reference[..]))
+    if now.any(it => it.unit == unit("parcel:P")) {
+      places = [legs.last_where(it => it.sighting.at == hour(n))?.sighting.depot else "no leg"]
+    }
+
+    // The journey may leave out only another unit's load, at the depot where the parcel already is.
+    expected = world.evidence(now)
+    found = legs.flat_map(it => it.assumed).map(it => it.scan).filter(it => it.at == hour(n))
+    expect found.all(it => expected.has(it))
+    for scan in now.filter(it => expected.has(it)) {
+      is_news = world.containers().has("{scan.unit}") or places.last() != some(scan.depot)
+      expect found.count(it => it == scan) == if is_news { 1 } else { 0 }
+      places.push(scan.depot)
+    }
+
+    world = world.after(now)
+    stays = legs.flat_map(it => it.stays).filter(it => it.from <= hour(n) < it.until)
+    expect stays.map(it => "{it.container}") == world.containers()
+  }
+}
+
+test "a journey agrees with playing every scan forward" (seed: u32) {
+  var rng = random.new(seed)
+  var lines: List<Text> = List.filled_by(rng.below(25), _ => random_scan(edit rng))
+
+  // Chance alone would seldom pack the parcel three deep.
+  for packing in ["parcel:P loaded bag:B", "bag:B loaded cage:C", "cage:C loaded truck:T"] {
+    if rng.below(4) > 0 { lines.push("{rng.below(3)} D0 {packing}") }
+  }
+
+  compare_with_model(log_of(lines.map(line => line[..])))
 }
