@@ -16,7 +16,7 @@ pub data Inference { container: Unit, scan: Scan }
 // A direct scan of the parcel, and what's assumed from then until the next one.
 pub data Leg { sighting: Scan, stays: List<Stay>, assumed: List<Inference> }
 
-// The legs are in order of time.
+// The legs are in order of time. Within one, the container that the parcel was put in comes first.
 pub data Journey { legs: List<Leg> } where legs.size > 0
 
 // Returns none if the parcel has never been scanned.
@@ -91,3 +91,5 @@ fn evidence_during(log: ScanLog, stay: Stay) -> List<Inference> {
 }
 
 pub fn Journey.last_leg(self) -> read Leg { @legs[@legs.size - 1] }
+
+pub fn Journey.stays(self) -> List<Stay> { @legs.flat_map(leg => leg.stays) }

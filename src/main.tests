@@ -12,10 +12,13 @@ fn set_up_depot(name: Str) -> Customer {
   clerk = open_depot(admin, name)
   spare = hire(admin, "spare-{name}", "clerk", name)
   _ = send(clerk, [scan_json("s1", "parcel:{name} loaded bag:{name}", -1h)])
+  (agent, supervisor) =
+    (hire(admin, "agent-{name}", "agent"), hire(admin, "boss-{name}", "supervisor"))
+  _ = agent.get("/parcels/{name}/journey")
   Customer {
     people: [clerk],
-    staff: [admin],
-    staff_only: ["POST /depots", "/people/*"],
+    staff: [admin, supervisor, agent],
+    staff_only: ["POST /depots", "/people/*", "/parcels/*"],
     leavers: [(spare, admin.new_request("DELETE", "/people/spare-{name}", ""))],
   }
 }

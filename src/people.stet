@@ -7,9 +7,10 @@ pub fn Role.depot(self) -> Text? {
   if self is :clerk(depot) { depot } else { none }
 }
 
-pub type Duty = scan
+pub type Duty = scan | investigate
 
 pub table may(role: Role, duty: Duty) -> Bool {
-  :clerk(_) | :scan => true
-  _         | _     => false
+  :clerk(_)             | :scan        => true
+  :agent or :supervisor | :investigate => true
+  _                     | _            => false
 }

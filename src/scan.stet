@@ -28,6 +28,9 @@ pub Unit is FromText {
 // Whatever the action, scanning a unit shows that it has left the container that it was in.
 pub type Action = seen | loaded(Unit) | emptied | delivered
 
+// An action as callers write it, with a load's container in a field of its own.
+pub type ActionName = seen | loaded | emptied | delivered
+
 pub fn Action.suits(self, unit: Unit) -> Bool {
   match self {
     :seen => true

@@ -1,22 +1,24 @@
-// The route by which depots send their scans.
+// The routes that take depots' scans, and show the journeys that they add up to.
 import error
 import json { Json }
 import server/http { Request, Response, SignedIn }
 import server/verbs { Verbs }
 import ./access
+import ./journey
 import ./names { Code }
-import ./scan { Action, Scan, Unit }
+import ./scan { Action, ActionName, Scan, Unit }
 import ./state { database }
+import ./timeline { Timeline, timeline_of }
 
 pub fn add_routes(edit router: http.Router<Text>) {
   router.with(http.Options { max_body: 1 << 20 }, group => group.write("POST /scans", add_scans))
+  router.read("GET /parcels/:label/journey", show_journey)
 }
 
 // A scanner's clock may be a little fast. A scan from further ahead would outweigh every true one
 // until its time came.
 const max_clock_lead = 5m
 
-type ActionName = seen | loaded | emptied | delivered
 data NewScan is Json { reference: Code, unit: Unit, action: ActionName, into: Unit?, at: Moment }
 
 type Batch = List<NewScan> where 1 <= it.size <= 1_000, "must have 1 to 1000 scans"
@@ -60,5 +62,12 @@ fn add_scans(caller: SignedIn<Text>, request: Request, new: NewScans) -> Respons
     }
 
     http.json_of(200, receipt)
+  })
+}
+
+fn show_journey(caller: SignedIn<Text>, request: Request, label: Code) -> Timeline {
+  database.read(request, state => {
+    _ = access.permit(state, caller.id, :investigate)
+    timeline_of(error.found(journey.trace(state.scans, Unit { kind: :parcel, label })))
   })
 }

@@ -1,5 +1,6 @@
 // Helpers for the tests that run the real server on a simulated network, disk and clock.
 import json
+import uuid
 import server/scenarios { Reply, TestClient, anonymous, as_user }
 import ./main
 
@@ -37,4 +38,38 @@ pub fn scan_json(reference: Str, words: Str, offset: Duration) -> Text {
 
 pub fn send(clerk: TestClient, scans: [Text]) -> Reply {
   clerk.post("/scans", `{"scans":[` + scans.join(",") + "]}")
+}
+
+pub fn scan(clerk: TestClient, words: Str, offset: Duration) {
+  expect send(clerk, [scan_json("{uuid.v4(Random.bytes(16))}", words, offset)]).status() == 200
+}
+
+// The clerks of depots A, B and C, and the claims office.
+pub data Team {
+  a: TestClient,
+  b: TestClient,
+  c: TestClient,
+  agent: TestClient,
+  supervisor: TestClient,
+}
+
+pub fn with_team(scene: fn(Team)) {
+  with_server(() => {
+    admin = signed_in("root")
+    scene(Team {
+      a: open_depot(admin, "A"),
+      b: open_depot(admin, "B"),
+      c: open_depot(admin, "C"),
+      agent: hire(admin, "ann", "agent"),
+      supervisor: hire(admin, "sue", "supervisor"),
+    })
+  })
+}
+
+// A packs parcels P1 and P2 in one bag, and sends it to B.
+pub fn Team.ship(self) {
+  scan(@a, "parcel:P1 loaded bag:B1", -9h)
+  scan(@a, "parcel:P2 loaded bag:B1", -9h)
+  scan(@a, "bag:B1 loaded truck:T1", -8h)
+  scan(@b, "truck:T1 seen", -6h)
 }
