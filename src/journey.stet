@@ -21,11 +21,23 @@ pub data Journey { legs: List<Leg> } where legs.size > 0
 
 // Returns none if the parcel has never been scanned.
 pub fn trace(log: ScanLog, parcel: Unit) -> Journey? {
+  // Take any direct scan of the parcel. Nothing from before it is a lead, and nor is anything that
+  // was inferred at the same instant. Its own depot is a lead, unless there's a later direct scan.
+  claim every key: (Text, Text) {
+    if log.rows.row(key) is some(scan) and scan.unit == parcel {
+      result is some(journey) and is_respected(scan, journey.leads())
+    }
+  }
+
   sightings = log.scans_of(parcel)
   if sightings.is_empty() { return none }
 
   var legs = List<Leg>()
   for i, sighting in sightings {
+    invariant legs.size == i and every j, leg in legs {
+      leg.sighting == sightings[j] and every it in leg.assumed { leg.sighting.at < it.scan.at }
+    }
+
     expires = sighting.at + longest_assumption
     until = if sightings.get(i + 1) is some(next) { min(next.at, expires) } else { expires }
     legs.push(follow(log, sighting, until))
@@ -35,6 +47,9 @@ pub fn trace(log: ScanLog, parcel: Unit) -> Journey? {
 }
 
 fn follow(log: ScanLog, sighting: Scan, until: Moment) -> Leg {
+  claim result.sighting == sighting
+  claim every it in result.assumed { sighting.at < it.scan.at }
+
   stays = stays_after(log, sighting, sighting.at, until)
   var evidence = stays.flat_map(stay => evidence_during(log, stay))
   evidence.sort_by(it => (it.scan.at, it.scan.depot[..], it.scan.reference[..]))
@@ -54,7 +69,10 @@ fn follow(log: ScanLog, sighting: Scan, until: Moment) -> Leg {
 
 // Returns the container that `scan` put its unit in, and each that then held that one, between
 // `from` and `until`. The unit itself isn't scanned again before `until`.
+// allow(may-not-terminate): each call is for a unit of a higher rank, and there are four.
 fn stays_after(log: ScanLog, scan: Scan, from: Moment, until: Moment) -> List<Stay> {
+  claim every stay in result { from <= stay.from < stay.until }
+
   :loaded(container) = scan.action else return []
 
   // A bag that's being filled at another depot has been seen there, so it has left its cage.
@@ -84,6 +102,9 @@ fn stays_after(log: ScanLog, scan: Scan, from: Moment, until: Moment) -> List<St
 // A stay begins and ends with a scan of something inside the container, unless that's emptied. So
 // leaving out its first and last instants is what lets the inner scan win a tie.
 fn evidence_during(log: ScanLog, stay: Stay) -> List<Inference> {
+  require stay.from < stay.until
+  claim every it in result { stay.from < it.scan.at }
+
   var scans = log.scans_between(stay.container, stay.from, stay.until)
   scans.append(log.fillings_between(stay.container, stay.from, stay.until))
   if stay.ends_by_emptying { scans.append(log.emptyings_at(stay.container, stay.until)) }
@@ -93,3 +114,27 @@ fn evidence_during(log: ScanLog, stay: Stay) -> List<Inference> {
 pub fn Journey.last_leg(self) -> read Leg { @legs[@legs.size - 1] }
 
 pub fn Journey.stays(self) -> List<Stay> { @legs.flat_map(leg => leg.stays) }
+
+pub type Evidence = direct | assumed
+
+// A place and a time at which the parcel could have strayed.
+pub data Lead { depot: Text, at: Moment, evidence: Evidence }
+
+// Returns where the parcel was last seen, and wherever it's assumed to have gone since. If two
+// depots scanned it at that same instant, there's no telling which was last, so both count.
+pub fn Journey.leads(self) -> List<Lead> {
+  last = @last_leg()
+  seen = @legs
+    .filter(leg => leg.sighting.at == last.sighting.at)
+    .map(leg => Lead { depot: leg.sighting.depot, at: leg.sighting.at, evidence: :direct })
+  seen + last.assumed.map(it => Lead { depot: it.scan.depot, at: it.scan.at, evidence: :assumed })
+}
+
+spec fn is_respected(direct: Scan, leads: [Lead]) -> Bool {
+  (every lead in leads {
+    if lead.evidence is :assumed { lead.at > direct.at } else { lead.at >= direct.at }
+  })
+    and any lead in leads {
+      lead.evidence is :direct and (lead.at > direct.at or lead.depot == direct.depot)
+    }
+}

@@ -78,6 +78,19 @@ test "a container is followed for 30 days" {
   expect route(["0 A parcel:P loaded bag:B", "719 B bag:B seen", "720 C bag:B seen"]) == "A B(bag)"
 }
 
+test "the leads are the last sighting and what's assumed after it" {
+  lines: List<Str> = ["1 A parcel:P loaded bag:B", "2 B bag:B seen", "4 C bag:B seen"]
+  expect journey_of(lines).leads() == [
+    Lead { depot: "A", at: hour(1), evidence: :direct },
+    Lead { depot: "B", at: hour(2), evidence: :assumed },
+    Lead { depot: "C", at: hour(4), evidence: :assumed },
+  ]
+
+  expect journey_of(lines + ["3 D parcel:P seen"]).leads().map(lead => lead.depot) == ["D"]
+  tied = journey_of(lines + ["3 D parcel:P seen", "3 E parcel:P seen"])
+  expect tied.leads().map(lead => lead.depot) == ["D", "E"]
+}
+
 // A plain model, which plays all of the scans forward an hour at a time. It keeps the load that put
 // each unit where it is.
 type World { loads: Map<Text, Scan> = Map() }

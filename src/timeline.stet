@@ -1,9 +1,7 @@
 // A journey, as it's sent to callers.
 import json { Json }
-import ./journey { Journey, Leg, Stay }
+import ./journey { Evidence, Journey, Leg, Stay }
 import ./scan { ActionName, Scan, Unit }
-
-type Evidence = direct | assumed
 
 // `via` is the container that an assumed step rests on. That step is `outweighed` once the parcel
 // itself has been scanned again.
