@@ -10,6 +10,7 @@ import server/http
 import server/members
 import server/saved_state
 import ./accounts
+import ./cases
 import ./depots
 import ./scanning
 import ./state { admin_role, database }
@@ -18,6 +19,7 @@ fn add_routes(edit router: http.Router<Text>) {
   accounts.add_routes(edit router)
   depots.add_routes(edit router)
   scanning.add_routes(edit router)
+  cases.add_routes(edit router)
   router.health("/healthz", () => true)
 }
 

@@ -2,7 +2,7 @@
 import server/access_test { Customer }
 import server/request_search
 import server/scenarios
-import ./scene { hire, open_depot, scan_json, send, signed_in, with_server }
+import ./scene { hire, open_depot, report, scan_json, send, signed_in, with_server }
 
 with scenarios
 
@@ -15,10 +15,12 @@ fn set_up_depot(name: Str) -> Customer {
   (agent, supervisor) =
     (hire(admin, "agent-{name}", "agent"), hire(admin, "boss-{name}", "supervisor"))
   _ = agent.get("/parcels/{name}/journey")
+  case = report(agent, name)
+  _ = clerk.get(case)
   Customer {
     people: [clerk],
     staff: [admin, supervisor, agent],
-    staff_only: ["POST /depots", "/people/*", "/parcels/*"],
+    staff_only: ["POST /depots", "/people/*", "/parcels/*", "POST /cases"],
     leavers: [(spare, admin.new_request("DELETE", "/people/spare-{name}", ""))],
   }
 }

@@ -7,6 +7,8 @@ pub type Code = Text where is_code(it), "must be 1 to 64 letters, digits, - or _
 
 pub type Title = Text where not it.is_blank() and it.size <= 200, "must be 1 to 200 bytes of text"
 
+pub type Note = Text where not it.is_blank() and it.size <= 4_000, "must be 1 to 4000 bytes of text"
+
 fn is_code(text: Str) -> Bool {
   1 <= text.size <= 64 and text.bytes.all(byte => code_characters.has(byte))
 }

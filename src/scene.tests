@@ -73,3 +73,18 @@ pub fn Team.ship(self) {
   scan(@a, "bag:B1 loaded truck:T1", -8h)
   scan(@b, "truck:T1 seen", -6h)
 }
+
+// Opens a case, and returns its path.
+pub fn report(agent: TestClient, parcel: Str) -> Text {
+  body = json.object().put("parcel", parcel).put("description", "The box of {parcel}").finish()
+  "/cases/{agent.post("/cases", body).text_at("id")}"
+}
+
+// One field of each of a case's depots, as in "A open, B not_found".
+pub fn depots(case: Reply, field: Str) -> Text {
+  List
+    .filled_by(case.int_at("depots.size"), i => {
+      "{case.text_at("depots.{i}.depot")} {case.text_at("depots.{i}.{field}")}"
+    })
+    .join(", ")
+}

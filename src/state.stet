@@ -2,6 +2,8 @@
 // synced to a log on disk before its response is sent.
 import server/saved_state { Tx }
 import server/store
+import ./investigation { Case }
+import ./journey { Journey }
 import ./names { Title }
 import ./people { Role }
 import ./scan_log { ScanLog }
@@ -11,10 +13,19 @@ pub const admin_role = 1
 
 pub data Depot { name: Title }
 
+// `missing` has the parcel of each case.
+pub data CaseIndexes { missing: store.Index<Text> }
+
+pub CaseIndexes is store.Indexes<Text, Case> {
+  fn add_keys(edit self, _id: Text, case: Case) { @missing.add_unique(case.parcel) }
+}
+
 pub type State {
   pub depots: store.Table<Text, Depot> = store.Table(),  // by code
   pub roles: store.Table<Text, Role> = store.Table(),    // by member id
   pub scans: ScanLog = ScanLog(),
+  pub cases: store.Table<Text, Case, store.InMemory, CaseIndexes> = store.Table(),
+  pub journeys: store.Table<Text, Journey> = store.Table(),  // by case
 }
 
 pub State is store.Tables
@@ -28,7 +39,7 @@ pub State is saved_state.Stored {
   // saved.
   fn rules(before: State, after: State, edit tx: Tx) {
     // A new table won't compile until it's listed here.
-    State { depots, roles, scans } = after
+    State { depots, roles, scans, cases, journeys: _ } = after
 
     tx.guard_rule("a depot is never changed", depots.all_old_rows(before.depots, _ => false))
 
@@ -48,5 +59,11 @@ pub State is saved_state.Stored {
       depot => { own_depot == some(depot) },
     )
     tx.guard_rule("only a depot's clerks scan there", own_scans)
+
+    cases_are_kept = cases.all_changes(before.cases, (_, old_case, case) => {
+      old_case is none or case?.parcel == old_case?.parcel
+    })
+
+    tx.guard_rule("a case is never removed, or moved to another parcel", cases_are_kept)
   }
 }

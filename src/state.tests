@@ -1,5 +1,7 @@
 // These tests break each rule in `State.rules` on purpose. The routes never do, so nothing else
 // would notice if a rule were weakened or removed.
+import ./journey { Lead }
+import ./names { Code }
 import ./scan { Scan, Unit }
 
 // Each person's id says what they are.
@@ -43,4 +45,27 @@ test "only a depot's clerks scan there" {
   expect is_allowed(staffed(), "clerk A", state => _ = state.scans.record(sighting("A")))
   other = each("clerk B", "supervisor", "")
   expect not is_allowed(staffed(), other, state => _ = state.scans.record(sighting("A")))
+}
+
+// A case in which A and B are searching.
+fn new_case(parcel: Code) -> Case {
+  Case(
+    parcel,
+    "A box",
+    Moment.epoch(),
+    ["A", "B"].map(depot => { Lead { depot, at: Moment.epoch(), evidence: :direct } }),
+  )
+}
+
+fn with_case(case: Case) -> State {
+  var state = staffed()
+  state.cases.put("case", case)
+  state
+}
+
+test "a case is never removed, or moved to another parcel" {
+  before = with_case(new_case("P1"))
+  expect is_allowed(before, "agent", state => state.cases.put("other", new_case("P2")))
+  expect not is_allowed(before, "supervisor", state => state.cases.remove("case"))
+  expect not is_allowed(before, "supervisor", state => state.cases.put("case", new_case("P2")))
 }

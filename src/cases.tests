@@ -1,0 +1,38 @@
+import tasks
+import server/scenarios { kill, start }
+import ./scene { depots, report, with_team }
+
+with scenarios
+
+const missing = `{"parcel":"P1","description":"A red box"}`
+
+test "a new case asks each depot on the trail to search, and only they can see it" {
+  with_team(team => {
+    expect team.agent.post("/cases", missing).text_at("error") == "no_scans"
+    team.ship()
+    expect team.a.post("/cases", missing).status() == 403
+    path = report(team.agent, "P1")
+
+    kill()
+    start([])
+    case = team.b.get(path)
+    expect case.text_at("status") == "searching" and case.text_at("parcel") == "P1"
+    expect depots(case, "evidence") == "A direct, B assumed"
+    expect depots(case, "search") == "A open, B open"
+    expect case.text_at("timeline.trail_ended.depot") == "B"
+    expect team.c.get(path).status() == 404
+    expect team.agent.get("/cases/nothing").status() == 404
+  })
+}
+
+test "when two people report the same parcel, it gets one case" {
+  with_team(team => {
+    team.ship()
+    people = [team.agent, team.supervisor]
+    statuses = simulate(only: [], () => {
+      tasks.map_index(2, i => people[i].post("/cases", missing).status())
+    })
+
+    expect statuses.has(201) and statuses.has(409)
+  })
+}
