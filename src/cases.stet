@@ -3,14 +3,19 @@ import json { Json }
 import server/http { Created, Reply, Request, Response, SignedIn }
 import server/verbs { Verbs }
 import ./access
-import ./case_views { CaseView, view_of }
+import ./case_views { CaseView, Summary, summary_of, view_of }
 import ./casework
+import ./investigation { Status }
 import ./names { Code, Note }
+import ./paging { Listing, Wanted, listing }
 import ./state { database }
 
 pub fn add_routes(edit router: http.Router<Text>) {
   router.write("POST /cases", open_case)
   router.read("GET /cases/:id", show_case)
+  router.read("GET /cases", list_cases)
+  router.read("GET /parcels/:label/cases", list_cases_of_parcel)
+  router.read("GET /searches", list_searches)
 }
 
 data NewCase is Json { parcel: Code, description: Note }
@@ -27,5 +32,43 @@ fn show_case(caller: SignedIn<Text>, request: Request, id: Str) -> CaseView {
   database.read(request, state => {
     _ = access.permit_on_case(state, caller.id, :read_cases, id)
     view_of(state, id)
+  })
+}
+
+data Filter is http.Query { status: Status? }
+
+// Newest first.
+fn list_cases(
+  caller: SignedIn<Text>,
+  request: Request,
+  filter: Filter,
+  wanted: Wanted,
+) -> Listing<Summary> {
+  database.read(request, state => {
+    depot = access.permit(state, caller.id, :read_cases).role.depot()
+    rows = state.cases.all_with_key(it => it.listed, (depot else "", filter.status?.name else ""))
+    listing(rows.reversed().page(wanted.from, wanted.limit, (id, case) => summary_of(id, case)))
+  })
+}
+
+fn list_cases_of_parcel(
+  caller: SignedIn<Text>,
+  request: Request,
+  label: Code,
+  wanted: Wanted,
+) -> Listing<Summary> {
+  database.read(request, state => {
+    _ = access.permit(state, caller.id, :investigate)
+    rows = state.cases.all_with_key(it => it.parcel, label)
+    listing(rows.reversed().page(wanted.from, wanted.limit, (id, case) => summary_of(id, case)))
+  })
+}
+
+// The cases in which the caller's depot still has to search, oldest first.
+fn list_searches(caller: SignedIn<Text>, request: Request, wanted: Wanted) -> Listing<Summary> {
+  database.read(request, state => {
+    depot = access.permit(state, caller.id, :answer).own_depot()
+    rows = state.cases.all_with_key(it => it.searching, depot)
+    listing(rows.page(wanted.from, wanted.limit, (id, case) => summary_of(id, case)))
   })
 }

@@ -1,6 +1,6 @@
 import tasks
 import server/scenarios { kill, start }
-import ./scene { depots, report, with_team }
+import ./scene { depots, parcels, report, scan, with_team }
 
 with scenarios
 
@@ -34,5 +34,22 @@ test "when two people report the same parcel, it gets one case" {
     })
 
     expect statuses.has(201) and statuses.has(409)
+  })
+}
+
+test "the claims office lists every case, and a depot lists its own" {
+  with_team(team => {
+    team.ship()
+    scan(team.c, "parcel:P3 seen", -1h)
+    for parcel in ["P1", "P2", "P3"] { _ = report(team.agent, parcel) }
+
+    expect parcels(team.agent.get("/cases?status=searching")) == "P3 P2 P1"
+    expect parcels(team.agent.get("/parcels/P2/cases")) == "P2"
+    expect parcels(team.b.get("/cases")) == "P2 P1"
+    expect parcels(team.b.get("/searches")) == "P1 P2"
+    expect parcels(team.c.get("/searches")) == "P3"
+
+    first = team.agent.get("/cases?limit=2")
+    expect parcels(team.agent.get("/cases?from={first.text_at("next")}")) == "P1"
   })
 }

@@ -88,3 +88,8 @@ pub fn depots(case: Reply, field: Str) -> Text {
     })
     .join(", ")
 }
+
+// The parcels in a list of cases, as in "P1 P2".
+pub fn parcels(list: Reply) -> Text {
+  List.filled_by(list.int_at("items.size"), i => list.text_at("items.{i}.parcel")).join(" ")
+}

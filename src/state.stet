@@ -13,11 +13,26 @@ pub const admin_role = 1
 
 pub data Depot { name: Title }
 
-// `missing` has the parcel of each case.
-pub data CaseIndexes { missing: store.Index<Text> }
+pub data CaseIndexes {
+  parcel: store.Index<Text>,
+  missing: store.Index<Text>,         // the parcel again, which can have only one such case
+  listed: store.Index<(Text, Text)>,  // a depot and a status, where "" stands for any
+  searching: store.Index<Text>,       // each depot whose search is open
+}
 
 pub CaseIndexes is store.Indexes<Text, Case> {
-  fn add_keys(edit self, _id: Text, case: Case) { @missing.add_unique(case.parcel) }
+  fn add_keys(edit self, _id: Text, case: Case) {
+    @parcel.add(case.parcel)
+    @missing.add_unique(case.parcel)
+    for status in ["", case.status.name] {
+      @listed.add(("", status))
+      for party in case.parties { @listed.add((party.depot, status)) }
+    }
+
+    for party in case.parties {
+      if party.search is :open { @searching.add(party.depot) }
+    }
+  }
 }
 
 pub type State {
