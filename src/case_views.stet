@@ -34,7 +34,7 @@ pub data CaseView is Json {
 }
 
 pub fn view_of(state: State, id: Str) -> CaseView {
-  case = state.cases.get(id) else panic("the caller has found this case")
+  case = casework.case_of(state, id)
   CaseView {
     summary: format.Flat(summary_of(id, case)),
     depots: case.parties.map(it => PartyView {

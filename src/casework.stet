@@ -4,7 +4,7 @@ import server/saved_state { Tx }
 import ./investigation { Case }
 import ./journey
 import ./names { Code, Note }
-import ./scan { Unit }
+import ./scan { Scan, Unit, parcel_unit }
 import ./state { State }
 
 // Returns the new case's id.
@@ -13,11 +13,10 @@ pub fn open_case(edit state: State, edit tx: Tx, parcel: Code, description: Note
     fail error.conflict("that parcel already has a case", code: "has_case")
   }
 
-  traced = journey.trace(state.scans, Unit { kind: :parcel, label: parcel })
-    else fail error.conflict(
-      "that parcel was never scanned, so there's nowhere to search",
-      code: "no_scans",
-    )
+  traced = journey.trace(state.scans, parcel_unit(parcel)) else fail error.conflict(
+    "that parcel was never scanned, so there's nowhere to search",
+    code: "no_scans",
+  )
 
   id = tx.new_id()
   state.cases.insert(id, Case(parcel, description, tx.now, traced.leads()))
@@ -27,4 +26,24 @@ pub fn open_case(edit state: State, edit tx: Tx, parcel: Code, description: Note
 
 pub fn journey_of(state: State, id: Str) -> journey.Journey {
   state.journeys.get(id) else panic("each case has a journey")
+}
+
+pub fn case_of(state: State, id: Str) -> Case {
+  state.cases.get(id) else panic("the caller has found this case")
+}
+
+pub fn change_case(edit state: State, id: Str, change: fn(edit Case) fails error.Error) {
+  var case = case_of(state, id)
+  change(edit case)
+  state.cases.put(id, case)
+}
+
+// Finding the parcel is a direct sighting, which is where any later case about it has to start.
+pub fn record_finding(edit state: State, tx: Tx, id: Str, depot: Str) {
+  unit = parcel_unit(case_of(state, id).parcel)
+
+  // A scanner's reference can't have a colon, and a case is found only once.
+  scan = Scan { depot, reference: "case:{id}", unit, action: :seen, at: tx.now }
+  if state.scans.record(scan) is not :added { panic("that reference is new") }
+  state.journeys.put(id, journey.trace(state.scans, unit) else panic("it was just scanned"))
 }

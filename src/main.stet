@@ -10,6 +10,7 @@ import server/http
 import server/members
 import server/saved_state
 import ./accounts
+import ./answers
 import ./cases
 import ./depots
 import ./scanning
@@ -20,6 +21,7 @@ fn add_routes(edit router: http.Router<Text>) {
   depots.add_routes(edit router)
   scanning.add_routes(edit router)
   cases.add_routes(edit router)
+  answers.add_routes(edit router)
   router.health("/healthz", () => true)
 }
 

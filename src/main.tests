@@ -2,7 +2,7 @@
 import server/access_test { Customer }
 import server/request_search
 import server/scenarios
-import ./scene { hire, open_depot, report, scan_json, send, signed_in, with_server }
+import ./scene { answer, hire, open_depot, report, scan_json, send, signed_in, with_server }
 
 with scenarios
 
@@ -17,6 +17,7 @@ fn set_up_depot(name: Str) -> Customer {
   _ = agent.get("/parcels/{name}/journey")
   case = report(agent, name)
   _ = clerk.get(case)
+  _ = answer(clerk, case, "not_found")
   Customer {
     people: [clerk],
     staff: [admin, supervisor, agent],

@@ -12,6 +12,8 @@ pub table Kind | rank: Int {
 // Anything that has a barcode. It's written as in "bag:B17".
 pub data Unit { kind: Kind, label: Code }
 
+pub fn parcel_unit(label: Code) -> Unit { Unit { kind: :parcel, label } }
+
 pub Unit is Shown {
   fn text(self) -> Text { "{@kind.name}:{@label}" }
 }

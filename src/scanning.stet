@@ -6,7 +6,7 @@ import server/verbs { Verbs }
 import ./access
 import ./journey
 import ./names { Code }
-import ./scan { Action, ActionName, Scan, Unit }
+import ./scan { Action, ActionName, Scan, Unit, parcel_unit }
 import ./state { database }
 import ./timeline { Timeline, timeline_of }
 
@@ -68,6 +68,6 @@ fn add_scans(caller: SignedIn<Text>, request: Request, new: NewScans) -> Respons
 fn show_journey(caller: SignedIn<Text>, request: Request, label: Code) -> Timeline {
   database.read(request, state => {
     _ = access.permit(state, caller.id, :investigate)
-    timeline_of(error.found(journey.trace(state.scans, Unit { kind: :parcel, label })))
+    timeline_of(error.found(journey.trace(state.scans, parcel_unit(label))))
   })
 }

@@ -93,3 +93,7 @@ pub fn depots(case: Reply, field: Str) -> Text {
 pub fn parcels(list: Reply) -> Text {
   List.filled_by(list.int_at("items.size"), i => list.text_at("items.{i}.parcel")).join(" ")
 }
+
+pub fn answer(clerk: TestClient, case: Str, result: Str) -> Reply {
+  clerk.post("{case}/search", json.object().put("result", result).finish())
+}

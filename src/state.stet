@@ -2,7 +2,7 @@
 // synced to a log on disk before its response is sent.
 import server/saved_state { Tx }
 import server/store
-import ./investigation { Case }
+import ./investigation { Case, Party, changed_parties }
 import ./journey { Journey }
 import ./names { Title }
 import ./people { Role }
@@ -15,7 +15,7 @@ pub data Depot { name: Title }
 
 pub data CaseIndexes {
   parcel: store.Index<Text>,
-  missing: store.Index<Text>,         // the parcel again, which can have only one such case
+  missing: store.Index<Text>,         // the parcel, unless it was found
   listed: store.Index<(Text, Text)>,  // a depot and a status, where "" stands for any
   searching: store.Index<Text>,       // each depot whose search is open
 }
@@ -23,7 +23,7 @@ pub data CaseIndexes {
 pub CaseIndexes is store.Indexes<Text, Case> {
   fn add_keys(edit self, _id: Text, case: Case) {
     @parcel.add(case.parcel)
-    @missing.add_unique(case.parcel)
+    if case.status is not :found { @missing.add_unique(case.parcel) }
     for status in ["", case.status.name] {
       @listed.add(("", status))
       for party in case.parties { @listed.add((party.depot, status)) }
@@ -80,5 +80,21 @@ pub State is saved_state.Stored {
     })
 
     tx.guard_rule("a case is never removed, or moved to another parcel", cases_are_kept)
+
+    closed_is_final = cases.all_old_rows(before.cases, case => not case.is_closed())
+    tx.guard_rule("a closed case never changes", closed_is_final)
+
+    own_answers = cases.all_changes(before.cases, (_, old_case, case) => {
+      changed_parties(old_case, case).all(((was, party)) => {
+        own_depot == some(party.depot) or not is_depots_word(was, party)
+      })
+    })
+
+    tx.guard_rule("only a depot speaks for itself", own_answers)
   }
+}
+
+// Whether a change to a party is one that only its depot may make.
+fn is_depots_word(was: Party?, party: Party) -> Bool {
+  party.search is :found | :not_found and was?.search != some(party.search)
 }

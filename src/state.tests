@@ -1,5 +1,6 @@
 // These tests break each rule in `State.rules` on purpose. The routes never do, so nothing else
 // would notice if a rule were weakened or removed.
+import error
 import ./journey { Lead }
 import ./names { Code }
 import ./scan { Scan, Unit }
@@ -68,4 +69,23 @@ test "a case is never removed, or moved to another parcel" {
   expect is_allowed(before, "agent", state => state.cases.put("other", new_case("P2")))
   expect not is_allowed(before, "supervisor", state => state.cases.remove("case"))
   expect not is_allowed(before, "supervisor", state => state.cases.put("case", new_case("P2")))
+}
+
+fn edit_case(edit state: State, change: fn(edit Case) fails error.Error) {
+  expect state.cases.update("case", change) catch _ { false }
+}
+
+test "a closed case never changes" {
+  var found = new_case("P1")
+  found.answer_found("A")
+  expect not is_allowed(with_case(found), "agent", state => state.cases.put("case", new_case("P1")))
+}
+
+test "only a depot answers its search" {
+  (before, person) = (with_case(new_case("P1")), each("clerk A", "clerk B", "supervisor", ""))
+  is_own = person == "clerk A"
+  expect is_own
+    == is_allowed(before, person, state => edit_case(edit state, it => it.answer_found("A")))
+  expect is_own
+    == is_allowed(before, person, state => edit_case(edit state, it => it.answer_not_found("A")))
 }

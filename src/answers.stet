@@ -1,0 +1,30 @@
+// The routes by which a depot speaks in a case.
+import json { Json }
+import server/http { Request, Response, SignedIn }
+import server/verbs { Verbs }
+import ./access
+import ./case_views { view_of }
+import ./casework { change_case }
+import ./state { database }
+
+pub fn add_routes(edit router: http.Router<Text>) {
+  router.write("POST /cases/:id/search", answer_search)
+}
+
+type Outcome = found | not_found
+data Answer is Json { result: Outcome }
+
+fn answer_search(caller: SignedIn<Text>, request: Request, id: Str, answer: Answer) -> Response {
+  database.write(request, caller, (state, tx) => {
+    depot = access.permit_on_case(state, tx.user_id, :answer, id).own_depot()
+    match answer.result {
+      :not_found => change_case(edit state, id, case => case.answer_not_found(depot))
+      :found => {
+        change_case(edit state, id, case => case.answer_found(depot))
+        casework.record_finding(edit state, tx, id, depot)
+      }
+    }
+
+    http.json_of(200, view_of(state, id))
+  })
+}
