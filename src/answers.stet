@@ -18,7 +18,7 @@ fn answer_search(caller: SignedIn<Text>, request: Request, id: Str, answer: Answ
   database.write(request, caller, (state, tx) => {
     depot = access.permit_on_case(state, tx.user_id, :answer, id).own_depot()
     match answer.result {
-      :not_found => change_case(edit state, id, case => case.answer_not_found(depot))
+      :not_found => change_case(edit state, id, case => case.answer_not_found(depot, tx.now))
       :found => {
         change_case(edit state, id, case => case.answer_found(depot))
         casework.record_finding(edit state, tx, id, depot)

@@ -25,10 +25,13 @@ pub fn summary_of(id: Str, case: Case) -> Summary {
   }
 }
 
+// A depot has no `evidence` once a direct scan has cleared it.
 data PartyView { depot: Text, evidence: Evidence?, search: Search }
 
+// `retracing` is true for the moment between new scans and their effect on the case.
 pub data CaseView is Json {
   summary: format.Flat<Summary>,
+  retracing: Bool,
   depots: List<PartyView>,
   timeline: Timeline,
 }
@@ -37,6 +40,7 @@ pub fn view_of(state: State, id: Str) -> CaseView {
   case = casework.case_of(state, id)
   CaseView {
     summary: format.Flat(summary_of(id, case)),
+    retracing: state.stale.has(id),
     depots: case.parties.map(it => PartyView {
       depot: it.depot,
       evidence: it.evidence,

@@ -45,5 +45,50 @@ pub fn record_finding(edit state: State, tx: Tx, id: Str, depot: Str) {
   // A scanner's reference can't have a colon, and a case is found only once.
   scan = Scan { depot, reference: "case:{id}", unit, action: :seen, at: tx.now }
   if state.scans.record(scan) is not :added { panic("that reference is new") }
-  state.journeys.put(id, journey.trace(state.scans, unit) else panic("it was just scanned"))
+  retrace(edit state, id)
+}
+
+// Closes the cases of parcels that have turned up, and marks each case that the new scans may bear
+// on. One truck can hold thousands of missing parcels, so tracing them is left to the background.
+pub fn notice_scans(edit state: State, tx: Tx, scans: [Scan]) {
+  var earliest = Map<Text, Moment>()  // by container
+  for scan in scans {
+    if scan.unit.kind is :parcel {
+      notice_sighting(edit state, tx, scan)
+    } else {
+      keep_earliest(edit earliest, scan.unit, scan.at)
+    }
+
+    if scan.action is :loaded(container) { keep_earliest(edit earliest, container, scan.at) }
+  }
+
+  for container, at in earliest {
+    held = state.journeys.all_by(it => it.held_by).under(container).from((container, at))
+    for id in held.keys() {
+      if not state.stale.has(id) and not case_of(state, id).is_closed() {
+        state.stale.put(id, tx.now)
+      }
+    }
+  }
+}
+
+fn keep_earliest(edit earliest: Map<Text, Moment>, container: Unit, at: Moment) {
+  edit time = earliest.get_or_insert("{container}", at)
+  time = min(time, at)
+}
+
+fn notice_sighting(edit state: State, tx: Tx, scan: Scan) {
+  (id, missing) = state.cases.find(it => it.missing, scan.unit.label) else return
+  if missing.is_closed() { return }
+  change_case(edit state, id, case => case.notice_sighting(scan.at))
+  if not state.stale.has(id) { state.stale.put(id, tx.now) }
+}
+
+pub fn retrace(edit state: State, id: Str) {
+  case = case_of(state, id)
+  traced =
+    journey.trace(state.scans, parcel_unit(case.parcel)) else panic("scans are never removed")
+  if not case.is_closed() { change_case(edit state, id, it => it.follow(traced.leads())) }
+  if traced != journey_of(state, id) { state.journeys.put(id, traced) }
+  state.stale.remove(id)
 }

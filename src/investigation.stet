@@ -9,8 +9,48 @@ pub type Status = searching | found
 // A search is `withdrawn` once there's no reason to make it.
 pub type Search = open | not_found | found | withdrawn
 
-// A depot's part in a case. `evidence` is the best that puts the parcel there.
-pub data Party { depot: Text, evidence: Evidence, search: Search }
+// A depot's part in a case.
+pub data Party {
+  depot: Text,
+  evidence: Evidence? = none,  // the best that puts the parcel there, or none once it's outweighed
+  search: Search = :withdrawn,
+  covered_until: Moment,  // A search that has ended deals with the leads up to this time.
+}
+
+spec fn Party.has_covered(self, lead: Lead) -> Bool {
+  @depot == lead.depot and @search is not :open | :withdrawn and lead.at <= @covered_until
+}
+
+spec fn Party.has_followed(self, before: Party, leads: [Lead]) -> Bool {
+  @depot == before.depot
+    and (@evidence is not none) == leads.any(lead => lead.depot == @depot)
+    and (@search is not :open or @evidence is not none)
+    and every lead in leads {
+      if lead.depot == @depot { @search is :open or before.has_covered(lead) }
+    }
+}
+
+fn Party.follow(edit self, leads: [Lead]) {
+  claim @has_followed(old self, leads)
+
+  own = leads.filter(lead => lead.depot == @depot)
+  latest = own.max_by(lead => lead.at) else {
+    @evidence = none
+    if @search is :open { @search = :withdrawn }
+    return
+  }
+
+  @evidence = if own.any(lead => lead.evidence is :direct) { :direct } else { :assumed }
+
+  // A depot can't have found a parcel that only got there after it looked.
+  if @search is :withdrawn or latest.at > @covered_until { @search = :open }
+  @covered_until = max(@covered_until, latest.at)
+}
+
+fn Party.end_search(edit self, ending: Search, now: Moment) {
+  @search = ending
+  @covered_until = max(@covered_until, now)
+}
 
 pub type Case {
   pub readonly parcel: Code,
@@ -24,14 +64,47 @@ pub Case is store.Row
 pub Case is Equal
 
 pub fn Case.new(parcel: Code, description: Note, opened_at: Moment, leads: [Lead]) -> Case {
-  var parties = List<Party>()
-  for lead in leads {
-    if not parties.any(party => party.depot == lead.depot) {
-      parties.push(Party { depot: lead.depot, evidence: lead.evidence, search: :open })
+  var case = Case { parcel, description, opened_at }
+  case.follow(leads)
+  case
+}
+
+// Brings the searches into line with the parcel's leads.
+pub fn Case.follow(edit self, leads: [Lead]) {
+  require not @is_closed()
+
+  // Each lead's depot is searching, unless it had already dealt with that lead.
+  claim every lead in leads {
+    (any party in @parties { party.depot == lead.depot and party.search is :open })
+      or any party in old @parties { party.has_covered(lead) }
+  }
+
+  // No other depot is searching, or is held to have had the parcel.
+  claim every party in @parties {
+    (party.evidence is not none) == leads.any(lead => lead.depot == party.depot)
+      and if party.search is :open { party.evidence is not none }
+  }
+
+  for done, lead in leads {
+    invariant every i in 0..done {
+      any party in @parties { party.depot == leads[i].depot }
+    }
+
+    invariant every party in @parties { party.search is :withdrawn or (old @parties).has(party) }
+
+    if not @parties.any(party => party.depot == lead.depot) {
+      @parties.push(Party { depot: lead.depot, covered_until: lead.at })
     }
   }
 
-  Case { parcel, description, opened_at, parties }
+  spec joined = @parties
+  for done, edit party in @parties {
+    invariant @parties.size == joined.size
+    invariant every i in done..joined.size { @parties[i] == joined[i] }
+    invariant every i in 0..done { @parties[i].has_followed(joined[i], leads) }
+
+    party.follow(leads)
+  }
 }
 
 pub fn Case.party(self, depot: Str) -> Party? { @parties.first_where(it => it.depot == depot) }
@@ -49,14 +122,14 @@ fn Case.position_of(self, depot: Str) -> Size {
     else fail error.not_found("that depot isn't in this case")
 }
 
-pub fn Case.answer_not_found(edit self, depot: Str) {
+pub fn Case.answer_not_found(edit self, depot: Str, now: Moment) {
   @refuse_if_closed()
   edit party = @parties[@position_of(depot)]
   if party.search is not :open {
     fail error.conflict("that search isn't open", code: "not_open")
   }
 
-  party.search = :not_found
+  party.end_search(:not_found, now)
 }
 
 // A depot may come across the parcel after its search has ended.
@@ -64,6 +137,11 @@ pub fn Case.answer_found(edit self, depot: Str) {
   @refuse_if_closed()
   @parties[@position_of(depot)].search = :found
   @close_as_found()
+}
+
+// A scan from before the case was opened only says more about where the parcel went missing.
+pub fn Case.notice_sighting(edit self, at: Moment) {
+  if not @is_closed() and at >= @opened_at { @close_as_found() }
 }
 
 fn Case.close_as_found(edit self) {

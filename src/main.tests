@@ -18,6 +18,11 @@ fn set_up_depot(name: Str) -> Customer {
   case = report(agent, name)
   _ = clerk.get(case)
   _ = answer(clerk, case, "not_found")
+  _ = send(clerk, [
+    scan_json("s2", "parcel:{name}-2 delivered", -1h),
+    scan_json("s3", "bag:{name} emptied", -1m),
+  ])
+  _ = report(agent, "{name}-2")
   Customer {
     people: [clerk],
     staff: [admin, supervisor, agent],

@@ -2,8 +2,10 @@
 import error
 import json { Json }
 import server/http { Request, Response, SignedIn }
+import server/jobs
 import server/verbs { Verbs }
 import ./access
+import ./casework
 import ./journey
 import ./names { Code }
 import ./scan { Action, ActionName, Scan, Unit, parcel_unit }
@@ -13,6 +15,13 @@ import ./timeline { Timeline, timeline_of }
 pub fn add_routes(edit router: http.Router<Text>) {
   router.with(http.Options { max_body: 1 << 20 }, group => group.write("POST /scans", add_scans))
   router.read("GET /parcels/:label/journey", show_journey)
+  router.background(() => {
+    jobs.when_due(
+      database,
+      state => state.stale.times(it => it.since),
+      (state, _, id) => { casework.retrace(edit state, id) },
+    )
+  })
 }
 
 // A scanner's clock may be a little fast. A scan from further ahead would outweigh every true one
@@ -51,17 +60,19 @@ fn NewScan.checked(self, position: Int, depot: Str, now: Moment) -> Scan {
 fn add_scans(caller: SignedIn<Text>, request: Request, new: NewScans) -> Response {
   database.write(request, caller, (state, tx) => {
     depot = access.permit(state, tx.user_id, :scan).own_depot()
-    var receipt = Receipt { added: 0, repeated: 0 }
+    var added = List<Scan>()
     for position, sent in new.scans {
-      match state.scans.record(sent.checked(position, depot, tx.now)) {
-        :added => receipt.added += 1
-        :repeated => receipt.repeated += 1
+      scan = sent.checked(position, depot, tx.now)
+      match state.scans.record(scan) {
+        :added => added.push(scan)
+        :repeated => {}
         :clashed =>
           fail error.conflict("scans[{position}]: another scan has that reference", code: "taken")
       }
     }
 
-    http.json_of(200, receipt)
+    casework.notice_scans(edit state, tx, added)
+    http.json_of(200, Receipt { added: added.size, repeated: new.scans.size - added.size })
   })
 }
 

@@ -1,7 +1,7 @@
 // Helpers for the tests that run the real server on a simulated network, disk and clock.
 import json
 import uuid
-import server/scenarios { Reply, TestClient, anonymous, as_user }
+import server/scenarios { Reply, TestClient, anonymous, as_user, becomes_true }
 import ./main
 
 pub fn with_server(scene: fn()) {
@@ -96,4 +96,10 @@ pub fn parcels(list: Reply) -> Text {
 
 pub fn answer(clerk: TestClient, case: Str, result: Str) -> Reply {
   clerk.post("{case}/search", json.object().put("result", result).finish())
+}
+
+// Returns the case once it has caught up with the scans.
+pub fn settled(client: TestClient, case: Str) -> Reply {
+  expect becomes_true(2m, () => client.get(case).json_at("retracing") == "false")
+  client.get(case)
 }

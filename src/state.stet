@@ -35,12 +35,32 @@ pub CaseIndexes is store.Indexes<Text, Case> {
   }
 }
 
+// Each container that held the parcel, and until when.
+pub data JourneyIndexes { held_by: store.Index<(Text, Moment)> }
+
+pub JourneyIndexes is store.Indexes<Text, Journey> {
+  fn add_keys(edit self, _id: Text, journey: Journey) {
+    for stay in journey.stays() { @held_by.add(("{stay.container}", stay.until)) }
+  }
+}
+
+pub data StaleIndexes { since: store.Due }
+
+pub StaleIndexes is store.Indexes<Text, Moment> {
+  fn add_keys(edit self, _id: Text, since: Moment) { @since.add(since) }
+}
+
 pub type State {
   pub depots: store.Table<Text, Depot> = store.Table(),  // by code
   pub roles: store.Table<Text, Role> = store.Table(),    // by member id
   pub scans: ScanLog = ScanLog(),
+
+  // These are all by the case's id.
   pub cases: store.Table<Text, Case, store.InMemory, CaseIndexes> = store.Table(),
-  pub journeys: store.Table<Text, Journey> = store.Table(),  // by case
+  pub journeys: store.Table<Text, Journey, store.InMemory, JourneyIndexes> = store.Table(),
+
+  // The cases whose journeys have to be traced again, because of new scans.
+  pub stale: store.Table<Text, Moment, store.InMemory, StaleIndexes> = store.Table(),
 }
 
 pub State is store.Tables
@@ -54,7 +74,7 @@ pub State is saved_state.Stored {
   // saved.
   fn rules(before: State, after: State, edit tx: Tx) {
     // A new table won't compile until it's listed here.
-    State { depots, roles, scans, cases, journeys: _ } = after
+    State { depots, roles, scans, cases, journeys: _, stale: _ } = after
 
     tx.guard_rule("a depot is never changed", depots.all_old_rows(before.depots, _ => false))
 

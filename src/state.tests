@@ -86,6 +86,9 @@ test "only a depot answers its search" {
   is_own = person == "clerk A"
   expect is_own
     == is_allowed(before, person, state => edit_case(edit state, it => it.answer_found("A")))
-  expect is_own
-    == is_allowed(before, person, state => edit_case(edit state, it => it.answer_not_found("A")))
+  expect is_own == is_allowed(
+    before,
+    person,
+    state => edit_case(edit state, it => it.answer_not_found("A", Moment.epoch())),
+  )
 }
