@@ -4,7 +4,7 @@ import ./scan_log { ScanLog }
 
 // Containers are reused, and aren't always scanned as emptied. Without a limit, a parcel that fell
 // out of a bag would be assumed to follow it forever.
-const longest_assumption = 720h
+pub const longest_assumption = 720h
 
 // A time in which the parcel is assumed to have been inside a container, at any depth. It includes
 // `from`, and not `until`.

@@ -13,6 +13,7 @@ import ./accounts
 import ./answers
 import ./cases
 import ./depots
+import ./links
 import ./scanning
 import ./state { admin_role, database }
 
@@ -22,6 +23,7 @@ fn add_routes(edit router: http.Router<Text>) {
   scanning.add_routes(edit router)
   cases.add_routes(edit router)
   answers.add_routes(edit router)
+  links.add_routes(edit router)
   router.health("/healthz", () => true)
 }
 

@@ -19,7 +19,8 @@ fn set_up_depot(name: Str) -> Customer {
   _ = clerk.get(case)
   _ = answer(clerk, case, "not_found")
   _ = send(clerk, [
-    scan_json("s2", "parcel:{name}-2 delivered", -1h),
+    scan_json("s2", "parcel:{name}-2 loaded bag:{name}", -1h),
+    scan_json("s4", "parcel:{name}-2 delivered", -30m),
     scan_json("s3", "bag:{name} emptied", -1m),
   ])
   _ = report(agent, "{name}-2")

@@ -1,0 +1,43 @@
+import server/scenarios
+import ./scene { parcels, report, scan, settled, with_team }
+
+with scenarios
+
+test "cases are linked by a container that they shared at the same time" {
+  with_team(team => {
+    team.ship()
+    scan(team.a, "parcel:P3 loaded truck:T1", -7h)
+
+    // P4 goes into the same bag, at the instant that it's emptied.
+    for words in ["bag:B1 emptied", "parcel:P4 loaded bag:B1"] { scan(team.b, words, -5h) }
+    cases = ["P1", "P2", "P3", "P4"].map(parcel => report(team.agent, parcel))
+
+    links = team.agent.get("{cases[0]}/links")
+    expect parcels(links) == "P2 P3"
+    expect links.json_at("items.0.shared") == `["bag:B1","truck:T1"]`
+    expect links.json_at("items.1.shared") == `["truck:T1"]`
+    expect parcels(team.agent.get("{cases[2]}/links")) == "P1 P2"
+    expect parcels(team.agent.get("{cases[3]}/links")) == ""
+
+    first = team.agent.get("{cases[0]}/links?limit=1")
+    expect parcels(first) == "P2"
+    second = team.agent.get("{cases[0]}/links?limit=1&from={first.text_at("next")}")
+    expect parcels(second) == "P3" and second.json_at("next") == "null"
+
+    // A late scan shows that the bag was off the truck before P3 was put on it.
+    scan(team.a, "bag:B1 seen", -450m)
+    _ = settled(team.agent, cases[0])
+    expect parcels(team.agent.get("{cases[0]}/links")) == "P2"
+  })
+}
+
+test "a link doesn't show a depot another's case" {
+  with_team(team => {
+    team.ship()
+    scan(team.c, "parcel:P2 seen", -1h)
+    (case, _) = (report(team.agent, "P1"), report(team.agent, "P2"))
+    expect parcels(team.agent.get("{case}/links")) == "P2"
+    expect parcels(team.a.get("{case}/links")) == ""
+    expect team.c.get("{case}/links").status() == 404
+  })
+}
