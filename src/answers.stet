@@ -5,6 +5,7 @@ import server/verbs { Verbs }
 import ./access
 import ./case_views { view_of }
 import ./casework { change_case }
+import ./names { Note }
 import ./state { database }
 
 pub fn add_routes(edit router: http.Router<Text>) {
@@ -12,19 +13,18 @@ pub fn add_routes(edit router: http.Router<Text>) {
 }
 
 type Outcome = found | not_found
-data Answer is Json { result: Outcome }
+data Answer is Json { result: Outcome, note: Note? }
 
 fn answer_search(caller: SignedIn<Text>, request: Request, id: Str, answer: Answer) -> Response {
   database.write(request, caller, (state, tx) => {
     depot = access.permit_on_case(state, tx.user_id, :answer, id).own_depot()
-    match answer.result {
-      :not_found => change_case(edit state, id, case => case.answer_not_found(depot, tx.now))
-      :found => {
-        change_case(edit state, id, case => case.answer_found(depot))
-        casework.record_finding(edit state, tx, id, depot)
-      }
-    }
+    now = tx.now
+    change_case(edit state, edit tx, id, answer.note, case => match answer.result {
+      :found => case.answer_found(depot)
+      :not_found => case.answer_not_found(depot, now)
+    })
 
+    if answer.result is :found { casework.record_finding(edit state, edit tx, id, depot) }
     http.json_of(200, view_of(state, id))
   })
 }

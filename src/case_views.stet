@@ -2,8 +2,8 @@
 import format
 import json { Json }
 import ./casework
+import ./history { Entry, Standing, standing_of }
 import ./investigation { Case, Search, Status }
-import ./journey { Evidence }
 import ./state { State }
 import ./timeline { Timeline, timeline_of }
 
@@ -25,14 +25,11 @@ pub fn summary_of(id: Str, case: Case) -> Summary {
   }
 }
 
-// A depot has no `evidence` once a direct scan has cleared it.
-data PartyView { depot: Text, evidence: Evidence?, search: Search }
-
 // `retracing` is true for the moment between new scans and their effect on the case.
 pub data CaseView is Json {
   summary: format.Flat<Summary>,
   retracing: Bool,
-  depots: List<PartyView>,
+  depots: List<Standing>,
   timeline: Timeline,
 }
 
@@ -41,11 +38,20 @@ pub fn view_of(state: State, id: Str) -> CaseView {
   CaseView {
     summary: format.Flat(summary_of(id, case)),
     retracing: state.stale.has(id),
-    depots: case.parties.map(it => PartyView {
-      depot: it.depot,
-      evidence: it.evidence,
-      search: it.search,
-    }),
+    depots: case.parties.map(standing_of),
     timeline: timeline_of(casework.journey_of(state, id)),
   }
+}
+
+pub data EntryView is Json {
+  at: Moment,
+  by: Text?,
+  note: Text?,
+  status: Status,
+  depots: List<Standing>,
+}
+
+pub fn view_of_entry(entry: Entry) -> EntryView {
+  Entry { at, remark, status, depots } = entry
+  EntryView { at, by: remark?.by, note: remark?.note, status, depots }
 }

@@ -3,7 +3,7 @@ import json { Json }
 import server/http { Created, Reply, Request, Response, SignedIn }
 import server/verbs { Verbs }
 import ./access
-import ./case_views { CaseView, Summary, summary_of, view_of }
+import ./case_views { CaseView, EntryView, Summary, summary_of, view_of, view_of_entry }
 import ./casework
 import ./investigation { Status }
 import ./names { Code, Note }
@@ -13,6 +13,7 @@ import ./state { database }
 pub fn add_routes(edit router: http.Router<Text>) {
   router.write("POST /cases", open_case)
   router.read("GET /cases/:id", show_case)
+  router.read("GET /cases/:id/history", list_history)
   router.read("GET /cases", list_cases)
   router.read("GET /parcels/:label/cases", list_cases_of_parcel)
   router.read("GET /searches", list_searches)
@@ -32,6 +33,20 @@ fn show_case(caller: SignedIn<Text>, request: Request, id: Str) -> CaseView {
   database.read(request, state => {
     _ = access.permit_on_case(state, caller.id, :read_cases, id)
     view_of(state, id)
+  })
+}
+
+// Oldest first.
+fn list_history(
+  caller: SignedIn<Text>,
+  request: Request,
+  id: Str,
+  wanted: Wanted,
+) -> Listing<EntryView> {
+  database.read(request, state => {
+    _ = access.permit_on_case(state, caller.id, :read_cases, id)
+    rows = state.history.all().under(id)
+    listing(rows.page(wanted.from, wanted.limit, (_, entry) => view_of_entry(entry)))
   })
 }
 

@@ -1,6 +1,7 @@
 // The changes that keep a case in step with the scans and the other tables.
 import error
 import server/saved_state { Tx }
+import ./history { Remark }
 import ./investigation { Case }
 import ./journey
 import ./names { Code, Note }
@@ -19,7 +20,8 @@ pub fn open_case(edit state: State, edit tx: Tx, parcel: Code, description: Note
   )
 
   id = tx.new_id()
-  state.cases.insert(id, Case(parcel, description, tx.now, traced.leads()))
+  case = Case(parcel, description, tx.now, traced.leads())
+  save(edit state, edit tx, id, case, remark_by(tx, none))
   state.journeys.insert(id, traced)
   id
 }
@@ -32,29 +34,51 @@ pub fn case_of(state: State, id: Str) -> Case {
   state.cases.get(id) else panic("the caller has found this case")
 }
 
-pub fn change_case(edit state: State, id: Str, change: fn(edit Case) fails error.Error) {
+// Makes a change that the caller asked for.
+pub fn change_case(
+  edit state: State,
+  edit tx: Tx,
+  id: Str,
+  note: Note?,
+  change: fn(edit Case) fails error.Error,
+) {
   var case = case_of(state, id)
   change(edit case)
-  state.cases.put(id, case)
+  save(edit state, edit tx, id, case, remark_by(tx, note))
+}
+
+fn remark_by(tx: Tx, note: Note?) -> Remark {
+  member = tx.members.get(tx.user_id) else panic("accounts are never removed")
+  Remark { by: member.name, note }
+}
+
+// Every change to a case goes through here, so that it's in the history.
+fn save(edit state: State, edit tx: Tx, id: Str, case: Case, remark: Remark?) {
+  before = state.cases.get(id)
+  if history.entry_for(before, case, tx.now, remark) is some(entry) {
+    state.history.insert((id, tx.new_id()), entry)
+  }
+
+  if before != some(case) { state.cases.put(id, case) }
 }
 
 // Finding the parcel is a direct sighting, which is where any later case about it has to start.
-pub fn record_finding(edit state: State, tx: Tx, id: Str, depot: Str) {
+pub fn record_finding(edit state: State, edit tx: Tx, id: Str, depot: Str) {
   unit = parcel_unit(case_of(state, id).parcel)
 
   // A scanner's reference can't have a colon, and a case is found only once.
   scan = Scan { depot, reference: "case:{id}", unit, action: :seen, at: tx.now }
   if state.scans.record(scan) is not :added { panic("that reference is new") }
-  retrace(edit state, id)
+  retrace(edit state, edit tx, id)
 }
 
 // Closes the cases of parcels that have turned up, and marks each case that the new scans may bear
 // on. One truck can hold thousands of missing parcels, so tracing them is left to the background.
-pub fn notice_scans(edit state: State, tx: Tx, scans: [Scan]) {
+pub fn notice_scans(edit state: State, edit tx: Tx, scans: [Scan]) {
   var earliest = Map<Text, Moment>()  // by container
   for scan in scans {
     if scan.unit.kind is :parcel {
-      notice_sighting(edit state, tx, scan)
+      notice_sighting(edit state, edit tx, scan)
     } else {
       keep_earliest(edit earliest, scan.unit, scan.at)
     }
@@ -77,18 +101,21 @@ fn keep_earliest(edit earliest: Map<Text, Moment>, container: Unit, at: Moment) 
   time = min(time, at)
 }
 
-fn notice_sighting(edit state: State, tx: Tx, scan: Scan) {
+fn notice_sighting(edit state: State, edit tx: Tx, scan: Scan) {
   (id, missing) = state.cases.find(it => it.missing, scan.unit.label) else return
   if missing.is_closed() { return }
-  change_case(edit state, id, case => case.notice_sighting(scan.at))
+  var case = missing
+  case.notice_sighting(scan.at)
+  save(edit state, edit tx, id, case, none)
   if not state.stale.has(id) { state.stale.put(id, tx.now) }
 }
 
-pub fn retrace(edit state: State, id: Str) {
-  case = case_of(state, id)
+pub fn retrace(edit state: State, edit tx: Tx, id: Str) {
+  var case = case_of(state, id)
   traced =
     journey.trace(state.scans, parcel_unit(case.parcel)) else panic("scans are never removed")
-  if not case.is_closed() { change_case(edit state, id, it => it.follow(traced.leads())) }
+  if not case.is_closed() { case.follow(traced.leads()) }
+  save(edit state, edit tx, id, case, none)
   if traced != journey_of(state, id) { state.journeys.put(id, traced) }
   state.stale.remove(id)
 }

@@ -16,11 +16,7 @@ pub fn add_routes(edit router: http.Router<Text>) {
   router.with(http.Options { max_body: 1 << 20 }, group => group.write("POST /scans", add_scans))
   router.read("GET /parcels/:label/journey", show_journey)
   router.background(() => {
-    jobs.when_due(
-      database,
-      state => state.stale.times(it => it.since),
-      (state, _, id) => { casework.retrace(edit state, id) },
-    )
+    jobs.when_due(database, state => state.stale.times(it => it.since), casework.retrace)
   })
 }
 
@@ -71,7 +67,7 @@ fn add_scans(caller: SignedIn<Text>, request: Request, new: NewScans) -> Respons
       }
     }
 
-    casework.notice_scans(edit state, tx, added)
+    casework.notice_scans(edit state, edit tx, added)
     http.json_of(200, Receipt { added: added.size, repeated: new.scans.size - added.size })
   })
 }

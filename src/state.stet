@@ -2,6 +2,7 @@
 // synced to a log on disk before its response is sent.
 import server/saved_state { Tx }
 import server/store
+import ./history { Entry }
 import ./investigation { Case, Party, changed_parties }
 import ./journey { Journey }
 import ./names { Title }
@@ -58,6 +59,7 @@ pub type State {
   // These are all by the case's id.
   pub cases: store.Table<Text, Case, store.InMemory, CaseIndexes> = store.Table(),
   pub journeys: store.Table<Text, Journey, store.InMemory, JourneyIndexes> = store.Table(),
+  pub history: store.Table<(Text, Text), Entry> = store.Table(),  // and then in order
 
   // The cases whose journeys have to be traced again, because of new scans.
   pub stale: store.Table<Text, Moment, store.InMemory, StaleIndexes> = store.Table(),
@@ -74,7 +76,7 @@ pub State is saved_state.Stored {
   // saved.
   fn rules(before: State, after: State, edit tx: Tx) {
     // A new table won't compile until it's listed here.
-    State { depots, roles, scans, cases, journeys: _, stale: _ } = after
+    State { depots, roles, scans, cases, journeys: _, history, stale: _ } = after
 
     tx.guard_rule("a depot is never changed", depots.all_old_rows(before.depots, _ => false))
 
@@ -111,6 +113,8 @@ pub State is saved_state.Stored {
     })
 
     tx.guard_rule("only a depot speaks for itself", own_answers)
+
+    tx.guard_rule("history is never rewritten", history.all_old_rows(before.history, _ => false))
   }
 }
 

@@ -92,3 +92,11 @@ test "only a depot answers its search" {
     state => edit_case(edit state, it => it.answer_not_found("A", Moment.epoch())),
   )
 }
+
+test "history is never rewritten" {
+  var before = staffed()
+  entry = Entry { at: Moment.epoch(), remark: none, status: :searching, depots: [] }
+  before.history.put(("case", "1"), entry)
+  expect is_allowed(before, "agent", state => state.history.put(("case", "2"), entry))
+  expect not is_allowed(before, "supervisor", state => state.history.remove(("case", "1")))
+}

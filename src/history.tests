@@ -1,0 +1,26 @@
+import server/scenarios
+import ./scene { depots, report, scan, settled, with_team }
+
+with scenarios
+
+test "a case's history says who changed what" {
+  with_team(team => {
+    team.ship()
+    case = report(team.agent, "P1")
+    _ = team.b.post("{case}/search", `{"result":"not_found","note":"Swept bay 4"}`)
+    scan(team.a, "truck:T1 seen", -5h)  // A is already searching, so this changes nothing.
+    _ = settled(team.agent, case)
+    scan(team.c, "truck:T1 seen", -4h)
+    _ = settled(team.agent, case)
+
+    history = team.a.get("{case}/history")
+    expect history.int_at("items.size") == 3
+    expect history.text_at("items.0.by") == "ann" and history.int_at("items.0.depots.size") == 2
+    expect history.text_at("items.1.by") == "clerk-b"
+    expect history.text_at("items.1.note") == "Swept bay 4"
+    expect history.int_at("items.1.depots.size") == 1
+    expect history.text_at("items.1.depots.0.search") == "not_found"
+    expect history.text_at("items.2.depots.0.depot") == "C"
+    expect not history.json_at("items.2").contains(`"by"`)
+  })
+}
