@@ -4,10 +4,10 @@ import server/store
 import ./journey { Evidence, Lead }
 import ./names { Code, Note }
 
-pub type Status = searching | found
+pub type Status = searching | found | lost
 
 // A search is `withdrawn` once there's no reason to make it.
-pub type Search = open | not_found | found | withdrawn
+pub type Search = open | not_found | found | withdrawn | overridden
 
 // A depot's part in a case.
 pub data Party {
@@ -59,6 +59,7 @@ pub type Case {
   pub readonly status: Status = :searching,
   pub readonly parties: List<Party> = [],  // in the order that the trail reached them
 }
+  claim @status is :searching or every party in @parties { party.search is not :open }
 
 pub Case is store.Row
 pub Case is Equal
@@ -69,7 +70,8 @@ pub fn Case.new(parcel: Code, description: Note, opened_at: Moment, leads: [Lead
   case
 }
 
-// Brings the searches into line with the parcel's leads.
+// Brings the searches into line with the parcel's leads. If that opens one, the parcel can't stay
+// declared lost.
 pub fn Case.follow(edit self, leads: [Lead]) {
   require not @is_closed()
 
@@ -105,6 +107,8 @@ pub fn Case.follow(edit self, leads: [Lead]) {
 
     party.follow(leads)
   }
+
+  if @parties.any(party => party.search is :open) { @status = :searching }
 }
 
 pub fn Case.party(self, depot: Str) -> Party? { @parties.first_where(it => it.depot == depot) }
@@ -158,4 +162,34 @@ pub fn changed_parties(before: Case?, after: Case?) -> List<(Party?, Party)> {
     was = before?.party(party.depot)
     if was == some(party) { none } else { (was, party) }
   })
+}
+
+fn Case.refuse_unless_searching(self) {
+  if @status is not :searching {
+    fail error.conflict("the case is already {@status}", code: "not_searching")
+  }
+}
+
+pub fn Case.declare_lost(edit self) {
+  claim succeeds
+    == (old @status is :searching and every party in old @parties { party.search is not :open })
+  claim @parties == old @parties
+  claim @status == if succeeds { :lost } else { old @status }
+
+  @refuse_unless_searching()
+  if @parties.any(party => party.search is :open) {
+    fail error.conflict("a depot is still searching", code: "search_open")
+  }
+
+  @status = :lost
+}
+
+// Declares the parcel lost without waiting for the searches that are open.
+pub fn Case.override_searches(edit self, now: Moment) {
+  @refuse_unless_searching()
+  for edit party in @parties {
+    if party.search is :open { party.end_search(:overridden, now) }
+  }
+
+  @status = :lost
 }

@@ -12,6 +12,7 @@ import server/saved_state
 import ./accounts
 import ./answers
 import ./cases
+import ./decisions
 import ./depots
 import ./links
 import ./scanning
@@ -24,6 +25,7 @@ fn add_routes(edit router: http.Router<Text>) {
   cases.add_routes(edit router)
   answers.add_routes(edit router)
   links.add_routes(edit router)
+  decisions.add_routes(edit router)
   router.health("/healthz", () => true)
 }
 

@@ -24,10 +24,14 @@ fn set_up_depot(name: Str) -> Customer {
     scan_json("s3", "bag:{name} emptied", -1m),
   ])
   _ = report(agent, "{name}-2")
+  _ = agent.post("{case}/loss", "\{}")
   Customer {
     people: [clerk],
     staff: [admin, supervisor, agent],
-    staff_only: ["POST /depots", "/people/*", "/parcels/*", "POST /cases"],
+    staff_only: [
+      "POST /depots", "/people/*", "/parcels/*", "POST /cases", "/cases/:id/loss",
+      "/cases/:id/override",
+    ],
     leavers: [(spare, admin.new_request("DELETE", "/people/spare-{name}", ""))],
   }
 }

@@ -7,11 +7,12 @@ pub fn Role.depot(self) -> Text? {
   if self is :clerk(depot) { depot } else { none }
 }
 
-pub type Duty = scan | answer | investigate | read_cases
+pub type Duty = scan | answer | investigate | supervise | read_cases
 
 pub table may(role: Role, duty: Duty) -> Bool {
   :clerk(_)             | :scan or :answer => true
   :agent or :supervisor | :investigate     => true
+  :supervisor           | :supervise       => true
   _                     | :read_cases      => true
   _                     | _                => false
 }

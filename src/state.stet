@@ -76,7 +76,7 @@ pub State is saved_state.Stored {
   // saved.
   fn rules(before: State, after: State, edit tx: Tx) {
     // A new table won't compile until it's listed here.
-    State { depots, roles, scans, cases, journeys: _, history, stale: _ } = after
+    State { depots, roles, scans, cases, journeys: _, history, stale } = after
 
     tx.guard_rule("a depot is never changed", depots.all_old_rows(before.depots, _ => false))
 
@@ -89,7 +89,8 @@ pub State is saved_state.Stored {
     scans_are_kept = scans.rows.all_old_rows(before.scans.rows, _ => false)
     tx.guard_rule("a scan is never changed or removed", scans_are_kept)
 
-    own_depot = before.roles.get(tx.user_id)?.depot()
+    role = before.roles.get(tx.user_id)
+    own_depot = role?.depot()
     own_scans = scans.rows.all_new_values(
       before.scans.rows,
       scan => scan.depot,
@@ -115,10 +116,27 @@ pub State is saved_state.Stored {
     tx.guard_rule("only a depot speaks for itself", own_answers)
 
     tx.guard_rule("history is never rewritten", history.all_old_rows(before.history, _ => false))
+
+    supervised = role == some(:supervisor)
+      or cases.all_changes(before.cases, (_, old_case, case) => {
+        not changed_parties(old_case, case).any(((was, party)) => is_supervisors_word(was, party))
+      })
+
+    tx.guard_rule("only a supervisor overrides a search", supervised)
+
+    caught_up = cases.all_changes(before.cases, (id, old_case, case) => {
+      case?.status is not some(:lost) or case?.status == old_case?.status or not stale.has(id)
+    })
+
+    tx.guard_rule("a case is decided on all of the scans so far", caught_up)
   }
 }
 
 // Whether a change to a party is one that only its depot may make.
 fn is_depots_word(was: Party?, party: Party) -> Bool {
   party.search is :found | :not_found and was?.search != some(party.search)
+}
+
+fn is_supervisors_word(was: Party?, party: Party) -> Bool {
+  party.search is :overridden and was?.search != some(party.search)
 }

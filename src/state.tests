@@ -100,3 +100,18 @@ test "history is never rewritten" {
   expect is_allowed(before, "agent", state => state.history.put(("case", "2"), entry))
   expect not is_allowed(before, "supervisor", state => state.history.remove(("case", "1")))
 }
+
+fn override(edit state: State) {
+  edit_case(edit state, it => it.override_searches(Moment.epoch()))
+}
+
+test "only a supervisor overrides a search" {
+  person = each("supervisor", "agent", "clerk A", "admin", "")
+  expect is_allowed(with_case(new_case("P1")), person, override) == (person == "supervisor")
+}
+
+test "a case is decided on all of the scans so far" {
+  var before = with_case(new_case("P1"))
+  before.stale.put("case", Moment.epoch())
+  expect not is_allowed(before, "supervisor", override)
+}

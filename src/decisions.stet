@@ -1,0 +1,55 @@
+// The routes by which the claims office decides a case.
+import error
+import json { Json }
+import server/http { Request, Response, SignedIn }
+import server/saved_state { Tx }
+import server/verbs { Verbs }
+import ./access
+import ./case_views { view_of }
+import ./casework
+import ./investigation { Case }
+import ./names { Note }
+import ./people { Duty }
+import ./state { database, State }
+
+pub fn add_routes(edit router: http.Router<Text>) {
+  router.write("POST /cases/:id/loss", declare_loss)
+  router.write("POST /cases/:id/override", override_searches)
+}
+
+// Catches the case up first, so that no decision gets ahead of a scan that was acknowledged.
+fn decide(
+  edit state: State,
+  edit tx: Tx,
+  duty: Duty,
+  id: Str,
+  note: Note?,
+  decision: fn(edit Case) fails error.Error,
+) -> Response {
+  _ = access.permit_on_case(state, tx.user_id, duty, id)
+  if state.stale.has(id) { casework.retrace(edit state, edit tx, id) }
+  casework.change_case(edit state, edit tx, id, note, decision)
+  http.json_of(200, view_of(state, id))
+}
+
+data Declaration is Json { note: Note? }
+
+fn declare_loss(caller: SignedIn<Text>, request: Request, id: Str, sent: Declaration) -> Response {
+  database.write(request, caller, (state, tx) => {
+    decide(edit state, edit tx, :investigate, id, sent.note, case => case.declare_lost())
+  })
+}
+
+data Override is Json { note: Note }
+
+fn override_searches(
+  caller: SignedIn<Text>,
+  request: Request,
+  id: Str,
+  sent: Override,
+) -> Response {
+  database.write(request, caller, (state, tx) => {
+    now = tx.now
+    decide(edit state, edit tx, :supervise, id, sent.note, case => case.override_searches(now))
+  })
+}
