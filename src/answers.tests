@@ -1,5 +1,5 @@
 import server/scenarios
-import ./scene { answer, depots, parcels, report, with_team }
+import ./scene { answer, depots, parcels, plead, report, rule, scan, settled, with_team }
 
 with scenarios
 
@@ -28,5 +28,39 @@ test "finding the parcel closes its case, and a later case starts from there" {
 
     expect depots(team.agent.get(report(team.agent, "P1")), "search") == "B open"
     expect parcels(team.agent.get("/parcels/P1/cases")) == "P1 P1"
+  })
+}
+
+test "a depot accepts or contests responsibility, and a supervisor rules on a contest" {
+  with_team(team => {
+    team.ship()
+    case = report(team.agent, "P1")
+    expect plead(team.c, case, "contest").status() == 404
+    expect team.b.post("{case}/responsibility", `{"answer":"contest"}`).text_at("field") == "note"
+    expect rule(team.supervisor, case, "B", "upheld").text_at("error") == "no_contest"
+    expect rule(team.supervisor, case, "C", "upheld").status() == 404
+
+    for clerk in [team.a, team.b] { _ = plead(clerk, case, "contest") }
+    expect depots(plead(team.a, case, "accept"), "responsibility") == "A accepted, B contested"
+    expect plead(team.a, case, "contest").text_at("error") == "answered"
+
+    expect rule(each(team.agent, team.b), case, "B", "upheld").status() == 403
+    dismissed = rule(team.supervisor, case, "B", "dismissed")
+    expect depots(dismissed, "responsibility") == "A accepted, B dismissed"
+    expect plead(team.b, case, "contest").text_at("error") == "answered"
+  })
+}
+
+test "a direct scan at a depot sends its upheld contest back to the supervisor" {
+  with_team(team => {
+    team.ship()
+    case = report(team.agent, "P1")
+    _ = plead(team.b, case, "contest")
+    _ = rule(team.supervisor, case, "B", "upheld")
+    scan(team.b, "bag:B1 seen", -5h)
+    expect depots(settled(team.agent, case), "responsibility") == "A unanswered, B upheld"
+
+    scan(team.b, "parcel:P1 seen", -4h)
+    expect depots(settled(team.agent, case), "responsibility") == "A unanswered, B contested"
   })
 }

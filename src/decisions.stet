@@ -7,14 +7,15 @@ import server/verbs { Verbs }
 import ./access
 import ./case_views { view_of }
 import ./casework
-import ./investigation { Case }
-import ./names { Note }
+import ./investigation { Case, Ruling }
+import ./names { Code, Note }
 import ./people { Duty }
 import ./state { database, State }
 
 pub fn add_routes(edit router: http.Router<Text>) {
   router.write("POST /cases/:id/loss", declare_loss)
   router.write("POST /cases/:id/override", override_searches)
+  router.write("POST /cases/:id/rulings", rule_on_contest)
 }
 
 // Catches the case up first, so that no decision gets ahead of a scan that was acknowledged.
@@ -51,5 +52,20 @@ fn override_searches(
   database.write(request, caller, (state, tx) => {
     now = tx.now
     decide(edit state, edit tx, :supervise, id, sent.note, case => case.override_searches(now))
+  })
+}
+
+data NewRuling is Json { depot: Code, ruling: Ruling, note: Note }
+
+fn rule_on_contest(caller: SignedIn<Text>, request: Request, id: Str, sent: NewRuling) -> Response {
+  database.write(request, caller, (state, tx) => {
+    decide(
+      edit state,
+      edit tx,
+      :supervise,
+      id,
+      sent.note,
+      case => case.rule_on_contest(sent.depot, sent.ruling),
+    )
   })
 }

@@ -1,13 +1,19 @@
 // The record of how a case has changed, and who changed it.
-import ./investigation { Case, Search, Status, changed_parties, Party }
+import ./investigation { Case, Party, Responsibility, Search, Status, changed_parties }
 import ./journey { Evidence }
 import ./names { Note }
 
 // Where a depot stands in a case. It has no `evidence` once a direct scan has cleared it.
-pub data Standing { depot: Text, evidence: Evidence?, search: Search }
+pub data Standing {
+  depot: Text,
+  evidence: Evidence?,
+  search: Search,
+  responsibility: Responsibility,
+}
 
 pub fn standing_of(party: Party) -> Standing {
-  Standing { depot: party.depot, evidence: party.evidence, search: party.search }
+  Party { depot, evidence, search, responsibility, .. } = party
+  Standing { depot, evidence, search, responsibility }
 }
 
 // Whoever made a change, by name, and what they said about it.

@@ -9,11 +9,17 @@ pub type Status = searching | found | lost
 // A search is `withdrawn` once there's no reason to make it.
 pub type Search = open | not_found | found | withdrawn | overridden
 
+// `upheld` and `dismissed` are a supervisor's rulings on a contest.
+pub type Responsibility = unanswered | accepted | contested | upheld | dismissed
+
+pub type Ruling = upheld | dismissed
+
 // A depot's part in a case.
 pub data Party {
   depot: Text,
   evidence: Evidence? = none,  // the best that puts the parcel there, or none once it's outweighed
   search: Search = :withdrawn,
+  responsibility: Responsibility = :unanswered,
   covered_until: Moment,  // A search that has ended deals with the leads up to this time.
 }
 
@@ -40,7 +46,14 @@ fn Party.follow(edit self, leads: [Lead]) {
     return
   }
 
-  @evidence = if own.any(lead => lead.evidence is :direct) { :direct } else { :assumed }
+  evidence: Evidence = if own.any(lead => lead.evidence is :direct) { :direct } else { :assumed }
+
+  // A ruling that was made without this direct scan has to be made again.
+  if @responsibility is :upheld and evidence is :direct and @evidence != some(:direct) {
+    @responsibility = :contested
+  }
+
+  @evidence = evidence
 
   // A depot can't have found a parcel that only got there after it looked.
   if @search is :withdrawn or latest.at > @covered_until { @search = :open }
@@ -193,3 +206,41 @@ pub fn Case.override_searches(edit self, now: Moment) {
 
   @status = :lost
 }
+
+// This also gives up a contest that hasn't been ruled on.
+pub fn Case.accept_responsibility(edit self, depot: Str) {
+  @refuse_if_closed()
+  edit party = @parties[@position_of(depot)]
+  if party.responsibility is not :unanswered | :contested { fail party.already_answered() }
+  party.responsibility = :accepted
+}
+
+pub fn Case.contest_responsibility(edit self, depot: Str) {
+  @refuse_if_closed()
+  edit party = @parties[@position_of(depot)]
+  if party.responsibility is not :unanswered { fail party.already_answered() }
+  party.responsibility = :contested
+}
+
+fn Party.already_answered(self) -> error.Error {
+  error.conflict(
+    "your depot has answered, and its answer stands as {@responsibility}",
+    code: "answered",
+  )
+}
+
+// A ruling can be changed for as long as the case is open.
+pub fn Case.rule_on_contest(edit self, depot: Str, ruling: Ruling) {
+  @refuse_if_closed()
+  edit party = @parties[@position_of(depot)]
+  if not party.responsibility.has_contested() {
+    fail error.conflict("that depot has no contest", code: "no_contest")
+  }
+
+  party.responsibility = match ruling {
+    :upheld => :upheld
+    :dismissed => :dismissed
+  }
+}
+
+pub fn Responsibility.has_contested(self) -> Bool { self is :contested | :upheld | :dismissed }

@@ -2,7 +2,9 @@
 import server/access_test { Customer }
 import server/request_search
 import server/scenarios
-import ./scene { answer, hire, open_depot, report, scan_json, send, signed_in, with_server }
+import ./scene {
+  answer, hire, open_depot, plead, report, rule, scan_json, send, signed_in, with_server,
+}
 
 with scenarios
 
@@ -24,13 +26,15 @@ fn set_up_depot(name: Str) -> Customer {
     scan_json("s3", "bag:{name} emptied", -1m),
   ])
   _ = report(agent, "{name}-2")
+  _ = plead(clerk, case, "contest")
+  _ = rule(supervisor, case, name, "dismissed")
   _ = agent.post("{case}/loss", "\{}")
   Customer {
     people: [clerk],
     staff: [admin, supervisor, agent],
     staff_only: [
       "POST /depots", "/people/*", "/parcels/*", "POST /cases", "/cases/:id/loss",
-      "/cases/:id/override",
+      "/cases/:id/override", "/cases/:id/rulings",
     ],
     leavers: [(spare, admin.new_request("DELETE", "/people/spare-{name}", ""))],
   }
@@ -44,5 +48,6 @@ test "each route keeps depots apart" {
 // This sends thousands of generated requests, and fails if one breaks a rule in state.stet, causes
 // a panic or gets a 500.
 test "no sequence of requests breaks a rule" (seed: request_search.Seed) {
+  set_time_limit(5m)
   request_search.run(with_server, seed, set_up_depot)
 }

@@ -103,3 +103,15 @@ pub fn settled(client: TestClient, case: Str) -> Reply {
   expect becomes_true(2m, () => client.get(case).json_at("retracing") == "false")
   client.get(case)
 }
+
+pub fn plead(clerk: TestClient, case: Str, stance: Str) -> Reply {
+  clerk.post(
+    "{case}/responsibility",
+    json.object().put("answer", stance).put("note", "See our log").finish(),
+  )
+}
+
+pub fn rule(supervisor: TestClient, case: Str, depot: Str, ruling: Str) -> Reply {
+  body = json.object().put("depot", depot).put("ruling", ruling).put("note", "I've read the log")
+  supervisor.post("{case}/rulings", body.finish())
+}

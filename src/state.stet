@@ -122,7 +122,7 @@ pub State is saved_state.Stored {
         not changed_parties(old_case, case).any(((was, party)) => is_supervisors_word(was, party))
       })
 
-    tx.guard_rule("only a supervisor overrides a search", supervised)
+    tx.guard_rule("only a supervisor overrides a search or rules on a contest", supervised)
 
     caught_up = cases.all_changes(before.cases, (id, old_case, case) => {
       case?.status is not some(:lost) or case?.status == old_case?.status or not stale.has(id)
@@ -134,9 +134,15 @@ pub State is saved_state.Stored {
 
 // Whether a change to a party is one that only its depot may make.
 fn is_depots_word(was: Party?, party: Party) -> Bool {
-  party.search is :found | :not_found and was?.search != some(party.search)
+  answers_search = party.search is :found | :not_found and was?.search != some(party.search)
+  earlier = was?.responsibility else :unanswered
+  keeps_contest = earlier.has_contested() and party.responsibility.has_contested()
+  answers_search or (party.responsibility != earlier and not keeps_contest)
 }
 
 fn is_supervisors_word(was: Party?, party: Party) -> Bool {
-  party.search is :overridden and was?.search != some(party.search)
+  overrides = party.search is :overridden and was?.search != some(party.search)
+  rules = party.responsibility is :upheld | :dismissed
+    and was?.responsibility != some(party.responsibility)
+  overrides or rules
 }

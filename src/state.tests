@@ -115,3 +115,22 @@ test "a case is decided on all of the scans so far" {
   before.stale.put("case", Moment.epoch())
   expect not is_allowed(before, "supervisor", override)
 }
+
+test "only a depot accepts or contests, and only a supervisor rules" {
+  person = each("supervisor", "agent", "clerk A", "clerk B", "")
+  var state = with_case(new_case("P1"))
+  accept =
+    is_allowed(state, person, next => edit_case(edit next, it => it.accept_responsibility("A")))
+  contest =
+    is_allowed(state, person, next => edit_case(edit next, it => it.contest_responsibility("A")))
+  expect accept == (person == "clerk A") and contest == accept
+
+  edit_case(edit state, it => it.contest_responsibility("A"))
+  rule = is_allowed(
+    state,
+    person,
+    next => edit_case(edit next, it => it.rule_on_contest("A", :dismissed)),
+  )
+  expect rule == (person == "supervisor")
+  expect not is_allowed(state, "supervisor", next => next.cases.put("case", new_case("P1")))
+}
