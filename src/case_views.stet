@@ -2,6 +2,7 @@
 import format
 import json { Json }
 import ./casework
+import ./compensation { Money, Share }
 import ./history { Entry, Standing, standing_of }
 import ./investigation { Case, Search, Status }
 import ./state { State }
@@ -25,11 +26,14 @@ pub fn summary_of(id: Str, case: Case) -> Summary {
   }
 }
 
+data CompensationView { amount: Money, shares: List<Share> }
+
 // `retracing` is true for the moment between new scans and their effect on the case.
 pub data CaseView is Json {
   summary: format.Flat<Summary>,
   retracing: Bool,
   depots: List<Standing>,
+  compensation: CompensationView?,
   timeline: Timeline,
 }
 
@@ -39,6 +43,10 @@ pub fn view_of(state: State, id: Str) -> CaseView {
     summary: format.Flat(summary_of(id, case)),
     retracing: state.stale.has(id),
     depots: case.parties.map(standing_of),
+    compensation: case.compensation.map(it => CompensationView {
+      amount: it.amount,
+      shares: it.shares,
+    }),
     timeline: timeline_of(casework.journey_of(state, id)),
   }
 }

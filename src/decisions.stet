@@ -7,6 +7,7 @@ import server/verbs { Verbs }
 import ./access
 import ./case_views { view_of }
 import ./casework
+import ./compensation { Amount }
 import ./investigation { Case, Ruling }
 import ./names { Code, Note }
 import ./people { Duty }
@@ -16,6 +17,7 @@ pub fn add_routes(edit router: http.Router<Text>) {
   router.write("POST /cases/:id/loss", declare_loss)
   router.write("POST /cases/:id/override", override_searches)
   router.write("POST /cases/:id/rulings", rule_on_contest)
+  router.write("POST /cases/:id/compensation", approve_compensation)
 }
 
 // Catches the case up first, so that no decision gets ahead of a scan that was acknowledged.
@@ -67,5 +69,18 @@ fn rule_on_contest(caller: SignedIn<Text>, request: Request, id: Str, sent: NewR
       sent.note,
       case => case.rule_on_contest(sent.depot, sent.ruling),
     )
+  })
+}
+
+data Approval is Json { amount: Amount, note: Note? }
+
+fn approve_compensation(
+  caller: SignedIn<Text>,
+  request: Request,
+  id: Str,
+  sent: Approval,
+) -> Response {
+  database.write(request, caller, (state, tx) => {
+    decide(edit state, edit tx, :supervise, id, sent.note, case => case.pay(sent.amount))
   })
 }

@@ -1,6 +1,8 @@
 import tasks
 import server/scenarios { wait }
-import ./scene { answer, depots, parcels, report, scan, settled, with_team }
+import ./scene {
+  Team, answer, approve, depots, parcels, plead, report, rule, scan, settled, with_team,
+}
 
 with scenarios
 
@@ -64,5 +66,84 @@ test "a loss doesn't get ahead of a scan that was acknowledged" {
     })
 
     expect refused.text_at("error") == "search_open"
+  })
+}
+
+fn lost_case(team: Team) -> Text {
+  team.ship()
+  case = report(team.agent, "P1")
+  expect team.supervisor.post("{case}/override", reason).status() == 200
+  case
+}
+
+test "a supervisor approves compensation, and then nothing about the case changes" {
+  with_team(team => {
+    case = lost_case(team)
+    expect approve(team.supervisor, report(team.agent, "P2"), "100").text_at("error") == "not_lost"
+    for person in [team.agent, team.a] { expect approve(person, case, "100").status() == 403 }
+    for amount in ["0", "-1", "1.001", "1000000000.01"] {
+      expect approve(team.supervisor, case, amount).status() == 400
+    }
+
+    paid = approve(team.supervisor, case, "100")
+    expect paid.text_at("status") == "paid" and paid.text_at("timeline.trail_ended.depot") == "B"
+    expect paid.json_at("compensation")
+      == `{"amount":100.00,"shares":[{"depot":"A","amount":66.67},{"depot":"B","amount":33.33}]}`
+
+    scan(team.c, "truck:T1 seen", -1h)
+    scan(team.c, "parcel:P1 seen", 0s)
+    expect approve(team.supervisor, case, "100").text_at("error") == "closed"
+    expect plead(team.a, case, "contest").text_at("error") == "closed"
+    expect answer(team.a, case, "found").text_at("error") == "closed"
+    expect team.agent.post("/cases", `{"parcel":"P1","description":"Again"}`).status() == 409
+    expect settled(team.a, case).body == paid.body
+  })
+}
+
+test "a depot isn't charged while its contest is unheard or upheld" {
+  with_team(team => {
+    case = lost_case(team)
+    for clerk in [team.a, team.b] { _ = plead(clerk, case, "contest") }
+    _ = rule(team.supervisor, case, "A", "upheld")
+    expect approve(team.supervisor, case, "9.99").text_at("error") == "contested"
+    _ = rule(team.supervisor, case, "B", "upheld")
+    expect approve(team.supervisor, case, "9.99").text_at("error") == "nobody_liable"
+    _ = rule(team.supervisor, case, "B", "dismissed")
+    shares = approve(team.supervisor, case, "9.99").json_at("compensation.shares")
+    expect shares == `[{"depot":"B","amount":9.99}]`
+  })
+}
+
+test "a depot that a direct scan has cleared pays nothing" {
+  with_team(team => {
+    case = lost_case(team)
+    _ = plead(team.b, case, "contest")
+    scan(team.a, "parcel:P1 seen", -1h)
+    shares = approve(team.supervisor, case, "5").json_at("compensation.shares")
+    expect shares == `[{"depot":"A","amount":5.00}]`
+  })
+}
+
+test "of two approvals and a finding at the same time, just one succeeds" {
+  with_team(team => {
+    case = lost_case(team)
+    replies = simulate(only: [], () => tasks.map_index(3, i => {
+      if i == 2 { answer(team.b, case, "found") } else { approve(team.supervisor, case, "{i + 1}") }
+    }))
+
+    winners = replies.filter(reply => reply.status() == 200)
+    expect winners.size == 1 and replies.count(reply => reply.status() == 409) == 2
+    expect settled(team.agent, case).body == winners[0].body
+  })
+}
+
+test "whatever fails, an approval that's sent again pays once" {
+  with_team(team => {
+    case = lost_case(team)
+    supervisor = team.supervisor.with_header("idempotency-key", "k")
+    first = simulate(() => approve(supervisor, case, "30"))
+    if first.end is :status(200) { expect team.agent.get(case).text_at("status") == "paid" }
+    expect approve(supervisor, case, "30").json_at("compensation.amount") == "30.00"
+    expect team.agent.get("{case}/history").int_at("items.size") == 3
   })
 }

@@ -1,10 +1,11 @@
 // A case about one missing parcel, and the ways in which it can change.
 import error
 import server/store
+import ./compensation { Amount, Compensation, Stake }
 import ./journey { Evidence, Lead }
 import ./names { Code, Note }
 
-pub type Status = searching | found | lost
+pub type Status = searching | found | lost | paid
 
 // A search is `withdrawn` once there's no reason to make it.
 pub type Search = open | not_found | found | withdrawn | overridden
@@ -71,7 +72,9 @@ pub type Case {
   pub readonly opened_at: Moment,
   pub readonly status: Status = :searching,
   pub readonly parties: List<Party> = [],  // in the order that the trail reached them
+  pub readonly compensation: Compensation? = none,
 }
+  claim (@compensation is not none) == (@status is :paid)
   claim @status is :searching or every party in @parties { party.search is not :open }
 
 pub Case is store.Row
@@ -126,7 +129,7 @@ pub fn Case.follow(edit self, leads: [Lead]) {
 
 pub fn Case.party(self, depot: Str) -> Party? { @parties.first_where(it => it.depot == depot) }
 
-pub fn Case.is_closed(self) -> Bool { @status is :found }
+pub fn Case.is_closed(self) -> Bool { @status is :found | :paid }
 
 fn Case.refuse_if_closed(self) {
   if @is_closed() {
@@ -162,6 +165,8 @@ pub fn Case.notice_sighting(edit self, at: Moment) {
 }
 
 fn Case.close_as_found(edit self) {
+  require not @is_closed()
+
   @status = :found
   for edit party in @parties {
     if party.search is :open { party.search = :withdrawn }
@@ -244,3 +249,58 @@ pub fn Case.rule_on_contest(edit self, depot: Str, ruling: Ruling) {
 }
 
 pub fn Responsibility.has_contested(self) -> Bool { self is :contested | :upheld | :dismissed }
+
+// A direct scan counts for twice as much as an assumption. Staying silent doesn't excuse a depot.
+fn Party.stake(self) -> Stake? {
+  evidence = try @evidence
+  if @responsibility is :upheld { return none }
+  Stake { depot: @depot, weight: if evidence is :direct { 2 } else { 1 } }
+}
+
+spec fn Party.is_liable(self) -> Bool {
+  @evidence is not none and @responsibility is :unanswered | :accepted | :dismissed
+}
+
+pub fn Case.pay(edit self, amount: Amount) {
+  claim succeeds
+    == (old @status is :lost
+      and (every party in old @parties {
+        party.evidence is none or party.responsibility is not :contested
+      })
+      and any party in old @parties { party.is_liable() })
+  claim if fails { self == old self }
+
+  // Every depot that's liable has a share, and no other does.
+  claim if succeeds {
+    @compensation is some(paid)
+      and paid.amount == amount
+      and (every share in paid.shares {
+        any party in @parties { party.depot == share.depot and party.is_liable() }
+      })
+      and every party in @parties {
+        if party.is_liable() {
+          any share in paid.shares { share.depot == party.depot }
+        }
+      }
+  }
+
+  @refuse_if_closed()
+  if @status is not :lost {
+    fail error.conflict("the parcel isn't declared lost", code: "not_lost")
+  }
+
+  if @parties.any(party => party.evidence is not none and party.responsibility is :contested) {
+    fail error.conflict("a depot's contest needs a ruling first", code: "contested")
+  }
+
+  stakes = @parties.filter_map(party => party.stake())
+  if stakes.is_empty() {
+    fail error.conflict(
+      "every contest is upheld, so no depot is left to pay",
+      code: "nobody_liable",
+    )
+  }
+
+  @compensation = Compensation.split(amount, stakes)
+  @status = :paid
+}

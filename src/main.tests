@@ -3,38 +3,44 @@ import server/access_test { Customer }
 import server/request_search
 import server/scenarios
 import ./scene {
-  answer, hire, open_depot, plead, report, rule, scan_json, send, signed_in, with_server,
+  answer, approve, hire, open_depot, plead, report, rule, scan_json, send, signed_in, with_server,
 }
 
 with scenarios
 
-// Depots are what this server keeps apart, so each customer is a depot.
+// Depots are what this server keeps apart, so each customer is a depot. One of its cases is paid,
+// one is lost and one is still being searched.
 fn set_up_depot(name: Str) -> Customer {
   admin = signed_in("root")
   clerk = open_depot(admin, name)
   spare = hire(admin, "spare-{name}", "clerk", name)
-  _ = send(clerk, [scan_json("s1", "parcel:{name} loaded bag:{name}", -1h)])
-  (agent, supervisor) =
-    (hire(admin, "agent-{name}", "agent"), hire(admin, "boss-{name}", "supervisor"))
-  _ = agent.get("/parcels/{name}/journey")
-  case = report(agent, name)
-  _ = clerk.get(case)
-  _ = answer(clerk, case, "not_found")
-  _ = send(clerk, [
-    scan_json("s2", "parcel:{name}-2 loaded bag:{name}", -1h),
-    scan_json("s4", "parcel:{name}-2 delivered", -30m),
-    scan_json("s3", "bag:{name} emptied", -1m),
-  ])
-  _ = report(agent, "{name}-2")
-  _ = plead(clerk, case, "contest")
-  _ = rule(supervisor, case, name, "dismissed")
-  _ = agent.post("{case}/loss", "\{}")
+  agent = hire(admin, "agent-{name}", "agent")
+  supervisor = hire(admin, "boss-{name}", "supervisor")
+
+  packed = List.filled_by(4, i => scan_json("s{i}", "parcel:{name}-{i} loaded bag:{name}", -1h))
+  _ = send(
+    clerk,
+    packed + [
+      scan_json("emptied", "bag:{name} emptied", -30m),
+      scan_json("delivered", "parcel:{name}-2 delivered", -20m),
+    ],
+  )
+  _ = agent.get("/parcels/{name}-0/journey")
+  cases = List.filled_by(3, i => report(agent, "{name}-{i}"))
+
+  _ = plead(clerk, cases[0], "contest")
+  _ = rule(supervisor, cases[0], name, "dismissed")
+  _ = supervisor.post("{cases[0]}/override", `{"note":"No time"}`)
+  _ = approve(supervisor, cases[0], "12.50")
+  _ = answer(clerk, cases[1], "not_found")
+  _ = agent.post("{cases[1]}/loss", "\{}")
+
   Customer {
     people: [clerk],
     staff: [admin, supervisor, agent],
     staff_only: [
       "POST /depots", "/people/*", "/parcels/*", "POST /cases", "/cases/:id/loss",
-      "/cases/:id/override", "/cases/:id/rulings",
+      "/cases/:id/override", "/cases/:id/rulings", "/cases/:id/compensation",
     ],
     leavers: [(spare, admin.new_request("DELETE", "/people/spare-{name}", ""))],
   }

@@ -115,3 +115,7 @@ pub fn rule(supervisor: TestClient, case: Str, depot: Str, ruling: Str) -> Reply
   body = json.object().put("depot", depot).put("ruling", ruling).put("note", "I've read the log")
   supervisor.post("{case}/rulings", body.finish())
 }
+
+pub fn approve(supervisor: TestClient, case: Str, amount: Str) -> Reply {
+  supervisor.post("{case}/compensation", "\{\"amount\":{amount}}")
+}

@@ -76,7 +76,7 @@ pub State is saved_state.Stored {
   // saved.
   fn rules(before: State, after: State, edit tx: Tx) {
     // A new table won't compile until it's listed here.
-    State { depots, roles, scans, cases, journeys: _, history, stale } = after
+    State { depots, roles, scans, cases, journeys, history, stale } = after
 
     tx.guard_rule("a depot is never changed", depots.all_old_rows(before.depots, _ => false))
 
@@ -125,10 +125,25 @@ pub State is saved_state.Stored {
     tx.guard_rule("only a supervisor overrides a search or rules on a contest", supervised)
 
     caught_up = cases.all_changes(before.cases, (id, old_case, case) => {
-      case?.status is not some(:lost) or case?.status == old_case?.status or not stale.has(id)
+      case?.status is not some(:lost | :paid)
+        or case?.status == old_case?.status
+        or not stale.has(id)
     })
 
     tx.guard_rule("a case is decided on all of the scans so far", caught_up)
+
+    approved = cases.all_changes(before.cases, (_, old_case, case) => {
+      case?.status is not some(:paid)
+        or (role == some(:supervisor) and old_case?.status is some(:lost))
+    })
+
+    tx.guard_rule("only a supervisor pays, and only for a parcel that's declared lost", approved)
+
+    timeline_is_kept = journeys.all_changes(before.journeys, (id, _, _) => {
+      before.cases.get(id)?.status is not some(:paid)
+    })
+
+    tx.guard_rule("the timeline that a payment was approved on never changes", timeline_is_kept)
   }
 }
 

@@ -134,3 +134,29 @@ test "only a depot accepts or contests, and only a supervisor rules" {
   expect rule == (person == "supervisor")
   expect not is_allowed(state, "supervisor", next => next.cases.put("case", new_case("P1")))
 }
+
+fn pay(edit state: State) { edit_case(edit state, it => it.pay(10.00)) }
+
+test "only a supervisor pays, and only for a parcel that's declared lost" {
+  var state = with_case(new_case("P1"))
+  expect not is_allowed(state, "supervisor", next => {
+    override(edit next)
+    pay(edit next)
+  })
+
+  override(edit state)
+  person = each("supervisor", "agent", "clerk A", "admin", "")
+  expect is_allowed(state, person, pay) == (person == "supervisor")
+
+  state.stale.put("case", Moment.epoch())
+  expect not is_allowed(state, "supervisor", pay)
+}
+
+test "the timeline that a payment was approved on never changes" {
+  var state = with_case(new_case("P1"))
+  traced = Journey { legs: [journey.Leg { sighting: sighting("A"), stays: [], assumed: [] }] }
+  override(edit state)
+  expect is_allowed(state, "", next => next.journeys.put("case", traced))
+  pay(edit state)
+  expect not is_allowed(state, "", next => next.journeys.put("case", traced))
+}
