@@ -1,9 +1,9 @@
+import random
 import server/scenarios { wait }
+import ./sample { hour, log_of, random_scan, scan_of, unit }
 import ./scene { answer, depots, report, scan, scan_json, send, settled, with_team }
 
-with scenarios
-
-test "searches follow the scans that come after a case is opened" {
+test "searches follow the scans that come after a case is opened" with scenarios {
   with_team(team => {
     team.ship()
     case = report(team.agent, "P1")
@@ -24,7 +24,8 @@ test "searches follow the scans that come after a case is opened" {
   })
 }
 
-test "a depot searches again only if the parcel may have strayed there since it looked" {
+test "a depot searches again only if the parcel may have strayed there since it looked"
+    with scenarios {
   with_team(team => {
     team.ship()
     scan(team.b, "truck:T1 seen", 4m)  // This scanner's clock is fast.
@@ -39,7 +40,7 @@ test "a depot searches again only if the parcel may have strayed there since it 
   })
 }
 
-test "a parcel that's scanned after it was reported is found" {
+test "a parcel that's scanned after it was reported is found" with scenarios {
   with_team(team => {
     team.ship()
     (case, other) = (report(team.agent, "P1"), report(team.agent, "P2"))
@@ -52,7 +53,7 @@ test "a parcel that's scanned after it was reported is found" {
   })
 }
 
-test "whatever fails, an acknowledged scan leads to its search" {
+test "whatever fails, an acknowledged scan leads to its search" with scenarios {
   with_team(team => {
     team.ship()
     case = report(team.agent, "P1")
@@ -66,4 +67,32 @@ test "whatever fails, an acknowledged scan leads to its search" {
     if reply.end is not :status(200) { expect send(team.c, [late]).status() == 200 }
     expect depots(settled(team.agent, case), "search") == "A open, B open, C open"
   })
+}
+
+test "a case that isn't marked stale has missed no scan" (seed: u32) {
+  var rng = random.new(seed), tx = saved_state.fake_tx("", hour(99))
+  var state = State {
+    scans: log_of([
+      "0 D0 parcel:P loaded bag:B",
+      "1 D0 bag:B loaded cage:C",
+      "2 D0 cage:C loaded truck:T",
+    ]),
+  }
+
+  trace_now = journey.trace(state.scans, unit("parcel:P")) else panic("it was scanned")
+  state.cases.put("case", Case("P", "A box", tx.now, trace_now.leads()))
+  state.journeys.put("case", trace_now)
+
+  for batch in 0..12 {
+    scans =
+      List.filled_by(1 + rng.below(3), i => scan_of(random_scan(edit rng), "late-{batch}-{i}"))
+    for late in scans { expect state.scans.record(late) == :added }
+    notice_scans(edit state, edit tx, scans)
+    if state.stale.has("case") { retrace(edit state, edit tx, "case") }
+
+    traced = journey.trace(state.scans, unit("parcel:P")) else panic("it was scanned")
+    expect journey_of(state, "case") == traced
+    searching = case_of(state, "case").parties.filter(it => it.search is :open).map(it => it.depot)
+    expect searching.sorted() == Set.of(traced.leads().map(it => it.depot)).keys().sorted()
+  }
 }

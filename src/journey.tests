@@ -1,5 +1,5 @@
 import random
-import ./sample { hour, log_of, unit }
+import ./sample { hour, log_of, random_scan, unit }
 
 fn journey_of(lines: [Str]) -> Journey {
   trace(log_of(lines), unit("parcel:P")) else panic("the parcel was scanned")
@@ -140,33 +140,6 @@ fn World.after(self, now: [Scan]) -> World {
   }
 
   next
-}
-
-// There are few hours and units, so that scans often tie and contradict each other.
-fn random_scan(edit rng: random.Rng) -> Text {
-  events: List<Text> = [
-    "parcel:P loaded bag:B",
-    "parcel:P loaded bag:B",
-    "parcel:P loaded truck:T",
-    "parcel:P seen",
-    "parcel:Q loaded bag:B",
-    "parcel:Q loaded cage:C",
-    "parcel:Q loaded truck:T",
-    "bag:B loaded cage:C",
-    "bag:B loaded cage:C",
-    "bag:B loaded cage:D",
-    "bag:B seen",
-    "bag:B emptied",
-    "cage:C loaded truck:T",
-    "cage:D loaded truck:T",
-    "cage:C seen",
-    "cage:C emptied",
-    "truck:T seen",
-    "truck:T seen",
-    "truck:T emptied",
-  ]
-
-  "{rng.below(12)} D{rng.below(3)} {events[rng.below(events.size)]}"
 }
 
 fn compare_with_model(log: ScanLog) {

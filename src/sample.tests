@@ -1,4 +1,5 @@
 // Helpers that write scans in a few words.
+import random
 import ./scan { Action, Scan, Unit }
 import ./scan_log { ScanLog }
 
@@ -6,23 +7,50 @@ pub fn hour(n: Int) -> Moment { Moment.epoch() + 1h * n }
 
 pub fn unit(text: Str) -> Unit { Unit.read(text) else panic("that isn't a unit") }
 
-// Each line is an hour, a depot and what happened there, as in "3 A bag:B loaded cage:C".
-pub fn log_of(lines: [Str]) -> ScanLog {
-  var log = ScanLog()
-  for i, line in lines {
-    words = line.words().list()
-    action: Action = match words[3] {
-      "seen" => :seen
-      "loaded" => :loaded(unit(words[4]))
-      "emptied" => :emptied
-      "delivered" => :delivered
-      else => panic("that isn't an action")
-    }
-
-    at = hour(words[0].to_int() else panic("that isn't an hour"))
-    scan = Scan { depot: words[1], reference: "s{i}", unit: unit(words[2]), action, at }
-    expect log.record(scan) == :added
+// A line is an hour, a depot and what happened there, as in "3 A bag:B loaded cage:C".
+pub fn scan_of(line: Str, reference: Str) -> Scan {
+  words = line.words().list()
+  action: Action = match words[3] {
+    "seen" => :seen
+    "loaded" => :loaded(unit(words[4]))
+    "emptied" => :emptied
+    "delivered" => :delivered
+    else => panic("that isn't an action")
   }
 
+  at = hour(words[0].to_int() else panic("that isn't an hour"))
+  Scan { depot: words[1], reference, unit: unit(words[2]), action, at }
+}
+
+pub fn log_of(lines: [Str]) -> ScanLog {
+  var log = ScanLog()
+  for i, line in lines { expect log.record(scan_of(line, "s{i}")) == :added }
   log
+}
+
+// There are few hours and units, so that scans often tie and contradict each other.
+pub fn random_scan(edit rng: random.Rng) -> Text {
+  events: List<Text> = [
+    "parcel:P loaded bag:B",
+    "parcel:P loaded bag:B",
+    "parcel:P loaded truck:T",
+    "parcel:P seen",
+    "parcel:Q loaded bag:B",
+    "parcel:Q loaded cage:C",
+    "parcel:Q loaded truck:T",
+    "bag:B loaded cage:C",
+    "bag:B loaded cage:C",
+    "bag:B loaded cage:D",
+    "bag:B seen",
+    "bag:B emptied",
+    "cage:C loaded truck:T",
+    "cage:D loaded truck:T",
+    "cage:C seen",
+    "cage:C emptied",
+    "truck:T seen",
+    "truck:T seen",
+    "truck:T emptied",
+  ]
+
+  "{rng.below(12)} D{rng.below(3)} {events[rng.below(events.size)]}"
 }
