@@ -1,17 +1,114 @@
-// A short check of the built server, with real sockets and files. It runs in an empty folder, with
-// the program's path in PROGRAM and its address in URL.
+// Runs the built server at size: a truck with 10,000 parcels goes missing, and 300 of them are
+// reported. It runs in an empty folder, with the program's path in PROGRAM and its address in URL.
 import exec
+import json
 import settings
+import tasks
+import web
+
+const batches = 10
+const batch_size = 1_000
+const reported = 300
+const password = "a long password"
 
 // Starts the server, and waits until it says that it's ready.
 fn start() -> exec.Child {
   program = settings.program("PROGRAM") else panic("PROGRAM isn't set")
-  options = exec.Start { output: :pipe, error: :inherit, overrides: exec.any_environment() }
+  options = exec.Start {
+    output: :pipe,
+    error: :inherit,
+    overrides: exec.any_environment(),
+    settings: [
+      exec.EnvVar { name: "ADMIN_NAME", value: "root" },
+      exec.EnvVar { name: "ADMIN_PASSWORD", value: "a long password" },
+    ],
+  }
+
   :started(server) = exec.start(program, options) else panic("the server didn't start")
   if Exec.stream(server, :output)?.next() is none { panic("the server didn't start") }
   server
 }
 
+fn log_in(name: Str) -> web.Client {
+  url = settings.url("URL") else panic("URL isn't set")
+  login = json.object().put("name", name).put("password", password).finish()
+  reply = web.Client { site: web.site(url) }.post_json<json.Tree>("/login", login)
+  web.Client { site: web.site(url), auth: web.bearer_from_secret(reply.at("token").text(), url) }
+}
+
+fn hire(admin: web.Client, name: Str, role: Str, depot: Str? = none) -> web.Client {
+  var person = json.object().put("name", name).put("password", password).put("role", role)
+  if depot is some(code) {
+    _ = admin.post_json<json.Tree>(
+      "/depots",
+      json.object().put("code", code).put("name", code).finish(),
+    )
+    person = person.put("depot", code)
+  }
+
+  _ = admin.post_json<json.Tree>("/people", person.finish())
+  log_in(name)
+}
+
+// A code of the greatest length.
+fn code(n: Int) -> Text { n.zero_pad(64) }
+
+data Scan is json.Json { reference: Text, unit: Text, action: Text, into: Text? = none, at: Moment }
+
+fn send(clerk: web.Client, scans: List<Scan>) {
+  reply = clerk.post_json<json.Tree>("/scans", json.object().put("scans", scans).finish())
+  if reply.at("added").int() != scans.size { panic("a scan wasn't added") }
+}
+
 fn main() {
-  if exec.stop(start(), :term, 10s) is not :exited(0) { panic("the server didn't stop cleanly") }
+  var server = start()
+  admin = log_in("root")
+  (leeds, york) = (hire(admin, "lee", "clerk", "LDS"), hire(admin, "yan", "clerk", "YRK"))
+  supervisor = hire(admin, "sue", "supervisor")
+
+  (truck, began) = ("truck:{code(0)}", Clock.now() - 5h)
+  for batch in 0..batches {
+    send(leeds, List.filled_by(batch_size, i => {
+      n = batch * batch_size + i
+      Scan {
+        reference: code(n),
+        unit: "parcel:{code(n)}",
+        action: "loaded",
+        into: truck,
+        at: began + 1ms * n,
+      }
+    }))
+  }
+
+  var ids = List<Text>()
+  for n in 0..reported {
+    new = json.object().put("parcel", code(n)).put("description", "x".repeat(4_000)).finish()
+    ids.push(supervisor.post_json<json.Tree>("/cases", new).at("id").text())
+  }
+
+  // This scan gives every case a new search, even though the server dies before it has traced them.
+  send(york, [Scan { reference: "gate", unit: truck, action: "seen", at: began + 1h }])
+  _ = exec.stop(server, :kill, 0s)
+  server = start()
+  deadline = Clock.monotonic() + 2m
+  for id in ids {
+    while supervisor.get_json<json.Tree>("/cases/{id}").at("retracing").bool() {
+      if Clock.monotonic() > deadline { panic("the cases didn't catch up") }
+      _ = tasks.sleep(50ms)
+    }
+
+    _ = york.post_json<json.Tree>("/cases/{id}/search", `{"result":"not_found"}`)
+  }
+
+  links = supervisor.get_json<json.Tree>("/cases/{ids[0]}/links?limit=200")
+  if links.at("items").items().count() != 200 { panic("the cases aren't linked") }
+
+  _ = supervisor.post_json<json.Tree>("/cases/{ids[0]}/override", `{"note":"The truck was stolen"}`)
+  paid = supervisor.post_json<json.Tree>("/cases/{ids[0]}/compensation", `{"amount":1000000000}`)
+  shares = paid.at("compensation").at("shares").json()
+  if shares != `[{"depot":"LDS","amount":666666666.67},{"depot":"YRK","amount":333333333.33}]` {
+    panic("the shares are wrong")
+  }
+
+  if exec.stop(server, :term, 10s) is not :exited(0) { panic("the server didn't stop cleanly") }
 }
