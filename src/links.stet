@@ -15,30 +15,38 @@ pub fn add_routes(edit router: http.Router<Text>) {
   router.read("GET /cases/:id/links", list_links)
 }
 
-fn is_shared(a: Stay, b: Stay) -> Bool {
-  a.container == b.container and max(a.from, b.from) < min(a.until, b.until)
+// One parcel's stays in each container. Those in one container are in order, and don't overlap.
+type StaysByContainer = Map<Text, List<Stay>>
+
+fn by_container(stays: [Stay]) -> StaysByContainer {
+  var grouped = StaysByContainer()
+  for stay in stays { grouped.get_or_insert("{stay.container}", []).push(stay) }
+  grouped
 }
 
-// Returns the containers that this case shares with each other one, by that one's id.
-fn shared_containers(state: State, id: Str) -> Map<Text, List<Text>> {
-  var shared = Map<Text, List<Text>>()
-  for stay in journey_of(state, id).stays() {
-    container = "{stay.container}"
-
-    // No stay is longer than an assumption lasts, so one that ends later began after this one.
-    ending = state.journeys
-      .all_by(it => it.held_by)
-      .after((container, stay.from))
-      .before((container, stay.until + journey.longest_assumption))
-
-    for row in ending {
-      if row.key() != id and row.read(it => it.stays().any(other => is_shared(stay, other))) {
-        shared.get_or_insert(row.key(), []).push_unique(container)
-      }
-    }
+// Returns, in order, the ids of the cases that were in one of these containers at about that time.
+fn nearby_cases(state: State, own: StaysByContainer) -> List<Text> {
+  var ids = Set<Text>()
+  for container, stays in own {
+    // No stay outlasts an assumption, so one that ends any later began after these.
+    latest_end = stays[stays.size - 1].until + journey.longest_assumption
+    ending = state.journeys.all_by(it => it.held_by).after((container, stays[0].from))
+    ids.extend(ending.before((container, latest_end)).keys())
   }
 
-  shared
+  ids.keys().sorted()
+}
+
+fn shared_containers(own: StaysByContainer, others: [Stay]) -> List<Text> {
+  var shared = Set<Text>()
+  for other in others {
+    container = "{other.container}"
+    stays = own.get(container) else continue
+    first_not_over = stays.get(stays.partition_point(stay => stay.until <= other.from))
+    if first_not_over is some(stay) and stay.from < other.until { shared.add(container) }
+  }
+
+  shared.keys()
 }
 
 data Link is Json { case: format.Flat<Summary>, shared: List<Text> }
@@ -47,14 +55,15 @@ data Link is Json { case: format.Flat<Summary>, shared: List<Text> }
 fn list_links(caller: SignedIn<Text>, request: Request, id: Str, wanted: Wanted) -> Listing<Link> {
   database.read(request, state => {
     actor = access.permit_on_case(state, caller.id, :read_cases, id)
-    shared = shared_containers(state, id)
+    own = by_container(journey_of(state, id).stays())
     var links = List<Link>()
-    for other in shared.keys().filter(it => it >= wanted.from).sorted() {
+    for other in nearby_cases(state, own) {
+      if other == id or other < wanted.from { continue }
       case = case_of(state, other)
-      if not actor.may_see(case) { continue }
+      shared = shared_containers(own, journey_of(state, other).stays())
+      if shared.is_empty() or not actor.may_see(case) { continue }
       if links.size == wanted.limit { return Listing { items: links, next: other } }
-      containers = shared.get(other) else panic("it's one of the keys")
-      links.push(Link { case: format.Flat(summary_of(other, case)), shared: containers })
+      links.push(Link { case: format.Flat(summary_of(other, case)), shared })
     }
 
     Listing { items: links, next: none }

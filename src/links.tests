@@ -1,9 +1,9 @@
+import random
 import server/scenarios
+import ./sample { log_of, random_scan, unit }
 import ./scene { parcels, report, scan, settled, with_team }
 
-with scenarios
-
-test "cases are linked by a container that they shared at the same time" {
+test "cases are linked by a container that they shared at the same time" with scenarios {
   with_team(team => {
     team.ship()
     scan(team.a, "parcel:P3 loaded truck:T1", -7h)
@@ -31,7 +31,7 @@ test "cases are linked by a container that they shared at the same time" {
   })
 }
 
-test "a link doesn't show a depot another's case" {
+test "a link doesn't show a depot another's case" with scenarios {
   with_team(team => {
     team.ship()
     scan(team.c, "parcel:P2 seen", -1h)
@@ -40,4 +40,18 @@ test "a link doesn't show a depot another's case" {
     expect parcels(team.a.get("{case}/links")) == ""
     expect team.c.get("{case}/links").status() == 404
   })
+}
+
+test "the shared containers are those found by comparing every pair of stays" (seed: u32) {
+  var rng = random.new(seed)
+  lines: List<Text> = List.filled_by(40, _ => random_scan(edit rng))
+  log = log_of(lines.map(line => line[..]))
+  own = journey.trace(log, unit("parcel:P"))?.stays() else []
+  others = journey.trace(log, unit("parcel:Q"))?.stays() else []
+  shared = others.filter(a => own.any(b => {
+    a.container == b.container and a.from < b.until and b.from < a.until
+  }))
+
+  expect Set.of(shared_containers(by_container(own), others))
+    == Set.of(shared.map(it => "{it.container}"))
 }
