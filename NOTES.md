@@ -14,3 +14,35 @@
 5. A parcel is paid for at most once, by a supervisor, and only while it's declared lost.
 6. Only a depot speaks for itself, and it isn't charged while its contest is unheard or upheld.
 7. A scan that was acknowledged is never lost or rewritten.
+
+## Other rules
+Scans
+- A parcel fits in a bag, a cage or a truck, a bag in a cage or a truck, and a cage in a truck.
+- Scans may arrive in any order, and are read by their `at`. One that's over 5 minutes ahead is refused.
+- A batch is saved whole or not at all. A scan that's sent again is skipped, and a different one under the same depot and `reference` refuses the batch.
+- A scan can't be withdrawn. To correct one, scan the unit again.
+- Any scan of a unit takes it out of its container. So does loading something into it at a depot other than the one where it was packed.
+- Emptying a container releases only what's directly inside it, and not what's loaded at that same instant.
+- Loading something else into a container shows where that container is. It's a step in the timeline only if that's a new depot.
+- If a unit has several scans at one instant, a load counts as the last, and of two loads, the later by depot and `reference`. Each depot that scanned the parcel at that instant has to search.
+
+Cases
+- A parcel that was never scanned can't have a case. One that was delivered can, and the depot that delivered it searches.
+- A case closes as found when one of its depots says so, which counts as a direct scan, or when a scan of the parcel arrives that's dated at or after the case's opening. The parcel can then have a new case.
+- Other scans change an open case in the background, while it shows `retracing`. A loss, an override, a ruling or a payment takes them into account first.
+- A search is withdrawn if its depot drops off the trail. One that was answered or overridden opens again if the trail shows the parcel there after that.
+- A lost case goes back to `searching` when a search opens, even after an override.
+- Cases are linked if their parcels were in the same container at the same time, at any point in their journeys. That includes closed cases.
+
+Responsibility and compensation
+- A depot that says nothing is as liable as one that accepts. An answered search doesn't excuse it.
+- A depot can contest once, and can give that up by accepting before there's a ruling. Accepting is final.
+- A supervisor can change a ruling until the case closes, and has to if every depot's contest was upheld, since someone must bear the amount.
+- An upheld contest needs a new ruling if that depot then turns out to have the last direct scan.
+- Amounts are in one currency, with two places, from 0.01 to 1,000,000,000.00. A spare cent goes to the share that lost most by rounding, or else to the depot that joined the case first.
+- Approving compensation records it as paid. The service moves no money.
+
+People
+- A clerk sees all of each case that their depot has ever been a party to, and no other case.
+- The admin manages depots and people, and can't see cases. They choose each person's first password, so people should change it.
+- A role never changes, and a forgotten password can't be reset. The admin dismisses that account and adds another.

@@ -71,7 +71,7 @@ pub type Case {
   pub readonly description: Note,
   pub readonly opened_at: Moment,
   pub readonly status: Status = :searching,
-  pub readonly parties: List<Party> = [],  // in the order that the trail reached them
+  pub readonly parties: List<Party> = [],  // in the order that they joined the case
   pub readonly compensation: Compensation? = none,
 }
   claim (@compensation is not none) == (@status is :paid)
