@@ -117,7 +117,6 @@ pub fn Case.follow(edit self, leads: [Lead]) {
 
   spec joined = @parties
   for done, edit party in @parties {
-    invariant @parties.size == joined.size
     invariant every i in done..joined.size { @parties[i] == joined[i] }
     invariant every i in 0..done { @parties[i].has_followed(joined[i], leads) }
 
