@@ -81,6 +81,17 @@ test "a closed case never changes" {
   expect not is_allowed(with_case(found), "agent", state => state.cases.put("case", new_case("P1")))
 }
 
+test "a parcel has a second case only if the first was closed as found" {
+  var found = new_case("P1"), lost = new_case("P1")
+  found.answer_found("A")
+  lost.override_searches(Moment.epoch())
+  var paid = copy lost
+  paid.pay(10.00)
+
+  expect with_case(each(new_case("P1"), lost, paid)).cases.has_conflict("second", new_case("P1"))
+  expect not with_case(found).cases.has_conflict("second", new_case("P1"))
+}
+
 test "only a depot answers its search" {
   (before, person) = (with_case(new_case("P1")), each("clerk A", "clerk B", "supervisor", ""))
   is_own = person == "clerk A"
