@@ -1,6 +1,6 @@
 import random
 import server/scenarios { wait }
-import ./sample { hour, log_of, random_scan, scan_of, unit }
+import ./sample { Span, hour, log_of, random_scan, scan_of, unit }
 import ./scene { answer, depots, report, scan, scan_json, send, settled, with_team }
 
 test "searches follow the scans that come after a case is opened" with scenarios {
@@ -70,7 +70,8 @@ test "whatever fails, an acknowledged scan leads to its search" with scenarios {
 }
 
 test "a case that isn't marked stale has missed no scan" (seed: u32) {
-  var rng = random.new(seed), tx = saved_state.fake_tx("", hour(99))
+  var rng = random.new(seed), tx = saved_state.fake_tx("", hour(9_999))
+  span = each(Span.all)
   var state = State {
     scans: log_of([
       "0 D0 parcel:P loaded bag:B",
@@ -84,8 +85,10 @@ test "a case that isn't marked stale has missed no scan" (seed: u32) {
   state.journeys.put("case", trace_now)
 
   for batch in 0..12 {
-    scans =
-      List.filled_by(1 + rng.below(3), i => scan_of(random_scan(edit rng), "late-{batch}-{i}"))
+    scans = List.filled_by(
+      1 + rng.below(3),
+      i => scan_of(random_scan(edit rng, span), "late-{batch}-{i}"),
+    )
     for late in scans { expect state.scans.record(late) == :added }
     notice_scans(edit state, edit tx, scans)
     if state.stale.has("case") { retrace(edit state, edit tx, "case") }

@@ -1,5 +1,5 @@
 import random
-import ./sample { hour, log_of, random_scan, unit }
+import ./sample { Span, hour, log_of, random_scan, unit }
 
 fn journey_of(lines: [Str]) -> Journey {
   trace(log_of(lines), unit("parcel:P")) else panic("the parcel was scanned")
@@ -78,6 +78,19 @@ test "a container is followed for 30 days" {
   expect route(["0 A parcel:P loaded bag:B", "719 B bag:B seen", "720 C bag:B seen"]) == "A B(bag)"
 }
 
+test "the 30 days count from the parcel's own scan, however deep it's packed" {
+  lines: List<Str> = [
+    "0 A parcel:P loaded bag:B",
+    "700 A bag:B loaded cage:C",
+    "710 A cage:C loaded truck:T",
+    "719 B truck:T seen",
+    each("720 C truck:T seen", "720 C cage:C emptied", "720 C parcel:Q loaded truck:T"),
+  ]
+
+  expect route(lines) == "A A(bag) A(cage) B(truck)"
+  expect route(lines + ["1 A parcel:P loaded bag:B"]).contains("B(truck) C(")
+}
+
 test "the leads are the last sighting and what's assumed after it" {
   lines: List<Str> = ["1 A parcel:P loaded bag:B", "2 B bag:B seen", "4 C bag:B seen"]
   expect journey_of(lines).leads() == [
@@ -114,6 +127,10 @@ fn World.containers(self) -> List<Text> {
   found
 }
 
+fn World.forget_old_load(edit self, now: Moment) {
+  @loads.retain((item, load) => item != "parcel:P" or now - load.at < 24h * 30)
+}
+
 // Which of one hour's scans say where the parcel is assumed to be.
 fn World.evidence(self, now: [Scan]) -> List<Scan> {
   var item = unit("parcel:P"), found = List<Scan>()
@@ -142,13 +159,19 @@ fn World.after(self, now: [Scan]) -> World {
   next
 }
 
-fn compare_with_model(log: ScanLog) {
+fn compare_with_model(log: ScanLog, span: Span) {
   scans = log.rows.all().values()
   legs = trace(log, unit("parcel:P"))?.legs else []
   expect legs.size == scans.count(it => it.unit == unit("parcel:P"))
 
+  // Nothing happens between these hours.
+  hours = Set.of(span.hours().flat_map(n => [n, n + 24 * 30])).keys().sorted()
+  moments = hours.map(hour)
+  expect legs.flat_map(it => it.stays).all(it => moments.has(it.from) and moments.has(it.until))
+
   var world = World {}, places = List<Text>()
-  for n in 0..12 {
+  for n in hours {
+    world.forget_old_load(hour(n))
     now = scans.filter(it => it.at == hour(n)).sorted_by(it => (it.depot[..], it.reference[..]))
     if now.any(it => it.unit == unit("parcel:P")) {
       places = [legs.last_where(it => it.sighting.at == hour(n))?.sighting.depot else "no leg"]
@@ -172,12 +195,13 @@ fn compare_with_model(log: ScanLog) {
 
 test "a journey agrees with playing every scan forward" (seed: u32) {
   var rng = random.new(seed)
-  var lines: List<Text> = List.filled_by(rng.below(25), _ => random_scan(edit rng))
+  span = each(Span.all)
+  var lines: List<Text> = List.filled_by(rng.below(25), _ => random_scan(edit rng, span))
 
   // Chance alone would seldom pack the parcel three deep.
   for packing in ["parcel:P loaded bag:B", "bag:B loaded cage:C", "cage:C loaded truck:T"] {
     if rng.below(4) > 0 { lines.push("{rng.below(3)} D0 {packing}") }
   }
 
-  compare_with_model(log_of(lines.map(line => line[..])))
+  compare_with_model(log_of(lines.map(line => line[..])), span)
 }

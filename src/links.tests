@@ -1,6 +1,6 @@
 import random
 import server/scenarios
-import ./sample { log_of, random_scan, unit }
+import ./sample { Span, log_of, random_scan, unit }
 import ./scene { parcels, report, scan, settled, with_team }
 
 test "cases are linked by a container that they shared at the same time" with scenarios {
@@ -44,7 +44,8 @@ test "a link doesn't show a depot another's case" with scenarios {
 
 test "the shared containers are those found by comparing every pair of stays" (seed: u32) {
   var rng = random.new(seed)
-  lines: List<Text> = List.filled_by(40, _ => random_scan(edit rng))
+  span = each(Span.all)
+  lines: List<Text> = List.filled_by(40, _ => random_scan(edit rng, span))
   log = log_of(lines.map(line => line[..]))
   own = journey.trace(log, unit("parcel:P"))?.stays() else []
   others = journey.trace(log, unit("parcel:Q"))?.stays() else []

@@ -28,8 +28,19 @@ pub fn log_of(lines: [Str]) -> ScanLog {
   log
 }
 
+// The time that random scans are spread over.
+pub type Span = half_a_day | two_months
+
+// Those of two months are often 30 days apart, or an hour more or less.
+pub fn Span.hours(self) -> List<Int> {
+  match self {
+    :half_a_day => List.filled_by(12, n => n)
+    :two_months => [0, 1, 2, 360, 361, 719, 720, 721, 722, 1_080, 1_440, 1_441]
+  }
+}
+
 // There are few hours and units, so that scans often tie and contradict each other.
-pub fn random_scan(edit rng: random.Rng) -> Text {
+pub fn random_scan(edit rng: random.Rng, span: Span) -> Text {
   events: List<Text> = [
     "parcel:P loaded bag:B",
     "parcel:P loaded bag:B",
@@ -52,5 +63,6 @@ pub fn random_scan(edit rng: random.Rng) -> Text {
     "truck:T emptied",
   ]
 
-  "{rng.below(12)} D{rng.below(3)} {events[rng.below(events.size)]}"
+  hours = span.hours()
+  "{hours[rng.below(hours.size)]} D{rng.below(3)} {events[rng.below(events.size)]}"
 }
