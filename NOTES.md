@@ -32,7 +32,8 @@ Cases
 - Other scans change an open case in the background, while it shows `retracing`. A loss, an override, a ruling or a payment takes them into account first.
 - A search is withdrawn if its depot drops off the trail. One that was answered or overridden opens again if the trail shows the parcel there after that.
 - A lost case goes back to `searching` when a search opens, even after an override.
-- Cases are linked if their parcels were in the same container at the same time, at any point in their journeys. That includes closed cases.
+- Cases are linked if their parcels were in the same container at the same time, at any point in their journeys. That includes closed cases, and scans that come after they close.
+- A closed case's timeline stays as it was when it closed, even if a later scan changes its links.
 
 Responsibility and compensation
 - A depot that says nothing is as liable as one that accepts. An answered search doesn't excuse it.

@@ -47,7 +47,7 @@ pub fn view_of(state: State, id: Str) -> CaseView {
       amount: it.amount,
       shares: it.shares,
     }),
-    timeline: timeline_of(casework.journey_of(state, id)),
+    timeline: timeline_of(casework.shown_journey_of(state, id)),
   }
 }
 

@@ -30,6 +30,11 @@ pub fn journey_of(state: State, id: Str) -> journey.Journey {
   state.journeys.get(id) else panic("each case has a journey")
 }
 
+// The journey that the case's timeline shows.
+pub fn shown_journey_of(state: State, id: Str) -> journey.Journey {
+  state.closing_journeys.get(id) else journey_of(state, id)
+}
+
 pub fn case_of(state: State, id: Str) -> Case {
   state.cases.get(id) else panic("the caller has found this case")
 }
@@ -69,6 +74,10 @@ pub fn record_finding(edit state: State, edit tx: Tx, id: Str, depot: Str) {
   // A scanner's reference can't have a colon, and a case is found only once.
   scan = Scan { depot, reference: "case:{id}", unit, action: :seen, at: tx.now }
   if state.scans.record(scan) is not :added { panic("that reference is new") }
+  for other in cases_about(state, unit) {
+    if other != id { mark_stale(edit state, other, tx.now) }
+  }
+
   retrace(edit state, edit tx, id)
 }
 
@@ -88,12 +97,21 @@ pub fn notice_scans(edit state: State, edit tx: Tx, scans: [Scan]) {
 
   for container, at in earliest {
     held = state.journeys.all_by(it => it.held_by).under(container).from((container, at))
-    for id in held.keys() {
-      if not state.stale.has(id) and not case_of(state, id).is_closed() {
-        state.stale.put(id, tx.now)
-      }
-    }
+    for id in held.keys() { mark_stale(edit state, id, tx.now) }
   }
+}
+
+fn cases_about(state: State, parcel: Unit) -> List<Text> {
+  state.cases.all_with_key(it => it.parcel, parcel.label).keys()
+}
+
+fn mark_stale(edit state: State, id: Str, now: Moment) {
+  if state.stale.has(id) { return }
+  if case_of(state, id).is_closed() and not state.closing_journeys.has(id) {
+    state.closing_journeys.insert(id, journey_of(state, id))
+  }
+
+  state.stale.put(id, now)
 }
 
 fn keep_earliest(edit earliest: Map<Text, Moment>, container: Unit, at: Moment) {
@@ -102,12 +120,14 @@ fn keep_earliest(edit earliest: Map<Text, Moment>, container: Unit, at: Moment) 
 }
 
 fn notice_sighting(edit state: State, edit tx: Tx, scan: Scan) {
+  // This comes first, so that a case which this scan closes gets it in its timeline.
+  for id in cases_about(state, scan.unit) { mark_stale(edit state, id, tx.now) }
+
   (id, missing) = state.cases.find(it => it.missing, scan.unit.label) else return
   if missing.is_closed() { return }
   var case = missing
   case.notice_sighting(scan.at)
   save(edit state, edit tx, id, case, none)
-  if not state.stale.has(id) { state.stale.put(id, tx.now) }
 }
 
 pub fn retrace(edit state: State, edit tx: Tx, id: Str) {

@@ -1,5 +1,7 @@
 import random
 import server/scenarios { wait }
+import ./links { links_of }
+import ./paging { Wanted }
 import ./sample { Span, hour, log_of, random_scan, scan_of, unit }
 import ./scene { answer, depots, report, scan, scan_json, send, settled, with_team }
 
@@ -97,5 +99,81 @@ test "a case that isn't marked stale has missed no scan" (seed: u32) {
     expect journey_of(state, "case") == traced
     searching = case_of(state, "case").parties.filter(it => it.search is :open).map(it => it.depot)
     expect searching.sorted() == Set.of(traced.leads().map(it => it.depot)).keys().sorted()
+  }
+}
+
+// The same changes as the routes make, with nobody's name in the history.
+fn open_unsigned(edit state: State, edit tx: Tx, parcel: Code, at: Moment) {
+  if state.cases.count_by(it => it.missing, parcel) > 0 { return }
+  traced = journey.trace(state.scans, parcel_unit(parcel)) else return
+  id = tx.new_id()
+  save(edit state, edit tx, id, Case(parcel, "A box", at, traced.leads()), none)
+  state.journeys.insert(id, traced)
+}
+
+fn close_unsigned(edit state: State, edit tx: Tx, id: Str, is_found: Bool) {
+  if not is_found { retrace(edit state, edit tx, id) }
+  var case = case_of(state, id)
+  depot = case.parties[0].depot
+  if is_found {
+    case.answer_found(depot)
+  } else {
+    case.override_searches(tx.now)
+    case.pay(1.00)
+  }
+
+  save(edit state, edit tx, id, case, none)
+  if is_found { record_finding(edit state, edit tx, id, depot) }
+}
+
+// Goes by the scans alone, and compares every pair of stays.
+fn have_met(state: State, id: Str, other: Str) -> Bool {
+  stays = [id, other].map(it => {
+    journey.trace(state.scans, parcel_unit(case_of(state, it).parcel))?.stays() else []
+  })
+
+  stays[0].any(a => stays[1].any(b => {
+    a.container == b.container and a.from < b.until and b.from < a.until
+  }))
+}
+
+test "links depend on the scans, and not on when they came or a case closed" (seed: u32) {
+  var rng = random.new(seed)
+  span = each(Span.all)
+  var state = State { scans: log_of(["0 D0 parcel:P loaded bag:B", "1 D0 bag:B loaded cage:C"]) }
+  state.roles.put("agent", :agent)
+  var tx = saved_state.fake_tx("", hour(span.hours()[8]))
+  var closed_with = Map<Text, journey.Journey>()
+
+  for step in 0..30 {
+    open = state.cases.all().keys().filter(id => not case_of(state, id).is_closed())
+    match rng.below(6) {
+      0 => open_unsigned(edit state, edit tx, if rng.below(2) == 0 { "P" } else { "Q" }, tx.now)
+      1 if not open.is_empty() =>
+        close_unsigned(edit state, edit tx, open[rng.below(open.size)], rng.below(3) > 0)
+      else => {
+        scans = List.filled_by(1 + rng.below(2), i => {
+          scan_of(random_scan(edit rng, span), "late-{step}-{i}")
+        })
+
+        for late in scans { expect state.scans.record(late) == :added }
+        notice_scans(edit state, edit tx, scans)
+      }
+    }
+
+    if rng.below(3) == 0 { continue }  // The background hasn't had its turn.
+    for id in state.stale.all().keys() { retrace(edit state, edit tx, id) }
+
+    ids = state.cases.all().keys()
+    for id in ids {
+      parcel = parcel_unit(case_of(state, id).parcel)
+      expect journey.trace(state.scans, parcel) == some(journey_of(state, id))
+
+      linked = links_of(state, "agent", id, Wanted {}).items.map(it => it.case.value.id)
+      expect linked == ids.filter(other => other != id and have_met(state, id, other))
+
+      shown = shown_journey_of(state, id)
+      if case_of(state, id).is_closed() { expect closed_with.get_or_insert(id, shown) == shown }
+    }
   }
 }

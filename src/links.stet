@@ -49,23 +49,25 @@ fn shared_containers(own: StaysByContainer, others: [Stay]) -> List<Text> {
   shared.keys()
 }
 
-data Link is Json { case: format.Flat<Summary>, shared: List<Text> }
+pub data Link is Json { case: format.Flat<Summary>, shared: List<Text> }
 
 // Oldest first. A clerk sees only the linked cases that their depot is a party to.
-fn list_links(caller: SignedIn<Text>, request: Request, id: Str, wanted: Wanted) -> Listing<Link> {
-  database.read(request, state => {
-    actor = access.permit_on_case(state, caller.id, :read_cases, id)
-    own = by_container(journey_of(state, id).stays())
-    var links = List<Link>()
-    for other in nearby_cases(state, own) {
-      if other == id or other < wanted.from { continue }
-      case = case_of(state, other)
-      shared = shared_containers(own, journey_of(state, other).stays())
-      if shared.is_empty() or not actor.may_see(case) { continue }
-      if links.size == wanted.limit { return Listing { items: links, next: other } }
-      links.push(Link { case: format.Flat(summary_of(other, case)), shared })
-    }
+pub fn links_of(state: State, user_id: Str, id: Str, wanted: Wanted) -> Listing<Link> {
+  actor = access.permit_on_case(state, user_id, :read_cases, id)
+  own = by_container(journey_of(state, id).stays())
+  var links = List<Link>()
+  for other in nearby_cases(state, own) {
+    if other == id or other < wanted.from { continue }
+    case = case_of(state, other)
+    shared = shared_containers(own, journey_of(state, other).stays())
+    if shared.is_empty() or not actor.may_see(case) { continue }
+    if links.size == wanted.limit { return Listing { items: links, next: other } }
+    links.push(Link { case: format.Flat(summary_of(other, case)), shared })
+  }
 
-    Listing { items: links, next: none }
-  })
+  Listing { items: links, next: none }
+}
+
+fn list_links(caller: SignedIn<Text>, request: Request, id: Str, wanted: Wanted) -> Listing<Link> {
+  database.read(request, state => links_of(state, caller.id, id, wanted))
 }

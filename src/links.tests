@@ -1,7 +1,7 @@
 import random
 import server/scenarios
 import ./sample { Span, log_of, random_scan, unit }
-import ./scene { parcels, report, scan, settled, with_team }
+import ./scene { answer, approve, parcels, report, scan, settled, with_team }
 
 test "cases are linked by a container that they shared at the same time" with scenarios {
   with_team(team => {
@@ -28,6 +28,38 @@ test "cases are linked by a container that they shared at the same time" with sc
     scan(team.a, "bag:B1 seen", -450m)
     _ = settled(team.agent, cases[0])
     expect parcels(team.agent.get("{cases[0]}/links")) == "P2"
+  })
+}
+
+type Closing = found_by_depot | found_by_scan | paid
+
+test "a closed case's links follow late scans, and its timeline doesn't" with scenarios {
+  with_team(team => {
+    team.ship()
+    scan(team.c, "parcel:P3 loaded truck:T2", -5h)
+    (case, other) = (report(team.agent, "P1"), report(team.agent, "P3"))
+    match each(Closing.all) {
+      :found_by_depot => _ = answer(team.b, case, "found")
+      :found_by_scan => scan(team.b, "parcel:P1 seen", 0s)
+      :paid => {
+        _ = team.supervisor.post("{case}/override", `{"note":"No time"}`)
+        _ = approve(team.supervisor, case, "10")
+      }
+    }
+
+    closed = settled(team.agent, case)
+    expect closed.text_at("status") != "searching"
+    expect parcels(team.agent.get("{other}/links")) == ""
+
+    scan(team.c, "bag:B1 loaded truck:T2", -4h)
+    expect settled(team.agent, case).body == closed.body
+    expect parcels(team.agent.get("{case}/links")) == "P3"
+    expect parcels(team.agent.get("{other}/links")) == "P1"
+
+    // The parcel was out of its bag by then.
+    scan(team.b, "parcel:P1 seen", -5h)
+    expect settled(team.agent, case).body == closed.body
+    expect parcels(team.agent.get("{other}/links")) == ""
   })
 }
 

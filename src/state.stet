@@ -61,6 +61,10 @@ pub type State {
   pub journeys: store.Table<Text, Journey, store.InMemory, JourneyIndexes> = store.Table(),
   pub history: store.Table<(Text, Text), Entry> = store.Table(),  // and then in order
 
+  // Links need even a closed case's journey to follow the scans. This keeps the one that it closed
+  // with, once there are new scans.
+  pub closing_journeys: store.Table<Text, Journey> = store.Table(),
+
   // The cases whose journeys have to be traced again, because of new scans.
   pub stale: store.Table<Text, Moment, store.InMemory, StaleIndexes> = store.Table(),
 }
@@ -76,7 +80,7 @@ pub State is saved_state.Stored {
   // saved.
   fn rules(before: State, after: State, edit tx: Tx) {
     // A new table won't compile until it's listed here.
-    State { depots, roles, scans, cases, journeys, history, stale } = after
+    State { depots, roles, scans, cases, journeys, history, closing_journeys, stale } = after
 
     tx.guard_rule("a depot is never changed", depots.all_old_rows(before.depots, _ => false))
 
@@ -140,11 +144,20 @@ pub State is saved_state.Stored {
     tx.guard_rule("only a supervisor pays, and only for a parcel that's declared lost", approved)
 
     timeline_is_kept = journeys.all_changes(before.journeys, (id, _, _) => {
-      before.cases.get(id)?.status is not some(:paid)
+      closing_journeys.has(id) or not before.has_final_timeline(id)
     })
+      and closing_journeys.all_changes(before.closing_journeys, (id, was, kept) => {
+        was is none and kept == before.journeys.get(id) and before.has_final_timeline(id)
+      })
 
-    tx.guard_rule("the timeline that a payment was approved on never changes", timeline_is_kept)
+    tx.guard_rule("the timeline that a case closed with never changes", timeline_is_kept)
   }
+}
+
+// A case that a scan closes is traced once more, so that its timeline shows that scan.
+fn State.has_final_timeline(self, id: Str) -> Bool {
+  status = @cases.get(id)?.status
+  status is some(:paid) or (status is some(:found) and not @stale.has(id))
 }
 
 // Whether a change to a party is one that only its depot may make.

@@ -163,11 +163,31 @@ test "only a supervisor pays, and only for a parcel that's declared lost" {
   expect not is_allowed(state, "supervisor", pay)
 }
 
+fn seen_at(depot: Str) -> Journey {
+  Journey { legs: [journey.Leg { sighting: sighting(depot), stays: [], assumed: [] }] }
+}
+
 test "the timeline that a payment was approved on never changes" {
   var state = with_case(new_case("P1"))
-  traced = Journey { legs: [journey.Leg { sighting: sighting("A"), stays: [], assumed: [] }] }
+  traced = seen_at("A")
   override(edit state)
   expect is_allowed(state, "", next => next.journeys.put("case", traced))
   pay(edit state)
   expect not is_allowed(state, "", next => next.journeys.put("case", traced))
+}
+
+test "a closed case is traced again only once its timeline is put aside" {
+  var found = new_case("P1")
+  found.answer_found("A")
+  var state = with_case(found)
+  (closing, later) = (seen_at("A"), seen_at("B"))
+  state.journeys.put("case", closing)
+  expect not is_allowed(state, "", next => next.journeys.put("case", later))
+  expect not is_allowed(state, "", next => next.closing_journeys.put("case", later))
+  expect is_allowed(state, "", next => next.closing_journeys.put("case", closing))
+
+  state.closing_journeys.put("case", closing)
+  expect is_allowed(state, "", next => next.journeys.put("case", later))
+  expect not is_allowed(state, "", next => next.closing_journeys.put("case", later))
+  expect not is_allowed(state, "", next => next.closing_journeys.remove("case"))
 }
