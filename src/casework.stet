@@ -71,8 +71,9 @@ fn save(edit state: State, edit tx: Tx, id: Str, case: Case, remark: Remark?) {
 pub fn record_finding(edit state: State, edit tx: Tx, id: Str, depot: Str) {
   unit = parcel_unit(case_of(state, id).parcel)
 
-  // A scanner's reference can't have a colon, and a case is found only once.
-  scan = Scan { depot, reference: "case:{id}", unit, action: :seen, at: tx.now }
+  // A scanner's reference can't have a colon. This one doesn't name the case, since a later case
+  // shows it to other depots.
+  scan = Scan { depot, reference: "found:{tx.new_id()}", unit, action: :seen, at: tx.now }
   if state.scans.record(scan) is not :added { panic("that reference is new") }
   for other in cases_about(state, unit) {
     if other != id { mark_stale(edit state, other, tx.now) }

@@ -53,18 +53,18 @@ pub data Team {
   supervisor: TestClient,
 }
 
-pub fn with_team(scene: fn(Team)) {
-  with_server(() => {
-    admin = signed_in("root")
-    scene(Team {
-      a: open_depot(admin, "A"),
-      b: open_depot(admin, "B"),
-      c: open_depot(admin, "C"),
-      agent: hire(admin, "ann", "agent"),
-      supervisor: hire(admin, "sue", "supervisor"),
-    })
-  })
+pub fn hire_team() -> Team {
+  admin = signed_in("root")
+  Team {
+    a: open_depot(admin, "A"),
+    b: open_depot(admin, "B"),
+    c: open_depot(admin, "C"),
+    agent: hire(admin, "ann", "agent"),
+    supervisor: hire(admin, "sue", "supervisor"),
+  }
 }
+
+pub fn with_team(scene: fn(Team)) { with_server(() => scene(hire_team())) }
 
 // A packs parcels P1 and P2 in one bag, and sends it to B.
 pub fn Team.ship(self) {
