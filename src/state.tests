@@ -1,7 +1,6 @@
 // These tests break each rule in `State.rules` on purpose. The routes never do, so nothing else
 // would notice if a rule were weakened or removed.
 import error
-import ./journey { Lead }
 import ./names { Code }
 import ./scan { Scan, Unit }
 
@@ -18,67 +17,93 @@ fn staffed() -> State {
   state
 }
 
-fn is_allowed(before: State, user_id: Str, make_edit: fn(edit State)) -> Bool {
+const allowed = "allowed"
+
+// Returns the first rule that the change breaks, so that a test can't pass by breaking another.
+fn verdict(before: State, user_id: Str, make_edit: fn(edit State)) -> Text {
   rank = if user_id == "admin" { admin_role } else { 0 }
   var after = copy before, tx = saved_state.fake_tx(user_id, Moment.epoch(), rank)
   make_edit(edit after)
   saved_state.run_rules(before, after, edit tx)
-  tx.broken_rule is none
+  tx.broken_rule.map(it => "{it.text()}") else allowed
+}
+
+fn allowed_if(is_allowed: Bool, rule: Str) -> Text {
+  if is_allowed { allowed } else { rule }
 }
 
 test "a depot is never changed" {
-  expect is_allowed(staffed(), "admin", state => state.depots.put("C", Depot { name: "C" }))
-  expect not is_allowed(staffed(), "admin", state => state.depots.remove("A"))
+  expect verdict(staffed(), "admin", state => state.depots.put("C", Depot { name: "C" })) == allowed
+  expect verdict(staffed(), "admin", state => state.depots.remove("A"))
+    == "a depot is never changed"
 }
 
 test "only the admin gives a role, and it never changes" {
-  expect is_allowed(staffed(), "admin", state => state.roles.put("new", :supervisor))
-  expect not is_allowed(staffed(), "supervisor", state => state.roles.put("new", :supervisor))
-  expect not is_allowed(staffed(), "admin", state => state.roles.put("agent", :supervisor))
+  rule = "only the admin gives a role, and it never changes"
+  expect verdict(staffed(), "admin", state => state.roles.put("new", :supervisor)) == allowed
+  expect verdict(staffed(), "supervisor", state => state.roles.put("new", :supervisor)) == rule
+  expect verdict(staffed(), "admin", state => state.roles.put("agent", :supervisor)) == rule
 }
 
-fn sighting(depot: Str) -> Scan {
-  unit = Unit { kind: :parcel, label: "P1" }
-  Scan { depot, reference: "s1", unit, action: :seen, at: Moment.epoch() }
+fn sighting(depot: Str, parcel: Code = "P1") -> Scan {
+  unit = Unit { kind: :parcel, label: parcel }
+  Scan { depot, reference: parcel, unit, action: :seen, at: Moment.epoch() }
 }
 
 test "only a depot's clerks scan there" {
-  expect is_allowed(staffed(), "clerk A", state => _ = state.scans.record(sighting("A")))
-  other = each("clerk B", "supervisor", "")
-  expect not is_allowed(staffed(), other, state => _ = state.scans.record(sighting("A")))
+  person = each("clerk A", "clerk B", "supervisor", "")
+  expect verdict(staffed(), person, state => _ = state.scans.record(sighting("A")))
+    == allowed_if(person == "clerk A", "only a depot's clerks scan there")
+}
+
+// These depots all scanned the parcel at one instant.
+fn seen_at(depots: [Str], parcel: Code = "P1") -> Journey {
+  Journey {
+    legs: depots.map(depot => {
+      journey.Leg { sighting: sighting(depot, parcel), stays: [], assumed: [] }
+    }),
+  }
 }
 
 // A case in which A and B are searching.
 fn new_case(parcel: Code) -> Case {
-  Case(
-    parcel,
-    "A box",
-    Moment.epoch(),
-    ["A", "B"].map(depot => { Lead { depot, at: Moment.epoch(), evidence: :direct } }),
-  )
+  Case(parcel, "A box", Moment.epoch(), seen_at(["A", "B"], parcel).leads())
+}
+
+fn add_case(edit state: State, id: Str, case: Case) {
+  state.cases.put(id, case)
+  state.journeys.put(id, seen_at(["A", "B"], case.parcel))
 }
 
 fn with_case(case: Case) -> State {
   var state = staffed()
-  state.cases.put("case", case)
+  for depot in ["A", "B"] { _ = state.scans.record(sighting(depot, case.parcel)) }
+  add_case(edit state, "case", case)
   state
 }
 
 test "a case is never removed, or moved to another parcel" {
+  rule = "a case is never removed, or moved to another parcel"
   before = with_case(new_case("P1"))
-  expect is_allowed(before, "agent", state => state.cases.put("other", new_case("P2")))
-  expect not is_allowed(before, "supervisor", state => state.cases.remove("case"))
-  expect not is_allowed(before, "supervisor", state => state.cases.put("case", new_case("P2")))
+  expect verdict(before, "agent", state => add_case(edit state, "other", new_case("P2"))) == allowed
+  expect verdict(before, "supervisor", state => state.cases.remove("case")) == rule
+  expect verdict(before, "supervisor", state => state.cases.put("case", new_case("P2"))) == rule
 }
 
 fn edit_case(edit state: State, change: fn(edit Case) fails error.Error) {
   expect state.cases.update("case", change) catch _ { false }
 }
 
+// The verdict on a change that edits just the case.
+fn verdict_on_case(before: State, user_id: Str, change: fn(edit Case) fails error.Error) -> Text {
+  verdict(before, user_id, state => edit_case(edit state, change))
+}
+
 test "a closed case never changes" {
   var found = new_case("P1")
   found.answer_found("A")
-  expect not is_allowed(with_case(found), "agent", state => state.cases.put("case", new_case("P1")))
+  expect verdict_on_case(with_case(found), "agent", it => it = new_case("P1"))
+    == "a closed case never changes"
 }
 
 test "a parcel has a second case only if the first was closed as found" {
@@ -92,24 +117,23 @@ test "a parcel has a second case only if the first was closed as found" {
   expect not with_case(found).cases.has_conflict("second", new_case("P1"))
 }
 
+const own_word = "only a depot speaks for itself"
+const supervisors_word = "only a supervisor overrides a search or rules on a contest"
+
 test "only a depot answers its search" {
   (before, person) = (with_case(new_case("P1")), each("clerk A", "clerk B", "supervisor", ""))
-  is_own = person == "clerk A"
-  expect is_own
-    == is_allowed(before, person, state => edit_case(edit state, it => it.answer_found("A")))
-  expect is_own == is_allowed(
-    before,
-    person,
-    state => edit_case(edit state, it => it.answer_not_found("A", Moment.epoch())),
-  )
+  expected = allowed_if(person == "clerk A", own_word)
+  expect verdict_on_case(before, person, it => it.answer_found("A")) == expected
+  expect verdict_on_case(before, person, it => it.answer_not_found("A", Moment.epoch())) == expected
 }
 
 test "history is never rewritten" {
   var before = staffed()
   entry = Entry { at: Moment.epoch(), remark: none, status: :searching, depots: [] }
   before.history.put(("case", "1"), entry)
-  expect is_allowed(before, "agent", state => state.history.put(("case", "2"), entry))
-  expect not is_allowed(before, "supervisor", state => state.history.remove(("case", "1")))
+  expect verdict(before, "agent", state => state.history.put(("case", "2"), entry)) == allowed
+  expect verdict(before, "supervisor", state => state.history.remove(("case", "1")))
+    == "history is never rewritten"
 }
 
 fn override(edit state: State) {
@@ -118,76 +142,71 @@ fn override(edit state: State) {
 
 test "only a supervisor overrides a search" {
   person = each("supervisor", "agent", "clerk A", "admin", "")
-  expect is_allowed(with_case(new_case("P1")), person, override) == (person == "supervisor")
+  expect verdict(with_case(new_case("P1")), person, override)
+    == allowed_if(person == "supervisor", supervisors_word)
 }
+
+const caught_up = "a case is decided on all of the scans so far"
 
 test "a case is decided on all of the scans so far" {
   var before = with_case(new_case("P1"))
   before.stale.put("case", Moment.epoch())
-  expect not is_allowed(before, "supervisor", override)
+  expect verdict(before, "supervisor", override) == caught_up
 }
 
 test "only a depot accepts or contests, and only a supervisor rules" {
   person = each("supervisor", "agent", "clerk A", "clerk B", "")
   var state = with_case(new_case("P1"))
-  accept =
-    is_allowed(state, person, next => edit_case(edit next, it => it.accept_responsibility("A")))
-  contest =
-    is_allowed(state, person, next => edit_case(edit next, it => it.contest_responsibility("A")))
-  expect accept == (person == "clerk A") and contest == accept
+  expected = allowed_if(person == "clerk A", own_word)
+  expect verdict_on_case(state, person, it => it.accept_responsibility("A")) == expected
+  expect verdict_on_case(state, person, it => it.contest_responsibility("A")) == expected
 
   edit_case(edit state, it => it.contest_responsibility("A"))
-  rule = is_allowed(
-    state,
-    person,
-    next => edit_case(edit next, it => it.rule_on_contest("A", :dismissed)),
-  )
-  expect rule == (person == "supervisor")
-  expect not is_allowed(state, "supervisor", next => next.cases.put("case", new_case("P1")))
+  expect verdict_on_case(state, person, it => it.rule_on_contest("A", :dismissed))
+    == allowed_if(person == "supervisor", supervisors_word)
+  expect verdict_on_case(state, "supervisor", it => it = new_case("P1")) == own_word
 }
 
 fn pay(edit state: State) { edit_case(edit state, it => it.pay(10.00)) }
 
 test "only a supervisor pays, and only for a parcel that's declared lost" {
+  rule = "only a supervisor pays, and only for a parcel that's declared lost"
   var state = with_case(new_case("P1"))
-  expect not is_allowed(state, "supervisor", next => {
+  expect rule == verdict(state, "supervisor", next => {
     override(edit next)
     pay(edit next)
   })
 
   override(edit state)
   person = each("supervisor", "agent", "clerk A", "admin", "")
-  expect is_allowed(state, person, pay) == (person == "supervisor")
+  expect verdict(state, person, pay) == allowed_if(person == "supervisor", rule)
 
   state.stale.put("case", Moment.epoch())
-  expect not is_allowed(state, "supervisor", pay)
+  expect verdict(state, "supervisor", pay) == caught_up
 }
 
-fn seen_at(depot: Str) -> Journey {
-  Journey { legs: [journey.Leg { sighting: sighting(depot), stays: [], assumed: [] }] }
-}
+const final_timeline = "the timeline that a case closed with never changes"
 
 test "the timeline that a payment was approved on never changes" {
   var state = with_case(new_case("P1"))
-  traced = seen_at("A")
+  traced = seen_at(["B", "A"])
   override(edit state)
-  expect is_allowed(state, "", next => next.journeys.put("case", traced))
+  expect verdict(state, "", next => next.journeys.put("case", traced)) == allowed
   pay(edit state)
-  expect not is_allowed(state, "", next => next.journeys.put("case", traced))
+  expect verdict(state, "", next => next.journeys.put("case", traced)) == final_timeline
 }
 
 test "a closed case is traced again only once its timeline is put aside" {
   var found = new_case("P1")
   found.answer_found("A")
   var state = with_case(found)
-  (closing, later) = (seen_at("A"), seen_at("B"))
-  state.journeys.put("case", closing)
-  expect not is_allowed(state, "", next => next.journeys.put("case", later))
-  expect not is_allowed(state, "", next => next.closing_journeys.put("case", later))
-  expect is_allowed(state, "", next => next.closing_journeys.put("case", closing))
+  (closing, later) = (seen_at(["A", "B"]), seen_at(["B"]))
+  expect verdict(state, "", next => next.journeys.put("case", later)) == final_timeline
+  expect verdict(state, "", next => next.closing_journeys.put("case", later)) == final_timeline
+  expect verdict(state, "", next => next.closing_journeys.put("case", closing)) == allowed
 
   state.closing_journeys.put("case", closing)
-  expect is_allowed(state, "", next => next.journeys.put("case", later))
-  expect not is_allowed(state, "", next => next.closing_journeys.put("case", later))
-  expect not is_allowed(state, "", next => next.closing_journeys.remove("case"))
+  expect verdict(state, "", next => next.journeys.put("case", later)) == allowed
+  expect verdict(state, "", next => next.closing_journeys.put("case", later)) == final_timeline
+  expect verdict(state, "", next => next.closing_journeys.remove("case")) == final_timeline
 }
