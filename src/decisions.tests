@@ -52,6 +52,10 @@ test "a new lead reopens a lost case, and old news doesn't" {
     reopened = settled(team.agent, case)
     expect reopened.text_at("status") == "searching"
     expect depots(reopened, "search") == "A overridden, B overridden, C open"
+
+    wait(1h)
+    scan(team.b, "truck:T1 seen", 0s)
+    expect depots(settled(team.agent, case), "search") == "A overridden, B open, C open"
   })
 }
 

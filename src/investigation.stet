@@ -126,6 +126,27 @@ pub fn Case.follow(edit self, leads: [Lead]) {
   if @parties.any(party => party.search is :open) { @status = :searching }
 }
 
+// Whether each lead has a search that's open or has dealt with it, and no depot is held to more or
+// less than the leads show. This checks `follow`, so it mustn't share any code with it.
+pub fn Case.is_following(self, leads: [Lead]) -> Bool {
+  leads.all(lead => @parties.any(party => party.depot == lead.depot))
+    and @parties.all(party => party.is_following(leads))
+}
+
+fn Party.is_following(self, leads: [Lead]) -> Bool {
+  (@evidence is not none) == leads.any(lead => lead.depot == @depot)
+    and (@evidence is some(:direct))
+      == leads.any(lead => lead.depot == @depot and lead.evidence is :direct)
+    and (@search is not :open or @evidence is not none)
+    and leads.all(lead => {
+      lead.depot != @depot or (@search is not :withdrawn and lead.at <= @covered_until)
+    })
+}
+
+pub fn Case.has_depots_of(self, earlier: Case) -> Bool {
+  earlier.parties.all(was => @parties.any(party => party.depot == was.depot))
+}
+
 pub fn Case.party(self, depot: Str) -> Party? { @parties.first_where(it => it.depot == depot) }
 
 pub fn Case.is_closed(self) -> Bool { @status is :found | :paid }

@@ -7,6 +7,7 @@ import ./investigation { Case, Party, changed_parties }
 import ./journey { Journey }
 import ./names { Title }
 import ./people { Role }
+import ./scan { parcel_unit }
 import ./scan_log { ScanLog }
 
 // The admin adds depots and people, and has no Role of their own.
@@ -151,6 +152,27 @@ pub State is saved_state.Stored {
       })
 
     tx.guard_rule("the timeline that a case closed with never changes", timeline_is_kept)
+
+    depots_are_kept = cases.all_changes(before.cases, (_, old_case, case) => {
+      if old_case is some(was) and case is some(new) { new.has_depots_of(was) } else { true }
+    })
+
+    tx.guard_rule("a depot is never dropped from a case", depots_are_kept)
+
+    on_trail = cases.all_changes(before.cases, (id, _, _) => after.is_on_trail(id))
+      and journeys.all_changes(before.journeys, (id, _, _) => after.is_on_trail(id))
+
+    tx.guard_rule("a case's depots and searches are those of its own journey", on_trail)
+
+    really_found = cases.all_changes(before.cases, (_, _, case) => {
+      if case is some(found) and found.status is :found {
+        has_turned_up(found, scans)
+      } else {
+        true
+      }
+    })
+
+    tx.guard_rule("a case is closed as found only if its parcel has turned up", really_found)
   }
 }
 
@@ -160,16 +182,34 @@ fn State.has_final_timeline(self, id: Str) -> Bool {
   status is some(:paid) or (status is some(:found) and not @stale.has(id))
 }
 
+// A closed case keeps the depots that it closed with, while its journey goes on.
+fn State.is_on_trail(self, id: Str) -> Bool {
+  case = @cases.get(id) else return false
+  traced = @journeys.get(id) else return false
+  traced.last_leg().sighting.unit == parcel_unit(case.parcel)
+    and (case.status is :found or @closing_journeys.has(id) or case.is_following(traced.leads()))
+}
+
+fn has_turned_up(case: Case, scans: ScanLog) -> Bool {
+  case.parties.any(party => party.search is :found)
+    or scans.scans_of(parcel_unit(case.parcel)).any(scan => scan.at >= case.opened_at)
+}
+
+// Making a search that has ended cover a later time is the same as ending it again.
+fn changes_search(was: Party?, party: Party) -> Bool {
+  was?.search != some(party.search) or was?.covered_until != some(party.covered_until)
+}
+
 // Whether a change to a party is one that only its depot may make.
 fn is_depots_word(was: Party?, party: Party) -> Bool {
-  answers_search = party.search is :found | :not_found and was?.search != some(party.search)
+  answers_search = party.search is :found | :not_found and changes_search(was, party)
   earlier = was?.responsibility else :unanswered
   keeps_contest = earlier.has_contested() and party.responsibility.has_contested()
   answers_search or (party.responsibility != earlier and not keeps_contest)
 }
 
 fn is_supervisors_word(was: Party?, party: Party) -> Bool {
-  overrides = party.search is :overridden and was?.search != some(party.search)
+  overrides = party.search is :overridden and changes_search(was, party)
   rules = party.responsibility is :upheld | :dismissed
     and was?.responsibility != some(party.responsibility)
   overrides or rules

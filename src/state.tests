@@ -1,7 +1,9 @@
 // These tests break each rule in `State.rules` on purpose. The routes never do, so nothing else
 // would notice if a rule were weakened or removed.
 import error
+import ./journey { Lead }
 import ./names { Code }
+import ./sample { hour }
 import ./scan { Scan, Unit }
 
 // Each person's id says what they are.
@@ -209,4 +211,74 @@ test "a closed case is traced again only once its timeline is put aside" {
   expect verdict(state, "", next => next.journeys.put("case", later)) == allowed
   expect verdict(state, "", next => next.closing_journeys.put("case", later)) == final_timeline
   expect verdict(state, "", next => next.closing_journeys.remove("case")) == final_timeline
+}
+
+const own_trail = "a case's depots and searches are those of its own journey"
+
+test "a search is withdrawn only when its depot drops off the trail" {
+  (before, only_a) = (with_case(new_case("P1")), seen_at(["A"]))
+  person = each("supervisor", "agent", "clerk B", "")
+  expect verdict_on_case(before, person, it => it.follow(only_a.leads())) == own_trail
+  expect allowed == verdict(before, person, state => {
+    edit_case(edit state, it => it.follow(only_a.leads()))
+    state.journeys.put("case", only_a)
+  })
+}
+
+test "withdrawing the searches is no way to a loss without a supervisor" {
+  expect own_trail == verdict_on_case(with_case(new_case("P1")), "agent", case => {
+    case.follow([])
+    case.declare_lost()
+  })
+}
+
+test "a depot is never dropped from a case, even once it's off the trail" {
+  only_a = seen_at(["A"])
+  expect "a depot is never dropped from a case" == verdict(with_case(new_case("P1")), "", state => {
+    state.cases.put("case", Case("P1", "A box", Moment.epoch(), only_a.leads()))
+    state.journeys.put("case", only_a)
+  })
+}
+
+test "a case has its own parcel's journey" {
+  expect verdict(staffed(), "agent", state => state.cases.put("case", new_case("P1"))) == own_trail
+
+  before = with_case(new_case("P1"))
+  expect verdict(before, "", state => state.journeys.remove("case")) == own_trail
+  other = each(seen_at(["A"]), seen_at(["A", "B", "C"]), seen_at(["A", "B"], "P2"))
+  expect verdict(before, "", state => state.journeys.put("case", other)) == own_trail
+}
+
+fn leads_with_b(at: Moment, evidence: journey.Evidence) -> List<Lead> {
+  seen_at(["A"]).leads() + [Lead { depot: "B", at, evidence }]
+}
+
+test "a depot is held to just the evidence in the journey" {
+  leads = each(leads_with_b(Moment.epoch(), :assumed), seen_at(["A", "B", "C"]).leads())
+  expect verdict_on_case(with_case(new_case("P1")), "", it => it.follow(leads)) == own_trail
+}
+
+test "a search that has ended doesn't deal with a later lead" {
+  var case = new_case("P1")
+  is_overridden = each(false, true)
+  if is_overridden { case.override_searches(hour(1)) } else { case.answer_not_found("B", hour(1)) }
+
+  var later = seen_at(["A", "B"])
+  for edit leg in later.legs { leg.sighting.at = hour(2) }
+  expect verdict(with_case(case), "", state => state.journeys.put("case", later)) == own_trail
+
+  // Nor can anyone but the one who ended it stretch it to cover that lead.
+  expected = if is_overridden { supervisors_word } else { own_word }
+  expect expected == verdict_on_case(with_case(case), "agent", it => {
+    it.follow(leads_with_b(hour(2), :direct))
+    if is_overridden { it.override_searches(hour(3)) } else { it.answer_not_found("B", hour(3)) }
+  })
+}
+
+test "a case is closed as found only if its parcel has turned up" {
+  var state = with_case(Case("P1", "A box", hour(5), seen_at(["A", "B"]).leads()))
+  scanned = each(4, 5)
+  _ = state.scans.record(Scan { ..sighting("A"), reference: "later", at: hour(scanned) })
+  expect verdict_on_case(state, "clerk A", it => it.notice_sighting(hour(5)))
+    == allowed_if(scanned == 5, "a case is closed as found only if its parcel has turned up")
 }
