@@ -31,6 +31,8 @@ spec fn Party.has_covered(self, lead: Lead) -> Bool {
 spec fn Party.has_followed(self, before: Party, leads: [Lead]) -> Bool {
   @depot == before.depot
     and (@evidence is not none) == leads.any(lead => lead.depot == @depot)
+    and (@evidence is some(:direct))
+      == leads.any(lead => lead.depot == @depot and lead.evidence is :direct)
     and (@search is not :open or @evidence is not none)
     and every lead in leads {
       if lead.depot == @depot { @search is :open or before.has_covered(lead) }
@@ -76,6 +78,16 @@ pub type Case {
 }
   claim (@compensation is not none) == (@status is :paid)
   claim @status is :searching or every party in @parties { party.search is not :open }
+  // allow(slow-guard): a case has a few depots, and never more than the admin has added.
+  claim every i in 0..@parties.size {
+    every j in 0..i { @parties[i].depot != @parties[j].depot }
+  }
+  // allow(slow-guard): the same.
+  claim if @compensation is some(paid) {
+    every share in paid.shares {
+      any party in @parties { party.depot == share.depot and party.is_liable() }
+    }
+  }
 
 pub Case is store.Row
 pub Case is Equal
@@ -101,6 +113,12 @@ pub fn Case.follow(edit self, leads: [Lead]) {
   claim every party in @parties {
     (party.evidence is not none) == leads.any(lead => lead.depot == party.depot)
       and if party.search is :open { party.evidence is not none }
+  }
+
+  // A depot's evidence is direct exactly when one of its leads is.
+  claim every party in @parties {
+    (party.evidence is some(:direct))
+      == leads.any(lead => lead.depot == party.depot and lead.evidence is :direct)
   }
 
   for done, lead in leads {
@@ -281,6 +299,10 @@ spec fn Party.is_liable(self) -> Bool {
   @evidence is not none and @responsibility is :unanswered | :accepted | :dismissed
 }
 
+spec fn Party.due_weight(self) -> Int {
+  if not @is_liable() { 0 } else if @evidence is some(:direct) { 2 } else { 1 }
+}
+
 pub fn Case.pay(edit self, amount: Amount) {
   claim succeeds
     == (old @status is :lost
@@ -289,6 +311,8 @@ pub fn Case.pay(edit self, amount: Amount) {
       })
       and any party in old @parties { party.is_liable() })
   claim if fails { self == old self }
+
+  claim @parties == old @parties
 
   // Every depot that's liable has a share, and no other does.
   claim if succeeds {
@@ -302,6 +326,25 @@ pub fn Case.pay(edit self, amount: Amount) {
           any share in paid.shares { share.depot == party.depot }
         }
       }
+  }
+
+  // No depot is charged twice.
+  claim if succeeds and @compensation is some(paid) {
+    every i in 0..paid.shares.size {
+      every j in 0..i { paid.shares[i].depot != paid.shares[j].depot }
+    }
+  }
+
+  // Each share is less than a cent from that depot's exact part.
+  spec whole = (old @parties).sum(party => party.due_weight())
+  claim if succeeds and @compensation is some(paid) {
+    every share in paid.shares {
+      every party in @parties {
+        if party.depot == share.depot {
+          -whole < share.amount.units * whole - amount.units * party.due_weight() < whole
+        }
+      }
+    }
   }
 
   @refuse_if_closed()
@@ -319,6 +362,13 @@ pub fn Case.pay(edit self, amount: Amount) {
       "every contest is upheld, so no depot is left to pay",
       code: "nobody_liable",
     )
+  }
+
+  prove stakes.sum(stake => stake.weight) == whole
+  prove every stake in stakes {
+    every party in @parties {
+      if party.depot == stake.depot { stake.weight == party.due_weight() }
+    }
   }
 
   @compensation = Compensation.split(amount, stakes)
