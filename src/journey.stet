@@ -29,6 +29,11 @@ pub fn trace(log: ScanLog, parcel: Unit) -> Journey? {
     }
   }
 
+  // No lead is made up.
+  claim if result is some(journey) {
+    every lead in journey.leads() { is_backed(log, parcel, lead) }
+  }
+
   sightings = log.scans_of(parcel)
   if sightings.is_empty() { return none }
 
@@ -36,6 +41,10 @@ pub fn trace(log: ScanLog, parcel: Unit) -> Journey? {
   for i, sighting in sightings {
     invariant legs.size == i and every j, leg in legs {
       leg.sighting == sightings[j] and every it in leg.assumed { leg.sighting.at < it.scan.at }
+    }
+
+    invariant every leg in legs {
+      every it in leg.assumed { may_follow(log, leg.sighting, it.scan) }
     }
 
     expires = sighting.at + longest_assumption
@@ -48,7 +57,9 @@ pub fn trace(log: ScanLog, parcel: Unit) -> Journey? {
 
 fn follow(log: ScanLog, sighting: Scan, until: Moment) -> Leg {
   claim result.sighting == sighting
-  claim every it in result.assumed { sighting.at < it.scan.at }
+  claim every it in result.assumed {
+    sighting.action is :loaded(_) and is_sign(log, it.scan) and sighting.at < it.scan.at < until
+  }
 
   stays = stays_after(log, sighting, sighting.at, until)
   var evidence = stays.flat_map(stay => evidence_during(log, stay))
@@ -71,7 +82,12 @@ fn follow(log: ScanLog, sighting: Scan, until: Moment) -> Leg {
 // `from` and `until`. The unit itself isn't scanned again before `until`.
 // allow(may-not-terminate): each call is for a unit of a higher rank, and there are four.
 fn stays_after(log: ScanLog, scan: Scan, from: Moment, until: Moment) -> List<Stay> {
-  claim every stay in result { from <= stay.from < stay.until }
+  claim every stay in result {
+    scan.action is :loaded(_)
+      and stay.container.kind is not :parcel
+      and from <= stay.from < stay.until <= until
+      and if stay.ends_by_emptying { stay.until < until }
+  }
 
   :loaded(container) = scan.action else return []
 
@@ -103,7 +119,12 @@ fn stays_after(log: ScanLog, scan: Scan, from: Moment, until: Moment) -> List<St
 // leaving out its first and last instants is what lets the inner scan win a tie.
 fn evidence_during(log: ScanLog, stay: Stay) -> List<Inference> {
   require stay.from < stay.until
-  claim every it in result { stay.from < it.scan.at }
+  claim every it in result {
+    log.has(it.scan)
+      and (it.scan.unit == stay.container or it.scan.action == :loaded(stay.container))
+      and stay.from < it.scan.at
+      and if stay.ends_by_emptying { it.scan.at <= stay.until } else { it.scan.at < stay.until }
+  }
 
   var scans = log.scans_between(stay.container, stay.from, stay.until)
   scans.append(log.fillings_between(stay.container, stay.from, stay.until))
@@ -137,4 +158,26 @@ spec fn is_respected(direct: Scan, leads: [Lead]) -> Bool {
     and any lead in leads {
       lead.evidence is :direct and (lead.at > direct.at or lead.depot == direct.depot)
     }
+}
+
+// A direct lead is a scan of the parcel itself. An assumed one is a scan that shows a container,
+// less than 30 days after the parcel was loaded into one.
+spec fn is_backed(log: ScanLog, parcel: Unit, lead: Lead) -> Bool {
+  any direct: Scan {
+    log.has(direct) and direct.unit == parcel and match lead.evidence {
+      :direct => direct.depot == lead.depot and direct.at == lead.at
+      :assumed => any sign: Scan {
+        may_follow(log, direct, sign) and sign.depot == lead.depot and sign.at == lead.at
+      }
+    }
+  }
+}
+
+spec fn may_follow(log: ScanLog, direct: Scan, sign: Scan) -> Bool {
+  direct.action is :loaded(_) and is_sign(log, sign) and direct.at < sign.at < direct.at + 24h * 30
+}
+
+// A sign is a scan that shows where a container was.
+spec fn is_sign(log: ScanLog, scan: Scan) -> Bool {
+  log.has(scan) and (scan.unit.kind is not :parcel or scan.action is :loaded(_))
 }

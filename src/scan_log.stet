@@ -2,18 +2,27 @@
 import server/store
 import ./scan { Scan, Unit }
 
-// Each key begins with a unit's text.
+// Each key is a unit's text and a time. That's in microseconds, since proofs can follow a range of
+// numbers but not one of Moments.
 pub data ScanIndexes {
-  of_unit: store.Index<(Text, Moment)>,
-  emptied: store.Index<(Text, Moment)>,
-  filled: store.Index<(Text, Moment)>,
+  of_unit: store.Index<(Text, Int)>,
+  emptied: store.Index<(Text, Int)>,
+  filled: store.Index<(Text, Int)>,
 }
+
+fn name_of(unit: Unit) -> Text { "{unit}" }
+
+proof fn name_is_unique(a: Unit, b: Unit) {
+  claim if name_of(a) == name_of(b) { a == b }
+}
+
+fn key_at(unit: Unit, at: Moment) -> (Text, Int) { (name_of(unit), at.micros()) }
 
 pub ScanIndexes is store.Indexes<(Text, Text), Scan> {
   fn add_keys(edit self, _key: (Text, Text), scan: Scan) {
-    @of_unit.add(("{scan.unit}", scan.at))
-    if scan.action is :emptied { @emptied.add(("{scan.unit}", scan.at)) }
-    if scan.action is :loaded(container) { @filled.add(("{container}", scan.at)) }
+    @of_unit.add(key_at(scan.unit, scan.at))
+    if scan.action is :emptied { @emptied.add(key_at(scan.unit, scan.at)) }
+    if scan.action is :loaded(container) { @filled.add(key_at(container, scan.at)) }
   }
 }
 
@@ -25,6 +34,10 @@ pub type ScanLog {
 pub ScanLog is store.Tables
 
 pub fn ScanLog.new() -> ScanLog { ScanLog {} }
+
+pub spec fn ScanLog.has(self, scan: Scan) -> Bool {
+  any key: (Text, Text) { @rows.row(key) == some(scan) }
+}
 
 pub type Recorded = added | repeated | clashed
 
@@ -44,6 +57,12 @@ fn in_order(scans: [Scan]) -> List<Scan> {
   scans.sorted_by(scan => (scan.at, scan.action is :loaded(_)))
 }
 
+pub spec fn is_in_order(scans: [Scan]) -> Bool {
+  every i in 0..scans.size {
+    every j in i..scans.size { scans[i].at <= scans[j].at }
+  }
+}
+
 // The lists below are in order of time. `after` and `before` both leave out their own instant.
 
 pub fn ScanLog.scans_of(self, unit: Unit) -> List<Scan> {
@@ -51,27 +70,52 @@ pub fn ScanLog.scans_of(self, unit: Unit) -> List<Scan> {
     if @rows.row(key) is some(scan) and scan.unit == unit { result.has(scan) }
   }
 
-  claim every i in 0..result.size {
-    every j in i..result.size { result[i].at <= result[j].at }
-  }
+  claim every scan in result { @has(scan) and scan.unit == unit }
+  claim is_in_order(result)
 
-  in_order(@rows.all_by(it => it.of_unit).under("{unit}").values())
+  scans = @rows.all_by(it => it.of_unit).under(name_of(unit)).values()
+  prove every scan in scans { name_of(scan.unit) == name_of(unit) }
+  prove every scan in scans { scan.unit == unit } by { name_is_unique(scan.unit, unit) }
+  in_order(scans)
 }
 
 pub fn ScanLog.scans_between(self, unit: Unit, after: Moment, before: Moment) -> List<Scan> {
-  claim every scan in result { scan.at > after }
+  claim every key: (Text, Text) {
+    if @rows.row(key) is some(scan) and scan.unit == unit and after < scan.at < before {
+      result.has(scan)
+    }
+  }
 
-  name = "{unit}"
-  var scans = @rows.all_by(it => it.of_unit).from((name, after)).before((name, before)).values()
+  claim every scan in result {
+    @has(scan) and scan.unit == unit and after < scan.at < before
+  }
+
+  claim is_in_order(result)
+
+  var scans = @scans_named(name_of(unit), after, before)
+  prove every scan in scans { scan.unit == unit } by { name_is_unique(scan.unit, unit) }
   scans.retain(scan => scan.at > after)
   in_order(scans)
 }
 
 pub fn ScanLog.latest_scan(self, unit: Unit, through: Moment) -> Scan? {
-  name = "{unit}"
-  earlier = @rows.all_by(it => it.of_unit).under(name).through((name, through))
-  at = try earlier.reversed().limit(1).values().first()?.at
-  in_order(@rows.all_with_key(it => it.of_unit, (name, at)).values()).last()
+  claim every key: (Text, Text) {
+    if @rows.row(key) is some(scan) and scan.unit == unit and scan.at <= through {
+      result is some(latest) and scan.at <= latest.at
+    }
+  }
+
+  claim if result is some(scan) { @has(scan) and scan.unit == unit and scan.at <= through }
+
+  last = try @last_entry(name_of(unit), through.micros() + 1).first()
+  proof name_is_unique(last.unit, unit)
+  if last.unit != unit { return none }
+
+  at = last.at
+  scans = @rows.all_with_key(it => it.of_unit, key_at(unit, at)).values()
+  prove every scan in scans { name_of(scan.unit) == name_of(unit) and scan.at == at }
+  prove every scan in scans { scan.unit == unit } by { name_is_unique(scan.unit, unit) }
+  in_order(scans).last()
 }
 
 // A filling is a scan that loads something into the container.
@@ -81,10 +125,23 @@ pub fn ScanLog.fillings_between(
   after: Moment,
   before: Moment,
 ) -> List<Scan> {
-  claim every scan in result { scan.at > after }
+  claim every key: (Text, Text) {
+    if @rows.row(key) is some(scan)
+        and scan.action == :loaded(container)
+        and after < scan.at < before {
+      result.has(scan)
+    }
+  }
 
-  name = "{container}"
-  var scans = @rows.all_by(it => it.filled).from((name, after)).before((name, before)).values()
+  claim every scan in result {
+    @has(scan) and scan.action == :loaded(container) and after < scan.at < before
+  }
+
+  var scans = @fillings_named(name_of(container), after, before)
+  prove every scan in scans { scan.action == :loaded(container) } by {
+    if scan.action is :loaded(into) { name_is_unique(into, container) }
+  }
+
   scans.retain(scan => scan.at > after)
   scans
 }
@@ -96,25 +153,119 @@ pub fn ScanLog.first_filling_elsewhere(
   after: Moment,
   before: Moment,
 ) -> Moment? {
-  name = "{container}"
-  for row in @rows.all_by(it => it.filled).after((name, after)).before((name, before)) {
-    if row.key().0 != depot { return row.value().at }
+  claim if result is some(at) {
+    after < at < before and any key: (Text, Text) {
+      @rows.row(key) is some(scan)
+        and scan.action == :loaded(container)
+        and scan.at == at
+        and key.0 != depot
+    }
+  }
+
+  (low, high) = (key_at(container, after), key_at(container, before))
+  for row in @rows.all_by(it => it.filled).after(low).before(high) {
+    if row.key().0 == depot { continue }
+    scan = row.value()
+    prove scan.action is :loaded(into)
+      and name_of(into) == name_of(container)
+      and after < scan.at < before
+    prove scan.action == :loaded(container) by {
+      if scan.action is :loaded(into) { name_is_unique(into, container) }
+    }
+
+    return scan.at
   }
 
   none
 }
 
 pub fn ScanLog.first_emptying(self, container: Unit, after: Moment, before: Moment) -> Moment? {
-  name = "{container}"
-  for row in @rows.all_by(it => it.emptied).after((name, after)).before((name, before)) {
-    return row.value().at
+  claim if result is some(at) {
+    after < at < before and any key: (Text, Text) {
+      @rows.row(key) is some(scan)
+        and scan.unit == container
+        and scan.action is :emptied
+        and scan.at == at
+    }
+  }
+
+  (low, high) = (key_at(container, after), key_at(container, before))
+  for row in @rows.all_by(it => it.emptied).after(low).before(high) {
+    scan = row.value()
+    prove scan.action is :emptied
+      and name_of(scan.unit) == name_of(container)
+      and after < scan.at < before
+    proof name_is_unique(scan.unit, container)
+    return scan.at
   }
 
   none
 }
 
 pub fn ScanLog.emptyings_at(self, container: Unit, at: Moment) -> List<Scan> {
-  claim every scan in result { scan.at == at }
+  claim every key: (Text, Text) {
+    if @rows.row(key) is some(scan)
+        and scan.unit == container
+        and scan.action is :emptied
+        and scan.at == at {
+      result.has(scan)
+    }
+  }
 
-  @rows.all_with_key(it => it.emptied, ("{container}", at)).values()
+  claim every scan in result { @has(scan) and scan.unit == container and scan.at == at }
+
+  scans = @rows.all_with_key(it => it.emptied, key_at(container, at)).values()
+  prove every scan in scans { name_of(scan.unit) == name_of(container) and scan.at == at }
+  prove every scan in scans { scan.unit == container } by { name_is_unique(scan.unit, container) }
+  scans
+}
+
+// These walks are apart from their callers, and take a unit's name, which keeps their proofs short.
+
+fn ScanLog.scans_named(self, name: Text, from: Moment, before: Moment) -> List<Scan> {
+  claim every scan in result { name_of(scan.unit) == name and from <= scan.at < before }
+  claim every scan in result { @has(scan) }
+  claim every key: (Text, Text) {
+    if @rows.row(key) is some(scan) and name_of(scan.unit) == name and from < scan.at < before {
+      result.has(scan)
+    }
+  }
+
+  @rows
+    .all_by(it => it.of_unit)
+    .from((name, from.micros()))
+    .before((name, before.micros()))
+    .values()
+}
+
+fn ScanLog.fillings_named(self, name: Text, from: Moment, before: Moment) -> List<Scan> {
+  claim every scan in result {
+    scan.action is :loaded(into) and name_of(into) == name and from <= scan.at < before
+  }
+
+  claim every scan in result { @has(scan) }
+  claim every key: (Text, Text) {
+    if @rows.row(key) is some(scan)
+        and scan.action is :loaded(into)
+        and name_of(into) == name
+        and from < scan.at < before {
+      result.has(scan)
+    }
+  }
+
+  @rows.all_by(it => it.filled).from((name, from.micros())).before((name, before.micros())).values()
+}
+
+// Returns at most one scan. It's another unit's if this one has none that early.
+fn ScanLog.last_entry(self, name: Text, before: Int) -> List<Scan> {
+  claim if result.size > 0 and name_of(result[0].unit) == name { result[0].at.micros() < before }
+  claim every key: (Text, Text) {
+    if @rows.row(key) is some(scan) and name_of(scan.unit) == name and scan.at.micros() < before {
+      result.size > 0 and scan.at <= result[0].at and name_of(result[0].unit) == name
+    }
+  }
+
+  claim every scan in result { @has(scan) }
+
+  @rows.all_by(it => it.of_unit).before((name, before)).reversed().limit(1).values()
 }
