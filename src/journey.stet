@@ -1,6 +1,8 @@
 // Unfolds the scans of bags, cages and trucks into the journey of one parcel.
+part journey_terms
+
 import ./scan { Scan, Unit }
-import ./scan_log { ScanLog }
+import ./scan_log { ScanLog, is_in_order }
 
 // Containers are reused, and aren't always scanned as emptied. Without a limit, a parcel that fell
 // out of a bag would be assumed to follow it forever.
@@ -34,6 +36,21 @@ pub fn trace(log: ScanLog, parcel: Unit) -> Journey? {
     every lead in journey.leads() { is_backed(log, parcel, lead) }
   }
 
+  // No lead is missed. If the parcel's last scan packed it, each scan in the next 30 days that
+  // shows a container it's still inside is a lead. Another unit's load only has to add its depot.
+  claim every load: Scan {
+    every sign: Scan {
+      every container: Unit {
+        if is_last_scan(log, parcel, load)
+            and log.has(sign)
+            and sign.at < load.at + 24h * 30
+            and is_inside(log, load, container, sign) {
+          result is some(journey) and is_among(journey.leads(), container, sign)
+        }
+      }
+    }
+  }
+
   sightings = log.scans_of(parcel)
   if sightings.is_empty() { return none }
 
@@ -45,6 +62,10 @@ pub fn trace(log: ScanLog, parcel: Unit) -> Journey? {
 
     invariant every leg in legs {
       every it in leg.assumed { may_follow(log, leg.sighting, it.scan) }
+    }
+
+    invariant every j, leg in legs {
+      if j == sightings.size - 1 { misses_nothing(log, leg, leg.sighting.at + 24h * 30) }
     }
 
     expires = sighting.at + longest_assumption
@@ -61,6 +82,8 @@ fn follow(log: ScanLog, sighting: Scan, until: Moment) -> Leg {
     sighting.action is :loaded(_) and is_sign(log, it.scan) and sighting.at < it.scan.at < until
   }
 
+  claim misses_nothing(log, result, until)
+
   stays = stays_after(log, sighting, sighting.at, until)
   var evidence = stays.flat_map(stay => evidence_during(log, stay))
   evidence.sort_by(it => (it.scan.at, it.scan.depot[..], it.scan.reference[..]))
@@ -68,7 +91,12 @@ fn follow(log: ScanLog, sighting: Scan, until: Moment) -> Leg {
   // A truck may take thousands of other loads. One matters only if it shows the truck somewhere
   // new.
   var assumed = List<Inference>()
-  for inference in take evidence {
+  spec sorted = evidence
+  for done, inference in take evidence {
+    invariant every i in 0..done {
+      is_kept(sighting, assumed, sorted[i].container, sorted[i].scan)
+    }
+
     depot = assumed.last()?.scan.depot else sighting.depot
     if inference.scan.unit == inference.container or inference.scan.depot != depot {
       assumed.push(inference)
@@ -89,6 +117,14 @@ fn stays_after(log: ScanLog, scan: Scan, from: Moment, until: Moment) -> List<St
       and if stay.ends_by_emptying { stay.until < until }
   }
 
+  claim every sign: Scan {
+    every outer: Unit {
+      if from < sign.at < until and log.has(sign) and is_inside(log, scan, outer, sign) {
+        any stay in result { stay.container == outer and stay.spans(sign) }
+      }
+    }
+  }
+
   :loaded(container) = scan.action else return []
 
   // A bag that's being filled at another depot has been seen there, so it has left its cage.
@@ -101,15 +137,57 @@ fn stays_after(log: ScanLog, scan: Scan, from: Moment, until: Moment) -> List<St
     ends_by_emptying: emptied is not none,
   }
 
+  prove every sign: Scan {
+    if from < sign.at < until and stays_packed(log, scan, container, sign) { stay.spans(sign) }
+  }
+
   if stay.from >= stay.until { return [] }
 
   // The container may have been loaded into another before this stay began.
   var moves = log.scans_between(container, stay.from, stay.until)
   if log.latest_scan(container, stay.from) is some(earlier) { moves.insert(0, earlier) }
 
+  prove is_in_order(moves)
+  prove every move in moves { log.has(move) and move.unit == container }
+  prove every next: Scan {
+    if log.has(next) and next.unit == container and next.at < stay.until {
+      any move in moves { next.at <= move.at <= max(next.at, stay.from) }
+    }
+  }
+
   var stays: List<Stay> = [stay]
   for i, move in moves {
+    invariant stays.has(stay)
+    invariant every sign: Scan {
+      every outer: Unit {
+        every j in 0..i {
+          if stay.from < sign.at < (moves.get(j + 1)?.at else stay.until)
+              and log.has(sign)
+              and is_inside(log, moves[j], outer, sign) {
+            any it in stays { it.container == outer and it.spans(sign) }
+          }
+        }
+      }
+    }
+
     stays.append(stays_after(log, move, stay.from, moves.get(i + 1)?.at else stay.until))
+  }
+
+  prove every sign: Scan {
+    every outer: Unit {
+      every next: Scan {
+        if stay.spans(sign)
+            and log.has(sign)
+            and log.has(next)
+            and next.unit == container
+            and is_inside(log, next, outer, sign) {
+          any it in stays { it.container == outer and it.spans(sign) }
+        }
+      }
+    }
+  } by {
+    prove sign.at < stay.until
+    load_is_last_move(log, moves, next, outer, sign)
   }
 
   stays
@@ -124,6 +202,12 @@ fn evidence_during(log: ScanLog, stay: Stay) -> List<Inference> {
       and (it.scan.unit == stay.container or it.scan.action == :loaded(stay.container))
       and stay.from < it.scan.at
       and if stay.ends_by_emptying { it.scan.at <= stay.until } else { it.scan.at < stay.until }
+  }
+
+  claim every sign: Scan {
+    if log.has(sign) and shows(sign, stay.container) and stay.spans(sign) {
+      result.has(Inference { container: stay.container, scan: sign })
+    }
   }
 
   var scans = log.scans_between(stay.container, stay.from, stay.until)
@@ -149,35 +233,4 @@ pub fn Journey.leads(self) -> List<Lead> {
     .filter(leg => leg.sighting.at == last.sighting.at)
     .map(leg => Lead { depot: leg.sighting.depot, at: leg.sighting.at, evidence: :direct })
   seen + last.assumed.map(it => Lead { depot: it.scan.depot, at: it.scan.at, evidence: :assumed })
-}
-
-spec fn is_respected(direct: Scan, leads: [Lead]) -> Bool {
-  (every lead in leads {
-    if lead.evidence is :assumed { lead.at > direct.at } else { lead.at >= direct.at }
-  })
-    and any lead in leads {
-      lead.evidence is :direct and (lead.at > direct.at or lead.depot == direct.depot)
-    }
-}
-
-// A direct lead is a scan of the parcel itself. An assumed one is a scan that shows a container,
-// less than 30 days after the parcel was loaded into one.
-spec fn is_backed(log: ScanLog, parcel: Unit, lead: Lead) -> Bool {
-  any direct: Scan {
-    log.has(direct) and direct.unit == parcel and match lead.evidence {
-      :direct => direct.depot == lead.depot and direct.at == lead.at
-      :assumed => any sign: Scan {
-        may_follow(log, direct, sign) and sign.depot == lead.depot and sign.at == lead.at
-      }
-    }
-  }
-}
-
-spec fn may_follow(log: ScanLog, direct: Scan, sign: Scan) -> Bool {
-  direct.action is :loaded(_) and is_sign(log, sign) and direct.at < sign.at < direct.at + 24h * 30
-}
-
-// A sign is a scan that shows where a container was.
-spec fn is_sign(log: ScanLog, scan: Scan) -> Bool {
-  log.has(scan) and (scan.unit.kind is not :parcel or scan.action is :loaded(_))
 }

@@ -1,0 +1,114 @@
+// The terms that the claims in journey.stet use. They speak of the saved scans, and call none of
+// the code that they describe.
+part of journey
+
+spec fn is_respected(direct: Scan, leads: [Lead]) -> Bool {
+  (every lead in leads {
+    if lead.evidence is :assumed { lead.at > direct.at } else { lead.at >= direct.at }
+  })
+    and any lead in leads {
+      lead.evidence is :direct and (lead.at > direct.at or lead.depot == direct.depot)
+    }
+}
+
+// A direct lead is a scan of the parcel itself. An assumed one is a scan that shows a container,
+// less than 30 days after the parcel was loaded into one.
+spec fn is_backed(log: ScanLog, parcel: Unit, lead: Lead) -> Bool {
+  any direct: Scan {
+    log.has(direct) and direct.unit == parcel and match lead.evidence {
+      :direct => direct.depot == lead.depot and direct.at == lead.at
+      :assumed => any sign: Scan {
+        may_follow(log, direct, sign) and sign.depot == lead.depot and sign.at == lead.at
+      }
+    }
+  }
+}
+
+spec fn may_follow(log: ScanLog, direct: Scan, sign: Scan) -> Bool {
+  direct.action is :loaded(_) and is_sign(log, sign) and direct.at < sign.at < direct.at + 24h * 30
+}
+
+// A sign is a scan that shows where a container was.
+spec fn is_sign(log: ScanLog, scan: Scan) -> Bool {
+  log.has(scan) and (scan.unit.kind is not :parcel or scan.action is :loaded(_))
+}
+
+spec fn is_last_scan(log: ScanLog, parcel: Unit, last: Scan) -> Bool {
+  log.has(last) and last.unit == parcel and every key: (Text, Text) {
+    if log.rows.row(key) is some(scan) and scan.unit == parcel { scan == last or scan.at < last.at }
+  }
+}
+
+// Whether what `load` packed is still inside `container`, at any depth, when `sign` is scanned.
+spec fn is_inside(log: ScanLog, load: Scan, container: Unit, sign: Scan) -> Bool {
+  decreases 3 - load.unit.kind.rank
+
+  :loaded(holder) = load.action else return false
+  stays_packed(log, load, holder, sign)
+    and (holder == container or any next: Scan {
+      log.has(next) and next.unit == holder and is_inside(log, next, container, sign)
+    })
+}
+
+// From the load until the sign, its unit has no other scan and isn't filled at another depot, and
+// nothing but the sign empties its holder.
+spec fn stays_packed(log: ScanLog, load: Scan, holder: Unit, sign: Scan) -> Bool {
+  load.at < sign.at and every key: (Text, Text) {
+    if log.rows.row(key) is some(scan) and load.at <= scan.at <= sign.at and scan != load {
+      is_filled = scan.action == :loaded(load.unit) and key.0 != load.depot
+      is_emptied = scan.unit == holder and scan.action is :emptied and scan != sign
+      scan.unit != load.unit and (scan.at == load.at or not (is_filled or is_emptied))
+    }
+  }
+}
+
+spec fn is_among(leads: [Lead], container: Unit, sign: Scan) -> Bool {
+  (if sign.unit == container {
+    leads.has(Lead { depot: sign.depot, at: sign.at, evidence: :assumed })
+  })
+    and if sign.action == :loaded(container) {
+      any lead in leads { lead.depot == sign.depot }
+    }
+}
+
+// The rest are just steps on the way to the claims on `trace`.
+
+spec fn shows(sign: Scan, container: Unit) -> Bool {
+  sign.unit == container or sign.action == :loaded(container)
+}
+
+spec fn Stay.spans(self, sign: Scan) -> Bool {
+  ends_it = @ends_by_emptying and sign.unit == @container and sign.action is :emptied
+  @from < sign.at and (sign.at < @until or (sign.at == @until and ends_it))
+}
+
+spec fn is_kept(sighting: Scan, assumed: [Inference], container: Unit, sign: Scan) -> Bool {
+  assumed.has(Inference { container, scan: sign })
+    or (sign.unit != container
+      and (sign.depot == sighting.depot or any it in assumed { it.scan.depot == sign.depot }))
+}
+
+spec fn misses_nothing(log: ScanLog, leg: Leg, until: Moment) -> Bool {
+  every sign: Scan {
+    every container: Unit {
+      if sign.at < until
+          and log.has(sign)
+          and shows(sign, container)
+          and is_inside(log, leg.sighting, container, sign) {
+        is_kept(leg.sighting, leg.assumed, container, sign)
+      }
+    }
+  }
+}
+
+// A load that's still in force at the sign is its unit's last move before that.
+proof fn load_is_last_move(log: ScanLog, moves: [Scan], load: Scan, outer: Unit, sign: Scan) {
+  require is_in_order(moves), is_inside(log, load, outer, sign)
+  require every move in moves { log.has(move) and move.unit == load.unit }
+  require any move in moves { load.at <= move.at <= sign.at }
+  claim any j in 0..moves.size {
+    moves[j] == load and (j + 1 == moves.size or sign.at < moves[j + 1].at)
+  }
+
+  if moves.find_last_where(move => move.at <= sign.at) is some(last) { prove moves[last] == load }
+}
