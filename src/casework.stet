@@ -20,6 +20,7 @@ pub fn open_case(edit state: State, edit tx: Tx, parcel: Code, description: Note
   )
 
   id = tx.new_id()
+  if state.cases.has(id) { panic("that id is new") }
   case = Case(parcel, description, tx.now, traced.leads())
   save(edit state, edit tx, id, case, remark_by(tx, none))
   state.journeys.insert(id, traced)
@@ -75,18 +76,19 @@ pub fn record_finding(edit state: State, edit tx: Tx, id: Str, depot: Str) {
   // shows it to other depots.
   scan = Scan { depot, reference: "found:{tx.new_id()}", unit, action: :seen, at: tx.now }
   if state.scans.record(scan) is not :added { panic("that reference is new") }
-  for other in cases_about(state, unit) {
-    if other != id { mark_stale(edit state, other, tx.now) }
-  }
-
+  mark_stale(edit state, cases_about(state, unit).filter(other => other != id), tx.now)
   retrace(edit state, edit tx, id)
 }
 
 // Closes the cases of parcels that have turned up, and marks each case that the new scans may bear
 // on. One truck can hold thousands of missing parcels, so tracing them is left to the background.
 pub fn notice_scans(edit state: State, edit tx: Tx, scans: [Scan]) {
+  claim only_finds(old state, state)
+
   var earliest = Map<Text, Moment>()  // by container
   for scan in scans {
+    invariant only_finds(old state, state)
+
     if scan.unit.kind is :parcel {
       notice_sighting(edit state, edit tx, scan)
     } else {
@@ -97,22 +99,54 @@ pub fn notice_scans(edit state: State, edit tx: Tx, scans: [Scan]) {
   }
 
   for container, at in earliest {
+    invariant only_finds(old state, state)
+
     held = state.journeys.all_by(it => it.held_by).under(container).from((container, at))
-    for id in held.keys() { mark_stale(edit state, id, tx.now) }
+    mark_stale(edit state, held.keys(), tx.now)
   }
+}
+
+// Apart from marking cases, the change only closes open ones as found, and adds to the history.
+spec fn only_finds(before: State, after: State) -> Bool {
+  identical(after, State {
+    ..before,
+    cases: after.cases,
+    history: after.history,
+    closing_journeys: after.closing_journeys,
+    stale: after.stale,
+  })
+    and (every id: Text {
+      identical(after.cases.row(id), before.cases.row(id))
+        or (before.cases.row(id) is some(was)
+          and after.cases.row(id) is some(case)
+          and not was.is_closed()
+          and case.status is :found
+          and case.parcel == was.parcel)
+    })
+    and every key: (Text, Text) {
+      before.history.row(key) is none or identical(after.history.row(key), before.history.row(key))
+    }
 }
 
 fn cases_about(state: State, parcel: Unit) -> List<Text> {
   state.cases.all_with_key(it => it.parcel, parcel.label).keys()
 }
 
-fn mark_stale(edit state: State, id: Str, now: Moment) {
-  if state.stale.has(id) { return }
-  if case_of(state, id).is_closed() and not state.closing_journeys.has(id) {
-    state.closing_journeys.insert(id, journey_of(state, id))
-  }
+fn mark_stale(edit state: State, ids: [Text], now: Moment) {
+  claim identical(state, State {
+    ..old state,
+    closing_journeys: state.closing_journeys,
+    stale: state.stale,
+  })
 
-  state.stale.put(id, now)
+  for id in ids {
+    if state.stale.has(id) { continue }
+    if case_of(state, id).is_closed() and not state.closing_journeys.has(id) {
+      state.closing_journeys.insert(id, journey_of(state, id))
+    }
+
+    state.stale.put(id, now)
+  }
 }
 
 fn keep_earliest(edit earliest: Map<Text, Moment>, container: Unit, at: Moment) {
@@ -121,8 +155,10 @@ fn keep_earliest(edit earliest: Map<Text, Moment>, container: Unit, at: Moment) 
 }
 
 fn notice_sighting(edit state: State, edit tx: Tx, scan: Scan) {
+  claim only_finds(old state, state)
+
   // This comes first, so that a case which this scan closes gets it in its timeline.
-  for id in cases_about(state, scan.unit) { mark_stale(edit state, id, tx.now) }
+  mark_stale(edit state, cases_about(state, scan.unit), tx.now)
 
   (id, missing) = state.cases.find(it => it.missing, scan.unit.label) else return
   if missing.is_closed() { return }

@@ -9,6 +9,7 @@ import ./casework
 import ./journey
 import ./names { Code }
 import ./scan { Action, ActionName, Scan, Unit, parcel_unit }
+import ./scan_log { ScanLog }
 import ./state { database }
 import ./timeline { Timeline, timeline_of }
 
@@ -52,21 +53,40 @@ fn NewScan.checked(self, position: Int, depot: Str, now: Moment) -> Scan {
   Scan { depot, reference: @reference, unit: @unit, action, at: @at }
 }
 
+// Returns the scans that are new.
+fn record_batch(edit log: ScanLog, batch: [NewScan], depot: Str, now: Moment) -> List<Scan> {
+  claim only_adds(old log, log, depot)
+
+  var added = List<Scan>()
+  for position, sent in batch {
+    invariant only_adds(old log, log, depot)
+
+    scan = sent.checked(position, depot, now)
+    match log.record(scan) {
+      :added => added.push(scan)
+      :repeated => {}
+      :clashed =>
+        fail error.conflict("scans[{position}]: another scan has that reference", code: "taken")
+    }
+  }
+
+  added
+}
+
+spec fn only_adds(before: ScanLog, after: ScanLog, depot: Str) -> Bool {
+  every key: (Text, Text) {
+    identical(after.rows.row(key), before.rows.row(key))
+      or (before.rows.row(key) is none
+        and after.rows.row(key) is some(scan)
+        and scan.depot == depot)
+  }
+}
+
 // Saves all of the batch, or none of it.
 fn add_scans(caller: SignedIn<Text>, request: Request, new: NewScans) -> Response {
   database.write(request, caller, (state, tx) => {
     depot = access.permit(state, tx.user_id, :scan).own_depot()
-    var added = List<Scan>()
-    for position, sent in new.scans {
-      scan = sent.checked(position, depot, tx.now)
-      match state.scans.record(scan) {
-        :added => added.push(scan)
-        :repeated => {}
-        :clashed =>
-          fail error.conflict("scans[{position}]: another scan has that reference", code: "taken")
-      }
-    }
-
+    added = record_batch(edit state.scans, new.scans, depot, tx.now)
     casework.notice_scans(edit state, edit tx, added)
     http.json_of(200, Receipt { added: added.size, repeated: new.scans.size - added.size })
   })

@@ -83,16 +83,20 @@ pub State is saved_state.Stored {
     // A new table won't compile until it's listed here.
     State { depots, roles, scans, cases, journeys, history, closing_journeys, stale } = after
 
-    tx.guard_rule("a depot is never changed", depots.all_old_rows(before.depots, _ => false))
+    depots_are_fixed = depots.all_old_rows(before.depots, _ => false)
+    kept_depots = tx.keeps_rule("a depot is never changed", depots_are_fixed)
+    proved require kept_depots
 
     by_admin = roles.all_changes(before.roles, (_, old_role, _) => {
       old_role is none and tx.role >= admin_role
     })
 
-    tx.guard_rule("only the admin gives a role, and it never changes", by_admin)
+    kept_roles = tx.keeps_rule("only the admin gives a role, and it never changes", by_admin)
+    proved require kept_roles
 
     scans_are_kept = scans.rows.all_old_rows(before.scans.rows, _ => false)
-    tx.guard_rule("a scan is never changed or removed", scans_are_kept)
+    kept_scans = tx.keeps_rule("a scan is never changed or removed", scans_are_kept)
+    proved require kept_scans
 
     role = before.roles.get(tx.user_id)
     own_depot = role?.depot()
@@ -101,16 +105,20 @@ pub State is saved_state.Stored {
       scan => scan.depot,
       depot => { own_depot == some(depot) },
     )
-    tx.guard_rule("only a depot's clerks scan there", own_scans)
+    kept_own_scans = tx.keeps_rule("only a depot's clerks scan there", own_scans)
+    proved require kept_own_scans
 
     cases_are_kept = cases.all_changes(before.cases, (_, old_case, case) => {
       old_case is none or case?.parcel == old_case?.parcel
     })
 
-    tx.guard_rule("a case is never removed, or moved to another parcel", cases_are_kept)
+    kept_cases =
+      tx.keeps_rule("a case is never removed, or moved to another parcel", cases_are_kept)
+    proved require kept_cases
 
     closed_is_final = cases.all_old_rows(before.cases, case => not case.is_closed())
-    tx.guard_rule("a closed case never changes", closed_is_final)
+    kept_closed = tx.keeps_rule("a closed case never changes", closed_is_final)
+    proved require kept_closed
 
     own_answers = cases.all_changes(before.cases, (_, old_case, case) => {
       changed_parties(old_case, case).all(((was, party)) => {
@@ -120,7 +128,9 @@ pub State is saved_state.Stored {
 
     tx.guard_rule("only a depot speaks for itself", own_answers)
 
-    tx.guard_rule("history is never rewritten", history.all_old_rows(before.history, _ => false))
+    history_is_fixed = history.all_old_rows(before.history, _ => false)
+    kept_history = tx.keeps_rule("history is never rewritten", history_is_fixed)
+    proved require kept_history
 
     supervised = role == some(:supervisor)
       or cases.all_changes(before.cases, (_, old_case, case) => {
@@ -135,14 +145,17 @@ pub State is saved_state.Stored {
         or not stale.has(id)
     })
 
-    tx.guard_rule("a case is decided on all of the scans so far", caught_up)
+    kept_caught_up = tx.keeps_rule("a case is decided on all of the scans so far", caught_up)
+    proved require kept_caught_up
 
     approved = cases.all_changes(before.cases, (_, old_case, case) => {
       case?.status is not some(:paid)
         or (role == some(:supervisor) and old_case?.status is some(:lost))
     })
 
-    tx.guard_rule("only a supervisor pays, and only for a parcel that's declared lost", approved)
+    kept_approved =
+      tx.keeps_rule("only a supervisor pays, and only for a parcel that's declared lost", approved)
+    proved require kept_approved
 
     timeline_is_kept = journeys.all_changes(before.journeys, (id, _, _) => {
       closing_journeys.has(id) or not before.has_final_timeline(id)
