@@ -20,7 +20,8 @@ pub fn add_routes(edit router: http.Router<Text>) {
   router.write("POST /cases/:id/compensation", approve_compensation)
 }
 
-// Catches the case up first, so that no decision gets ahead of a scan that was acknowledged.
+// Traces the parcel again first, even if its case isn't marked stale, so that no decision gets
+// ahead of a scan that was acknowledged.
 fn decide(
   edit state: State,
   edit tx: Tx,
@@ -30,7 +31,7 @@ fn decide(
   decision: fn(edit Case) fails error.Error,
 ) -> Response {
   _ = access.permit_on_case(state, tx.user_id, duty, id)
-  if state.stale.has(id) { casework.retrace(edit state, edit tx, id) }
+  casework.retrace(edit state, edit tx, id)
   casework.change_case(edit state, edit tx, id, note, decision)
   http.json_of(200, view_of(state, id))
 }

@@ -28,6 +28,10 @@ spec fn Party.has_covered(self, lead: Lead) -> Bool {
   @depot == lead.depot and @search is not :open | :withdrawn and lead.at <= @covered_until
 }
 
+spec fn Party.is_assigned(self, lead: Lead) -> Bool {
+  @depot == lead.depot and @search is not :withdrawn and lead.at <= @covered_until
+}
+
 spec fn Party.has_followed(self, before: Party, leads: [Lead]) -> Bool {
   @depot == before.depot
     and (@evidence is not none) == leads.any(lead => lead.depot == @depot)
@@ -35,7 +39,9 @@ spec fn Party.has_followed(self, before: Party, leads: [Lead]) -> Bool {
       == leads.any(lead => lead.depot == @depot and lead.evidence is :direct)
     and (@search is not :open or @evidence is not none)
     and every lead in leads {
-      if lead.depot == @depot { @search is :open or before.has_covered(lead) }
+      if lead.depot == @depot {
+        @is_assigned(lead) and (@search is :open or before.has_covered(lead))
+      }
     }
 }
 
@@ -121,6 +127,11 @@ pub fn Case.follow(edit self, leads: [Lead]) {
       == leads.any(lead => lead.depot == party.depot and lead.evidence is :direct)
   }
 
+  // However a search then ends, it covers its depot's leads.
+  claim every lead in leads {
+    any party in @parties { party.is_assigned(lead) }
+  }
+
   for done, lead in leads {
     invariant every i in 0..done {
       any party in @parties { party.depot == leads[i].depot }
@@ -159,6 +170,13 @@ fn Party.is_following(self, leads: [Lead]) -> Bool {
     and leads.all(lead => {
       lead.depot != @depot or (@search is not :withdrawn and lead.at <= @covered_until)
     })
+}
+
+// Whether each lead has a search that has been answered or overridden, and covers its time.
+pub spec fn Case.has_searched(self, leads: [Lead]) -> Bool {
+  every lead in leads {
+    any party in @parties { party.has_covered(lead) }
+  }
 }
 
 pub fn Case.has_depots_of(self, earlier: Case) -> Bool {
@@ -242,6 +260,12 @@ pub fn Case.declare_lost(edit self) {
 
 // Declares the parcel lost without waiting for the searches that are open.
 pub fn Case.override_searches(edit self, now: Moment) {
+  claim every i, was in old @parties {
+    every lead: Lead {
+      if was.is_assigned(lead) { @parties.get(i) is some(party) and party.is_assigned(lead) }
+    }
+  }
+
   @refuse_unless_searching()
   for edit party in @parties {
     if party.search is :open { party.end_search(:overridden, now) }

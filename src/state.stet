@@ -148,6 +148,17 @@ pub State is saved_state.Stored {
     kept_caught_up = tx.keeps_rule("a case is decided on all of the scans so far", caught_up)
     proved require kept_caught_up
 
+    // This doesn't trust `stale`. It's only proved, since a check would trace the parcel again.
+    if not tx.skips_proof {
+      proved require every id: Text {
+        if cases.row(id) is some(case)
+            and case.status is :lost | :paid
+            and before.cases.row(id)?.status != some(case.status) {
+          after.has_searched_trail(id, case)
+        }
+      }
+    }
+
     approved = cases.all_changes(before.cases, (_, old_case, case) => {
       case?.status is not some(:paid)
         or (role == some(:supervisor) and old_case?.status is some(:lost))
@@ -193,6 +204,12 @@ pub State is saved_state.Stored {
 fn State.has_final_timeline(self, id: Str) -> Bool {
   status = @cases.get(id)?.status
   status is some(:paid) or (status is some(:found) and not @stale.has(id))
+}
+
+spec fn State.has_searched_trail(self, id: Text, case: Case) -> Bool {
+  journey.trace(@scans, parcel_unit(case.parcel)) is some(traced)
+    and @journeys.row(id) == some(traced)
+    and case.has_searched(traced.leads())
 }
 
 // A closed case keeps the depots that it closed with, while its journey goes on.
