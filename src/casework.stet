@@ -121,7 +121,8 @@ spec fn only_finds(before: State, after: State) -> Bool {
           and after.cases.row(id) is some(case)
           and not was.is_closed()
           and case.status is :found
-          and case.parcel == was.parcel)
+          and case.parcel == was.parcel
+          and case.says_no_more_than(was))
     })
     and every key: (Text, Text) {
       before.history.row(key) is none or identical(after.history.row(key), before.history.row(key))

@@ -32,8 +32,31 @@ spec fn Party.is_assigned(self, lead: Lead) -> Bool {
   @depot == lead.depot and @search is not :withdrawn and lead.at <= @covered_until
 }
 
-spec fn Party.has_followed(self, before: Party, leads: [Lead]) -> Bool {
+// Whether it has no answer, override or ruling that it didn't have before.
+spec fn Party.says_no_more_than(self, before: Party) -> Bool {
   @depot == before.depot
+    and (@search is :open | :withdrawn
+      or (@search == before.search and @covered_until == before.covered_until))
+    and (@responsibility == before.responsibility
+      or (before.responsibility is :upheld and @responsibility is :contested))
+}
+
+spec fn Party.is_silent(self) -> Bool {
+  @search is :open | :withdrawn and @responsibility is :unanswered
+}
+
+pub spec fn Case.says_no_more_than(self, before: Case) -> Bool {
+  @parties.size >= before.parties.size and every i, party in @parties {
+    if i < before.parties.size {
+      party.says_no_more_than(before.parties[i])
+    } else {
+      party.is_silent()
+    }
+  }
+}
+
+spec fn Party.has_followed(self, before: Party, leads: [Lead]) -> Bool {
+  @says_no_more_than(before)
     and (@evidence is not none) == leads.any(lead => lead.depot == @depot)
     and (@evidence is some(:direct))
       == leads.any(lead => lead.depot == @depot and lead.evidence is :direct)
@@ -127,6 +150,10 @@ pub fn Case.follow(edit self, leads: [Lead]) {
       == leads.any(lead => lead.depot == party.depot and lead.evidence is :direct)
   }
 
+  // Scans never speak for a depot or a supervisor.
+  claim @says_no_more_than(old self)
+  claim @status == old @status or @status is :searching
+
   // However a search then ends, it covers its depot's leads.
   claim every lead in leads {
     any party in @parties { party.is_assigned(lead) }
@@ -138,6 +165,10 @@ pub fn Case.follow(edit self, leads: [Lead]) {
     }
 
     invariant every party in @parties { party.search is :withdrawn or (old @parties).has(party) }
+
+    invariant @parties.size >= (old @parties).size and every i, party in @parties {
+      if i < (old @parties).size { party == (old @parties)[i] } else { party.is_silent() }
+    }
 
     if not @parties.any(party => party.depot == lead.depot) {
       @parties.push(Party { depot: lead.depot, covered_until: lead.at })
@@ -217,11 +248,15 @@ pub fn Case.answer_found(edit self, depot: Str) {
 
 // A scan from before the case was opened only says more about where the parcel went missing.
 pub fn Case.notice_sighting(edit self, at: Moment) {
+  claim @says_no_more_than(old self) and @parcel == old @parcel
+  claim if at < @opened_at or (old self).is_closed() { self == old self } else { @status is :found }
+
   if not @is_closed() and at >= @opened_at { @close_as_found() }
 }
 
 fn Case.close_as_found(edit self) {
   require not @is_closed()
+  claim @says_no_more_than(old self)
 
   @status = :found
   for edit party in @parties {
@@ -231,6 +266,18 @@ fn Case.close_as_found(edit self) {
 
 // Each party that differs between two versions of a case, as it was and as it is.
 pub fn changed_parties(before: Case?, after: Case?) -> List<(Party?, Party)> {
+  claim every pair in result {
+    after is some(case) and case.parties.has(pair.1) and match pair.0 {
+      some(was) =>
+        before is some(earlier) and earlier.parties.has(was) and was.depot == pair.1.depot
+      none => if before is some(earlier) {
+        every it in earlier.parties { it.depot != pair.1.depot }
+      } else {
+        true
+      }
+    }
+  }
+
   case = after else return []
   case.parties.filter_map(party => {
     was = before?.party(party.depot)
@@ -260,9 +307,17 @@ pub fn Case.declare_lost(edit self) {
 
 // Declares the parcel lost without waiting for the searches that are open.
 pub fn Case.override_searches(edit self, now: Moment) {
-  claim every i, was in old @parties {
-    every lead: Lead {
-      if was.is_assigned(lead) { @parties.get(i) is some(party) and party.is_assigned(lead) }
+  claim succeeds == (old @status is :searching)
+
+  // It ends the open searches, and changes nothing else about a depot.
+  claim if succeeds {
+    @status is :lost and @parties.size == (old @parties).size and every i, was in old @parties {
+      @parties[i]
+        == if was.search is :open {
+          Party { ..was, search: :overridden, covered_until: max(was.covered_until, now) }
+        } else {
+          was
+        }
     }
   }
 

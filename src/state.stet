@@ -137,7 +137,9 @@ pub State is saved_state.Stored {
         not changed_parties(old_case, case).any(((was, party)) => is_supervisors_word(was, party))
       })
 
-    tx.guard_rule("only a supervisor overrides a search or rules on a contest", supervised)
+    kept_supervised =
+      tx.keeps_rule("only a supervisor overrides a search or rules on a contest", supervised)
+    proved require kept_supervised
 
     caught_up = cases.all_changes(before.cases, (id, old_case, case) => {
       case?.status is not some(:lost | :paid)
@@ -181,7 +183,8 @@ pub State is saved_state.Stored {
       if old_case is some(was) and case is some(new) { new.has_depots_of(was) } else { true }
     })
 
-    tx.guard_rule("a depot is never dropped from a case", depots_are_kept)
+    kept_parties = tx.keeps_rule("a depot is never dropped from a case", depots_are_kept)
+    proved require kept_parties
 
     on_trail = cases.all_changes(before.cases, (id, _, _) => after.is_on_trail(id))
       and journeys.all_changes(before.journeys, (id, _, _) => after.is_on_trail(id))
