@@ -8,7 +8,7 @@ import ./casework
 import ./investigation { Status }
 import ./names { Code, Note }
 import ./paging { Listing, Wanted, listing }
-import ./state { database }
+import ./state { database, State }
 
 pub fn add_routes(edit router: http.Router<Text>) {
   router.write("POST /cases", open_case)
@@ -29,11 +29,13 @@ fn open_case(caller: SignedIn<Text>, request: Request, new: NewCase) -> Response
   })
 }
 
+pub fn case_shown_to(state: State, user_id: Str, id: Str) -> CaseView {
+  _ = access.permit_on_case(state, user_id, :read_cases, id)
+  view_of(state, id)
+}
+
 fn show_case(caller: SignedIn<Text>, request: Request, id: Str) -> CaseView {
-  database.read(request, state => {
-    _ = access.permit_on_case(state, caller.id, :read_cases, id)
-    view_of(state, id)
-  })
+  database.read(request, state => case_shown_to(state, caller.id, id))
 }
 
 // Oldest first.

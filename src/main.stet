@@ -15,6 +15,7 @@ import ./cases
 import ./decisions
 import ./depots
 import ./links
+import ./privacy
 import ./scanning
 import ./state { admin_role, database }
 

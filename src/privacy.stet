@@ -1,0 +1,60 @@
+// Proves that a clerk who asks about a case by its id learns nothing of other depots' cases.
+// Nothing calls this code. Lists and links are left to privacy.tests, since a proof can't compare
+// two walks of an index.
+import error
+import ./access
+import ./cases
+import ./people { Duty }
+import ./state { State }
+
+type Outcome<T> = replied(T) | refused(error.Error)
+
+fn outcome<T: Owned>(ask: fn() -> T fails error.Error) -> Outcome<T> {
+  :replied(ask() catch refusal { return :refused(refusal) })
+}
+
+// This doesn't call `may_see`, or a mistake there would change the rule along with the code.
+fn is_hidden(state: State, user_id: Str, id: Str) -> Bool {
+  state.roles.get(user_id) is some(:clerk(depot))
+    and state.cases.get(id) is some(case)
+    and case.parties.all(party => party.depot != depot)
+}
+
+fn erase(edit state: State, id: Str) {
+  state.cases.remove(id)
+  state.journeys.remove(id)
+  state.closing_journeys.remove(id)
+  state.stale.remove(id)
+}
+
+// Every route under /cases/:id begins with `permit_on_case`.
+pub fn hidden_case_changes_no_refusal(
+  edit state: State,
+  user_id: Str,
+  duty: Duty,
+  asked: Str,
+  hidden: Str,
+) -> ProofOnly<Bool> fails nothing {
+  claim result
+
+  if not is_hidden(state, user_id, hidden) { return proof_only(true) }
+  before = outcome(() => access.permit_on_case(state, user_id, duty, asked).role)
+  erase(edit state, hidden)
+  after = outcome(() => access.permit_on_case(state, user_id, duty, asked).role)
+  proof_only(identical(before, after))
+}
+
+pub fn hidden_case_changes_no_view(
+  edit state: State,
+  user_id: Str,
+  asked: Str,
+  hidden: Str,
+) -> ProofOnly<Bool> fails nothing {
+  claim result
+
+  if not is_hidden(state, user_id, hidden) { return proof_only(true) }
+  before = outcome(() => cases.case_shown_to(state, user_id, asked))
+  erase(edit state, hidden)
+  after = outcome(() => cases.case_shown_to(state, user_id, asked))
+  proof_only(identical(before, after))
+}
