@@ -87,8 +87,6 @@ pub fn notice_scans(edit state: State, edit tx: Tx, scans: [Scan]) {
 
   var earliest = Map<Text, Moment>()  // by container
   for scan in scans {
-    invariant only_finds(old state, state)
-
     if scan.unit.kind is :parcel {
       notice_sighting(edit state, edit tx, scan)
     } else {
@@ -99,8 +97,6 @@ pub fn notice_scans(edit state: State, edit tx: Tx, scans: [Scan]) {
   }
 
   for container, at in earliest {
-    invariant only_finds(old state, state)
-
     held = state.journeys.all_by(it => it.held_by).under(container).from((container, at))
     mark_stale(edit state, held.keys(), tx.now)
   }

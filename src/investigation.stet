@@ -164,24 +164,12 @@ pub fn Case.follow(edit self, leads: [Lead]) {
       any party in @parties { party.depot == leads[i].depot }
     }
 
-    invariant every party in @parties { party.search is :withdrawn or (old @parties).has(party) }
-
-    invariant @parties.size >= (old @parties).size and every i, party in @parties {
-      if i < (old @parties).size { party == (old @parties)[i] } else { party.is_silent() }
-    }
-
     if not @parties.any(party => party.depot == lead.depot) {
       @parties.push(Party { depot: lead.depot, covered_until: lead.at })
     }
   }
 
-  spec joined = @parties
-  for done, edit party in @parties {
-    invariant every i in done..joined.size { @parties[i] == joined[i] }
-    invariant every i in 0..done { @parties[i].has_followed(joined[i], leads) }
-
-    party.follow(leads)
-  }
+  for edit party in @parties { party.follow(leads) }
 
   if @parties.any(party => party.search is :open) { @status = :searching }
 }

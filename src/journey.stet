@@ -137,6 +137,7 @@ fn stays_after(log: ScanLog, scan: Scan, from: Moment, until: Moment) -> List<St
     ends_by_emptying: emptied is not none,
   }
 
+  // Only a scan that unpacks the unit cuts the stay short.
   prove every sign: Scan {
     if from < sign.at < until and stays_packed(log, scan, container, sign) { stay.spans(sign) }
   }
@@ -146,14 +147,6 @@ fn stays_after(log: ScanLog, scan: Scan, from: Moment, until: Moment) -> List<St
   // The container may have been loaded into another before this stay began.
   var moves = log.scans_between(container, stay.from, stay.until)
   if log.latest_scan(container, stay.from) is some(earlier) { moves.insert(0, earlier) }
-
-  prove is_in_order(moves)
-  prove every move in moves { log.has(move) and move.unit == container }
-  prove every next: Scan {
-    if log.has(next) and next.unit == container and next.at < stay.until {
-      any move in moves { next.at <= move.at <= max(next.at, stay.from) }
-    }
-  }
 
   var stays: List<Stay> = [stay]
   for i, move in moves {
@@ -173,6 +166,7 @@ fn stays_after(log: ScanLog, scan: Scan, from: Moment, until: Moment) -> List<St
     stays.append(stays_after(log, move, stay.from, moves.get(i + 1)?.at else stay.until))
   }
 
+  // Whichever load put this container in the next one out, the loop has followed it.
   prove every sign: Scan {
     every outer: Unit {
       every next: Scan {

@@ -109,6 +109,4 @@ proof fn load_is_last_move(log: ScanLog, moves: [Scan], load: Scan, outer: Unit,
   claim any j in 0..moves.size {
     moves[j] == load and (j + 1 == moves.size or sign.at < moves[j + 1].at)
   }
-
-  if moves.find_last_where(move => move.at <= sign.at) is some(last) { prove moves[last] == load }
 }

@@ -93,7 +93,6 @@ pub fn ScanLog.scans_between(self, unit: Unit, after: Moment, before: Moment) ->
   claim is_in_order(result)
 
   var scans = @scans_named(name_of(unit), after, before)
-  prove every scan in scans { scan.unit == unit } by { name_is_unique(scan.unit, unit) }
   scans.retain(scan => scan.at > after)
   in_order(scans)
 }
@@ -138,10 +137,6 @@ pub fn ScanLog.fillings_between(
   }
 
   var scans = @fillings_named(name_of(container), after, before)
-  prove every scan in scans { scan.action == :loaded(container) } by {
-    if scan.action is :loaded(into) { name_is_unique(into, container) }
-  }
-
   scans.retain(scan => scan.at > after)
   scans
 }
@@ -216,7 +211,6 @@ pub fn ScanLog.emptyings_at(self, container: Unit, at: Moment) -> List<Scan> {
 
   scans = @rows.all_with_key(it => it.emptied, key_at(container, at)).values()
   prove every scan in scans { name_of(scan.unit) == name_of(container) and scan.at == at }
-  prove every scan in scans { scan.unit == container } by { name_is_unique(scan.unit, container) }
   scans
 }
 

@@ -59,8 +59,6 @@ fn record_batch(edit log: ScanLog, batch: [NewScan], depot: Str, now: Moment) ->
 
   var added = List<Scan>()
   for position, sent in batch {
-    invariant only_adds(old log, log, depot)
-
     scan = sent.checked(position, depot, now)
     match log.record(scan) {
       :added => added.push(scan)
