@@ -5,6 +5,7 @@
 - **What does "outweighs" mean for a container that's scanned after the parcel?** Here that's assumed movement. It adds depots to search, and never replaces the last direct sighting. A direct scan at the same time or later cancels it.
 - **How long is a container's word good for?** Bags are reused, and not always scanned as emptied. Here a parcel is followed for 30 days after its last direct scan.
 - **What if a parcel turns up after it's paid for?** Here the scan is kept, and the payment stands.
+- **Can a closed case gain or lose a link?** Here it can. Links follow all of the parcel's scans, even those dated after the case closed, while its timeline stays as it was.
 
 ## Rules that must always hold
 1. A direct scan always outweighs a location inferred from a container.
@@ -14,6 +15,7 @@
 5. A parcel is paid for at most once, by a supervisor, and only while it's declared lost.
 6. Only a depot speaks for itself, and it isn't charged while its contest is unheard or upheld.
 7. A scan that was acknowledged is never lost or rewritten.
+8. A clerk's replies don't depend on the cases that they may not see. A finding is a scan, though, and shows in the timeline of a later case about that parcel.
 
 ## Other rules
 Scans
@@ -28,12 +30,12 @@ Scans
 
 Cases
 - A parcel that was never scanned can't have a case. One that was delivered can, and the depot that delivered it searches.
-- A case closes as found when one of its depots says so, which counts as a direct scan, or when a scan of the parcel arrives that's dated at or after the case's opening. The parcel can then have a new case.
+- A case closes as found when one of its depots says so, which counts as a direct scan whose `reference` begins with `found:`, or when a scan of the parcel arrives that's dated at or after the case's opening. The parcel can then have a new case.
 - Other scans change an open case in the background, while it shows `retracing`. A loss, an override, a ruling or a payment takes them into account first.
 - A search is withdrawn if its depot drops off the trail. One that was answered or overridden opens again if the trail shows the parcel there after that.
 - A lost case goes back to `searching` when a search opens, even after an override.
 - Cases are linked if their parcels were in the same container at the same time, at any point in their journeys. That includes closed cases, and scans that come after they close.
-- A closed case's timeline stays as it was when it closed, even if a later scan changes its links.
+- A closed case's timeline stays as it was when it closed, even if a later scan changes its links. It shows `retracing` while those catch up.
 
 Responsibility and compensation
 - A depot that says nothing is as liable as one that accepts. An answered search doesn't excuse it.

@@ -75,20 +75,38 @@ A list has `items` and `next`, which you pass as `?from=` for the next page (`?l
 
 ## What's proved, and what isn't
 
-**Proved,** for calls that return, and trusting the store's library:
-- Depots are searched on the strength of the parcel's latest direct scan. Nothing from before it counts, and nor does a container's scan at the same instant.
-- Given those leads, each one's depot is asked to search, unless a search that has ended covers that time. No other depot is asked.
-- A case that's lost or paid has no open search. Without an override, a case that's being searched can be declared lost exactly when no search is open.
-- The shares add up to exactly the amount paid. None is negative, and each is within a cent of its exact part, given the weights.
-- Only a lost parcel is paid for. Every depot that's still on its trail has a share, unless its contest was upheld, and no other does. An unheard contest by such a depot stops the payment.
+Every proof is about calls that return, and trusts the store's library.
+
+**Proved of the trail,** which is the list of depots that have to search:
+- It begins at the parcel's latest direct scan. Nothing from before that counts, and nor does a container's scan at the same instant.
+- No depot is missed. If that scan loaded the parcel, the trail has each depot that scans or fills a container in the next 30 days while the parcel is still inside it, at any depth. This proof leaves out ties: a unit that has a second scan at the instant it's loaded, a scan at the instant of a load on the way in, and one at the instant that something is unpacked by another scan.
+- No scan is made up. A direct lead is a saved scan of the parcel. An assumed one is a saved scan of a container, or of a load into one, less than 30 days after the parcel was loaded. That the parcel was still in that container is only tested.
+
+**Proved of a case:**
+- Given the trail, each depot on it is asked to search, unless a search that has ended covers that time. No other depot is asked, and none is in the case twice.
+- A case that's lost or paid has no open search. A case that's being searched can be declared lost exactly when no search is open, and can always be overridden.
+- A payment is accepted exactly when the parcel is lost, no depot on its trail has an unheard contest, and at least one is liable.
+- Each depot on the trail has exactly one share, unless its contest was upheld, and no other depot has any.
+- The shares add up to exactly the amount paid, and none is negative. Each is less than a cent from its exact part, where the last direct scan weighs 2 and an assumption 1.
+
+**Proved for every route and background job:**
+- When a parcel is declared lost or paid for, each depot on its trail has a search that was answered or overridden, and that covers the time the parcel was there. That trail comes from all of the scans saved so far, and is the one saved with the case.
+- Only a supervisor overrides, rules or pays, and only a parcel that was already declared lost is paid for.
+- Only a depot's own clerks add its scans. Scans and history are never changed or removed.
+- A case is never removed or moved to another parcel, a depot is never dropped from one, and a closed one never changes its status, depots or payment.
+
+**Proved of what a clerk is told:** a case that they may not see makes no difference to the reply to `GET /cases/:id`, or to whether and how the other routes under that path refuse them access. This trusts each handler to pass the real caller to that check, and says nothing of timing.
 
 **Checked on every change,** which is refused if it breaks one of these:
-- Only a supervisor overrides, rules or pays, and only a depot's own clerks scan, answer or contest for it.
-- A parcel has at most one case that isn't closed as found, and a closed case never changes. So it's paid for once.
-- No case is declared lost or paid while it's marked as behind the scans.
-- Scans, history and a paid case's timeline are never rewritten.
+- Each case has its own parcel's journey. Until it closes, and as it's paid, its depots, evidence and searches match that journey. So a search can't be withdrawn while its depot is on the trail.
+- Only a depot's own clerks answer or contest for it.
+- A case closes as found only if a depot says so, or the parcel has a scan dated at or after its opening.
+- A parcel has at most one case that isn't closed as found. So it's paid for once.
+- The timeline that a case closed with is never rewritten.
 
 **Only tested:**
-- Which containers held a parcel, and so which depots it's assumed to have reached. That's compared with a plain model on random scans.
-- That a case is given its own journey's leads, which cases a late scan marks, which cases are linked, the weights, who may read what, and the JSON that's sent.
+- That a parcel isn't assumed to be in a container that it has left, and how ties are read. Journeys are compared with a plain model, on random scans over half a day and over two months.
+- That a late scan reaches every case that it bears on without waiting for a decision, and that links don't depend on when scans came or cases closed.
+- That a clerk's lists, links, history and `next` don't depend on the cases that they may not see. The same scene is played with and without those, and the replies are compared.
+- That the routes accept what they should, which role may read what, who gets a spare cent, and the JSON that's sent.
 - That acknowledged scans and payments survive crashes, a bad disk and races.
