@@ -79,7 +79,7 @@ Every proof is about calls that return, and trusts the store's library.
 
 **Proved of the trail,** which is the list of depots that have to search:
 - It begins at the parcel's latest direct scan. Nothing from before that counts, and nor does a container's scan at the same instant.
-- No depot is missed. If that scan loaded the parcel, the trail has each depot that scans or fills a container in the next 30 days while the parcel is still inside it, at any depth. This proof leaves out ties: a unit that has a second scan at the instant it's loaded, a scan at the instant of a load on the way in, and one at the instant that something is unpacked by another scan.
+- No depot is missed. If that scan loaded the parcel, the trail has each depot that scans or fills a container in the next 30 days while the parcel is still inside it, at any depth. This proof leaves out ties: a unit that has a second scan at the instant it's loaded, and a container's scan at the instant that another scan packs or unpacks the parcel or what holds it.
 - No scan is made up. A direct lead is a saved scan of the parcel. An assumed one is a saved scan of a container, or of a load into one, less than 30 days after the parcel was loaded. That the parcel was still in that container is only tested.
 
 **Proved of a case:**
