@@ -1,4 +1,4 @@
-import server/scenarios { as_user }
+import server/scenarios { anonymous, as_user }
 import ./scene { hire, signed_in, open_depot, with_server }
 
 with scenarios
@@ -22,6 +22,21 @@ test "a dismissed person loses their session" {
     expect admin.delete("/people/root").status() == 403
     expect admin.delete("/people/ann").status() == 204
     expect ann.get("/depots").status() == 401
+  })
+}
+
+test "anyone whom the admin can add can be dismissed, whatever their name" {
+  with_server(() => {
+    admin = signed_in("root")
+    names: List<Text> = ["ann@example.com", "Bo Li", "Zoë", "a?b", "..."]
+    for name in names {
+      person = hire(admin, name, "supervisor")
+      expect admin.delete("/people/{name.percent_encode()}").status() == 204
+      expect person.get("/cases").status() == 401
+
+      login = anonymous().post("/login", "name={name}&password={name}+password", :form)
+      expect login.text_at("error") == "shut_out"
+    }
   })
 }
 
