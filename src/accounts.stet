@@ -66,7 +66,8 @@ fn add_person(admin: Staff<Text>, request: Request, new: NewPerson) -> Response 
 // The account is disabled and not removed, so that its name stays with what that person did.
 fn dismiss(admin: Staff<Text>, request: Request, name: Str) -> Response {
   database.write(request, admin, (_, tx) => {
-    member = error.found(tx.members.by_name(name))
+    // `by_name` would miss a name that's an e-mail address, since none is ever confirmed here.
+    member = error.found(tx.members.any_by_name(name))
     members.disable(edit tx, member.id, members.as_staff(admin), database)
     http.empty(204)
   })
