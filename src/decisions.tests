@@ -118,6 +118,29 @@ test "a depot isn't charged while its contest is unheard or upheld" {
   })
 }
 
+test "a ruling doesn't excuse a depot from a direct scan that came after it" {
+  with_team(team => {
+    case = lost_case(team)
+    _ = plead(team.a, case, "contest")
+    _ = rule(team.supervisor, case, "A", "upheld")
+
+    // Neither of these changes where the parcel was last seen.
+    scan(team.a, "parcel:P1 seen", -10h)
+    scan(team.a, "truck:T1 seen", -5h)
+    expect depots(settled(team.agent, case), "responsibility") == "A upheld, B unanswered"
+
+    // A still had the parcel after its bag had gone, and sent it to C.
+    scan(team.a, "parcel:P1 loaded bag:B2", -4h)
+    scan(team.c, "bag:B2 seen", -3h)
+    _ = team.supervisor.post("{case}/override", reason)
+    expect approve(team.supervisor, case, "90").text_at("error") == "contested"
+
+    _ = rule(team.supervisor, case, "A", "upheld")
+    shares = approve(team.supervisor, case, "90").json_at("compensation.shares")
+    expect shares == `[{"depot":"C","amount":90.00}]`
+  })
+}
+
 test "a depot that a direct scan has cleared pays nothing" {
   with_team(team => {
     case = lost_case(team)
