@@ -165,6 +165,15 @@ fn notice_sighting(edit state: State, edit tx: Tx, scan: Scan) {
 }
 
 pub fn retrace(edit state: State, edit tx: Tx, id: Str) {
+  // A ruling excuses a depot from just the direct scans that the case had when it was made.
+  claim if (old state).cases.row(id) is some(was)
+      and not was.is_closed()
+      and (old state).journeys.row(id) is some(before) {
+    state.cases.row(id) is some(now)
+      and state.journeys.row(id) is some(after)
+      and now.has_reviewed_rulings(was, before.leads(), after.leads())
+  }
+
   var case = case_of(state, id)
   traced =
     journey.trace(state.scans, parcel_unit(case.parcel)) else panic("scans are never removed")

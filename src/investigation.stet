@@ -198,6 +198,22 @@ pub spec fn Case.has_searched(self, leads: [Lead]) -> Bool {
   }
 }
 
+// Whether each upheld contest still stands, unless its depot has a direct lead that wasn't `known`.
+pub spec fn Case.has_reviewed_rulings(self, before: Case, known: [Lead], leads: [Lead]) -> Bool {
+  @parties.size >= before.parties.size
+    and every i, was in before.parties { @parties[i].has_reviewed_ruling(was, known, leads) }
+}
+
+spec fn Party.has_reviewed_ruling(self, before: Party, known: [Lead], leads: [Lead]) -> Bool {
+  stands = every lead in leads {
+    if lead.depot == before.depot and lead.evidence is :direct { known.has(lead) }
+  }
+
+  if before.responsibility is :upheld {
+    if stands { @responsibility is :upheld } else { @responsibility is :contested }
+  }
+}
+
 pub fn Case.has_depots_of(self, earlier: Case) -> Bool {
   earlier.parties.all(was => @parties.any(party => party.depot == was.depot))
 }
