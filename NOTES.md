@@ -41,7 +41,7 @@ Responsibility and compensation
 - A depot that says nothing is as liable as one that accepts. An answered search doesn't excuse it.
 - A depot can contest once, and can give that up by accepting before there's a ruling. Accepting is final.
 - A supervisor can change a ruling until the case closes, and has to if every depot's contest was upheld, since someone must bear the amount.
-- An upheld contest needs a new ruling if that depot then turns out to have the last direct scan.
+- An upheld contest needs a new ruling if the parcel's last direct scan then turns out to be a newer one at that depot, even if it had the one before too.
 - Amounts are in one currency, with two places, from 0.01 to 1,000,000,000.00. A spare cent goes to the share that lost most by rounding, or else to the depot that joined the case first.
 - Approving compensation records it as paid. The service moves no money.
 

@@ -165,6 +165,9 @@ fn notice_sighting(edit state: State, edit tx: Tx, scan: Scan) {
 }
 
 pub fn retrace(edit state: State, edit tx: Tx, id: Str) {
+  claim state.cases.row(id) is some(now)
+    and state.journeys.row(id) == journey.trace(state.scans, parcel_unit(now.parcel))
+
   // A ruling excuses a depot from just the direct scans that the case had when it was made.
   claim if (old state).cases.row(id) is some(was)
       and not was.is_closed()
@@ -177,8 +180,9 @@ pub fn retrace(edit state: State, edit tx: Tx, id: Str) {
   var case = case_of(state, id)
   traced =
     journey.trace(state.scans, parcel_unit(case.parcel)) else panic("scans are never removed")
-  if not case.is_closed() { case.follow(traced.leads()) }
+  known = journey_of(state, id)
+  if not case.is_closed() { case.follow(traced.leads(), known.leads()) }
   save(edit state, edit tx, id, case, none)
-  if traced != journey_of(state, id) { state.journeys.put(id, traced) }
+  if traced != known { state.journeys.put(id, traced) }
   state.stale.remove(id)
 }

@@ -68,8 +68,9 @@ spec fn Party.has_followed(self, before: Party, leads: [Lead]) -> Bool {
     }
 }
 
-fn Party.follow(edit self, leads: [Lead]) {
+fn Party.follow(edit self, leads: [Lead], known: [Lead]) {
   claim @has_followed(old self, leads)
+  claim @has_reviewed_ruling(old self, known, leads)
 
   own = leads.filter(lead => lead.depot == @depot)
   latest = own.max_by(lead => lead.at) else {
@@ -78,14 +79,11 @@ fn Party.follow(edit self, leads: [Lead]) {
     return
   }
 
-  evidence: Evidence = if own.any(lead => lead.evidence is :direct) { :direct } else { :assumed }
+  @evidence = if own.any(lead => lead.evidence is :direct) { :direct } else { :assumed }
 
   // A ruling that was made without this direct scan has to be made again.
-  if @responsibility is :upheld and evidence is :direct and @evidence != some(:direct) {
-    @responsibility = :contested
-  }
-
-  @evidence = evidence
+  has_new_sighting = own.any(lead => lead.evidence is :direct and not known.has(lead))
+  if @responsibility is :upheld and has_new_sighting { @responsibility = :contested }
 
   // A depot can't have found a parcel that only got there after it looked.
   if @search is :withdrawn or latest.at > @covered_until { @search = :open }
@@ -128,8 +126,8 @@ pub fn Case.new(parcel: Code, description: Note, opened_at: Moment, leads: [Lead
 }
 
 // Brings the searches into line with the parcel's leads. If that opens one, the parcel can't stay
-// declared lost.
-pub fn Case.follow(edit self, leads: [Lead]) {
+// declared lost. `known` is the leads that the case was following until now.
+pub fn Case.follow(edit self, leads: [Lead], known: [Lead] = []) {
   require not @is_closed()
 
   // Each lead's depot is searching, unless it had already dealt with that lead.
@@ -152,6 +150,7 @@ pub fn Case.follow(edit self, leads: [Lead]) {
 
   // Scans never speak for a depot or a supervisor.
   claim @says_no_more_than(old self)
+  claim @has_reviewed_rulings(old self, known, leads)
   claim @status == old @status or @status is :searching
 
   // However a search then ends, it covers its depot's leads.
@@ -169,7 +168,7 @@ pub fn Case.follow(edit self, leads: [Lead]) {
     }
   }
 
-  for edit party in @parties { party.follow(leads) }
+  for edit party in @parties { party.follow(leads, known) }
 
   if @parties.any(party => party.search is :open) { @status = :searching }
 }
