@@ -1,5 +1,6 @@
 // Runs the built server at size: a truck with 10,000 parcels goes missing, and 300 of them are
-// reported. It runs in an empty folder, with the program's path in PROGRAM and its address in URL.
+// reported. Then it tries very long journeys. It runs in an empty folder, with the program's path
+// in PROGRAM and its address in URL.
 import exec
 import json
 import settings
@@ -60,6 +61,37 @@ fn send(clerk: web.Client, scans: List<Scan>) {
   if reply.at("added").int() != scans.size { panic("a scan wasn't added") }
 }
 
+data Case is json.Json { id: Text }
+
+// Opens a case, and returns its id.
+fn report(supervisor: web.Client, parcel: Str) -> Text {
+  new = json.object().put("parcel", parcel).put("description", "x".repeat(4_000)).finish()
+  supervisor.post_json<Case>("/cases", new).id
+}
+
+// These cases' journeys add up to more than one change may write.
+fn scan_truck_of_closed_cases(clerk: web.Client, supervisor: web.Client) {
+  (truck, began) = ("truck:{code(1)}", Clock.now() - 200h)
+  parcels = List.filled_by(80, n => "closed-{n}")
+  send(clerk, parcels.map(parcel => {
+    Scan { reference: parcel, unit: "parcel:{parcel}", action: "loaded", into: truck, at: began }
+  }))
+
+  for batch in 0..5 {
+    send(clerk, List.filled_by(batch_size, i => {
+      n = batch * batch_size + i
+      Scan { reference: code(1_000_000 + n), unit: truck, action: "seen", at: began + 1m * n }
+    }))
+  }
+
+  for parcel in parcels {
+    id = report(supervisor, parcel)
+    _ = clerk.post_json<Case>("/cases/{id}/search", `{"result":"found"}`)
+  }
+
+  send(clerk, [Scan { reference: "late", unit: truck, action: "seen", at: began + 100h }])
+}
+
 fn main() {
   var server = start()
   admin = log_in("root")
@@ -80,11 +112,7 @@ fn main() {
     }))
   }
 
-  var ids = List<Text>()
-  for n in 0..reported {
-    new = json.object().put("parcel", code(n)).put("description", "x".repeat(4_000)).finish()
-    ids.push(supervisor.post_json<json.Tree>("/cases", new).at("id").text())
-  }
+  ids = List.filled_by(reported, n => report(supervisor, code(n)))
 
   // This scan gives every case a new search, even though the server dies before it has traced them.
   send(york, [Scan { reference: "gate", unit: truck, action: "seen", at: began + 1h }])
@@ -109,6 +137,8 @@ fn main() {
   if shares != `[{"depot":"LDS","amount":666666666.67},{"depot":"YRK","amount":333333333.33}]` {
     panic("the shares are wrong")
   }
+
+  scan_truck_of_closed_cases(leeds, supervisor)
 
   if exec.stop(server, :term, 10s) is not :exited(0) { panic("the server didn't stop cleanly") }
 }
