@@ -103,12 +103,12 @@ pub fn notice_scans(edit state: State, edit tx: Tx, scans: [Scan]) {
 }
 
 // Apart from marking cases, the change only closes open ones as found, and adds to the history.
+// It saves no journey, since those have no limit on their size and could get the scans refused.
 spec fn only_finds(before: State, after: State) -> Bool {
   identical(after, State {
     ..before,
     cases: after.cases,
     history: after.history,
-    closing_journeys: after.closing_journeys,
     stale: after.stale,
   })
     and (every id: Text {
@@ -130,11 +130,7 @@ fn cases_about(state: State, parcel: Unit) -> List<Text> {
 }
 
 fn mark_stale(edit state: State, ids: [Text], now: Moment) {
-  claim identical(state, State {
-    ..old state,
-    closing_journeys: state.closing_journeys,
-    stale: state.stale,
-  })
+  claim identical(state, State { ..old state, stale: state.stale })
 
   for id in ids {
     if state.stale.has(id) { continue }
