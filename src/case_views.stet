@@ -41,7 +41,7 @@ pub fn view_of(state: State, id: Str) -> CaseView {
   case = casework.case_of(state, id)
   CaseView {
     summary: format.Flat(summary_of(id, case)),
-    retracing: state.stale.has(id),
+    retracing: state.is_retracing(id),
     depots: case.parties.map(standing_of),
     compensation: case.compensation.map(it => CompensationView {
       amount: it.amount,

@@ -76,7 +76,8 @@ pub fn record_finding(edit state: State, edit tx: Tx, id: Str, depot: Str) {
   // shows it to other depots.
   scan = Scan { depot, reference: "found:{tx.new_id()}", unit, action: :seen, at: tx.now }
   if state.scans.record(scan) is not :added { panic("that reference is new") }
-  mark_stale(edit state, cases_about(state, unit).filter(other => other != id), tx.now)
+  state.stale.put(id, tx.now)  // The case is closed, but its timeline has to show this scan.
+  mark_stale(edit state, cases_about(state, unit), tx.now)
   retrace(edit state, edit tx, id)
 }
 
@@ -110,6 +111,7 @@ spec fn only_finds(before: State, after: State) -> Bool {
     cases: after.cases,
     history: after.history,
     stale: after.stale,
+    stale_links: after.stale_links,
   })
     and (every id: Text {
       identical(after.cases.row(id), before.cases.row(id))
@@ -130,15 +132,15 @@ fn cases_about(state: State, parcel: Unit) -> List<Text> {
 }
 
 fn mark_stale(edit state: State, ids: [Text], now: Moment) {
-  claim identical(state, State { ..old state, stale: state.stale })
+  claim identical(state, State { ..old state, stale: state.stale, stale_links: state.stale_links })
 
   for id in ids {
-    if state.stale.has(id) { continue }
-    if case_of(state, id).is_closed() and not state.closing_journeys.has(id) {
-      state.closing_journeys.insert(id, journey_of(state, id))
+    if state.is_retracing(id) { continue }
+    if state.has_final_timeline(id) {
+      state.stale_links.put(id, now)
+    } else {
+      state.stale.put(id, now)
     }
-
-    state.stale.put(id, now)
   }
 }
 
@@ -179,6 +181,14 @@ pub fn retrace(edit state: State, edit tx: Tx, id: Str) {
   known = journey_of(state, id)
   if not case.is_closed() { case.follow(traced.leads(), known.leads()) }
   save(edit state, edit tx, id, case, none)
-  if traced != known { state.journeys.put(id, traced) }
+  if traced != known {
+    if state.has_final_timeline(id) and not state.closing_journeys.has(id) {
+      state.closing_journeys.insert(id, known)
+    }
+
+    state.journeys.put(id, traced)
+  }
+
   state.stale.remove(id)
+  state.stale_links.remove(id)
 }

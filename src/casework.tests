@@ -162,9 +162,9 @@ test "links depend on the scans, and not on when they came or a case closed" (se
     }
 
     if rng.below(3) == 0 { continue }  // The background hasn't had its turn.
-    for id in state.stale.all().keys() { retrace(edit state, edit tx, id) }
-
     ids = state.cases.all().keys()
+    for id in ids.filter(it => state.is_retracing(it)) { retrace(edit state, edit tx, id) }
+
     for id in ids {
       parcel = parcel_unit(case_of(state, id).parcel)
       expect journey.trace(state.scans, parcel) == some(journey_of(state, id))

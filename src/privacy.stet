@@ -25,6 +25,7 @@ fn erase(edit state: State, id: Str) {
   state.journeys.remove(id)
   state.closing_journeys.remove(id)
   state.stale.remove(id)
+  state.stale_links.remove(id)
 }
 
 // Every route under /cases/:id begins with `permit_on_case`.

@@ -19,6 +19,10 @@ pub fn add_routes(edit router: http.Router<Text>) {
   router.background(() => {
     jobs.when_due(database, state => state.stale.times(it => it.since), casework.retrace)
   })
+
+  router.background(() => {
+    jobs.when_due(database, state => state.stale_links.times(it => it.since), casework.retrace)
+  })
 }
 
 // A scanner's clock may be a little fast. A scan from further ahead would outweigh every true one

@@ -52,6 +52,12 @@ pub StaleIndexes is store.Indexes<Text, Moment> {
   fn add_keys(edit self, _id: Text, since: Moment) { @since.add(since) }
 }
 
+pub data StaleLinkIndexes { since: store.Due }
+
+pub StaleLinkIndexes is store.Indexes<Text, Moment> {
+  fn add_keys(edit self, _id: Text, since: Moment) { @since.add(since) }
+}
+
 pub type State {
   pub depots: store.Table<Text, Depot> = store.Table(),  // by code
   pub roles: store.Table<Text, Role> = store.Table(),    // by member id
@@ -63,11 +69,14 @@ pub type State {
   pub history: store.Table<(Text, Text), Entry> = store.Table(),  // and then in order
 
   // Links need even a closed case's journey to follow the scans. This keeps the one that it closed
-  // with, once there are new scans.
+  // with, once new scans have changed it.
   pub closing_journeys: store.Table<Text, Journey> = store.Table(),
 
   // The cases whose journeys have to be traced again, because of new scans.
   pub stale: store.Table<Text, Moment, store.InMemory, StaleIndexes> = store.Table(),
+
+  // The same for those whose timelines are final, so that only their links can change.
+  pub stale_links: store.Table<Text, Moment, store.InMemory, StaleLinkIndexes> = store.Table(),
 }
 
 pub State is store.Tables
@@ -81,7 +90,17 @@ pub State is saved_state.Stored {
   // saved.
   fn rules(before: State, after: State, edit tx: Tx) {
     // A new table won't compile until it's listed here.
-    State { depots, roles, scans, cases, journeys, history, closing_journeys, stale } = after
+    State {
+      depots,
+      roles,
+      scans,
+      cases,
+      journeys,
+      history,
+      closing_journeys,
+      stale,
+      stale_links: _,
+    } = after
 
     depots_are_fixed = depots.all_old_rows(before.depots, _ => false)
     kept_depots = tx.keeps_rule("a depot is never changed", depots_are_fixed)
@@ -176,6 +195,9 @@ pub State is saved_state.Stored {
       and closing_journeys.all_changes(before.closing_journeys, (id, was, kept) => {
         was is none and kept == before.journeys.get(id) and before.has_final_timeline(id)
       })
+      and stale.all_changes(before.stale, (id, _, since) => {
+        since is none or not before.has_final_timeline(id)
+      })
 
     tx.guard_rule("the timeline that a case closed with never changes", timeline_is_kept)
 
@@ -203,8 +225,10 @@ pub State is saved_state.Stored {
   }
 }
 
+pub fn State.is_retracing(self, id: Str) -> Bool { @stale.has(id) or @stale_links.has(id) }
+
 // A case that a scan closes is traced once more, so that its timeline shows that scan.
-fn State.has_final_timeline(self, id: Str) -> Bool {
+pub fn State.has_final_timeline(self, id: Str) -> Bool {
   status = @cases.get(id)?.status
   status is some(:paid) or (status is some(:found) and not @stale.has(id))
 }

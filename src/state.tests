@@ -207,6 +207,10 @@ test "a closed case is traced again only once its timeline is put aside" {
   expect verdict(state, "", next => next.closing_journeys.put("case", later)) == final_timeline
   expect verdict(state, "", next => next.closing_journeys.put("case", closing)) == allowed
 
+  // `stale` would make its timeline follow the scans again.
+  expect verdict(state, "", next => next.stale.put("case", hour(1))) == final_timeline
+  expect verdict(state, "", next => next.stale_links.put("case", hour(1))) == allowed
+
   state.closing_journeys.put("case", closing)
   expect verdict(state, "", next => next.journeys.put("case", later)) == allowed
   expect verdict(state, "", next => next.closing_journeys.put("case", later)) == final_timeline
