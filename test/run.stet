@@ -92,6 +92,28 @@ fn scan_truck_of_closed_cases(clerk: web.Client, supervisor: web.Client) {
   send(clerk, [Scan { reference: "late", unit: truck, action: "seen", at: began + 100h }])
 }
 
+// A stuck scanner loads the same parcel again and again, into a bag that's already in a cage.
+fn report_parcel_with_many_scans(clerk: web.Client, supervisor: web.Client) {
+  began = Clock.now() - 10h
+  send(clerk, [
+    Scan { reference: "caged", unit: "bag:B", action: "loaded", into: "cage:C", at: began },
+  ])
+  for batch in 0..20 {
+    send(clerk, List.filled_by(batch_size, i => {
+      n = batch * batch_size + i
+      Scan {
+        reference: "stuck-{n}",
+        unit: "parcel:stuck",
+        action: "loaded",
+        into: "bag:B",
+        at: began + 1s * n,
+      }
+    }))
+  }
+
+  _ = report(supervisor, "stuck")
+}
+
 fn main() {
   var server = start()
   admin = log_in("root")
@@ -139,6 +161,7 @@ fn main() {
   }
 
   scan_truck_of_closed_cases(leeds, supervisor)
+  report_parcel_with_many_scans(leeds, supervisor)
 
   if exec.stop(server, :term, 10s) is not :exited(0) { panic("the server didn't stop cleanly") }
 }
