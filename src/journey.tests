@@ -1,4 +1,5 @@
 import random
+import sim
 import ./sample { Span, hour, log_of, random_scan, unit }
 
 fn journey_of(lines: [Str]) -> Journey {
@@ -204,4 +205,33 @@ test "a journey agrees with playing every scan forward" (seed: u32) {
   }
 
   compare_with_model(log_of(lines.map(line => line[..])), span)
+}
+
+const packings: List<Text> = [
+  "parcel:P loaded bag:B",
+  "bag:B loaded cage:C",
+  "cage:C loaded truck:T",
+]
+
+// Each scan that's read is allocated, so bytes stand for work, and don't vary with the machine.
+fn work_to_trace(repacking: Str, other: Str, is_tied: Bool, count: Int) -> Int {
+  var lines = packings.map(packing => "0 A {packing}")
+  for n in 0..count {
+    lines.push("{if is_tied { 0 } else { 2 * n + 1 }} {other}")
+    lines.push("{2 * n + 2} A {repacking}")
+  }
+
+  log = log_of(lines.map(line => line[..]))
+  sim.bytes_allocated(() => expect trace(log, unit("parcel:P")) is not none)
+}
+
+test "whatever is scanned again and again, a trace's work only grows in proportion" {
+  others = packings + ["bag:B", "cage:C", "truck:T"].flat_map(it => {
+    ["{it} seen", "{it} emptied", "parcel:Q loaded {it}"]
+  })
+
+  (repacking, other, is_tied) =
+    (each(packings), "{each("A", "B")} {each(others)}", each(false, true))
+  expect work_to_trace(repacking, other, is_tied, 512)
+    < 10 * work_to_trace(repacking, other, is_tied, 64)
 }
