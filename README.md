@@ -7,7 +7,7 @@ An HTTP service that unfolds the scans of bags, cages and trucks into a missing 
     stet build
     ADMIN_NAME=root ADMIN_PASSWORD='a long password' tmp/main
 
-It listens on 127.0.0.1:8080 (`HOST`, `PORT`), and saves to data/ (`DATA`). The rows are also held in memory, at about 120 MB for a million scans.
+It listens on 127.0.0.1:8080 (`HOST`, `PORT`), and saves to data/ (`DATA`). The rows are also held in memory, at about 150 MB for a million scans.
 
 This takes one parcel from its first scan to its compensation:
 

@@ -7,7 +7,9 @@ import ./scan { Scan, Unit }
 pub data ScanIndexes {
   of_unit: store.Index<(Text, Int)>,
   emptied: store.Index<(Text, Int)>,
+  loaded: store.Index<(Text, Int)>,  // just for containers
   filled: store.Index<(Text, Int)>,
+  filled_by: store.Index<(Text, Text, Int)>,  // with the depot between them
 }
 
 fn name_of(unit: Unit) -> Text { "{unit}" }
@@ -19,10 +21,14 @@ proof fn name_is_unique(a: Unit, b: Unit) {
 fn key_at(unit: Unit, at: Moment) -> (Text, Int) { (name_of(unit), at.micros()) }
 
 pub ScanIndexes is store.Indexes<(Text, Text), Scan> {
-  fn add_keys(edit self, _key: (Text, Text), scan: Scan) {
+  fn add_keys(edit self, key: (Text, Text), scan: Scan) {
     @of_unit.add(key_at(scan.unit, scan.at))
     if scan.action is :emptied { @emptied.add(key_at(scan.unit, scan.at)) }
-    if scan.action is :loaded(container) { @filled.add(key_at(container, scan.at)) }
+    if scan.action is :loaded(container) {
+      if scan.unit.kind is not :parcel { @loaded.add(key_at(scan.unit, scan.at)) }
+      @filled.add(key_at(container, scan.at))
+      @filled_by.add((name_of(container), key.0, scan.at.micros()))
+    }
   }
 }
 
@@ -98,6 +104,7 @@ pub fn ScanLog.scans_between(self, unit: Unit, after: Moment, before: Moment) ->
 }
 
 pub fn ScanLog.latest_scan(self, unit: Unit, through: Moment) -> Scan? {
+  require unit.kind is not :parcel
   claim every key: (Text, Text) {
     if @rows.row(key) is some(scan) and scan.unit == unit and scan.at <= through {
       result is some(latest) and scan.at <= latest.at
@@ -110,11 +117,12 @@ pub fn ScanLog.latest_scan(self, unit: Unit, through: Moment) -> Scan? {
   proof name_is_unique(last.unit, unit)
   if last.unit != unit { return none }
 
-  at = last.at
-  scans = @rows.all_with_key(it => it.of_unit, key_at(unit, at)).values()
-  prove every scan in scans { name_of(scan.unit) == name_of(unit) and scan.at == at }
-  prove every scan in scans { scan.unit == unit } by { name_is_unique(scan.unit, unit) }
-  in_order(scans).last()
+  // As in `in_order`, a load counts as the last. Any number of scans may share its instant.
+  loads = @rows.all_with_key(it => it.loaded, key_at(unit, last.at)).reversed().limit(1).values()
+  load = loads.first() else return last
+  prove name_of(load.unit) == name_of(unit) and load.at == last.at
+  proof name_is_unique(load.unit, unit)
+  load
 }
 
 // A filling is a scan that loads something into the container.
@@ -157,18 +165,49 @@ pub fn ScanLog.first_filling_elsewhere(
     }
   }
 
-  (low, high) = (key_at(container, after), key_at(container, before))
-  for row in @rows.all_by(it => it.filled).after(low).before(high) {
-    if row.key().0 == depot { continue }
+  // This asks about each other depot, since there may be any number of fillings at this one.
+  @depots_that_filled(name_of(container))
+    .filter(other => other != depot)
+    .filter_map(other => @first_filling_at(container, other, after, before))
+    .min()
+}
+
+fn ScanLog.depots_that_filled(self, name: Text) -> List<Text> {
+  var depots = List<Text>()
+  loop {
+    rest = @rows.all_by(it => it.filled_by).under(name).after((name, depots.last() else ""))
+    (depot, _) = rest.limit(1).keys().first() else return depots
+    depots.push(depot)
+  }
+}
+
+fn ScanLog.first_filling_at(
+  self,
+  container: Unit,
+  depot: Text,
+  after: Moment,
+  before: Moment,
+) -> Moment? {
+  claim if result is some(at) {
+    after < at < before and any key: (Text, Text) {
+      @rows.row(key) is some(scan)
+        and scan.action == :loaded(container)
+        and scan.at == at
+        and key.0 == depot
+    }
+  }
+
+  name = name_of(container)
+  fillings = @rows.all_by(it => it.filled_by).under((name, depot))
+  for row in fillings.after((name, depot, after.micros())).limit(1) {
     scan = row.value()
-    prove scan.action is :loaded(into)
-      and name_of(into) == name_of(container)
-      and after < scan.at < before
+    prove row.key().0 == depot
+    prove scan.action is :loaded(into) and name_of(into) == name_of(container)
     prove scan.action == :loaded(container) by {
       if scan.action is :loaded(into) { name_is_unique(into, container) }
     }
 
-    return scan.at
+    if after < scan.at < before { return scan.at }
   }
 
   none
