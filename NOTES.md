@@ -6,6 +6,10 @@
 - **How long is a container's word good for?** Bags are reused, and not always scanned as emptied. Here a parcel is followed for 30 days after its last direct scan.
 - **What if a parcel turns up after it's paid for?** Here the scan is kept, and the payment stands.
 - **Can a closed case gain or lose a link?** Here it can. Links follow all of the parcel's scans, even those dated after the case closed, while its timeline stays as it was.
+- **Should both sides of a tie be followed?** Here a parcel that's loaded into two bags at one instant follows just one, so the depots that the other reaches neither search nor pay. One that's loaded and delivered at one instant follows its container.
+- **Has a bag left its truck if it's filled at the depot that the truck has left?** Here it hasn't, if that's where it was put on, however long ago. So a parcel in a bag that was left behind is assumed to reach the truck's later stops, which search and pay. The trail could end at the bag instead.
+- **Should loading more into a container reopen that depot's search?** Here it doesn't if the trail already ends there, though scanning the container itself does. Otherwise a depot would be asked again after each load.
+- **Does a timeline need every scan of a container?** Here each case saves them all, and nothing limits how many a depot sends. Keeping the first and last of each visit would bound its size for a truck that's scanned all day.
 
 ## Rules that must always hold
 1. A direct scan always outweighs a location inferred from a container.
@@ -36,6 +40,7 @@ Cases
 - A lost case goes back to `searching` when a search opens, even after an override.
 - Cases are linked if their parcels were in the same container at the same time, at any point in their journeys. That includes closed cases, and scans that come after they close.
 - A closed case's timeline stays as it was when it closed, even if a later scan changes its links. It shows `retracing` while those catch up.
+- If a scan closes a case, its timeline is final once `retracing` first ends, and has any other scans that came by then.
 
 Responsibility and compensation
 - A depot that says nothing is as liable as one that accepts. An answered search doesn't excuse it.

@@ -7,7 +7,7 @@ An HTTP service that unfolds the scans of bags, cages and trucks into a missing 
     stet build
     ADMIN_NAME=root ADMIN_PASSWORD='a long password' tmp/main
 
-It listens on 127.0.0.1:8080 (`HOST`, `PORT`), and saves to data/ (`DATA`). The rows are also held in memory, at about 150 MB for a million scans.
+It listens on 127.0.0.1:8080 (`HOST`, `PORT`), and saves to data/ (`DATA`). The rows are also held in memory, at about 150 MB for a million scans. Each case also keeps its whole timeline, so 300 cases on a truck with 5,000 scans take about 360 MB.
 
 This takes one parcel from its first scan to its compensation:
 
@@ -84,13 +84,14 @@ Every proof is about calls that return, and trusts the store's library.
 
 **Proved of a case:**
 - Given the trail, each depot on it is asked to search, unless a search that has ended covers that time. No other depot is asked, and none is in the case twice.
+- When an open case is traced again, an upheld contest goes back to the supervisor exactly when the trail gains a direct scan by that depot at a new time.
 - A case that's lost or paid has no open search. A case that's being searched can be declared lost exactly when no search is open, and can always be overridden.
 - A payment is accepted exactly when the parcel is lost, no depot on its trail has an unheard contest, and at least one is liable.
 - Each depot on the trail has exactly one share, unless its contest was upheld, and no other depot has any.
 - The shares add up to exactly the amount paid, and none is negative. Each is less than a cent from its exact part, where the last direct scan weighs 2 and an assumption 1.
 
 **Proved for every route and background job:**
-- When a parcel is declared lost or paid for, each depot on its trail has a search that was answered or overridden, and that covers the time the parcel was there. That trail comes from all of the scans saved so far, and is the one saved with the case.
+- When a parcel is declared lost or paid for, each depot on its trail has a search that was answered or overridden, and that's recorded as covering its last step on the trail. That trail comes from all of the scans saved so far, and is the one saved with the case.
 - Only a supervisor overrides, rules or pays, and only a parcel that was already declared lost is paid for.
 - Only a depot's own clerks add its scans. Scans and history are never changed or removed.
 - A case is never removed or moved to another parcel, a depot is never dropped from one, and a closed one never changes its status, depots or payment.
@@ -102,11 +103,13 @@ Every proof is about calls that return, and trusts the store's library.
 - Only a depot's own clerks answer or contest for it.
 - A case closes as found only if a depot says so, or the parcel has a scan dated at or after its opening.
 - A parcel has at most one case that isn't closed as found. So it's paid for once.
-- The timeline that a case closed with is never rewritten.
+- A closed case's timeline is never rewritten, except that a case which a scan closes is traced once more.
 
 **Only tested:**
 - That a parcel isn't assumed to be in a container that it has left, and how ties are read. Journeys are compared with a plain model, on random scans over half a day and over two months.
+- That a search which is answered or overridden isn't recorded as covering steps that come later.
+- That the work of a trace only grows in proportion to its scans.
 - That a late scan reaches every case that it bears on without waiting for a decision, and that links don't depend on when scans came or cases closed.
 - That a clerk's lists, links, history and `next` don't depend on the cases that they may not see. The same scene is played with and without those, and the replies are compared.
-- That the routes accept what they should, which role may read what, who gets a spare cent, and the JSON that's sent.
+- That the routes accept what they should, which role may read what, that a dismissed person is shut out, that the amount paid is the one that was sent, who gets a spare cent, and the JSON that's sent.
 - That acknowledged scans and payments survive crashes, a bad disk and races.
