@@ -1,15 +1,7 @@
 # Notes
 
 ## Open questions about the spec
-- **How is compensation split?** The spec only says that the shares add up. Here the depot that last scanned the parcel itself has twice the weight of a depot that it's only assumed to have reached.
-- **What does "outweighs" mean for a container that's scanned after the parcel?** Here that's assumed movement. It adds depots to search, and never replaces the last direct sighting. A direct scan at the same time or later cancels it.
-- **How long is a container's word good for?** Bags are reused, and not always scanned as emptied. Here a parcel is followed for 30 days after its last direct scan.
-- **What if a parcel turns up after it's paid for?** Here the scan is kept, and the payment stands.
-- **Can a closed case gain or lose a link?** Here it can. Links follow all of the parcel's scans, even those dated after the case closed, while its timeline stays as it was.
-- **Should both sides of a tie be followed?** Here a parcel that's loaded into two bags at one instant follows just one, so the depots that the other reaches neither search nor pay. One that's loaded and delivered at one instant follows its container.
-- **Has a bag left its truck if it's filled at the depot that the truck has left?** Here it hasn't, if that's where it was put on, however long ago. So a parcel in a bag that was left behind is assumed to reach the truck's later stops, which search and pay. The trail could end at the bag instead.
-- **Should loading more into a container reopen that depot's search?** Here it doesn't if the trail already ends there, though scanning the container itself does. Otherwise a depot would be asked again after each load.
-- **Does a timeline need every scan of a container?** Here each case saves them all, and nothing limits how many a depot sends. Keeping the first and last of each visit would bound its size for a truck that's scanned all day.
+None.
 
 ## Rules that must always hold
 1. A direct scan always outweighs a location inferred from a container.
@@ -20,6 +12,9 @@
 6. Only a depot speaks for itself, and it isn't charged while its contest is unheard or upheld.
 7. A scan that was acknowledged is never lost or rewritten.
 8. A clerk's replies don't depend on the cases that they may not see. A finding is a scan, though, and shows in the timeline of a later case about that parcel.
+9. A depot neither searches nor pays on the word of a truck or a cage that the parcel's bag had already left.
+10. Once a case has caught up, its trail is the same in whatever order the scans came.
+11. A search that has ended never covers a step that's dated after both its end and every step that the case had by then.
 
 ## Other rules
 Scans
@@ -27,28 +22,35 @@ Scans
 - Scans may arrive in any order, and are read by their `at`. One that's over 5 minutes ahead is refused.
 - A batch is saved whole or not at all. A scan that's sent again is skipped, and a different one under the same depot and `reference` refuses the batch.
 - A scan can't be withdrawn. To correct one, scan the unit again.
-- Any scan of a unit takes it out of its container. So does loading something into it at a depot other than the one where it was packed.
+- A container that's scanned after the parcel is assumed movement. It adds depots to search, and never replaces the last direct sighting. A direct scan at the same time or later cancels it.
+- A parcel is followed for 30 days after its last direct scan.
+- Any scan of a unit takes it out of its container. So does loading something into it at a depot other than the one where it was packed, or at that same depot if it has travelled since. Topping up one that hasn't travelled leaves it where it is.
+- A bag or a cage has travelled if something that was then holding it, at any depth, was shown at another depot, by a scan of that holder or of a load into it. That scan has to be later than the packing and earlier than the filling. It counts however old it is, and even if the truck has since come back.
+- A filled unit leaves the container that it's directly in, at the instant of the filling, with all that's inside it. Loading it into a container again starts afresh.
 - Emptying a container releases only what's directly inside it, and not what's loaded at that same instant.
-- Loading something else into a container shows where that container is. It's a step in the timeline only if that's a new depot.
-- If a unit has several scans at one instant, a load counts as the last, and of two loads, the later by depot and `reference`. Each depot that scanned the parcel at that instant has to search.
+- Loading something else into a container shows where that container is. It's a step in the timeline only if that's a new depot. So it doesn't reopen the search where the trail already ends, though scanning the container itself does.
+- If a unit has several scans at one instant, a load counts as the last, and of two loads, the later by depot and `reference`. So a parcel that's loaded and delivered at one instant follows its container. Each depot that scanned the parcel at that instant has to search.
+- A timeline has every scan of the parcel's containers, and nothing limits how many a depot sends.
 
 Cases
 - A parcel that was never scanned can't have a case. One that was delivered can, and the depot that delivered it searches.
 - A case closes as found when one of its depots says so, which counts as a direct scan whose `reference` begins with `found:`, or when a scan of the parcel arrives that's dated at or after the case's opening. The parcel can then have a new case.
-- Other scans change an open case in the background, while it shows `retracing`. A loss, an override, a ruling or a payment takes them into account first.
+- Other scans change an open case in the background, while it shows `retracing`. That includes a scan that shows or disproves a bag's trip, even of a truck that the parcel was never in. A loss, an override, a ruling or a payment takes them into account first.
 - A search is withdrawn if its depot drops off the trail. One that was answered or overridden opens again if the trail shows the parcel there after that.
 - A lost case goes back to `searching` when a search opens, even after an override.
-- Cases are linked if their parcels were in the same container at the same time, at any point in their journeys. That includes closed cases, and scans that come after they close.
+- Cases are linked if their parcels were in the same container at the same time, at any point in their journeys. That includes closed cases, and scans that come or are dated after they close.
 - A closed case's timeline stays as it was when it closed, even if a later scan changes its links. It shows `retracing` while those catch up.
 - If a scan closes a case, its timeline is final once `retracing` first ends, and has any other scans that came by then.
 
 Responsibility and compensation
+- The depot that last scanned the parcel itself has twice the weight of a depot that it's only assumed to have reached.
 - A depot that says nothing is as liable as one that accepts. An answered search doesn't excuse it.
 - A depot can contest once, and can give that up by accepting before there's a ruling. Accepting is final.
 - A supervisor can change a ruling until the case closes, and has to if every depot's contest was upheld, since someone must bear the amount.
 - An upheld contest needs a new ruling if the parcel's last direct scan then turns out to be a newer one at that depot, even if it had the one before too.
 - Amounts are in one currency, with two places, from 0.01 to 1,000,000,000.00. A spare cent goes to the share that lost most by rounding, or else to the depot that joined the case first.
 - Approving compensation records it as paid. The service moves no money.
+- If a parcel turns up after it's paid for, the scan is kept and the payment stands.
 
 People
 - A clerk sees all of each case that their depot has ever been a party to, and no other case.

@@ -73,6 +73,11 @@ A timeline's `steps` are each `direct`, or `assumed` by way of a container. `las
 
 A list has `items` and `next`, which you pass as `?from=` for the next page (`?limit=` goes up to 200). A refusal has an `error` code and a `message`. To retry a write safely, send an `idempotency-key` header.
 
+## Limits
+
+- Of two loads of one unit at one instant, only one is followed, so the other's depots neither search nor pay.
+- A scan from a clock that's up to five minutes fast outranks a finding made in those minutes.
+
 ## What's proved, and what isn't
 
 Every proof is about calls that return, and trusts the store's library.
