@@ -44,6 +44,8 @@ pub fn scan(clerk: TestClient, words: Str, offset: Duration) {
   expect send(clerk, [scan_json("{uuid.v4(Random.bytes(16))}", words, offset)]).status() == 200
 }
 
+pub fn scan_at(clerk: TestClient, words: Str, at: Moment) { scan(clerk, words, at - Clock.now()) }
+
 // The clerks of depots A, B and C, and the claims office.
 pub data Team {
   a: TestClient,
