@@ -2,7 +2,7 @@ import random
 import server/scenarios { wait }
 import ./links { links_of }
 import ./paging { Wanted }
-import ./sample { Span, hour, log_of, random_scan, scan_of, unit }
+import ./sample { Span, hour, log_of, random_reuse, random_scan, scan_of, unit }
 import ./scene { answer, depots, report, scan, scan_json, send, settled, with_team }
 
 test "searches follow the scans that come after a case is opened" with scenarios {
@@ -71,26 +71,15 @@ test "whatever fails, an acknowledged scan leads to its search" with scenarios {
   })
 }
 
-test "a case that isn't marked stale has missed no scan" (seed: u32) {
-  var rng = random.new(seed), tx = saved_state.fake_tx("", hour(9_999))
-  span = each(Span.all)
-  var state = State {
-    scans: log_of([
-      "0 D0 parcel:P loaded bag:B",
-      "1 D0 bag:B loaded cage:C",
-      "2 D0 cage:C loaded truck:T",
-    ]),
-  }
-
+// Opens a case on the first scans, and traces it again only when a batch of late ones marks it.
+fn check_late_scans(first: [Str], edit rng: random.Rng, draw: fn(edit random.Rng) -> Text) {
+  var state = State { scans: log_of(first) }, tx = saved_state.fake_tx("", hour(9_999))
   trace_now = journey.trace(state.scans, unit("parcel:P")) else panic("it was scanned")
   state.cases.put("case", Case("P", "A box", tx.now, trace_now.leads()))
   state.journeys.put("case", trace_now)
 
   for batch in 0..12 {
-    scans = List.filled_by(
-      1 + rng.below(3),
-      i => scan_of(random_scan(edit rng, span), "late-{batch}-{i}"),
-    )
+    scans = List.filled_by(1 + rng.below(3), i => scan_of(draw(edit rng), "late-{batch}-{i}"))
     for late in scans { expect state.scans.record(late) == :added }
     notice_scans(edit state, edit tx, scans)
     if state.stale.has("case") { retrace(edit state, edit tx, "case") }
@@ -99,6 +88,28 @@ test "a case that isn't marked stale has missed no scan" (seed: u32) {
     expect journey_of(state, "case") == traced
     searching = case_of(state, "case").parties.filter(it => it.search is :open).map(it => it.depot)
     expect searching.sorted() == Set.of(traced.leads().map(it => it.depot)).keys().sorted()
+  }
+}
+
+test "a case that isn't marked stale has missed no scan" (seed: u32) {
+  var rng = random.new(seed)
+  span = each(Span.all)
+  check_late_scans(
+    ["0 D0 parcel:P loaded bag:B", "1 D0 bag:B loaded cage:C", "2 D0 cage:C loaded truck:T"],
+    edit rng,
+    source => random_scan(edit source, span),
+  )
+}
+
+test "nor has it missed a scan of what held its bag before the parcel was in it" (seed: u32) {
+  var rng = random.new(seed)
+  span = each(Span.all)
+  for filled in span.hours() {
+    check_late_scans(
+      ["0 D0 bag:B loaded cage:C", "1 D0 cage:C loaded truck:T", "{filled} D0 parcel:P loaded bag:B"],
+      edit rng,
+      source => random_reuse(edit source, span),
+    )
   }
 }
 

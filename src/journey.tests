@@ -1,6 +1,6 @@
 import random
 import sim
-import ./sample { Span, hour, log_of, random_scan, unit }
+import ./sample { Span, hour, log_of, random_reuse, random_scan, unit }
 
 fn journey_of(lines: [Str]) -> Journey {
   trace(log_of(lines), unit("parcel:P")) else panic("the parcel was scanned")
@@ -106,8 +106,8 @@ test "the leads are the last sighting and what's assumed after it" {
 }
 
 // A plain model, which plays all of the scans forward an hour at a time. It keeps the load that put
-// each unit where it is.
-type World { loads: Map<Text, Scan> = Map() }
+// each unit where it is, and the units that have travelled since theirs.
+type World { loads: Map<Text, Scan> = Map(), travelled: Set<Text> = Set() }
 
 fn World.holder(self, item: Unit) -> Unit? {
   if @loads.get("{item}")?.action is some(:loaded(container)) { container } else { none }
@@ -115,7 +115,9 @@ fn World.holder(self, item: Unit) -> Unit? {
 
 fn World.is_taken_out(self, item: Unit, now: [Scan]) -> Bool {
   loaded_at = @loads.get("{item}")?.depot
-  now.any(it => it.unit == item or (it.action == :loaded(item) and some(it.depot) != loaded_at))
+  fillings = now.filter(it => it.action == :loaded(item))
+  now.any(it => it.unit == item)
+    or fillings.any(it => some(it.depot) != loaded_at or @travelled.has("{item}"))
 }
 
 fn World.containers(self) -> List<Text> {
@@ -132,9 +134,9 @@ fn World.forget_old_load(edit self, now: Moment) {
   @loads.retain((item, load) => item != "parcel:P" or now - load.at < 24h * 30)
 }
 
-// Which of one hour's scans say where the parcel is assumed to be.
-fn World.evidence(self, now: [Scan]) -> List<Scan> {
-  var item = unit("parcel:P"), found = List<Scan>()
+// Which of one hour's scans say where a unit is assumed to be.
+fn World.evidence(self, innermost: Unit, now: [Scan]) -> List<Scan> {
+  var item = innermost, found = List<Scan>()
   while not @is_taken_out(item, now) {
     container = @holder(item) else break
     emptyings = now.filter(it => it.unit == container and it.action is :emptied)
@@ -148,13 +150,20 @@ fn World.evidence(self, now: [Scan]) -> List<Scan> {
 
 fn World.after(self, now: [Scan]) -> World {
   var next = copy self
+  for item, load in @loads {
+    if @evidence(load.unit, now).any(it => it.depot != load.depot) { next.travelled.add(item) }
+  }
+
   next.loads.retain((_, load) => {
     is_emptied = now.any(it => it.action is :emptied and load.action == :loaded(it.unit))
     not is_emptied and not @is_taken_out(load.unit, now)
   })
 
   for scan in now.sorted_by(it => (it.depot[..], it.reference[..])) {
-    if scan.action is :loaded(_) { next.loads["{scan.unit}"] = scan }
+    if scan.action is :loaded(_) {
+      next.loads["{scan.unit}"] = scan
+      next.travelled.retain(item => item != "{scan.unit}")
+    }
   }
 
   next
@@ -179,7 +188,7 @@ fn compare_with_model(log: ScanLog, span: Span) {
     }
 
     // The journey may leave out only another unit's load, at the depot where the parcel already is.
-    expected = world.evidence(now)
+    expected = world.evidence(unit("parcel:P"), now)
     found = legs.flat_map(it => it.assumed).map(it => it.scan).filter(it => it.at == hour(n))
     expect found.all(it => expected.has(it))
     for scan in now.filter(it => expected.has(it)) {
@@ -205,6 +214,19 @@ test "a journey agrees with playing every scan forward" (seed: u32) {
   }
 
   compare_with_model(log_of(lines.map(line => line[..])), span)
+}
+
+test "so does the journey of a parcel whose bags and cages are reused" (seed: u32) {
+  var rng = random.new(seed)
+  span = each(Span.all)
+  for _ in 0..20 {
+    var lines: List<Text> = List.filled_by(rng.below(25), _ => random_reuse(edit rng, span))
+    for packing in ["bag:B loaded cage:C", "cage:C loaded truck:T"] {
+      if rng.below(4) > 0 { lines.push("{rng.below(3)} D0 {packing}") }
+    }
+
+    compare_with_model(log_of(lines.map(line => line[..])), span)
+  }
 }
 
 const packings: List<Text> = [

@@ -66,3 +66,27 @@ pub fn random_scan(edit rng: random.Rng, span: Span) -> Text {
   hours = span.hours()
   "{hours[rng.below(hours.size)]} D{rng.below(3)} {events[rng.below(events.size)]}"
 }
+
+// Depot D0 fills the same few bags and cages again and again, while its trucks come and go.
+pub fn random_reuse(edit rng: random.Rng, span: Span) -> Text {
+  bag = if rng.below(3) > 0 { "bag:B" } else { "bag:E" }
+  cage = if rng.below(5) > 0 { "cage:C" } else { "cage:D" }
+  truck = if rng.below(3) > 0 { "truck:T" } else { "truck:U" }
+  home = if rng.below(12) > 0 { "D0" } else { "D1" }
+  anywhere = "D{rng.below(3)}"
+  event = match rng.below(20) {
+    0..=2 => "{home} parcel:P loaded {bag}"
+    3 | 4 => "{home} parcel:Q loaded {bag}"
+    5..=7 => "{home} {bag} loaded {cage}"
+    8 => "{home} {bag} loaded {truck}"
+    9..=11 => "{home} {cage} loaded {truck}"
+    12 => "{home} parcel:Q loaded {cage}"
+    13 => "{home} {cage} seen"
+    14 | 15 => "{anywhere} {truck} emptied"
+    16 => "{anywhere} parcel:Q loaded {truck}"
+    else => "{anywhere} {truck} seen"
+  }
+
+  hours = span.hours()
+  "{hours[rng.below(hours.size)]} {event}"
+}
