@@ -128,7 +128,7 @@ fn stays_after(log: ScanLog, scan: Scan, from: Moment, until: Moment) -> List<St
   :loaded(container) = scan.action else return []
 
   // A bag that's being filled at another depot has been seen there, so it has left its cage.
-  taken_out = log.first_filling_elsewhere(scan.unit, scan.depot, scan.at, until) else until
+  taken_out = log.first_elsewhere(scan.unit, :filled, scan.depot, scan.at, until) else until
   emptied = log.first_emptying(container, scan.at, taken_out)
   stay = Stay {
     container,

@@ -2,6 +2,17 @@
 import server/store
 import ./scan { Scan, Unit }
 
+// A way in which a scan shows where a container is. One that empties it also scans it.
+pub type Showing = scanned | emptied | filled
+
+pub spec fn Showing.fits(self, scan: Scan, container: Unit) -> Bool {
+  match self {
+    :scanned => scan.unit == container and container.kind is not :parcel
+    :emptied => scan.unit == container and scan.action is :emptied
+    :filled => scan.action == :loaded(container)
+  }
+}
+
 // Each key is a unit's text and a time. That's in microseconds, since proofs can follow a range of
 // numbers but not one of Moments.
 pub data ScanIndexes {
@@ -9,7 +20,7 @@ pub data ScanIndexes {
   emptied: store.Index<(Text, Int)>,
   loaded: store.Index<(Text, Int)>,  // just for containers
   filled: store.Index<(Text, Int)>,
-  filled_by: store.Index<(Text, Text, Int)>,  // with the depot between them
+  shown_by: store.Index<(Text, Int, Text, Int)>,  // with a Showing and the depot between them
 }
 
 fn name_of(unit: Unit) -> Text { "{unit}" }
@@ -20,14 +31,26 @@ proof fn name_is_unique(a: Unit, b: Unit) {
 
 fn key_at(unit: Unit, at: Moment) -> (Text, Int) { (name_of(unit), at.micros()) }
 
+fn depot_key(container: Unit, how: Showing, depot: Text, at: Moment) -> (Text, Int, Text, Int) {
+  (name_of(container), Int(how), depot, at.micros())
+}
+
 pub ScanIndexes is store.Indexes<(Text, Text), Scan> {
   fn add_keys(edit self, key: (Text, Text), scan: Scan) {
     @of_unit.add(key_at(scan.unit, scan.at))
-    if scan.action is :emptied { @emptied.add(key_at(scan.unit, scan.at)) }
+    if scan.unit.kind is not :parcel {
+      @shown_by.add(depot_key(scan.unit, :scanned, key.0, scan.at))
+    }
+
+    if scan.action is :emptied {
+      @emptied.add(key_at(scan.unit, scan.at))
+      @shown_by.add(depot_key(scan.unit, :emptied, key.0, scan.at))
+    }
+
     if scan.action is :loaded(container) {
       if scan.unit.kind is not :parcel { @loaded.add(key_at(scan.unit, scan.at)) }
       @filled.add(key_at(container, scan.at))
-      @filled_by.add((name_of(container), key.0, scan.at.micros()))
+      @shown_by.add(depot_key(container, :filled, key.0, scan.at))
     }
   }
 }
@@ -149,9 +172,10 @@ pub fn ScanLog.fillings_between(
   scans
 }
 
-pub fn ScanLog.first_filling_elsewhere(
+pub fn ScanLog.first_elsewhere(
   self,
   container: Unit,
+  how: Showing,
   depot: Str,
   after: Moment,
   before: Moment,
@@ -159,31 +183,33 @@ pub fn ScanLog.first_filling_elsewhere(
   claim if result is some(at) {
     after < at < before and any key: (Text, Text) {
       @rows.row(key) is some(scan)
-        and scan.action == :loaded(container)
+        and how.fits(scan, container)
         and scan.at == at
         and key.0 != depot
     }
   }
 
-  // This asks about each other depot, since there may be any number of fillings at this one.
-  @depots_that_filled(name_of(container))
+  // This asks about each other depot, since there may be any number of scans at this one.
+  @depots_showing(name_of(container), how)
     .filter(other => other != depot)
-    .filter_map(other => @first_filling_at(container, other, after, before))
+    .filter_map(other => @first_at(container, how, other, after, before))
     .min()
 }
 
-fn ScanLog.depots_that_filled(self, name: Text) -> List<Text> {
+fn ScanLog.depots_showing(self, name: Text, how: Showing) -> List<Text> {
   var depots = List<Text>()
   loop {
-    rest = @rows.all_by(it => it.filled_by).under(name).after((name, depots.last() else ""))
+    scans = @rows.all_by(it => it.shown_by).under((name, Int(how)))
+    rest = scans.after((name, Int(how), depots.last() else ""))
     (depot, _) = rest.limit(1).keys().first() else return depots
     depots.push(depot)
   }
 }
 
-fn ScanLog.first_filling_at(
+pub fn ScanLog.first_at(
   self,
   container: Unit,
+  how: Showing,
   depot: Text,
   after: Moment,
   before: Moment,
@@ -191,26 +217,19 @@ fn ScanLog.first_filling_at(
   claim if result is some(at) {
     after < at < before and any key: (Text, Text) {
       @rows.row(key) is some(scan)
-        and scan.action == :loaded(container)
+        and how.fits(scan, container)
         and scan.at == at
         and key.0 == depot
     }
   }
 
-  name = name_of(container)
-  fillings = @rows.all_by(it => it.filled_by).under((name, depot))
-  for row in fillings.after((name, depot, after.micros())).limit(1) {
-    scan = row.value()
-    prove row.key().0 == depot
-    prove scan.action is :loaded(into) and name_of(into) == name_of(container)
-    prove scan.action == :loaded(container) by {
-      if scan.action is :loaded(into) { name_is_unique(into, container) }
-    }
+  (low, high) = (depot_key(container, how, depot, after), depot_key(container, how, depot, before))
+  @rows.all_by(it => it.shown_by).after(low).before(high).limit(1).values().first()?.at
+}
 
-    if after < scan.at < before { return scan.at }
-  }
-
-  none
+pub fn ScanLog.first_scan(self, unit: Unit, after: Moment, before: Moment) -> Moment? {
+  (low, high) = (key_at(unit, after), key_at(unit, before))
+  @rows.all_by(it => it.of_unit).after(low).before(high).limit(1).values().first()?.at
 }
 
 pub fn ScanLog.first_emptying(self, container: Unit, after: Moment, before: Moment) -> Moment? {

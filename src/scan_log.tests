@@ -1,5 +1,6 @@
+import random
 import server/saved_state
-import ./sample { scan_of }
+import ./sample { hour, log_of, random_scan, scan_of, unit }
 import ./state { State }
 
 // Only this module can edit a ScanLog's rows, so this rule is broken here and not in state.tests.
@@ -23,4 +24,27 @@ test "a scan is never changed or removed, even by its own depot" {
   expect broken_rule(log => log.rows.remove(("A", "s1"))) == kept
   expect broken_rule(log => log.rows.clear()) == kept
   expect broken_rule(log => log = ScanLog()) == kept
+}
+
+test "the first scan of each sort is the one that's found by reading them all" (seed: u32) {
+  var rng = random.new(seed)
+  lines: List<Text> = List.filled_by(60, _ => random_scan(edit rng, :half_a_day))
+  log = log_of(lines.map(line => line[..]))
+  (cage, after, before) = (unit("cage:C"), hour(rng.below(8)), hour(4 + rng.below(9)))
+  between = log.rows.all().values().filter(it => after < it.at < before)
+  expect log.first_scan(cage, after, before)
+    == between.filter(it => it.unit == cage).map(it => it.at).min()
+
+  for how in Showing.all {
+    shown = between.filter(it => match how {
+      :scanned => it.unit == cage
+      :emptied => it.unit == cage and it.action is :emptied
+      :filled => it.action == :loaded(cage)
+    })
+
+    expect log.first_at(cage, how, "D1", after, before)
+      == shown.filter(it => it.depot == "D1").map(it => it.at).min()
+    expect log.first_elsewhere(cage, how, "D1", after, before)
+      == shown.filter(it => it.depot != "D1").map(it => it.at).min()
+  }
 }
