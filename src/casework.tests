@@ -106,7 +106,11 @@ test "nor has it missed a scan of what held its bag before the parcel was in it"
   span = each(Span.all)
   for filled in span.hours() {
     check_late_scans(
-      ["0 D0 bag:B loaded cage:C", "1 D0 cage:C loaded truck:T", "{filled} D0 parcel:P loaded bag:B"],
+      [
+        "0 D0 bag:B loaded cage:C",
+        "1 D0 cage:C loaded truck:T",
+        "{filled} D0 parcel:P loaded bag:B",
+      ],
       edit rng,
       source => random_reuse(edit source, span),
     )

@@ -1,5 +1,5 @@
 // Unfolds the scans of bags, cages and trucks into the journey of one parcel.
-part journey_terms
+part journey_terms, trips
 
 import ./scan { Scan, Unit }
 import ./scan_log { ScanLog, is_in_order }
@@ -52,8 +52,9 @@ pub fn trace(log: ScanLog, parcel: Unit) -> Journey? {
   }
 
   sightings = log.scans_of(parcel)
-  if sightings.is_empty() { return none }
+  last = try sightings.last()
 
+  var trips = Trips { horizon: last.at + longest_assumption }
   var legs = List<Leg>()
   for i, sighting in sightings {
     invariant legs.size == i and every j, leg in legs {
@@ -70,13 +71,13 @@ pub fn trace(log: ScanLog, parcel: Unit) -> Journey? {
 
     expires = sighting.at + longest_assumption
     until = if sightings.get(i + 1) is some(next) { min(next.at, expires) } else { expires }
-    legs.push(follow(log, sighting, until))
+    legs.push(follow(log, edit trips, sighting, until))
   }
 
   Journey { legs }
 }
 
-fn follow(log: ScanLog, sighting: Scan, until: Moment) -> Leg {
+fn follow(log: ScanLog, edit trips: Trips, sighting: Scan, until: Moment) -> Leg {
   claim result.sighting == sighting
   claim every it in result.assumed {
     sighting.action is :loaded(_) and is_sign(log, it.scan) and sighting.at < it.scan.at < until
@@ -84,7 +85,7 @@ fn follow(log: ScanLog, sighting: Scan, until: Moment) -> Leg {
 
   claim misses_nothing(log, result, until)
 
-  stays = stays_after(log, sighting, sighting.at, until)
+  stays = stays_after(log, edit trips, sighting, sighting.at, until)
   var evidence = stays.flat_map(stay => evidence_during(log, stay))
   evidence.sort_by(it => (it.scan.at, it.scan.depot[..], it.scan.reference[..]))
 
@@ -109,7 +110,13 @@ fn follow(log: ScanLog, sighting: Scan, until: Moment) -> Leg {
 // Returns the container that `scan` put its unit in, and each that then held that one, between
 // `from` and `until`. The unit itself isn't scanned again before `until`.
 // allow(may-not-terminate): each call is for a unit of a higher rank, and there are four.
-fn stays_after(log: ScanLog, scan: Scan, from: Moment, until: Moment) -> List<Stay> {
+fn stays_after(
+  log: ScanLog,
+  edit trips: Trips,
+  scan: Scan,
+  from: Moment,
+  until: Moment,
+) -> List<Stay> {
   claim every stay in result {
     scan.action is :loaded(_)
       and stay.container.kind is not :parcel
@@ -125,24 +132,8 @@ fn stays_after(log: ScanLog, scan: Scan, from: Moment, until: Moment) -> List<St
     }
   }
 
-  :loaded(container) = scan.action else return []
-
-  // A bag that's being filled at another depot has been seen there, so it has left its cage.
-  taken_out = log.first_elsewhere(scan.unit, :filled, scan.depot, scan.at, until) else until
-  emptied = log.first_emptying(container, scan.at, taken_out)
-  stay = Stay {
-    container,
-    from: max(scan.at, from),
-    until: emptied else taken_out,
-    ends_by_emptying: emptied is not none,
-  }
-
-  // Only a scan that unpacks the unit cuts the stay short.
-  prove every sign: Scan {
-    if from < sign.at < until and stays_packed(log, scan, container, sign) { stay.spans(sign) }
-  }
-
-  if stay.from >= stay.until { return [] }
+  stay = stay_after(log, edit trips, scan, from, until) else return []
+  container = stay.container
 
   // The container may have been loaded into another before this stay began.
   var moves = log.scans_between(container, stay.from, stay.until)
@@ -163,7 +154,9 @@ fn stays_after(log: ScanLog, scan: Scan, from: Moment, until: Moment) -> List<St
       }
     }
 
-    stays.append(stays_after(log, move, stay.from, moves.get(i + 1)?.at else stay.until))
+    stays.append(
+      stays_after(log, edit trips, move, stay.from, moves.get(i + 1)?.at else stay.until)
+    )
   }
 
   // Whichever load put this container in the next one out, the loop has followed it.
@@ -185,6 +178,25 @@ fn stays_after(log: ScanLog, scan: Scan, from: Moment, until: Moment) -> List<St
   }
 
   stays
+}
+
+// Returns the part of that time which the unit spent in the container that `scan` put it in.
+fn stay_after(log: ScanLog, edit trips: Trips, scan: Scan, from: Moment, until: Moment) -> Stay? {
+  :loaded(container) = scan.action else return none
+
+  // A bag that's being filled at another depot has been seen there, so it has left its cage. So has
+  // one that has been away, and is being filled where it was packed.
+  elsewhere = log.first_elsewhere(scan.unit, :filled, scan.depot, scan.at, until) else until
+  taken_out = trips.first_reuse(log, scan, elsewhere) else elsewhere
+  emptied = log.first_emptying(container, scan.at, taken_out)
+  stay = Stay {
+    container,
+    from: max(scan.at, from),
+    until: emptied else taken_out,
+    ends_by_emptying: emptied is not none,
+  }
+
+  if stay.from < stay.until { stay } else { none }
 }
 
 // A stay begins and ends with a scan of something inside the container, unless that's emptied. So

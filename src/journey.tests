@@ -257,3 +257,28 @@ test "whatever is scanned again and again, a trace's work only grows in proporti
   expect work_to_trace(repacking, other, is_tied, 512)
     < 10 * work_to_trace(repacking, other, is_tied, 64)
 }
+
+// Each bag is packed in one cage, which is then scanned as often as there are bags, with or without
+// trips in between. The parcel then goes through the bags, in one order or the other.
+fn work_to_trace_reuse(move: Str, other: Str, is_reversed: Bool, count: Int) -> Int {
+  var lines: List<Text> = ["0 A cage:C loaded truck:T"]
+  for n in 0..count {
+    lines.push("{3 * n + 1} A bag:B{n} loaded cage:C")
+    lines.push("{3 * n + 2} A {move}")
+    lines.push("{3 * n + 3} {other}")
+    lines.push(
+      "{3 * count + 1 + n} A parcel:P loaded bag:B{if is_reversed { count - 1 - n } else { n }}"
+    )
+  }
+
+  log = log_of(lines.map(line => line[..]))
+  sim.bytes_allocated(() => expect trace(log, unit("parcel:P")) is not none)
+}
+
+test "nor does it read a cage's past again for each of its bags" {
+  move = each("cage:C seen", "cage:C loaded truck:T", "parcel:Q loaded cage:C")
+  other = "{each("A", "B")} truck:T {each("seen", "emptied")}"
+  is_reversed = each(false, true)
+  expect work_to_trace_reuse(move, other, is_reversed, 512)
+    < 10 * work_to_trace_reuse(move, other, is_reversed, 64)
+}

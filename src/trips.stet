@@ -1,0 +1,77 @@
+// Whether a bag or a cage had travelled before it was filled again.
+part of journey
+
+// What one trace has worked out about trips. A bag may have been packed long before the parcel was
+// put in it, and many bags may share a cage, so without this the same scans would be read for each.
+type Trips {
+  horizon: Moment,  // Nothing from this time on bears on the journey.
+  known: Map<(Unit, Text, Moment), Moment?> = Map(),  // the arguments and results of `first_away`
+}
+
+// Returns when the unit that `load` packed was first filled at that same depot after a trip.
+fn Trips.first_reuse(edit self, log: ScanLog, load: Scan, before: Moment) -> Moment? {
+  :loaded(container) = load.action else return none
+
+  // Most units aren't filled once they're packed, and then it doesn't matter where they've been.
+  if log.first_at(load.unit, :filled, load.depot, load.at, before) is none { return none }
+  trip = try @first_away(log, container, load.depot, load.at)
+  log.first_at(load.unit, :filled, load.depot, trip, before)
+}
+
+// Returns when the container, or a truck that was then holding it, was first shown at a depot other
+// than `home`.
+fn Trips.first_away(
+  edit self,
+  log: ScanLog,
+  container: Unit,
+  home: Text,
+  after: Moment,
+) -> Moment? {
+  if @known.get((container, home, after)) is some(answer) { return answer }
+
+  scanned = log.first_elsewhere(container, :scanned, home, after, @horizon)
+  var first =
+    log.first_elsewhere(container, :filled, home, after, scanned else @horizon) else scanned
+
+  // A cage may go on and off any number of trucks before that. The answer is the same from each of
+  // those moves, up to the one that takes it away.
+  var moves: List<Moment> = [after]
+  while container.kind is :cage {
+    from = moves[moves.size - 1]
+    next = log.first_scan(container, from, first else @horizon)
+    if @first_carried_away(log, container, home, from, next else first else @horizon) is some(at) {
+      first = at
+      break
+    }
+
+    move = next else break
+    if @known.get((container, home, move)) is some(answer) {
+      first = answer
+      break
+    }
+
+    moves.push(move)
+  }
+
+  for move in moves { @known[(container, home, move)] = first }
+  first
+}
+
+// The same for just the truck that a cage is on. The cage isn't scanned between `from` and `until`.
+fn Trips.first_carried_away(
+  edit self,
+  log: ScanLog,
+  cage: Unit,
+  home: Text,
+  from: Moment,
+  until: Moment,
+) -> Moment? {
+  stay = try stay_after(log, edit self, try log.latest_scan(cage, from), from, until)
+  at = try @first_away(log, stay.container, home, from)
+
+  // As in `evidence_during`, only an emptying counts at the instant that the stay ends.
+  is_emptied_away = at == stay.until
+    and stay.ends_by_emptying
+    and log.first_elsewhere(stay.container, :emptied, home, from, until) == at
+  if at < stay.until or is_emptied_away { at } else { none }
+}
