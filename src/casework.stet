@@ -99,7 +99,8 @@ pub fn notice_scans(edit state: State, edit tx: Tx, scans: [Scan]) {
 
   for container, at in earliest {
     held = state.journeys.all_by(it => it.held_by).under(container).from((container, at))
-    mark_stale(edit state, held.keys(), tx.now)
+    carried = state.journeys.all_by(it => it.carriers).under(container).from((container, at))
+    mark_stale(edit state, held.keys() + carried.keys(), tx.now)
   }
 }
 

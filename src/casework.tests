@@ -104,13 +104,17 @@ test "a case that isn't marked stale has missed no scan" (seed: u32) {
 test "nor has it missed a scan of what held its bag before the parcel was in it" (seed: u32) {
   var rng = random.new(seed)
   span = each(Span.all)
-  for filled in span.hours() {
+  hours = span.hours()
+  for unloaded in hours[2..] {
+    first: List<Text> = [
+      "0 D0 bag:B loaded cage:C",
+      "1 D0 cage:C loaded truck:T",
+      "{unloaded} D0 cage:C seen",
+      "{hours[rng.below(hours.size)]} D0 parcel:P loaded bag:B",
+    ]
+
     check_late_scans(
-      [
-        "0 D0 bag:B loaded cage:C",
-        "1 D0 cage:C loaded truck:T",
-        "{filled} D0 parcel:P loaded bag:B",
-      ],
+      first.map(line => line[..]),
       edit rng,
       source => random_reuse(edit source, span),
     )

@@ -19,7 +19,9 @@ pub data Inference { container: Unit, scan: Scan }
 pub data Leg { sighting: Scan, stays: List<Stay>, assumed: List<Inference> }
 
 // The legs are in order of time. Within one, the container that the parcel was put in comes first.
-pub data Journey { legs: List<Leg> } where legs.size > 0
+// `carriers` are the containers whose scans decided whether a bag or a cage had travelled. The
+// parcel may never have been in them.
+pub data Journey { legs: List<Leg>, carriers: List<Unit> = [] } where legs.size > 0
 
 // Returns none if the parcel has never been scanned.
 pub fn trace(log: ScanLog, parcel: Unit) -> Journey? {
@@ -54,7 +56,7 @@ pub fn trace(log: ScanLog, parcel: Unit) -> Journey? {
   sightings = log.scans_of(parcel)
   last = try sightings.last()
 
-  var trips = Trips { horizon: last.at + longest_assumption }
+  var trips = Trips { horizon: horizon_after(last) }
   var legs = List<Leg>()
   for i, sighting in sightings {
     invariant legs.size == i and every j, leg in legs {
@@ -69,12 +71,12 @@ pub fn trace(log: ScanLog, parcel: Unit) -> Journey? {
       if j == sightings.size - 1 { misses_nothing(log, leg, leg.sighting.at + 24h * 30) }
     }
 
-    expires = sighting.at + longest_assumption
+    expires = horizon_after(sighting)
     until = if sightings.get(i + 1) is some(next) { min(next.at, expires) } else { expires }
     legs.push(follow(log, edit trips, sighting, until))
   }
 
-  Journey { legs }
+  Journey { legs, carriers: trips.carriers() }
 }
 
 fn follow(log: ScanLog, edit trips: Trips, sighting: Scan, until: Moment) -> Leg {
@@ -223,6 +225,11 @@ fn evidence_during(log: ScanLog, stay: Stay) -> List<Inference> {
 }
 
 pub fn Journey.last_leg(self) -> read Leg { @legs[@legs.size - 1] }
+
+// Nothing from this time on bears on the journey, unless it's a scan of the parcel.
+pub fn Journey.horizon(self) -> Moment { horizon_after(@last_leg().sighting) }
+
+fn horizon_after(sighting: Scan) -> Moment { sighting.at + longest_assumption }
 
 pub fn Journey.stays(self) -> List<Stay> { @legs.flat_map(leg => leg.stays) }
 

@@ -37,12 +37,15 @@ pub CaseIndexes is store.Indexes<Text, Case> {
   }
 }
 
-// Each container that held the parcel, and until when.
-pub data JourneyIndexes { held_by: store.Index<(Text, Moment)> }
+pub data JourneyIndexes {
+  held_by: store.Index<(Text, Moment)>,   // each container that held the parcel, and until when
+  carriers: store.Index<(Text, Moment)>,  // each carrier, and until when its scans may matter
+}
 
 pub JourneyIndexes is store.Indexes<Text, Journey> {
   fn add_keys(edit self, _id: Text, journey: Journey) {
     for stay in journey.stays() { @held_by.add(("{stay.container}", stay.until)) }
+    for carrier in journey.carriers { @carriers.add(("{carrier}", journey.horizon())) }
   }
 }
 

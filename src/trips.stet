@@ -4,9 +4,11 @@ part of journey
 // What one trace has worked out about trips. A bag may have been packed long before the parcel was
 // put in it, and many bags may share a cage, so without this the same scans would be read for each.
 type Trips {
-  horizon: Moment,  // Nothing from this time on bears on the journey.
+  horizon: Moment,                                    // the journey's
   known: Map<(Unit, Text, Moment), Moment?> = Map(),  // the arguments and results of `first_away`
 }
+
+fn Trips.carriers(self) -> List<Unit> { Set.of(@known.keys().map(key => key.0)).keys() }
 
 // Returns when the unit that `load` packed was first filled at that same depot after a trip.
 fn Trips.first_reuse(edit self, log: ScanLog, load: Scan, before: Moment) -> Moment? {
