@@ -41,6 +41,7 @@ Cases
 - Cases are linked if their parcels were in the same container at the same time, at any point in their journeys. That includes closed cases, and scans that come or are dated after they close.
 - A closed case's timeline stays as it was when it closed, even if a later scan changes its links. It shows `retracing` while those catch up.
 - If a scan closes a case, its timeline is final once `retracing` first ends, and has any other scans that came by then.
+- When the rules for journeys change, saved cases are traced again in the background at the next start. A closed one keeps its timeline, depots and payment, and only its links can change.
 
 Responsibility and compensation
 - The depot that last scanned the parcel itself has twice the weight of a depot that it's only assumed to have reached.

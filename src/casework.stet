@@ -1,12 +1,13 @@
 // The changes that keep a case in step with the scans and the other tables.
 import error
+import server/rules
 import server/saved_state { Tx }
 import ./history { Remark }
 import ./investigation { Case }
 import ./journey
 import ./names { Code, Note }
 import ./scan { Scan, Unit, parcel_unit }
-import ./state { State }
+import ./state { database, State }
 
 // Returns the new case's id.
 pub fn open_case(edit state: State, edit tx: Tx, parcel: Code, description: Note) -> Text {
@@ -126,6 +127,17 @@ spec fn only_finds(before: State, after: State) -> Bool {
     and every key: (Text, Text) {
       before.history.row(key) is none or identical(after.history.row(key), before.history.row(key))
     }
+}
+
+// Marks the cases that an earlier build traced by other rules. No decision would trace a closed one
+// again, and its links have to follow today's rules too.
+pub fn mark_outdated_cases() {
+  if database.state().journey_version == journey.version { return }
+  for ids in database.state().cases.all().keys().chunks(10_000) {
+    database.change(rules.no_caller(), (state, tx) => mark_stale(edit state, ids, tx.now))
+  }
+
+  database.change(rules.no_caller(), (state, _) => state.journey_version = journey.version)
 }
 
 fn cases_about(state: State, parcel: Unit) -> List<Text> {

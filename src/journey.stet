@@ -8,6 +8,9 @@ import ./scan_log { ScanLog, is_in_order }
 // out of a bag would be assumed to follow it forever.
 pub const longest_assumption = 720h
 
+// Add 1 when the same scans come to give another journey, so that saved cases are traced again.
+pub const version = 1
+
 // A time in which the parcel is assumed to have been inside a container, at any depth. It includes
 // `from`, and not `until`.
 pub data Stay { container: Unit, from: Moment, until: Moment, ends_by_emptying: Bool }

@@ -12,6 +12,7 @@ import server/saved_state
 import ./accounts
 import ./answers
 import ./cases
+import ./casework
 import ./decisions
 import ./depots
 import ./links
@@ -44,6 +45,9 @@ pub fn main() {
   http_config.validate(host)
   with saved_state.Store = database.open() {
     members.add_admin_from_env("ADMIN_NAME", "ADMIN_PASSWORD", database, admin_role)
+
+    // The server can run without this, since each decision traces its case first.
+    casework.mark_outdated_cases() catch e { Log.line("saved cases wait for the next start: {e}") }
     cores.each(config.core_count(port), _ => {
       http.serve(
         host,

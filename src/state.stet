@@ -80,6 +80,9 @@ pub type State {
 
   // The same for those whose timelines are final, so that only their links can change.
   pub stale_links: store.Table<Text, Moment, store.InMemory, StaleLinkIndexes> = store.Table(),
+
+  // Each journey was traced by this `journey.version`, or is marked to be traced again.
+  pub journey_version: Int = 0,
 }
 
 pub State is store.Tables
@@ -103,6 +106,7 @@ pub State is saved_state.Stored {
       closing_journeys,
       stale,
       stale_links: _,
+      journey_version: _,
     } = after
 
     depots_are_fixed = depots.all_old_rows(before.depots, _ => false)
