@@ -1,7 +1,8 @@
 import tasks
+import time
 import server/scenarios { wait }
 import ./scene {
-  Team, answer, approve, depots, parcels, plead, report, rule, scan, settled, with_team,
+  Team, answer, approve, depots, parcels, plead, report, rule, scan, scan_at, settled, with_team,
 }
 
 with scenarios
@@ -56,6 +57,53 @@ test "a new lead reopens a lost case, and old news doesn't" {
     wait(1h)
     scan(team.b, "truck:T1 seen", 0s)
     expect depots(settled(team.agent, case), "search") == "A overridden, B open, C open"
+  })
+}
+
+// Returns a case in which A has answered its search, and B's is open.
+fn case_awaiting_b(team: Team) -> Text {
+  scan(team.a, "parcel:P1 loaded bag:B1", -24h)
+  scan(team.b, "bag:B1 seen", -22h)
+  case = report(team.agent, "P1")
+  _ = answer(team.a, case, "not_found")
+  case
+}
+
+// B's search has just ended. A scan that's dated at that instant changes nothing, and B then sends
+// one that's dated just after it.
+fn scan_after_search(team: Team, case: Str) {
+  before = team.agent.get(case)
+  ended =
+    time.parse(team.agent.get("{case}/history").text_at("items.2.at")) else panic("it's a time")
+  wait(1s)
+  scan_at(team.b, "bag:B1 seen", ended)
+  expect settled(team.agent, case).json_at("depots") == before.json_at("depots")
+  scan_at(team.b, "bag:B1 seen", ended + each(1s, 1ms))
+}
+
+test "a search opens again if the parcel gets there just after it was answered" {
+  with_team(team => {
+    case = case_awaiting_b(team)
+    expect depots(answer(team.b, case, "not_found"), "search") == "A not_found, B not_found"
+    scan_after_search(team, case)
+    expect depots(settled(team.agent, case), "search") == "A not_found, B open"
+
+    refused = team.agent.post("{case}/loss", "\{}")
+    expect refused.status() == 409 and refused.text_at("error") == "search_open"
+  })
+}
+
+test "a search opens again if the parcel gets there just after it was overridden" {
+  with_team(team => {
+    case = case_awaiting_b(team)
+    expect team.supervisor.post("{case}/override", reason).text_at("status") == "lost"
+    scan_after_search(team, case)
+    reopened = settled(team.agent, case)
+    expect reopened.text_at("status") == "searching"
+    expect depots(reopened, "search") == "A not_found, B open"
+
+    refused = approve(team.supervisor, case, "100")
+    expect refused.status() == 409 and refused.text_at("error") == "not_lost"
   })
 }
 
