@@ -233,6 +233,18 @@ fn Case.position_of(self, depot: Str) -> Size {
 }
 
 pub fn Case.answer_not_found(edit self, depot: Str, now: Moment) {
+  // It ends that depot's search as of now, and changes nothing else about a depot.
+  claim if succeeds {
+    @parties.size == (old @parties).size and every i, was in old @parties {
+      @parties[i]
+        == if was.depot == depot {
+          Party { ..was, search: :not_found, covered_until: max(was.covered_until, now) }
+        } else {
+          was
+        }
+    }
+  }
+
   @refuse_if_closed()
   edit party = @parties[@position_of(depot)]
   if party.search is not :open {

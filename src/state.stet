@@ -229,6 +229,17 @@ pub State is saved_state.Stored {
     })
 
     tx.guard_rule("a case is closed as found only if its parcel has turned up", really_found)
+
+    now = tx.now
+    covers_what_is_known = cases.all_changes(before.cases, (id, old_case, case) => {
+      changed_parties(old_case, case).all(((was, party)) => {
+        party.covered_until <= now
+          or was?.covered_until == some(party.covered_until)
+          or after.has_lead(id, party.depot, party.covered_until)
+      })
+    })
+
+    tx.guard_rule("a search never covers a step that's still to come", covers_what_is_known)
   }
 }
 
@@ -252,6 +263,12 @@ fn State.is_on_trail(self, id: Str) -> Bool {
   traced = @journeys.get(id) else return false
   traced.last_leg().sighting.unit == parcel_unit(case.parcel)
     and (case.status is :found or @closing_journeys.has(id) or case.is_following(traced.leads()))
+}
+
+// A step may be dated ahead of the server's clock, if a scanner's is fast.
+fn State.has_lead(self, id: Str, depot: Str, at: Moment) -> Bool {
+  traced = @journeys.get(id) else return false
+  traced.leads().any(lead => lead.depot == depot and lead.at == at)
 }
 
 fn has_turned_up(case: Case, scans: ScanLog) -> Bool {

@@ -279,6 +279,26 @@ test "a search that has ended doesn't deal with a later lead" {
   })
 }
 
+const no_later_step = "a search never covers a step that's still to come"
+
+test "a search ends no later than the change that ends it" {
+  (before, end) = (with_case(new_case("P1")), Moment.epoch() + each(0s, 1us, 1s, 5m))
+  expected = allowed_if(end == Moment.epoch(), no_later_step)
+  expect verdict_on_case(before, "clerk B", it => it.answer_not_found("B", end)) == expected
+  expect verdict_on_case(before, "supervisor", it => it.override_searches(end)) == expected
+}
+
+test "a search covers a later time only for a step that its case has" {
+  var ahead = seen_at(["A", "B"])
+  for edit leg in ahead.legs { leg.sighting.at += 4m }
+  slip = each(0s, 1s)
+  expect allowed_if(slip == 0s, no_later_step) == verdict(with_case(new_case("P1")), "", state => {
+    edit_case(edit state, it => it.follow(ahead.leads()
+      .map(lead => Lead { ..lead, at: lead.at + slip })))
+    state.journeys.put("case", ahead)
+  })
+}
+
 test "a case is closed as found only if its parcel has turned up" {
   var state = with_case(Case("P1", "A box", hour(5), seen_at(["A", "B"]).leads()))
   scanned = each(4, 5)
