@@ -186,6 +186,7 @@ fn stays_after(
 }
 
 // Returns the part of that time which the unit spent in the container that `scan` put it in.
+// allow(may-not-terminate): a trip only depends on the stays of units of a higher rank.
 fn stay_after(log: ScanLog, edit trips: Trips, scan: Scan, from: Moment, until: Moment) -> Stay? {
   :loaded(container) = scan.action else return none
 

@@ -1,14 +1,15 @@
 // Every scan that the depots have sent.
+part scan_walks
+
 import server/store
 import ./scan { Scan, Unit }
 
-// A way in which a scan shows where a container is. One that empties it also scans it.
-pub type Showing = scanned | emptied | filled
+// The two ways in which a scan shows where a container is.
+pub type Showing = scanned | filled
 
-pub spec fn Showing.fits(self, scan: Scan, container: Unit) -> Bool {
+pub fn Showing.fits(self, scan: Scan, container: Unit) -> Bool {
   match self {
     :scanned => scan.unit == container and container.kind is not :parcel
-    :emptied => scan.unit == container and scan.action is :emptied
     :filled => scan.action == :loaded(container)
   }
 }
@@ -20,7 +21,13 @@ pub data ScanIndexes {
   emptied: store.Index<(Text, Int)>,
   loaded: store.Index<(Text, Int)>,  // just for containers
   filled: store.Index<(Text, Int)>,
-  shown_by: store.Index<(Text, Int, Text, Int)>,  // with a Showing and the depot between them
+
+  // These begin with a container's text and a depot. Proofs can't follow a range of keys that have
+  // three parts, so each pair stands for one such index.
+  scanned_by: store.Index<(Text, Text)>,
+  scanned_at: store.Index<(Text, Int)>,
+  filled_by: store.Index<(Text, Text)>,
+  filled_at: store.Index<(Text, Int)>,
 }
 
 fn name_of(unit: Unit) -> Text { "{unit}" }
@@ -31,26 +38,26 @@ proof fn name_is_unique(a: Unit, b: Unit) {
 
 fn key_at(unit: Unit, at: Moment) -> (Text, Int) { (name_of(unit), at.micros()) }
 
-fn depot_key(container: Unit, how: Showing, depot: Text, at: Moment) -> (Text, Int, Text, Int) {
-  (name_of(container), Int(how), depot, at.micros())
+fn name_at(container: Unit, depot: Text) -> Text { "{container} {depot}" }
+
+proof fn name_at_is_unique(a: Unit, depot_a: Text, b: Unit, depot_b: Text) {
+  claim if name_at(a, depot_a) == name_at(b, depot_b) { a == b and depot_a == depot_b }
 }
 
 pub ScanIndexes is store.Indexes<(Text, Text), Scan> {
-  fn add_keys(edit self, key: (Text, Text), scan: Scan) {
+  fn add_keys(edit self, _key: (Text, Text), scan: Scan) {
     @of_unit.add(key_at(scan.unit, scan.at))
     if scan.unit.kind is not :parcel {
-      @shown_by.add(depot_key(scan.unit, :scanned, key.0, scan.at))
+      @scanned_by.add((name_of(scan.unit), scan.depot))
+      @scanned_at.add((name_at(scan.unit, scan.depot), scan.at.micros()))
     }
 
-    if scan.action is :emptied {
-      @emptied.add(key_at(scan.unit, scan.at))
-      @shown_by.add(depot_key(scan.unit, :emptied, key.0, scan.at))
-    }
-
+    if scan.action is :emptied { @emptied.add(key_at(scan.unit, scan.at)) }
     if scan.action is :loaded(container) {
       if scan.unit.kind is not :parcel { @loaded.add(key_at(scan.unit, scan.at)) }
       @filled.add(key_at(container, scan.at))
-      @shown_by.add(depot_key(container, :filled, key.0, scan.at))
+      @filled_by.add((name_of(container), scan.depot))
+      @filled_at.add((name_at(container, scan.depot), scan.at.micros()))
     }
   }
 }
@@ -66,6 +73,20 @@ pub fn ScanLog.new() -> ScanLog { ScanLog {} }
 
 pub spec fn ScanLog.has(self, scan: Scan) -> Bool {
   any key: (Text, Text) { @rows.row(key) == some(scan) }
+}
+
+// Of a unit's loads at one instant, the last is the latest by depot and reference.
+pub spec fn ScanLog.is_last_load(self, load: Scan) -> Bool {
+  any own: (Text, Text) {
+    @rows.row(own) == some(load) and every key: (Text, Text) {
+      if @rows.row(key) is some(scan)
+          and scan.unit == load.unit
+          and scan.at == load.at
+          and scan.action is :loaded(_) {
+        key <= own
+      }
+    }
+  }
 }
 
 pub type Recorded = added | repeated | clashed
@@ -135,14 +156,25 @@ pub fn ScanLog.latest_scan(self, unit: Unit, through: Moment) -> Scan? {
   }
 
   claim if result is some(scan) { @has(scan) and scan.unit == unit and scan.at <= through }
+  claim if result is some(scan) and scan.action is :loaded(_) { @is_last_load(scan) }
 
   last = try @last_entry(name_of(unit), through.micros() + 1).first()
   proof name_is_unique(last.unit, unit)
   if last.unit != unit { return none }
 
   // As in `in_order`, a load counts as the last. Any number of scans may share its instant.
-  loads = @rows.all_with_key(it => it.loaded, key_at(unit, last.at)).reversed().limit(1).values()
-  load = loads.first() else return last
+  loads = @rows.all_with_key(it => it.loaded, key_at(unit, last.at)).reversed().limit(1).to_list()
+  (own, load) = loads.first() else return last
+  prove @rows.row(own) == some(load)
+  prove every key: (Text, Text) {
+    if @rows.row(key) is some(scan)
+        and scan.unit == unit
+        and scan.at == last.at
+        and scan.action is :loaded(_) {
+      key <= own
+    }
+  }
+
   prove name_of(load.unit) == name_of(unit) and load.at == last.at
   proof name_is_unique(load.unit, unit)
   load
@@ -176,34 +208,84 @@ pub fn ScanLog.first_elsewhere(
   self,
   container: Unit,
   how: Showing,
-  depot: Str,
+  home: Text,
   after: Moment,
   before: Moment,
 ) -> Moment? {
   claim if result is some(at) {
-    after < at < before and any key: (Text, Text) {
-      @rows.row(key) is some(scan)
+    after < at < before and @shows_elsewhere(container, how, home, at)
+  }
+
+  claim every key: (Text, Text) {
+    if @rows.row(key) is some(scan)
         and how.fits(scan, container)
-        and scan.at == at
-        and key.0 != depot
+        and scan.depot != home
+        and after < scan.at < before {
+      result is some(at) and at <= scan.at
     }
   }
 
   // This asks about each other depot, since there may be any number of scans at this one.
-  @depots_showing(name_of(container), how)
-    .filter(other => other != depot)
-    .filter_map(other => @first_at(container, how, other, after, before))
-    .min()
+  var first: Moment? = none, depot = ""
+  loop {
+    invariant if first is some(at) {
+      after < at < before and @shows_elsewhere(container, how, home, at)
+    }
+
+    invariant every key: (Text, Text) {
+      if @rows.row(key) is some(scan)
+          and how.fits(scan, container)
+          and scan.depot != home
+          and scan.depot < depot
+          and after < scan.at < before {
+        first is some(at) and at <= scan.at
+      }
+    }
+
+    if depot != home {
+      first = @first_at(container, how, depot, after, first else before) else first
+    }
+
+    depot = @next_depot(container, how, depot) else return first
+  }
 }
 
-fn ScanLog.depots_showing(self, name: Text, how: Showing) -> List<Text> {
-  var depots = List<Text>()
-  loop {
-    scans = @rows.all_by(it => it.shown_by).under((name, Int(how)))
-    rest = scans.after((name, Int(how), depots.last() else ""))
-    (depot, _) = rest.limit(1).keys().first() else return depots
-    depots.push(depot)
+pub spec fn ScanLog.shows_elsewhere(
+  self,
+  container: Unit,
+  how: Showing,
+  home: Text,
+  at: Moment,
+) -> Bool {
+  any key: (Text, Text) {
+    @rows.row(key) is some(scan)
+      and how.fits(scan, container)
+      and scan.at == at
+      and scan.depot != home
   }
+}
+
+fn ScanLog.next_depot(self, container: Unit, how: Showing, previous: Text) -> Text? {
+  claim every key: (Text, Text) {
+    if @rows.row(key) is some(scan) and how.fits(scan, container) and previous < scan.depot {
+      result is some(depot) and depot <= scan.depot
+    }
+  }
+
+  entries = match how {
+    :scanned => @next_scanned_by(name_of(container), previous)
+    :filled => @next_filled_by(name_of(container), previous)
+  }
+
+  scan = try entries.first()
+  proof name_is_unique(scan.unit, container)
+  prove if scan.action is :loaded(into) and name_of(into) == name_of(container) {
+    into == container
+  } by {
+    if scan.action is :loaded(into) { name_is_unique(into, container) }
+  }
+
+  if how.fits(scan, container) { scan.depot } else { none }
 }
 
 pub fn ScanLog.first_at(
@@ -219,17 +301,50 @@ pub fn ScanLog.first_at(
       @rows.row(key) is some(scan)
         and how.fits(scan, container)
         and scan.at == at
-        and key.0 == depot
+        and scan.depot == depot
     }
   }
 
-  (low, high) = (depot_key(container, how, depot, after), depot_key(container, how, depot, before))
-  @rows.all_by(it => it.shown_by).after(low).before(high).limit(1).values().first()?.at
+  claim every key: (Text, Text) {
+    if @rows.row(key) is some(scan)
+        and how.fits(scan, container)
+        and scan.depot == depot
+        and after < scan.at < before {
+      result is some(at) and at <= scan.at
+    }
+  }
+
+  entries = match how {
+    :scanned => @next_scanned_at(name_at(container, depot), after.micros() + 1)
+    :filled => @next_filled_at(name_at(container, depot), after.micros() + 1)
+  }
+
+  scan = try entries.first()
+  proof name_at_is_unique(scan.unit, scan.depot, container, depot)
+  prove if scan.action is :loaded(into) and name_at(into, scan.depot) == name_at(container, depot) {
+    into == container and scan.depot == depot
+  } by {
+    if scan.action is :loaded(into) { name_at_is_unique(into, scan.depot, container, depot) }
+  }
+
+  if how.fits(scan, container) and scan.depot == depot and scan.at < before {
+    scan.at
+  } else {
+    none
+  }
 }
 
 pub fn ScanLog.first_scan(self, unit: Unit, after: Moment, before: Moment) -> Moment? {
-  (low, high) = (key_at(unit, after), key_at(unit, before))
-  @rows.all_by(it => it.of_unit).after(low).before(high).limit(1).values().first()?.at
+  claim if result is some(at) { after < at < before }
+  claim every key: (Text, Text) {
+    if @rows.row(key) is some(scan) and scan.unit == unit and after < scan.at < before {
+      result is some(at) and at <= scan.at
+    }
+  }
+
+  scan = try @next_entry(name_of(unit), after.micros() + 1).first()
+  proof name_is_unique(scan.unit, unit)
+  if scan.unit == unit and scan.at < before { scan.at } else { none }
 }
 
 pub fn ScanLog.first_emptying(self, container: Unit, after: Moment, before: Moment) -> Moment? {
@@ -242,17 +357,42 @@ pub fn ScanLog.first_emptying(self, container: Unit, after: Moment, before: Mome
     }
   }
 
-  (low, high) = (key_at(container, after), key_at(container, before))
-  for row in @rows.all_by(it => it.emptied).after(low).before(high) {
-    scan = row.value()
-    prove scan.action is :emptied
-      and name_of(scan.unit) == name_of(container)
-      and after < scan.at < before
-    proof name_is_unique(scan.unit, container)
-    return scan.at
+  claim every key: (Text, Text) {
+    if @rows.row(key) is some(scan)
+        and scan.unit == container
+        and scan.action is :emptied
+        and after < scan.at < before {
+      result is some(at) and at <= scan.at
+    }
   }
 
-  none
+  scan = try @next_emptied(name_of(container), after.micros() + 1).first()
+  proof name_is_unique(scan.unit, container)
+  if scan.unit == container and scan.at < before { scan.at } else { none }
+}
+
+pub fn ScanLog.is_emptied_elsewhere(self, container: Unit, home: Text, at: Moment) -> Bool {
+  claim if result {
+    any key: (Text, Text) {
+      @rows.row(key) is some(scan)
+        and scan.unit == container
+        and scan.action is :emptied
+        and scan.at == at
+        and scan.depot != home
+    }
+  }
+
+  // Any number of scans may share the instant. They're in order of depot, so the two ends will do.
+  key = key_at(container, at)
+  ends = @rows.all_with_key(it => it.emptied, key).limit(1).values()
+    + @rows.all_with_key(it => it.emptied, key).reversed().limit(1).values()
+  scan = ends.first_where(it => it.depot != home) else return false
+  prove @has(scan)
+    and name_of(scan.unit) == name_of(container)
+    and scan.at == at
+    and scan.action is :emptied
+  proof name_is_unique(scan.unit, container)
+  true
 }
 
 pub fn ScanLog.emptyings_at(self, container: Unit, at: Moment) -> List<Scan> {
@@ -270,54 +410,4 @@ pub fn ScanLog.emptyings_at(self, container: Unit, at: Moment) -> List<Scan> {
   scans = @rows.all_with_key(it => it.emptied, key_at(container, at)).values()
   prove every scan in scans { name_of(scan.unit) == name_of(container) and scan.at == at }
   scans
-}
-
-// These walks are apart from their callers, and take a unit's name, which keeps their proofs short.
-
-fn ScanLog.scans_named(self, name: Text, from: Moment, before: Moment) -> List<Scan> {
-  claim every scan in result { name_of(scan.unit) == name and from <= scan.at < before }
-  claim every scan in result { @has(scan) }
-  claim every key: (Text, Text) {
-    if @rows.row(key) is some(scan) and name_of(scan.unit) == name and from < scan.at < before {
-      result.has(scan)
-    }
-  }
-
-  @rows
-    .all_by(it => it.of_unit)
-    .from((name, from.micros()))
-    .before((name, before.micros()))
-    .values()
-}
-
-fn ScanLog.fillings_named(self, name: Text, from: Moment, before: Moment) -> List<Scan> {
-  claim every scan in result {
-    scan.action is :loaded(into) and name_of(into) == name and from <= scan.at < before
-  }
-
-  claim every scan in result { @has(scan) }
-  claim every key: (Text, Text) {
-    if @rows.row(key) is some(scan)
-        and scan.action is :loaded(into)
-        and name_of(into) == name
-        and from < scan.at < before {
-      result.has(scan)
-    }
-  }
-
-  @rows.all_by(it => it.filled).from((name, from.micros())).before((name, before.micros())).values()
-}
-
-// Returns at most one scan. It's another unit's if this one has none that early.
-fn ScanLog.last_entry(self, name: Text, before: Int) -> List<Scan> {
-  claim if result.size > 0 and name_of(result[0].unit) == name { result[0].at.micros() < before }
-  claim every key: (Text, Text) {
-    if @rows.row(key) is some(scan) and name_of(scan.unit) == name and scan.at.micros() < before {
-      result.size > 0 and scan.at <= result[0].at and name_of(result[0].unit) == name
-    }
-  }
-
-  claim every scan in result { @has(scan) }
-
-  @rows.all_by(it => it.of_unit).before((name, before)).reversed().limit(1).values()
 }

@@ -35,10 +35,12 @@ test "the first scan of each sort is the one that's found by reading them all" (
   expect log.first_scan(cage, after, before)
     == between.filter(it => it.unit == cage).map(it => it.at).min()
 
+  emptyings = between.filter(it => it.unit == cage and it.action is :emptied)
+  expect log.first_emptying(cage, after, before) == emptyings.map(it => it.at).min()
+
   for how in Showing.all {
     shown = between.filter(it => match how {
       :scanned => it.unit == cage
-      :emptied => it.unit == cage and it.action is :emptied
       :filled => it.action == :loaded(cage)
     })
 
@@ -47,4 +49,15 @@ test "the first scan of each sort is the one that's found by reading them all" (
     expect log.first_elsewhere(cage, how, "D1", after, before)
       == shown.filter(it => it.depot != "D1").map(it => it.at).min()
   }
+}
+
+test "a container is emptied elsewhere if any other depot empties it at that instant" {
+  other = each("A", "B", "C")
+  log = log_of([
+    "1 B cage:C emptied",
+    "1 {other} cage:C emptied",
+    "1 D cage:C seen",
+    "2 D cage:C emptied",
+  ])
+  expect log.is_emptied_elsewhere(unit("cage:C"), "B", hour(1)) == (other != "B")
 }

@@ -74,6 +74,6 @@ fn Trips.first_carried_away(
   // As in `evidence_during`, only an emptying counts at the instant that the stay ends.
   is_emptied_away = at == stay.until
     and stay.ends_by_emptying
-    and log.first_elsewhere(stay.container, :emptied, home, from, until) == at
+    and log.is_emptied_elsewhere(stay.container, home, at)
   if at < stay.until or is_emptied_away { at } else { none }
 }

@@ -1,0 +1,166 @@
+// The walks of the indexes. They're apart from their callers, and take a unit's name, which keeps
+// their proofs short.
+part of scan_log
+
+fn ScanLog.scans_named(self, name: Text, from: Moment, before: Moment) -> List<Scan> {
+  claim every scan in result { name_of(scan.unit) == name and from <= scan.at < before }
+  claim every scan in result { @has(scan) }
+  claim every key: (Text, Text) {
+    if @rows.row(key) is some(scan) and name_of(scan.unit) == name and from < scan.at < before {
+      result.has(scan)
+    }
+  }
+
+  @rows
+    .all_by(it => it.of_unit)
+    .from((name, from.micros()))
+    .before((name, before.micros()))
+    .values()
+}
+
+fn ScanLog.fillings_named(self, name: Text, from: Moment, before: Moment) -> List<Scan> {
+  claim every scan in result {
+    scan.action is :loaded(into) and name_of(into) == name and from <= scan.at < before
+  }
+
+  claim every scan in result { @has(scan) }
+  claim every key: (Text, Text) {
+    if @rows.row(key) is some(scan)
+        and scan.action is :loaded(into)
+        and name_of(into) == name
+        and from < scan.at < before {
+      result.has(scan)
+    }
+  }
+
+  @rows.all_by(it => it.filled).from((name, from.micros())).before((name, before.micros())).values()
+}
+
+// Each of the rest returns at most one scan. It's another name's if this one has none in range.
+
+fn ScanLog.last_entry(self, name: Text, before: Int) -> List<Scan> {
+  claim if result.size > 0 and name_of(result[0].unit) == name { result[0].at.micros() < before }
+  claim every key: (Text, Text) {
+    if @rows.row(key) is some(scan) and name_of(scan.unit) == name and scan.at.micros() < before {
+      result.size > 0 and scan.at <= result[0].at and name_of(result[0].unit) == name
+    }
+  }
+
+  claim every scan in result { @has(scan) }
+
+  @rows.all_by(it => it.of_unit).before((name, before)).reversed().limit(1).values()
+}
+
+fn ScanLog.next_entry(self, name: Text, from: Int) -> List<Scan> {
+  claim every scan in result {
+    if name_of(scan.unit) == name { from <= scan.at.micros() }
+  }
+
+  claim every key: (Text, Text) {
+    if @rows.row(key) is some(scan) and name_of(scan.unit) == name and from <= scan.at.micros() {
+      result.size > 0 and result[0].at <= scan.at and name_of(result[0].unit) == name
+    }
+  }
+
+  @rows.all_by(it => it.of_unit).from((name, from)).limit(1).values()
+}
+
+fn ScanLog.next_emptied(self, name: Text, from: Int) -> List<Scan> {
+  claim every scan in result {
+    @has(scan)
+      and scan.action is :emptied
+      and if scan.action is :emptied and name_of(scan.unit) == name { from <= scan.at.micros() }
+  }
+
+  claim every key: (Text, Text) {
+    if @rows.row(key) is some(scan)
+        and scan.action is :emptied
+        and name_of(scan.unit) == name
+        and from <= scan.at.micros() {
+      result.size > 0
+        and result[0].at <= scan.at
+        and result[0].action is :emptied
+        and name_of(result[0].unit) == name
+    }
+  }
+
+  @rows.all_by(it => it.emptied).from((name, from)).limit(1).values()
+}
+
+fn ScanLog.next_scanned_at(self, name: Text, from: Int) -> List<Scan> {
+  claim every scan in result {
+    @has(scan)
+      and if scan.unit.kind is not :parcel and name_at(scan.unit, scan.depot) == name {
+        from <= scan.at.micros()
+      }
+  }
+
+  claim every key: (Text, Text) {
+    if @rows.row(key) is some(scan)
+        and scan.unit.kind is not :parcel
+        and name_at(scan.unit, scan.depot) == name
+        and from <= scan.at.micros() {
+      result.size > 0
+        and result[0].at <= scan.at
+        and result[0].unit.kind is not :parcel
+        and name_at(result[0].unit, result[0].depot) == name
+    }
+  }
+
+  @rows.all_by(it => it.scanned_at).from((name, from)).limit(1).values()
+}
+
+fn ScanLog.next_filled_at(self, name: Text, from: Int) -> List<Scan> {
+  claim every scan in result {
+    @has(scan)
+      and if scan.action is :loaded(into) and name_at(into, scan.depot) == name {
+        from <= scan.at.micros()
+      }
+  }
+
+  claim every key: (Text, Text) {
+    if @rows.row(key) is some(scan)
+        and scan.action is :loaded(into)
+        and name_at(into, scan.depot) == name
+        and from <= scan.at.micros() {
+      result.size > 0
+        and result[0].at <= scan.at
+        and result[0].action is :loaded(first)
+        and name_at(first, result[0].depot) == name
+    }
+  }
+
+  @rows.all_by(it => it.filled_at).from((name, from)).limit(1).values()
+}
+
+fn ScanLog.next_scanned_by(self, name: Text, depot: Text) -> List<Scan> {
+  claim every key: (Text, Text) {
+    if @rows.row(key) is some(scan)
+        and scan.unit.kind is not :parcel
+        and name_of(scan.unit) == name
+        and depot < scan.depot {
+      result.size > 0
+        and result[0].depot <= scan.depot
+        and result[0].unit.kind is not :parcel
+        and name_of(result[0].unit) == name
+    }
+  }
+
+  @rows.all_by(it => it.scanned_by).after((name, depot)).limit(1).values()
+}
+
+fn ScanLog.next_filled_by(self, name: Text, depot: Text) -> List<Scan> {
+  claim every key: (Text, Text) {
+    if @rows.row(key) is some(scan)
+        and scan.action is :loaded(into)
+        and name_of(into) == name
+        and depot < scan.depot {
+      result.size > 0
+        and result[0].depot <= scan.depot
+        and result[0].action is :loaded(first)
+        and name_of(first) == name
+    }
+  }
+
+  @rows.all_by(it => it.filled_by).after((name, depot)).limit(1).values()
+}
