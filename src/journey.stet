@@ -62,6 +62,7 @@ pub fn trace(log: ScanLog, parcel: Unit) -> Journey? {
   var trips = Trips { horizon: horizon_after(last) }
   var legs = List<Leg>()
   for i, sighting in sightings {
+    invariant trips.is_right(log) and trips.horizon == horizon_after(last)
     invariant legs.size == i and every j, leg in legs {
       leg.sighting == sightings[j] and every it in leg.assumed { leg.sighting.at < it.scan.at }
     }
@@ -83,6 +84,8 @@ pub fn trace(log: ScanLog, parcel: Unit) -> Journey? {
 }
 
 fn follow(log: ScanLog, edit trips: Trips, sighting: Scan, until: Moment) -> Leg {
+  proved require trips.is_right(log) and until <= trips.horizon
+  claim trips.is_right(log) and trips.horizon == old trips.horizon
   claim result.sighting == sighting
   claim every it in result.assumed {
     sighting.action is :loaded(_) and is_sign(log, it.scan) and sighting.at < it.scan.at < until
@@ -122,6 +125,8 @@ fn stays_after(
   from: Moment,
   until: Moment,
 ) -> List<Stay> {
+  proved require trips.is_right(log) and until <= trips.horizon
+  claim trips.is_right(log) and trips.horizon == old trips.horizon
   claim every stay in result {
     scan.action is :loaded(_)
       and stay.container.kind is not :parcel
@@ -147,6 +152,7 @@ fn stays_after(
   var stays: List<Stay> = [stay]
   for i, move in moves {
     invariant stays.has(stay)
+    invariant trips.is_right(log) and trips.horizon == old trips.horizon
     invariant every sign: Scan {
       every outer: Unit {
         every j in 0..i {
@@ -188,6 +194,24 @@ fn stays_after(
 // Returns the part of that time which the unit spent in the container that `scan` put it in.
 // allow(may-not-terminate): a trip only depends on the stays of units of a higher rank.
 fn stay_after(log: ScanLog, edit trips: Trips, scan: Scan, from: Moment, until: Moment) -> Stay? {
+  proved require trips.is_right(log) and until <= trips.horizon
+  claim trips.is_right(log) and trips.horizon == old trips.horizon
+  claim if result is some(stay) {
+    scan.action == :loaded(stay.container)
+      and max(scan.at, from) == stay.from < stay.until <= until
+      and (if stay.ends_by_emptying { stay.until < until })
+      and if stay.container.kind is :truck { stay.is_unbroken(log, scan) }
+  }
+
+  // Only a scan that unpacks the unit cuts the stay short.
+  claim every sign: Scan {
+    if from < sign.at < until
+        and scan.action is :loaded(holder)
+        and stays_packed(log, scan, holder, sign) {
+      result is some(stay) and stay.spans(sign)
+    }
+  }
+
   :loaded(container) = scan.action else return none
 
   // A bag that's being filled at another depot has been seen there, so it has left its cage. So has

@@ -50,16 +50,63 @@ spec fn is_inside(log: ScanLog, load: Scan, container: Unit, sign: Scan) -> Bool
     })
 }
 
-// From the load until the sign, its unit has no other scan and isn't filled at another depot, and
-// nothing but the sign empties its holder.
+// From the load until the sign, its unit has no other scan and isn't filled at another depot or
+// after a trip, and nothing but the sign empties its holder.
 spec fn stays_packed(log: ScanLog, load: Scan, holder: Unit, sign: Scan) -> Bool {
   load.at < sign.at and every key: (Text, Text) {
     if log.rows.row(key) is some(scan) and load.at <= scan.at <= sign.at and scan != load {
-      is_filled = scan.action == :loaded(load.unit) and key.0 != load.depot
+      is_filled = scan.action == :loaded(load.unit)
+        and (scan.depot != load.depot or has_travelled(log, load, holder, scan.at))
       is_emptied = scan.unit == holder and scan.action is :emptied and scan != sign
       scan.unit != load.unit and (scan.at == load.at or not (is_filled or is_emptied))
     }
   }
+}
+
+spec fn has_travelled(log: ScanLog, load: Scan, holder: Unit, before: Moment) -> Bool {
+  any sign: Scan {
+    load.at < sign.at < before and is_away(log, holder, load.depot, sign)
+  }
+}
+
+// Whether the sign is at another depot, and shows the container or a truck that's then holding it.
+spec fn is_away(log: ScanLog, container: Unit, home: Text, sign: Scan) -> Bool {
+  log.has(sign)
+    and sign.depot != home
+    and (shows(sign, container)
+      or any ride: Scan { ride.unit == container and is_aboard(log, ride, sign) })
+}
+
+// Whether the cage that `ride` loaded is still on its truck when the sign shows that. Unlike
+// `is_inside`, this settles every tie, since any doubt would excuse a depot from the claim.
+spec fn is_aboard(log: ScanLog, ride: Scan, sign: Scan) -> Bool {
+  :loaded(truck) = ride.action else return false
+  log.is_last_load(ride) and shows(sign, truck) and ride.at < sign.at and every key: (Text, Text) {
+    if log.rows.row(key) is some(scan) and ride.at < scan.at <= sign.at {
+      scan.unit != ride.unit
+        and not refills(log, ride, truck, scan)
+        and if empties(scan, truck) { scan.at == sign.at and empties(sign, truck) }
+    }
+  }
+}
+
+// Whether the scan fills what `ride` loaded, at another depot or after the truck has been at one.
+spec fn refills(log: ScanLog, ride: Scan, truck: Unit, scan: Scan) -> Bool {
+  scan.action == :loaded(ride.unit)
+    and (scan.depot != ride.depot or any sign: Scan {
+      log.has(sign)
+        and shows(sign, truck)
+        and sign.depot != ride.depot
+        and ride.at < sign.at < scan.at
+    })
+}
+
+spec fn empties(scan: Scan, container: Unit) -> Bool {
+  scan.unit == container and scan.action is :emptied
+}
+
+spec fn shows(sign: Scan, container: Unit) -> Bool {
+  sign.unit == container or sign.action == :loaded(container)
 }
 
 spec fn is_among(leads: [Lead], container: Unit, sign: Scan) -> Bool {
@@ -73,8 +120,44 @@ spec fn is_among(leads: [Lead], container: Unit, sign: Scan) -> Bool {
 
 // The rest are just steps on the way to the claims on `trace`.
 
-spec fn shows(sign: Scan, container: Unit) -> Bool {
-  sign.unit == container or sign.action == :loaded(container)
+// Any time that's given is that of a real trip. For a truck, no earlier one is missed.
+spec fn is_first_away(
+  log: ScanLog,
+  container: Unit,
+  home: Text,
+  after: Moment,
+  before: Moment,
+  first: Moment?,
+) -> Bool {
+  (if first is some(at) {
+    after < at and any sign: Scan { sign.at == at and is_away(log, container, home, sign) }
+  })
+    and if container.kind is :truck {
+      every sign: Scan {
+        if log.has(sign)
+            and shows(sign, container)
+            and sign.depot != home
+            and after < sign.at < before {
+          first is some(at) and at <= sign.at
+        }
+      }
+    }
+}
+
+spec fn Trips.is_right(self, log: ScanLog) -> Bool {
+  every key, first in @known { is_first_away(log, key.0, key.1, key.2, @horizon, first) }
+}
+
+// Nothing empties the truck or refills the unit in this stay, apart from an emptying that ends it.
+spec fn Stay.is_unbroken(self, log: ScanLog, ride: Scan) -> Bool {
+  every key: (Text, Text) {
+    if log.rows.row(key) is some(scan) and ride.at < scan.at {
+      (if empties(scan, @container) { @until <= scan.at })
+        and if refills(log, ride, @container, scan) {
+          @until < scan.at or (@until == scan.at and not @ends_by_emptying)
+        }
+    }
+  }
 }
 
 spec fn Stay.spans(self, sign: Scan) -> Bool {

@@ -12,6 +12,28 @@ fn Trips.carriers(self) -> List<Unit> { Set.of(@known.keys().map(key => key.0)).
 
 // Returns when the unit that `load` packed was first filled at that same depot after a trip.
 fn Trips.first_reuse(edit self, log: ScanLog, load: Scan, before: Moment) -> Moment? {
+  proved require @is_right(log) and before <= @horizon
+  claim @is_right(log) and @horizon == old @horizon
+  claim if result is some(at) {
+    load.at < at < before
+      and load.action is :loaded(holder)
+      and has_travelled(log, load, holder, at)
+      and any key: (Text, Text) {
+        log.rows.row(key) is some(scan) and scan.action == :loaded(load.unit) and scan.at == at
+      }
+  }
+
+  claim every key: (Text, Text) {
+    if log.rows.row(key) is some(scan)
+        and load.action is :loaded(truck)
+        and truck.kind is :truck
+        and scan.depot == load.depot
+        and scan.at < before
+        and refills(log, load, truck, scan) {
+      result is some(at) and at <= scan.at
+    }
+  }
+
   :loaded(container) = load.action else return none
 
   // Most units aren't filled once they're packed, and then it doesn't matter where they've been.
@@ -29,6 +51,10 @@ fn Trips.first_away(
   home: Text,
   after: Moment,
 ) -> Moment? {
+  proved require @is_right(log)
+  claim @is_right(log) and @horizon == old @horizon
+  claim is_first_away(log, container, home, after, @horizon, result)
+
   if @known.get((container, home, after)) is some(answer) { return answer }
 
   scanned = log.first_elsewhere(container, :scanned, home, after, @horizon)
@@ -39,6 +65,12 @@ fn Trips.first_away(
   // those moves, up to the one that takes it away.
   var moves: List<Moment> = [after]
   while container.kind is :cage {
+    invariant @is_right(log) and @horizon == old @horizon
+    invariant moves.size > 0 and moves[0] == after
+    invariant every move in moves { move <= moves[moves.size - 1] }
+    invariant if first is some(at) { at < @horizon }
+    invariant every move in moves { is_first_away(log, container, home, move, @horizon, first) }
+
     from = moves[moves.size - 1]
     next = log.first_scan(container, from, first else @horizon)
     if @first_carried_away(log, container, home, from, next else first else @horizon) is some(at) {
@@ -55,7 +87,13 @@ fn Trips.first_away(
     moves.push(move)
   }
 
-  for move in moves { @known[(container, home, move)] = first }
+  prove every move in moves { is_first_away(log, container, home, move, @horizon, first) }
+  for move in moves {
+    invariant @is_right(log) and @horizon == old @horizon
+
+    @known[(container, home, move)] = first
+  }
+
   first
 }
 
@@ -68,6 +106,16 @@ fn Trips.first_carried_away(
   from: Moment,
   until: Moment,
 ) -> Moment? {
+  proved require @is_right(log) and until <= @horizon and cage.kind is :cage
+  claim @is_right(log) and @horizon == old @horizon
+  proved require every key: (Text, Text) {
+    if log.rows.row(key) is some(scan) and scan.unit == cage { not from < scan.at < until }
+  }
+
+  claim if result is some(at) {
+    from < at and any sign: Scan { sign.at == at and is_away(log, cage, home, sign) }
+  }
+
   stay = try stay_after(log, edit self, try log.latest_scan(cage, from), from, until)
   at = try @first_away(log, stay.container, home, from)
 
