@@ -62,7 +62,6 @@ pub fn trace(log: ScanLog, parcel: Unit) -> Journey? {
   var trips = Trips { horizon: horizon_after(last) }
   var legs = List<Leg>()
   for i, sighting in sightings {
-    invariant trips.is_right(log) and trips.horizon == horizon_after(last)
     invariant legs.size == i and every j, leg in legs {
       leg.sighting == sightings[j] and every it in leg.assumed { leg.sighting.at < it.scan.at }
     }
@@ -152,7 +151,6 @@ fn stays_after(
   var stays: List<Stay> = [stay]
   for i, move in moves {
     invariant stays.has(stay)
-    invariant trips.is_right(log) and trips.horizon == old trips.horizon
     invariant every sign: Scan {
       every outer: Unit {
         every j in 0..i {

@@ -228,10 +228,6 @@ pub fn ScanLog.first_elsewhere(
   // This asks about each other depot, since there may be any number of scans at this one.
   var first: Moment? = none, depot = ""
   loop {
-    invariant if first is some(at) {
-      after < at < before and @shows_elsewhere(container, how, home, at)
-    }
-
     invariant every key: (Text, Text) {
       if @rows.row(key) is some(scan)
           and how.fits(scan, container)
@@ -278,13 +274,6 @@ fn ScanLog.next_depot(self, container: Unit, how: Showing, previous: Text) -> Te
   }
 
   scan = try entries.first()
-  proof name_is_unique(scan.unit, container)
-  prove if scan.action is :loaded(into) and name_of(into) == name_of(container) {
-    into == container
-  } by {
-    if scan.action is :loaded(into) { name_is_unique(into, container) }
-  }
-
   if how.fits(scan, container) { scan.depot } else { none }
 }
 
@@ -343,7 +332,6 @@ pub fn ScanLog.first_scan(self, unit: Unit, after: Moment, before: Moment) -> Mo
   }
 
   scan = try @next_entry(name_of(unit), after.micros() + 1).first()
-  proof name_is_unique(scan.unit, unit)
   if scan.unit == unit and scan.at < before { scan.at } else { none }
 }
 
@@ -367,7 +355,6 @@ pub fn ScanLog.first_emptying(self, container: Unit, after: Moment, before: Mome
   }
 
   scan = try @next_emptied(name_of(container), after.micros() + 1).first()
-  proof name_is_unique(scan.unit, container)
   if scan.unit == container and scan.at < before { scan.at } else { none }
 }
 
@@ -391,7 +378,6 @@ pub fn ScanLog.is_emptied_elsewhere(self, container: Unit, home: Text, at: Momen
     and name_of(scan.unit) == name_of(container)
     and scan.at == at
     and scan.action is :emptied
-  proof name_is_unique(scan.unit, container)
   true
 }
 

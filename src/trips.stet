@@ -65,10 +65,7 @@ fn Trips.first_away(
   // those moves, up to the one that takes it away.
   var moves: List<Moment> = [after]
   while container.kind is :cage {
-    invariant @is_right(log) and @horizon == old @horizon
-    invariant moves.size > 0 and moves[0] == after
     invariant every move in moves { move <= moves[moves.size - 1] }
-    invariant if first is some(at) { at < @horizon }
     invariant every move in moves { is_first_away(log, container, home, move, @horizon, first) }
 
     from = moves[moves.size - 1]
@@ -87,13 +84,7 @@ fn Trips.first_away(
     moves.push(move)
   }
 
-  prove every move in moves { is_first_away(log, container, home, move, @horizon, first) }
-  for move in moves {
-    invariant @is_right(log) and @horizon == old @horizon
-
-    @known[(container, home, move)] = first
-  }
-
+  for move in moves { @known[(container, home, move)] = first }
   first
 }
 
@@ -107,11 +98,11 @@ fn Trips.first_carried_away(
   until: Moment,
 ) -> Moment? {
   proved require @is_right(log) and until <= @horizon and cage.kind is :cage
-  claim @is_right(log) and @horizon == old @horizon
   proved require every key: (Text, Text) {
     if log.rows.row(key) is some(scan) and scan.unit == cage { not from < scan.at < until }
   }
 
+  claim @is_right(log) and @horizon == old @horizon
   claim if result is some(at) {
     from < at and any sign: Scan { sign.at == at and is_away(log, cage, home, sign) }
   }
