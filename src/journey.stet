@@ -214,8 +214,12 @@ fn stay_after(log: ScanLog, edit trips: Trips, scan: Scan, from: Moment, until: 
 
   // A bag that's being filled at another depot has been seen there, so it has left its cage. So has
   // one that has been away, and is being filled where it was packed.
-  elsewhere = log.first_elsewhere(scan.unit, :filled, scan.depot, scan.at, until) else until
-  taken_out = trips.first_reuse(log, scan, elsewhere) else elsewhere
+  var taken_out = until
+  if scan.unit.kind is not :parcel {
+    elsewhere = log.first_elsewhere(scan.unit, :filled, scan.depot, scan.at, until) else until
+    taken_out = trips.first_reuse(log, scan, elsewhere) else elsewhere
+  }
+
   emptied = log.first_emptying(container, scan.at, taken_out)
   stay = Stay {
     container,

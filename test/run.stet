@@ -114,6 +114,36 @@ fn report_parcel_with_many_scans(clerk: web.Client, supervisor: web.Client) {
   _ = report(supervisor, "stuck")
 }
 
+// A parcel goes through 3,000 bags. They were packed over a year ago in one cage, which then went
+// on its truck 3,000 times before that was seen at another depot.
+fn report_parcel_in_reused_bags(home: web.Client, away: web.Client, supervisor: web.Client) {
+  (began, refilled) = (Clock.now() - 24h * 400, Clock.now() - 10h)
+  for batch in 0..3 {
+    for (unit, into, from) in [
+      ("bag:R#", "cage:R", began),
+      ("cage:R", "truck:R", began + 1h),
+      ("parcel:reused", "bag:R#", refilled),
+    ] {
+      send(home, List.filled_by(batch_size, i => {
+        n = batch * batch_size + i
+        Scan {
+          reference: "reuse-{unit.cut(':').0}-{n}",
+          unit: unit.replace("#", "{n}"),
+          action: "loaded",
+          into: into.replace("#", "{n}"),
+          at: from + 1s * n,
+        }
+      }))
+    }
+  }
+
+  send(away, [Scan { reference: "trip", unit: "truck:R", action: "seen", at: began + 3h }])
+  case = supervisor.get_json<json.Tree>("/cases/{report(supervisor, "reused")}")
+  if case.at("timeline").at("containers").items().count() != 3 * batch_size {
+    panic("a reused bag followed its old cage")
+  }
+}
+
 fn main() {
   var server = start()
   admin = log_in("root")
@@ -162,6 +192,7 @@ fn main() {
 
   scan_truck_of_closed_cases(leeds, supervisor)
   report_parcel_with_many_scans(leeds, supervisor)
+  report_parcel_in_reused_bags(leeds, york, supervisor)
 
   if exec.stop(server, :term, 10s) is not :exited(0) { panic("the server didn't stop cleanly") }
 }
