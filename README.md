@@ -7,7 +7,7 @@ An HTTP service that unfolds the scans of bags, cages and trucks into a missing 
     stet build
     ADMIN_NAME=root ADMIN_PASSWORD='a long password' tmp/main
 
-It listens on 127.0.0.1:8080 (`HOST`, `PORT`), and saves to data/ (`DATA`). The rows are also held in memory, at about 150 MB for a million scans. Each case also keeps its whole timeline, so 300 cases on a truck with 5,000 scans take about 360 MB.
+It listens on 127.0.0.1:8080 (`HOST`, `PORT`), and saves to data/ (`DATA`). The rows are also held in memory, at about 180 MB for a million scans. Each case also keeps its whole timeline, so 300 cases on a truck with 5,000 scans take about 360 MB.
 
 This takes one parcel from its first scan to its compensation:
 
@@ -84,11 +84,12 @@ Every proof is about calls that return, and trusts the store's library.
 
 **Proved of the trail,** which is the list of depots that have to search:
 - It begins at the parcel's latest direct scan. Nothing from before that counts, and nor does a container's scan at the same instant.
-- No depot is missed. If that scan loaded the parcel, the trail has each depot that scans or fills a container in the next 30 days while the parcel is still inside it, at any depth. This proof leaves out ties: a unit that has a second scan at the instant it's loaded, and a container's scan at the instant that another scan packs or unpacks the parcel or what holds it.
+- No depot is missed. If that scan loaded the parcel, the trail has each depot that scans or fills a container in the next 30 days while the parcel is still inside it, at any depth. Filling a bag or a cage where it was packed only ends that if the saved scans show that it had travelled. This proof leaves out ties: a unit that has a second scan at the instant it's loaded, and a container's scan at the instant that another scan packs or unpacks the parcel or what holds it.
 - No scan is made up. A direct lead is a saved scan of the parcel. An assumed one is a saved scan of a container, or of a load into one, less than 30 days after the parcel was loaded. That the parcel was still in that container is only tested.
 
 **Proved of a case:**
 - Given the trail, each depot on it is asked to search, unless a search that has ended covers that time. No other depot is asked, and none is in the case twice.
+- Answering or overriding a search records it as covering just the time that's given, or a later one that it already had.
 - When an open case is traced again, an upheld contest goes back to the supervisor exactly when the trail gains a direct scan by that depot at a new time.
 - A case that's lost or paid has no open search. A case that's being searched can be declared lost exactly when no search is open, and can always be overridden.
 - A payment is accepted exactly when the parcel is lost, no depot on its trail has an unheard contest, and at least one is liable.
@@ -105,16 +106,17 @@ Every proof is about calls that return, and trusts the store's library.
 
 **Checked on every change,** which is refused if it breaks one of these:
 - Each case has its own parcel's journey. Until it closes, and as it's paid, its depots, evidence and searches match that journey. So a search can't be withdrawn while its depot is on the trail.
+- A search is never made to cover a time after the change itself, unless the trail has a step at that depot at that very time.
 - Only a depot's own clerks answer or contest for it.
 - A case closes as found only if a depot says so, or the parcel has a scan dated at or after its opening.
 - A parcel has at most one case that isn't closed as found. So it's paid for once.
 - A closed case's timeline is never rewritten, except that a case which a scan closes is traced once more.
 
 **Only tested:**
-- That a parcel isn't assumed to be in a container that it has left, and how ties are read. Journeys are compared with a plain model, on random scans over half a day and over two months.
-- That a search which is answered or overridden isn't recorded as covering steps that come later.
+- That a parcel isn't assumed to be in a container that it or its bag has left, so that no trip is overlooked, and how ties are read. Journeys are compared with a plain model, on random scans over half a day and over two months, with and without reused bags.
 - That the work of a trace only grows in proportion to its scans.
-- That a late scan reaches every case that it bears on without waiting for a decision, and that links don't depend on when scans came or cases closed.
+- That a late scan reaches every case that it bears on without waiting for a decision, even a scan of a truck that the parcel was never in, and that trails and links don't depend on when scans came or cases closed.
+- That cases which an earlier build saved are traced again at the next start.
 - That a clerk's lists, links, history and `next` don't depend on the cases that they may not see. The same scene is played with and without those, and the replies are compared.
 - That the routes accept what they should, which role may read what, that a dismissed person is shut out, that the amount paid is the one that was sent, who gets a spare cent, and the JSON that's sent.
 - That acknowledged scans and payments survive crashes, a bad disk and races.
