@@ -30,7 +30,7 @@ Scans
 - Emptying a container releases only what's directly inside it, and not what's loaded at that same instant.
 - Loading something else into a container shows where that container is. It's a step in the timeline only if that's a new depot. So it doesn't reopen the search where the trail already ends, though scanning the container itself does.
 - If a unit has several scans at one instant, a load counts as the last, and of two loads, the later by depot and `reference`. So a parcel that's loaded and delivered at one instant follows its container. Each depot that scanned the parcel at that instant has to search.
-- A timeline has every scan of the parcel's containers, and nothing limits how many a depot sends.
+- A timeline has every scan of a container while the parcel was in it, and nothing limits how many a depot sends.
 
 Cases
 - A parcel that was never scanned can't have a case. One that was delivered can, and the depot that delivered it searches.

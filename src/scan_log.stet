@@ -225,7 +225,8 @@ pub fn ScanLog.first_elsewhere(
     }
   }
 
-  // This asks about each other depot, since there may be any number of scans at this one.
+  // This asks about each other depot in order of code, starting below them all, since there may be
+  // any number of scans at this one.
   var first: Moment? = none, depot = ""
   loop {
     invariant every key: (Text, Text) {
