@@ -1,7 +1,9 @@
 # Notes
 
 ## Open questions about the spec
-None.
+- Does a parcel that was a companion twice count twice towards an opening? Here it counts once among those that have turned up, so one parcel never opens a bag. While it's back in the bag, it also counts as inside.
+- Is such a parcel listed if it turned up after its earlier load, and stopped being a companion after its later one? Here the later load decides, so it isn't. Its step stays.
+- Which is a companion's next scan, if it has several at one instant? Here it's the first in its own timeline: loads come last, and otherwise they go by depot and `reference`. So it turns up at one depot at most, and the others aren't asked.
 
 ## Rules that must always hold
 1. A direct scan always outweighs a location inferred from a container.
@@ -11,10 +13,13 @@ None.
 5. A parcel is paid for at most once, by a supervisor, and only while it's declared lost.
 6. Only a depot speaks for itself, and it isn't charged while its contest is unheard or upheld.
 7. A scan that was acknowledged is never lost or rewritten.
-8. A clerk's replies don't depend on the cases that they may not see. A finding is a scan, though, and shows in the timeline of a later case about that parcel.
+8. A clerk's replies don't depend on the cases that they may not see. A finding is a scan, though, and shows in the timeline of a later case about that parcel, and in the cases where that parcel is a companion.
 9. A depot neither searches nor pays on the word of a truck or a cage that the parcel's bag had already left.
 10. Once a case has caught up, its trail is the same in whatever order the scans came.
 11. A search that has ended never covers a step that's dated after both its end and every step that the case had by then.
+12. A depot where a companion turned up while the parcel was taken to be in the bag is asked to search, unless the parcel itself was scanned then or later.
+13. A companion's scan is never a sighting of the parcel: it never closes its case, or makes a depot's evidence direct.
+14. No depot searches or pays for what a bag did after it was opened and filled again.
 
 ## Other rules
 Scans
@@ -32,10 +37,19 @@ Scans
 - If a unit has several scans at one instant, a load counts as the last, and of two loads, the later by depot and `reference`. So a parcel that's loaded and delivered at one instant follows its container. Each depot that scanned the parcel at that instant has to search.
 - A timeline has every scan of a container while the parcel was in it, and nothing limits how many a depot sends.
 
+Companions
+- Each time a parcel is loaded into a bag, its companions are the other parcels that the same depot loaded into that bag less than 12 hours before or after. Their time in the bag, which lasts until their next scan or its emptying, has to overlap the parcel's. It doesn't if one ends just as the other begins. Cages and trucks give no companions.
+- A companion turns up at its next scan, if that's at another depot or is a delivery. Otherwise it stops being a companion at that scan. A finding counts as a scan.
+- The first companion to turn up at each depot, and of those that tie the lowest `reference`, is an assumed step by way of the bag, if that's before the parcel's time in the bag ends. It's one step, even if that scan also fills the bag or what holds it.
+- A bag is opened at the first instant when, after all that instant's scans, at least two companions have turned up and they outnumber those still inside. One that's loaded later isn't inside yet.
+- Opening takes the bag out of its cage or truck, as a scan of it would. The parcel is still taken to be inside, so the bag's later scans and loads are followed.
+- The first load into the bag that's later than its opening, at any depot, ends the parcel's time in it, and nothing from that instant on is a step. If the bag is emptied at that same instant, the emptying counts instead.
+- An opening bears only on that one load of that parcel. It doesn't show that the bag has travelled.
+
 Cases
 - A parcel that was never scanned can't have a case. One that was delivered can, and the depot that delivered it searches.
 - A case closes as found when one of its depots says so, which counts as a direct scan whose `reference` begins with `found:`, or when a scan of the parcel arrives that's dated at or after the case's opening. The parcel can then have a new case.
-- Other scans change an open case in the background, while it shows `retracing`. That includes a scan that shows or disproves a bag's trip, even of a truck that the parcel was never in. A loss, an override, a ruling or a payment takes them into account first.
+- Other scans change an open case in the background, while it shows `retracing`. That includes a scan that shows or disproves a bag's trip, even of a truck that the parcel was never in, and one that adds or removes a companion or changes where it turned up. A loss, an override, a ruling or a payment takes them into account first.
 - A search is withdrawn if its depot drops off the trail. One that was answered or overridden opens again if the trail shows the parcel there after that.
 - A lost case goes back to `searching` when a search opens, even after an override.
 - Cases are linked if their parcels were in the same container at the same time, at any point in their journeys. That includes closed cases, and scans that come or are dated after they close.
