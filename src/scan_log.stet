@@ -180,6 +180,26 @@ pub fn ScanLog.latest_scan(self, unit: Unit, through: Moment) -> Scan? {
   load
 }
 
+// Returns the first of the unit's later scans, as `in_order` has them.
+pub fn ScanLog.next_scan(self, unit: Unit, after: Moment) -> Scan? {
+  first = try @next_entry(name_of(unit), after.micros() + 1).first()
+  if first.unit != unit { return none }
+  if first.action is not :loaded(_) { return first }
+
+  tied = @rows.all_with_key(it => it.of_unit, key_at(unit, first.at)).values()
+  tied.first_where(scan => scan.action is not :loaded(_)) else first
+}
+
+// Whether the unit has another load at the same instant, which counts as the later one.
+pub fn ScanLog.is_superseded(self, load: Scan) -> Bool {
+  tied = @rows.all_with_key(it => it.of_unit, key_at(load.unit, load.at))
+  for row in tied.after((load.depot, load.reference)) {
+    if row.value().action is :loaded(_) { return true }
+  }
+
+  false
+}
+
 // A filling is a scan that loads something into the container.
 pub fn ScanLog.fillings_between(
   self,
@@ -202,6 +222,21 @@ pub fn ScanLog.fillings_between(
   var scans = @fillings_named(name_of(container), after, before)
   scans.retain(scan => scan.at > after)
   scans
+}
+
+pub fn ScanLog.fillings_at(
+  self,
+  container: Unit,
+  depot: Text,
+  after: Moment,
+  before: Moment,
+) -> List<Scan> {
+  @fillings_named_at(name_at(container, depot), after.micros() + 1, before.micros())
+}
+
+pub fn ScanLog.first_filling(self, container: Unit, after: Moment, before: Moment) -> Moment? {
+  scan = try @next_filled(name_of(container), after.micros() + 1).first()
+  if scan.action == :loaded(container) and scan.at < before { scan.at } else { none }
 }
 
 pub fn ScanLog.first_elsewhere(

@@ -38,6 +38,10 @@ test "the first scan of each sort is the one that's found by reading them all" (
   emptyings = between.filter(it => it.unit == cage and it.action is :emptied)
   expect log.first_emptying(cage, after, before) == emptyings.map(it => it.at).min()
 
+  fillings = between.filter(it => it.action == :loaded(cage)).sorted_by(it => it.at)
+  expect log.first_filling(cage, after, before) == fillings.first()?.at
+  expect log.fillings_at(cage, "D1", after, before) == fillings.filter(it => it.depot == "D1")
+
   for how in Showing.all {
     shown = between.filter(it => match how {
       :scanned => it.unit == cage
@@ -48,6 +52,18 @@ test "the first scan of each sort is the one that's found by reading them all" (
       == shown.filter(it => it.depot == "D1").map(it => it.at).min()
     expect log.first_elsewhere(cage, how, "D1", after, before)
       == shown.filter(it => it.depot != "D1").map(it => it.at).min()
+  }
+}
+
+test "what follows a load is the next of all its unit's scans" (seed: u32) {
+  var rng = random.new(seed)
+  lines: List<Text> = List.filled_by(60, _ => random_scan(edit rng, :half_a_day))
+  log = log_of(lines.map(line => line[..]))
+  scans = log.scans_of(unit("parcel:P"))
+  for i, load in scans {
+    if load.action is not :loaded(_) { continue }
+    expect log.is_superseded(load) == (scans.get(i + 1)?.at == some(load.at))
+    expect log.next_scan(load.unit, load.at) == scans.first_where(it => it.at > load.at)
   }
 }
 

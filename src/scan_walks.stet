@@ -36,6 +36,10 @@ fn ScanLog.fillings_named(self, name: Text, from: Moment, before: Moment) -> Lis
   @rows.all_by(it => it.filled).from((name, from.micros())).before((name, before.micros())).values()
 }
 
+fn ScanLog.fillings_named_at(self, name: Text, from: Int, before: Int) -> List<Scan> {
+  @rows.all_by(it => it.filled_at).from((name, from)).before((name, before)).values()
+}
+
 // Each of the rest returns at most one scan. It's another name's if this one has none in range.
 
 fn ScanLog.last_entry(self, name: Text, before: Int) -> List<Scan> {
@@ -85,6 +89,10 @@ fn ScanLog.next_emptied(self, name: Text, from: Int) -> List<Scan> {
   }
 
   @rows.all_by(it => it.emptied).from((name, from)).limit(1).values()
+}
+
+fn ScanLog.next_filled(self, name: Text, from: Int) -> List<Scan> {
+  @rows.all_by(it => it.filled).from((name, from)).limit(1).values()
 }
 
 fn ScanLog.next_scanned_at(self, name: Text, from: Int) -> List<Scan> {
