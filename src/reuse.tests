@@ -1,47 +1,17 @@
 // What becomes of a parcel in a bag that was packed before, and is being used again.
-import server/scenarios { Reply, TestClient }
-import ./scene {
-  Team, answer, approve, depots, open_depot, parcels, report, scan_at, settled, signed_in,
-  with_team,
-}
+import server/scenarios
+import ./network { Network, with_depots }
+import ./scene { answer, approve, parcels }
 
 with scenarios
 
-// The team with a fourth depot.
-data Network { team: Team, d: TestClient, yesterday: Moment }
-
-fn with_network(scene: fn(Network)) {
-  with_team(team => {
-    scene(Network { team, d: open_depot(signed_in("root"), "D"), yesterday: Clock.now() - 24h })
-  })
-}
-
-// A line is an hour from this time yesterday, a depot and what happened there.
-fn Network.send(self, lines: [Str]) {
-  for line in lines {
-    words = line.words().list()
-    clerk = match words[1] {
-      "A" => @team.a
-      "B" => @team.b
-      "C" => @team.c
-      else => @d
-    }
-
-    minutes = (words[0].to_float() else panic("that isn't an hour")) * 60.0
-    at = @yesterday + 1m * (minutes.to_int() else panic("that isn't an hour"))
-    scan_at(clerk, words[2..].join(" "), at)
-  }
-}
-
-fn Network.report(self, parcel: Str) -> Text { report(@team.agent, parcel) }
-
-fn Network.searches(self, case: Str) -> Text { depots(settled(@team.agent, case), "search") }
+fn with_network(scene: fn(Network)) { with_depots("D", 24h, scene) }
 
 const pack: List<Text> = ["5 A parcel:P1 loaded bag:B1", "7 C truck:T1 seen", "8 D truck:T1 seen"]
 
-fn Network.send_and_pack(self, lines: [Str]) {
+fn Network.send_and_pack(self, lines: [Text]) {
   @send(lines)
-  @send(pack.map(line => line[..]))
+  @send(pack)
 }
 
 test "a bag that's filled after a trip doesn't follow its old truck, however long ago that was" {
@@ -101,7 +71,7 @@ test "what was already in the bag leaves the truck with it" {
 
     shown = network.team.agent.get(earlier)
     expect shown.text_at("timeline.containers.1.container") == "truck:T1"
-    expect shown.text_at("timeline.containers.1.until") == "{network.yesterday + 5h}"
+    expect shown.text_at("timeline.containers.1.until") == "{network.began + 5h}"
 
     for (case, other) in [(earlier, "P1"), (later, "P0")] {
       links = network.team.agent.get("{case}/links")
