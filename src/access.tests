@@ -11,6 +11,7 @@ test "each route refuses just the roles that it isn't for" {
     routes: List<(Text, Text, Text, Text)> = [
       ("POST", "/scans", `{"scans":[` + scan_json("s", "bag:B9 seen", -1h) + "]}", "clerk"),
       ("GET", "/parcels/P1/journey", "", office),
+      ("GET", "/parcels/P1/companions", "", office),
       ("GET", "/parcels/P1/cases", "", office),
       ("POST", "/cases", `{"parcel":"P2","description":"A box"}`, office),
       ("GET", "/cases", "", "clerk {office}"),

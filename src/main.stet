@@ -13,6 +13,7 @@ import ./accounts
 import ./answers
 import ./cases
 import ./casework
+import ./companion_lists
 import ./decisions
 import ./depots
 import ./links
@@ -24,6 +25,7 @@ fn add_routes(edit router: http.Router<Text>) {
   accounts.add_routes(edit router)
   depots.add_routes(edit router)
   scanning.add_routes(edit router)
+  companion_lists.add_routes(edit router)
   cases.add_routes(edit router)
   answers.add_routes(edit router)
   links.add_routes(edit router)

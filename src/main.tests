@@ -26,6 +26,7 @@ fn set_up_depot(name: Str) -> Customer {
     ],
   )
   _ = agent.get("/parcels/{name}-0/journey")
+  _ = agent.get("/parcels/{name}-0/companions")
   cases = List.filled_by(3, i => report(agent, "{name}-{i}"))
 
   _ = plead(clerk, cases[0], "contest")

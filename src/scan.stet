@@ -45,3 +45,8 @@ pub fn Action.suits(self, unit: Unit) -> Bool {
 // The depot chooses `reference`, so that a scanner can safely send a scan again.
 pub data Scan { depot: Text, reference: Text, unit: Unit, action: Action, at: Moment }
   where action.suits(unit)
+
+// Returns the bag that the scan put a parcel in.
+pub fn Scan.bag(self) -> Unit? {
+  if @action is :loaded(container) and container.kind is :bag { container } else { none }
+}
