@@ -2,6 +2,7 @@
 import error
 import server/rules
 import server/saved_state { Tx }
+import ./companions { Bagged }
 import ./history { Remark }
 import ./investigation { Case }
 import ./journey
@@ -72,14 +73,29 @@ fn save(edit state: State, edit tx: Tx, id: Str, case: Case, remark: Remark?) {
 // Finding the parcel is a direct sighting, which is where any later case about it has to start.
 pub fn record_finding(edit state: State, edit tx: Tx, id: Str, depot: Str) {
   unit = parcel_unit(case_of(state, id).parcel)
+  accompanied = cases_accompanied_by(state, unit, tx.now)
 
   // A scanner's reference can't have a colon. This one doesn't name the case, since a later case
   // shows it to other depots.
   scan = Scan { depot, reference: "found:{tx.new_id()}", unit, action: :seen, at: tx.now }
   if state.scans.record(scan) is not :added { panic("that reference is new") }
   state.stale.put(id, tx.now)  // The case is closed, but its timeline has to show this scan.
-  mark_stale(edit state, cases_about(state, unit), tx.now)
+  mark_stale(edit state, cases_about(state, unit) + accompanied, tx.now)
   retrace(edit state, edit tx, id)
+}
+
+// A finding mustn't mark the bag's other cases, since their `retracing` would give it away.
+fn cases_accompanied_by(state: State, parcel: Unit, at: Moment) -> List<Text> {
+  var ids = List<Text>()
+  for load in state.scans.scans_leading_to(parcel, at) {
+    (some(bag), some(bagged)) = (load.bag(), Bagged.by(state.scans, load)) else continue
+    held = cases_held_by(state, "{bag}", at)
+    ids.append(
+      held.filter(id => state.journeys.read(id, it => it.has_companion(bagged)) is some(true))
+    )
+  }
+
+  ids
 }
 
 // Closes the cases of parcels that have turned up, and marks each case that the new scans may bear
@@ -98,10 +114,17 @@ pub fn notice_scans(edit state: State, edit tx: Tx, scans: [Scan]) {
     if scan.action is :loaded(container) { keep_earliest(edit earliest, container, scan.at) }
   }
 
+  // A parcel's next scan after a load into a bag bears on the others in that bag.
+  sightings = scans.filter(it => it.unit.kind is :parcel).map(it => (it.unit, it.at))
+  for (parcel, at) in Set.of(sightings) {
+    for earlier in state.scans.scans_leading_to(parcel, at) {
+      if earlier.bag() is some(bag) { keep_earliest(edit earliest, bag, at) }
+    }
+  }
+
   for container, at in earliest {
-    held = state.journeys.all_by(it => it.held_by).under(container).from((container, at))
     carried = state.journeys.all_by(it => it.carriers).under(container).from((container, at))
-    mark_stale(edit state, held.keys() + carried.keys(), tx.now)
+    mark_stale(edit state, cases_held_by(state, container, at) + carried.keys(), tx.now)
   }
 }
 
@@ -142,6 +165,11 @@ pub fn mark_outdated_cases() {
 
 fn cases_about(state: State, parcel: Unit) -> List<Text> {
   state.cases.all_with_key(it => it.parcel, parcel.label).keys()
+}
+
+// Those whose parcels were in the container until this time or later.
+fn cases_held_by(state: State, container: Text, at: Moment) -> List<Text> {
+  state.journeys.all_by(it => it.held_by).under(container).from((container, at)).keys()
 }
 
 fn mark_stale(edit state: State, ids: [Text], now: Moment) {

@@ -196,3 +196,38 @@ test "links depend on the scans, and not on when they came or a case closed" (se
     }
   }
 }
+
+fn state_with_cases(lines: [Str], parcels: [Code], edit tx: Tx) -> State {
+  var state = State { scans: log_of(lines) }
+  for parcel in parcels { open_unsigned(edit state, edit tx, parcel, tx.now) }
+  state
+}
+
+fn marked_parcels(state: State) -> Text {
+  state.stale.all().keys().map(id => case_of(state, id).parcel).join(" ")
+}
+
+test "a parcel's next scan after its bag marks the bag's cases, and its later ones don't" {
+  var tx = saved_state.fake_tx("", hour(99))
+  lines: List<Str> = ["0 A parcel:P loaded bag:B", "0 A parcel:Q loaded bag:B", "5 D parcel:Q seen"]
+  var state = state_with_cases(lines, ["P"], edit tx)
+  at = each(4, 6)
+  late = scan_of("{at} E parcel:Q seen", "late")
+  expect state.scans.record(late) == :added
+  notice_scans(edit state, edit tx, [late])
+  expect marked_parcels(state) == if at == 4 { "P" } else { "" }
+}
+
+test "a finding marks just the cases in which its parcel is a companion" {
+  var tx = saved_state.fake_tx("", hour(99))
+  lines: List<Str> = [
+    "0 A parcel:Found loaded bag:B",
+    "0 G parcel:Elsewhere loaded bag:B",
+    "11 A parcel:Near loaded bag:B",
+    "12 A parcel:Late loaded bag:B",
+  ]
+
+  var state = state_with_cases(lines, ["Found", "Elsewhere", "Near", "Late"], edit tx)
+  close_unsigned(edit state, edit tx, cases_about(state, unit("parcel:Found"))[0], true)
+  expect marked_parcels(state) == "Near"
+}

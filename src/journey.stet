@@ -1,6 +1,7 @@
 // Unfolds the scans of bags, cages and trucks into the journey of one parcel.
 part journey_terms, trips
 
+import ./companions { Bagged }
 import ./scan { Scan, Unit }
 import ./scan_log { ScanLog, is_in_order }
 
@@ -262,6 +263,10 @@ pub fn Journey.horizon(self) -> Moment { horizon_after(@last_leg().sighting) }
 fn horizon_after(sighting: Scan) -> Moment { sighting.at + longest_assumption }
 
 pub fn Journey.stays(self) -> List<Stay> { @legs.flat_map(leg => leg.stays) }
+
+pub fn Journey.has_companion(self, other: Bagged) -> Bool {
+  @legs.any(leg => leg.stays.first() is some(stay) and other.accompanies(leg.sighting, stay.until))
+}
 
 pub type Evidence = direct | assumed
 

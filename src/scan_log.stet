@@ -200,6 +200,19 @@ pub fn ScanLog.is_superseded(self, load: Scan) -> Bool {
   false
 }
 
+// Returns the scans that a new one could come straight after: the unit's at that instant, and at
+// the last one before it. They're newest first.
+pub fn ScanLog.scans_leading_to(self, unit: Unit, at: Moment) -> List<Scan> {
+  var scans = List<Scan>()
+  for row in @rows.all_by(it => it.of_unit).through(key_at(unit, at)).reversed() {
+    scan = row.value()
+    if scan.unit != unit or (scans.last() is some(later) and scan.at < later.at < at) { break }
+    scans.push(scan)
+  }
+
+  scans
+}
+
 // A filling is a scan that loads something into the container.
 pub fn ScanLog.fillings_between(
   self,
