@@ -2,7 +2,9 @@ import random
 import server/scenarios { wait }
 import ./links { links_of }
 import ./paging { Wanted }
-import ./sample { Span, hour, log_of, random_reuse, random_scan, scan_of, unit }
+import ./sample {
+  Span, hour, log_of, random_bagful, random_reuse, random_scan, random_unpacking, scan_of, unit,
+}
 import ./scene { answer, depots, report, scan, scan_json, send, settled, with_team }
 
 test "searches follow the scans that come after a case is opened" with scenarios {
@@ -117,6 +119,19 @@ test "nor has it missed a scan of what held its bag before the parcel was in it"
       first.map(line => line[..]),
       edit rng,
       source => random_reuse(edit source, span),
+    )
+  }
+}
+
+test "nor a scan that adds or removes a companion, or changes where one turned up" (seed: u32) {
+  var rng = random.new(seed)
+  span = each(Span.all)
+  for _ in 0..5 {
+    first = random_bagful(edit rng)
+    check_late_scans(
+      first.map(line => line[..]),
+      edit rng,
+      source => random_unpacking(edit source, span),
     )
   }
 }

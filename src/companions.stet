@@ -44,3 +44,73 @@ fn bagged_around(log: ScanLog, load: Scan, through: Moment) -> List<Bagged> {
   log.fillings_at(bag, load.depot, load.at - widest_gap, through + widest_gap)
     .filter_map(other => if other.unit == load.unit { none } else { Bagged.by(log, other) })
 }
+
+// A parcel's next scan after its load into a bag.
+type Exit { bagged: Bagged, scan: Scan }
+
+// The others that one depot put in one bag, for a parcel's loads from `load` up to `through`.
+type Bagful {
+  load: Scan,
+  through: Moment,
+  exits: List<Exit>,  // by time and reference
+}
+
+fn Bagful.new(log: ScanLog, load: Scan, through: Moment) -> Bagful {
+  others = bagged_around(log, load, through)
+  var exits = others.filter_map(bagged => Exit { bagged, scan: try bagged.next })
+  exits.sort_by(it => (it.scan.at, it.scan.reference[..]))
+  Bagful { load, through, exits }
+}
+
+fn Bagful.serves(self, load: Scan) -> Bool {
+  load.unit == @load.unit
+    and load.action == @load.action
+    and load.depot == @load.depot
+    and @load.at <= load.at <= @through
+}
+
+// Returns the exits of the load's companions.
+fn Bagful.exits_before(self, load: Scan, until: Moment) -> List<Exit> {
+  later = @exits[@exits.partition_point(it => it.scan.at <= load.at)..]
+  later[..later.partition_point(it => it.scan.at < until)].filter(
+    it => it.bagged.accompanies(load, until)
+  )
+}
+
+// What a parcel's companions show. `arrivals` has the first of them to turn up at each depot.
+pub data Unpacking { arrivals: List<Scan> = [] }
+
+fn Bagful.unpacking(self, load: Scan, until: Moment) -> Unpacking {
+  Unpacking { arrivals: first_arrivals(@exits_before(load, until)) }
+}
+
+fn first_arrivals(exits: [Exit]) -> List<Scan> {
+  var arrivals = List<Scan>()
+  for exit in exits {
+    if exit.bagged.turns_up() and not arrivals.any(it => it.depot == exit.scan.depot) {
+      arrivals.push(exit.scan)
+    }
+  }
+
+  arrivals
+}
+
+// What one trace has read about its parcel's bags. A parcel may be loaded into one again and again,
+// and without this the whole bag would be read each time.
+pub type Bagfuls {
+  last_sighting: Moment,
+  known: Map<(Unit, Text), Bagful> = Map(),  // by bag and depot
+}
+
+pub fn Bagfuls.new(last_sighting: Moment) -> Bagfuls { Bagfuls { last_sighting } }
+
+// Ask about a parcel's loads in order of time. The bag isn't emptied before `until`.
+pub fn Bagfuls.unpacking(edit self, log: ScanLog, load: Scan, until: Moment) -> Unpacking {
+  key = (load.bag() else return Unpacking {}, load.depot)
+  if @known.get(key) is some(known) and known.serves(load) { return known.unpacking(load, until) }
+
+  bagful = Bagful(log, load, max(load.at, min(load.at + widest_gap, @last_sighting)))
+  unpacking = bagful.unpacking(load, until)
+  @known[key] = bagful
+  unpacking
+}

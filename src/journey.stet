@@ -1,7 +1,7 @@
 // Unfolds the scans of bags, cages and trucks into the journey of one parcel.
 part journey_terms, trips
 
-import ./companions { Bagged }
+import ./companions { Bagfuls, Bagged }
 import ./scan { Scan, Unit }
 import ./scan_log { ScanLog, is_in_order }
 
@@ -10,13 +10,14 @@ import ./scan_log { ScanLog, is_in_order }
 pub const longest_assumption = 720h
 
 // Add 1 when the same scans come to give another journey, so that saved cases are traced again.
-pub const version = 1
+pub const version = 2
 
 // A time in which the parcel is assumed to have been inside a container, at any depth. It includes
 // `from`, and not `until`.
 pub data Stay { container: Unit, from: Moment, until: Moment, ends_by_emptying: Bool }
 
-// A scan that shows where a container was, while the parcel is assumed to have been in it.
+// A scan that shows where a container was, while the parcel is assumed to have been in it. For a
+// bag, that may be a companion's.
 pub data Inference { container: Unit, scan: Scan }
 
 // A direct scan of the parcel, and what's assumed from then until the next one.
@@ -61,6 +62,7 @@ pub fn trace(log: ScanLog, parcel: Unit) -> Journey? {
   last = try sightings.last()
 
   var trips = Trips { horizon: horizon_after(last) }
+  var bagfuls = Bagfuls(last.at)
   var legs = List<Leg>()
   for i, sighting in sightings {
     invariant legs.size == i and every j, leg in legs {
@@ -77,13 +79,19 @@ pub fn trace(log: ScanLog, parcel: Unit) -> Journey? {
 
     expires = horizon_after(sighting)
     until = if sightings.get(i + 1) is some(next) { min(next.at, expires) } else { expires }
-    legs.push(follow(log, edit trips, sighting, until))
+    legs.push(follow(log, edit trips, edit bagfuls, sighting, until))
   }
 
   Journey { legs, carriers: trips.carriers() }
 }
 
-fn follow(log: ScanLog, edit trips: Trips, sighting: Scan, until: Moment) -> Leg {
+fn follow(
+  log: ScanLog,
+  edit trips: Trips,
+  edit bagfuls: Bagfuls,
+  sighting: Scan,
+  until: Moment,
+) -> Leg {
   proved require trips.is_right(log) and until <= trips.horizon
   claim trips.is_right(log) and trips.horizon == old trips.horizon
   claim result.sighting == sighting
@@ -94,7 +102,13 @@ fn follow(log: ScanLog, edit trips: Trips, sighting: Scan, until: Moment) -> Leg
   claim misses_nothing(log, result, until)
 
   stays = stays_after(log, edit trips, sighting, sighting.at, until)
+  innermost = stays.first() else return Leg { sighting, stays, assumed: [] }
+  arrivals = bagfuls.unpacking(log, sighting, innermost.until).arrivals
+
+  // A companion may turn up by being loaded into one of these containers, which is still one step.
   var evidence = stays.flat_map(stay => evidence_during(log, stay))
+  evidence.retain(it => not arrivals.has(it.scan))
+  evidence.append(arrivals.map(scan => Inference { container: innermost.container, scan }))
   evidence.sort_by(it => (it.scan.at, it.scan.depot[..], it.scan.reference[..]))
 
   // A truck may take thousands of other loads. One matters only if it shows the truck somewhere
@@ -107,7 +121,9 @@ fn follow(log: ScanLog, edit trips: Trips, sighting: Scan, until: Moment) -> Leg
     }
 
     depot = assumed.last()?.scan.depot else sighting.depot
-    if inference.scan.unit == inference.container or inference.scan.depot != depot {
+    if inference.scan.unit == inference.container
+        or inference.scan.depot != depot
+        or arrivals.has(inference.scan) {
       assumed.push(inference)
     }
   }

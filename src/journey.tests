@@ -1,6 +1,8 @@
 import random
 import sim
-import ./sample { Span, hour, log_of, random_reuse, random_scan, unit }
+import ./sample {
+  Span, hour, log_of, random_bagful, random_reuse, random_scan, random_unpacking, scan_of, unit,
+}
 
 fn journey_of(lines: [Str]) -> Journey {
   trace(log_of(lines), unit("parcel:P")) else panic("the parcel was scanned")
@@ -105,9 +107,25 @@ test "the leads are the last sighting and what's assumed after it" {
   expect tied.leads().map(lead => lead.depot) == ["D", "E"]
 }
 
+test "the first companion to turn up at each depot is one step" {
+  lines = ["P", "Q", "R", "S"].map(it => "0 A parcel:{it} loaded bag:B")
+  packed = lines.map(line => line[..]) + ["0 A bag:B loaded truck:T"]
+  first = each("seen", "delivered", "loaded bag:B", "loaded truck:T")
+  expect route(packed + ["2 D parcel:Q {first}", "3 E parcel:R seen", "4 D parcel:S seen"])
+    == "A D(bag) E(bag)"
+
+  expect route(packed + ["2 D parcel:Q seen", "2 C parcel:P seen"]) == "A C"
+  expect route(packed + ["2 D parcel:Q seen", "2 C bag:B emptied"]) == "A C(bag)"
+  expect route(packed + ["719 D parcel:Q seen", "720 E parcel:R seen"]) == "A D(bag)"
+}
+
 // A plain model, which plays all of the scans forward an hour at a time. It keeps the load that put
 // each unit where it is, and the units that have travelled since theirs.
-type World { loads: Map<Text, Scan> = Map(), travelled: Set<Text> = Set() }
+type World {
+  loads: Map<Text, Scan> = Map(),
+  travelled: Set<Text> = Set(),
+  turned_up: List<Scan> = [],  // the companions' scans, since the parcel's own
+}
 
 fn World.holder(self, item: Unit) -> Unit? {
   if @loads.get("{item}")?.action is some(:loaded(container)) { container } else { none }
@@ -169,6 +187,38 @@ fn World.after(self, now: [Scan]) -> World {
   next
 }
 
+// The loads of the companions that are still inside.
+fn World.companions(self) -> List<Scan> {
+  own = @loads.get("parcel:P") else return []
+  if not @containers()[0].starts_with("bag:") { return [] }
+  @loads.values().filter(it => {
+    it != own and it.action == own.action and it.depot == own.depot and -12h < it.at - own.at < 12h
+  })
+}
+
+// Takes in what one hour's scans say of the companions, and returns those that are steps.
+fn World.watch_companions(edit self, now: [Scan]) -> List<Scan> {
+  next = @after(now)
+  if next.loads.get("parcel:P") != @loads.get("parcel:P") {
+    @turned_up = []
+    return []
+  }
+
+  arrivals = @companions().filter_map(load => {
+    own = now.filter(it => it.unit == load.unit)
+    first = try own.min_by(it => (it.action is :loaded(_), it.depot[..], it.reference[..]))
+    if first.depot != load.depot or first.action is :delivered { first } else { none }
+  })
+
+  var steps = List<Scan>()
+  for scan in arrivals.sorted_by(it => it.reference[..]) {
+    if @turned_up.all(it => it.depot != scan.depot) { steps.push(scan) }
+    @turned_up.push(scan)
+  }
+
+  steps
+}
+
 fn compare_with_model(log: ScanLog, span: Span) {
   scans = log.rows.all().values()
   legs = trace(log, unit("parcel:P"))?.legs else []
@@ -187,12 +237,19 @@ fn compare_with_model(log: ScanLog, span: Span) {
       places = [legs.last_where(it => it.sighting.at == hour(n))?.sighting.depot else "no leg"]
     }
 
+    arrivals = world.watch_companions(now)
+    for step in legs.flat_map(it => it.assumed).filter(it => arrivals.has(it.scan)) {
+      expect "{step.container}" == world.containers()[0]
+    }
+
     // The journey may leave out only another unit's load, at the depot where the parcel already is.
-    expected = world.evidence(unit("parcel:P"), now)
+    expected = world.evidence(unit("parcel:P"), now) + arrivals
     found = legs.flat_map(it => it.assumed).map(it => it.scan).filter(it => it.at == hour(n))
     expect found.all(it => expected.has(it))
     for scan in now.filter(it => expected.has(it)) {
-      is_news = world.containers().has("{scan.unit}") or places.last() != some(scan.depot)
+      is_news = arrivals.has(scan)
+        or world.containers().has("{scan.unit}")
+        or places.last() != some(scan.depot)
       expect found.count(it => it == scan) == if is_news { 1 } else { 0 }
       places.push(scan.depot)
     }
@@ -225,6 +282,16 @@ test "so does the journey of a parcel whose bags and cages are reused" (seed: u3
       if rng.below(4) > 0 { lines.push("{rng.below(3)} D0 {packing}") }
     }
 
+    compare_with_model(log_of(lines.map(line => line[..])), span)
+  }
+}
+
+test "and that of a parcel whose bag is unpacked without being scanned" (seed: u32) {
+  var rng = random.new(seed)
+  span = each(Span.all)
+  for _ in 0..20 {
+    lines =
+      random_bagful(edit rng) + List.filled_by(rng.below(30), _ => random_unpacking(edit rng, span))
     compare_with_model(log_of(lines.map(line => line[..])), span)
   }
 }
@@ -281,4 +348,28 @@ test "nor does it read a cage's past again for each of its bags" {
   is_reversed = each(false, true)
   expect work_to_trace_reuse(move, other, is_reversed, 512)
     < 10 * work_to_trace_reuse(move, other, is_reversed, 64)
+}
+
+// The parcel is loaded as often as it has companions, all within an hour. Some of those turn up
+// after each load, and the rest stay inside.
+fn work_to_trace_bagful(count: Int) -> Int {
+  var lines: List<Text> = List.filled_by(3 * count, n => "A parcel:Q{n} loaded bag:B")
+  for n in 0..count {
+    lines.append([
+      "A parcel:P loaded bag:B",
+      "D parcel:Q{2 * n} seen",
+      "D parcel:Q{2 * n + 1} seen",
+    ])
+  }
+
+  var log = ScanLog()
+  for i, line in lines {
+    _ = log.record(Scan { ..scan_of("0 {line}", "s{i}"), at: hour(0) + 1s * i })
+  }
+
+  sim.bytes_allocated(() => expect trace(log, unit("parcel:P")) is not none)
+}
+
+test "nor does it read a whole bag again for each load into it" {
+  expect work_to_trace_bagful(512) < 10 * work_to_trace_bagful(64)
 }

@@ -66,6 +66,7 @@ test "a closed case's links follow late scans, and its timeline doesn't" with sc
 test "a link doesn't show a depot another's case" with scenarios {
   with_team(team => {
     team.ship()
+    scan(team.b, "bag:B1 emptied", -5h)  // Otherwise P2 would bring C into P1's case.
     scan(team.c, "parcel:P2 seen", -1h)
     (case, _) = (report(team.agent, "P1"), report(team.agent, "P2"))
     expect parcels(team.agent.get("{case}/links")) == "P2"

@@ -29,12 +29,13 @@ pub fn log_of(lines: [Str]) -> ScanLog {
 }
 
 // The time that random scans are spread over.
-pub type Span = half_a_day | two_months
+pub type Span = half_a_day | two_days | two_months
 
-// Those of two months are often 30 days apart, or an hour more or less.
+// Those of the longer spans are often 12 hours or 30 days apart, or an hour more or less.
 pub fn Span.hours(self) -> List<Int> {
   match self {
     :half_a_day => List.filled_by(12, n => n)
+    :two_days => [0, 1, 2, 11, 12, 13, 14, 23, 24, 25, 36, 37]
     :two_months => [0, 1, 2, 360, 361, 719, 720, 721, 722, 1_080, 1_440, 1_441]
   }
 }
@@ -89,4 +90,34 @@ pub fn random_reuse(edit rng: random.Rng, span: Span) -> Text {
 
   hours = span.hours()
   "{hours[rng.below(hours.size)]} {event}"
+}
+
+// Depot D0 packs a few parcels in a bag, which is seldom scanned as they're taken out.
+pub fn random_unpacking(edit rng: random.Rng, span: Span) -> Text {
+  other = "parcel:Q{rng.below(5)}"
+  bag = if rng.below(8) > 0 { "bag:B" } else { "bag:E" }
+  holder = if rng.below(3) > 0 { "truck:T" } else { "cage:C" }
+  home = if rng.below(8) > 0 { "D0" } else { "D1" }
+  anywhere = "D{rng.below(3)}"
+  event = match rng.below(24) {
+    0 | 1 => "{home} parcel:P loaded {bag}"
+    2..=7 => "{home} {other} loaded {bag}"
+    8..=13 => "{anywhere} {other} seen"
+    14 => "{anywhere} {other} delivered"
+    15 => "{anywhere} {other} loaded {holder}"
+    16 | 17 => "{anywhere} {bag} loaded {holder}"
+    18 => "{anywhere} {bag} seen"
+    19 => "{anywhere} {if rng.below(2) == 0 { bag } else { holder }} emptied"
+    20 => "{home} cage:C loaded truck:T"
+    else => "{anywhere} {holder} seen"
+  }
+
+  hours = span.hours()
+  "{hours[rng.below(hours.size)]} {event}"
+}
+
+// Chance alone would seldom give the parcel several companions.
+pub fn random_bagful(edit rng: random.Rng) -> List<Text> {
+  others: List<Text> = List.filled_by(2 + rng.below(4), n => "parcel:Q{n} loaded bag:B")
+  (others + ["parcel:P loaded bag:B", "bag:B loaded truck:T"]).map(it => "{rng.below(3)} D0 {it}")
 }
