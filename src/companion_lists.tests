@@ -47,6 +47,13 @@ test "one that was a companion twice is listed by its later load" {
   expect listed(twice + ["3 A parcel:Q seen"]) == ""
 }
 
+test "a parcel that reuses the bag is no companion" {
+  packed: List<Str> = ["0 A parcel:Q loaded bag:B", "0 A parcel:R loaded bag:B"]
+  opened = packed + ["1 D parcel:Q seen", "2 D parcel:R seen"]
+  expect listed(opened + ["2 A parcel:S loaded bag:B", "3 A parcel:T loaded bag:B"])
+    == "Q@D1 R@D2 S"
+}
+
 test "the list is empty unless the parcel's last scan put it in a bag" {
   last = each("seen", "delivered", "loaded cage:C", "loaded truck:T")
   expect listed(["0 A parcel:Q loaded bag:B", "1 A parcel:P {last}", "1 A parcel:R {last}"]) == ""

@@ -52,14 +52,22 @@ type Exit { bagged: Bagged, scan: Scan }
 type Bagful {
   load: Scan,
   through: Moment,
-  exits: List<Exit>,  // by time and reference
+  exits: List<Exit>,     // by time and reference
+  loaded: List<Moment>,  // in order
+  lapsed: List<Moment>,  // in order
 }
 
 fn Bagful.new(log: ScanLog, load: Scan, through: Moment) -> Bagful {
   others = bagged_around(log, load, through)
   var exits = others.filter_map(bagged => Exit { bagged, scan: try bagged.next })
   exits.sort_by(it => (it.scan.at, it.scan.reference[..]))
-  Bagful { load, through, exits }
+  Bagful {
+    load,
+    through,
+    exits,
+    loaded: others.map(it => it.load.at),
+    lapsed: others.map(it => it.lapses).sorted(),
+  }
 }
 
 fn Bagful.serves(self, load: Scan) -> Bool {
@@ -77,11 +85,32 @@ fn Bagful.exits_before(self, load: Scan, until: Moment) -> List<Exit> {
   )
 }
 
+// Counts the load's companions that were loaded by `at`, whether or not they're still inside.
+fn Bagful.count_loaded(self, load: Scan, at: Moment) -> Int {
+  @loaded.partition_point(it => it <= at and it < load.at + widest_gap)
+    - @lapsed.partition_point(it => it <= load.at)
+}
+
 // What a parcel's companions show. `arrivals` has the first of them to turn up at each depot.
-pub data Unpacking { arrivals: List<Scan> = [] }
+pub data Unpacking { arrivals: List<Scan> = [], opened: Moment? = none }
 
 fn Bagful.unpacking(self, load: Scan, until: Moment) -> Unpacking {
-  Unpacking { arrivals: first_arrivals(@exits_before(load, until)) }
+  exits = @exits_before(load, until)
+  Unpacking { arrivals: first_arrivals(exits), opened: @opening(load, exits) }
+}
+
+fn Bagful.opening(self, load: Scan, exits: [Exit]) -> Moment? {
+  var turned_up = Set<Unit>()
+  for i, exit in exits {
+    at = exit.scan.at
+    if exit.bagged.turns_up() { turned_up.add(exit.scan.unit) }
+    if exits.get(i + 1)?.scan.at == some(at) { continue }
+
+    inside = @count_loaded(load, at) - (i + 1)
+    if turned_up.size >= 2 and turned_up.size > inside { return at }
+  }
+
+  none
 }
 
 fn first_arrivals(exits: [Exit]) -> List<Scan> {

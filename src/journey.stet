@@ -20,8 +20,14 @@ pub data Stay { container: Unit, from: Moment, until: Moment, ends_by_emptying: 
 // bag, that may be a companion's.
 pub data Inference { container: Unit, scan: Scan }
 
-// A direct scan of the parcel, and what's assumed from then until the next one.
-pub data Leg { sighting: Scan, stays: List<Stay>, assumed: List<Inference> }
+// A direct scan of the parcel, and what's assumed from then until the next one. It `ends_by_reuse`
+// if the parcel's bag was opened and then filled again.
+pub data Leg {
+  sighting: Scan,
+  stays: List<Stay>,
+  assumed: List<Inference>,
+  ends_by_reuse: Bool = false,
+}
 
 // The legs are in order of time. Within one, the container that the parcel was put in comes first.
 // `carriers` are the containers whose scans decided whether a bag or a cage had travelled. The
@@ -101,9 +107,19 @@ fn follow(
 
   claim misses_nothing(log, result, until)
 
-  stays = stays_after(log, edit trips, sighting, sighting.at, until)
-  innermost = stays.first() else return Leg { sighting, stays, assumed: [] }
-  arrivals = bagfuls.unpacking(log, sighting, innermost.until).arrivals
+  innermost = stay_after(log, edit trips, sighting, sighting.at, until)
+    else return Leg { sighting, stays: [], assumed: [] }
+
+  unpacking = bagfuls.unpacking(log, sighting, innermost.until)
+  reused = if unpacking.opened is some(opened) {
+    log.first_filling(innermost.container, opened, innermost.until)
+  } else {
+    none
+  }
+
+  end = reused else until
+  stays = stays_after(log, edit trips, sighting, sighting.at, end, unpacking.opened)
+  arrivals = unpacking.arrivals.filter(scan => scan.at < end)
 
   // A companion may turn up by being loaded into one of these containers, which is still one step.
   var evidence = stays.flat_map(stay => evidence_during(log, stay))
@@ -128,11 +144,12 @@ fn follow(
     }
   }
 
-  Leg { sighting, stays, assumed }
+  Leg { sighting, stays, assumed, ends_by_reuse: reused is not none }
 }
 
 // Returns the container that `scan` put its unit in, and each that then held that one, between
-// `from` and `until`. The unit itself isn't scanned again before `until`.
+// `from` and `until`. The unit itself isn't scanned again before `until`. If the container is a bag
+// that was `opened`, that takes it out of what it was then in.
 // allow(may-not-terminate): each call is for a unit of a higher rank, and there are four.
 fn stays_after(
   log: ScanLog,
@@ -140,6 +157,7 @@ fn stays_after(
   scan: Scan,
   from: Moment,
   until: Moment,
+  opened: Moment? = none,
 ) -> List<Stay> {
   proved require trips.is_right(log) and until <= trips.horizon
   claim trips.is_right(log) and trips.horizon == old trips.horizon
@@ -180,9 +198,9 @@ fn stays_after(
       }
     }
 
-    stays.append(
-      stays_after(log, edit trips, move, stay.from, moves.get(i + 1)?.at else stay.until)
-    )
+    var taken_out = moves.get(i + 1)?.at else stay.until
+    if opened is some(at) and move.at < at { taken_out = min(taken_out, at) }
+    stays.append(stays_after(log, edit trips, move, stay.from, taken_out))
   }
 
   // Whichever load put this container in the next one out, the loop has followed it.

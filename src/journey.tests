@@ -119,12 +119,49 @@ test "the first companion to turn up at each depot is one step" {
   expect route(packed + ["719 D parcel:Q seen", "720 E parcel:R seen"]) == "A D(bag)"
 }
 
+const opened_at_2: List<Text> = [
+  "0 A parcel:P loaded bag:B",
+  "0 A parcel:Q loaded bag:B",
+  "0 A parcel:R loaded bag:B",
+  "0 A bag:B loaded truck:T",
+  "2 A parcel:Q delivered",
+  "2 A parcel:R delivered",
+  "5 C truck:T seen",
+]
+
+fn route_after_opening(lines: [Str]) -> Text { route(opened_at_2.map(line => line[..]) + lines) }
+
+test "a load at the instant of an opening comes after it, and doesn't reuse the bag" {
+  expect route_after_opening([]) == "A A(bag)"
+  expect route_after_opening(["2 A bag:B loaded truck:T"]) == "A A(bag) A(bag) C(truck)"
+  expect route_after_opening(["2 A parcel:S loaded bag:B", "4 E bag:B seen"]) == "A A(bag) E(bag)"
+  expect route_after_opening(["3 A parcel:S loaded bag:B", "3 E bag:B seen"]) == "A A(bag)"
+}
+
+test "an opening bears on only one load, and shows no trip" {
+  expect route_after_opening(["3 A parcel:P loaded bag:B"]) == "A A(bag) A C(truck)"
+}
+
+test "one companion doesn't open a bag by turning up twice" {
+  expect route([
+    "0 A parcel:P loaded bag:B",
+    "0 A parcel:Q loaded bag:B",
+    "0 A bag:B loaded truck:T",
+    "1 D parcel:Q seen",
+    "2 A parcel:Q loaded bag:B",
+    "3 D parcel:Q seen",
+    "4 C truck:T seen",
+  ]) == "A D(bag) A(bag) C(truck)"
+}
+
 // A plain model, which plays all of the scans forward an hour at a time. It keeps the load that put
 // each unit where it is, and the units that have travelled since theirs.
 type World {
   loads: Map<Text, Scan> = Map(),
   travelled: Set<Text> = Set(),
   turned_up: List<Scan> = [],  // the companions' scans, since the parcel's own
+  is_opened: Bool = false,
+  undone: Scan? = none,  // the bag's load as it was opened, which still holds for other parcels
 }
 
 fn World.holder(self, item: Unit) -> Unit? {
@@ -140,7 +177,7 @@ fn World.is_taken_out(self, item: Unit, now: [Scan]) -> Bool {
 
 fn World.containers(self) -> List<Text> {
   var item = unit("parcel:P"), found = List<Text>()
-  while @holder(item) is some(container) {
+  while @holder(item) is some(container) and @loads.get("{item}") != @undone {
     found.push("{container}")
     item = container
   }
@@ -157,6 +194,7 @@ fn World.evidence(self, innermost: Unit, now: [Scan]) -> List<Scan> {
   var item = innermost, found = List<Scan>()
   while not @is_taken_out(item, now) {
     container = @holder(item) else break
+    if innermost == unit("parcel:P") and @loads.get("{item}") == @undone { break }
     emptyings = now.filter(it => it.unit == container and it.action is :emptied)
     if not emptyings.is_empty() { return found + emptyings }
     found.append(now.filter(it => it.unit == container or it.action == :loaded(container)))
@@ -184,7 +222,8 @@ fn World.after(self, now: [Scan]) -> World {
     }
   }
 
-  next
+  if next.loads.get("parcel:P") == @loads.get("parcel:P") { return next }
+  World { loads: next.loads, travelled: next.travelled }
 }
 
 // The loads of the companions that are still inside.
@@ -198,11 +237,9 @@ fn World.companions(self) -> List<Scan> {
 
 // Takes in what one hour's scans say of the companions, and returns those that are steps.
 fn World.watch_companions(edit self, now: [Scan]) -> List<Scan> {
+  bag = @holder(unit("parcel:P")) else return []
   next = @after(now)
-  if next.loads.get("parcel:P") != @loads.get("parcel:P") {
-    @turned_up = []
-    return []
-  }
+  if next.loads.get("parcel:P") != @loads.get("parcel:P") { return [] }
 
   arrivals = @companions().filter_map(load => {
     own = now.filter(it => it.unit == load.unit)
@@ -216,7 +253,22 @@ fn World.watch_companions(edit self, now: [Scan]) -> List<Scan> {
     @turned_up.push(scan)
   }
 
+  count = Set.of(@turned_up.map(it => it.unit)).size
+  if not @is_opened and count >= 2 and count > next.companions().size {
+    (@is_opened, @undone) = (true, @loads.get("{bag}"))
+  }
+
   steps
+}
+
+// Returns whether the parcel's time in its bag ends because that's filled again.
+fn World.forget_reused_bag(edit self, now: [Scan]) -> Bool {
+  bag = @holder(unit("parcel:P")) else return false
+  is_reused = @is_opened
+    and now.any(it => it.action == :loaded(bag))
+    and not now.any(it => it.unit == unit("parcel:P") or (it.unit == bag and it.action is :emptied))
+  if is_reused { @loads.retain((item, _) => item != "parcel:P") }
+  is_reused
 }
 
 fn compare_with_model(log: ScanLog, span: Span) {
@@ -236,6 +288,9 @@ fn compare_with_model(log: ScanLog, span: Span) {
     if now.any(it => it.unit == unit("parcel:P")) {
       places = [legs.last_where(it => it.sighting.at == hour(n))?.sighting.depot else "no leg"]
     }
+
+    is_reused = world.forget_reused_bag(now)
+    expect legs.any(it => it.ends_by_reuse and it.stays[0].until == hour(n)) == is_reused
 
     arrivals = world.watch_companions(now)
     for step in legs.flat_map(it => it.assumed).filter(it => arrivals.has(it.scan)) {

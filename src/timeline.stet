@@ -17,7 +17,7 @@ data Step {
 data ScanView { reference: Text, unit: Unit, action: ActionName, into: Unit? }
 data StayView { container: Unit, from: Moment, until: Moment }
 
-type Ending = delivered | loose | container_emptied | in_container
+type Ending = delivered | loose | container_emptied | container_reused | in_container
 
 pub data Timeline is Json {
   last_seen: Step,
@@ -75,6 +75,7 @@ fn view_of_stay(stay: Stay) -> StayView {
 
 fn ending_of(leg: Leg) -> Ending {
   if leg.sighting.action is :delivered { return :delivered }
+  if leg.ends_by_reuse { return :container_reused }
   innermost = leg.stays.first() else return :loose
   if innermost.ends_by_emptying { :container_emptied } else { :in_container }
 }
