@@ -6,7 +6,7 @@ import ./compensation { Money, Share }
 import ./history { Entry, Standing, standing_of }
 import ./investigation { Case, Search, Status }
 import ./state { State }
-import ./timeline { Timeline, timeline_of }
+import ./timeline { Step, Timeline, last_step_at, timeline_of }
 
 pub data Summary is Json {
   id: Text,
@@ -24,6 +24,15 @@ pub fn summary_of(id: Str, case: Case) -> Summary {
     status: case.status,
     opened_at: case.opened_at,
   }
+}
+
+// An open search. `step` is why the depot is asked.
+pub data SearchView is Json { summary: format.Flat<Summary>, step: Step }
+
+pub fn view_of_search(state: State, id: Str, case: Case, depot: Str) -> SearchView {
+  step =
+    state.journeys.read(id, it => last_step_at(it, depot)) else panic("each case has a journey")
+  SearchView { summary: format.Flat(summary_of(id, case)), step }
 }
 
 data CompensationView { amount: Money, shares: List<Share> }

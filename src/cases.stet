@@ -3,7 +3,9 @@ import json { Json }
 import server/http { Created, Reply, Request, Response, SignedIn }
 import server/verbs { Verbs }
 import ./access
-import ./case_views { CaseView, EntryView, Summary, summary_of, view_of, view_of_entry }
+import ./case_views {
+  CaseView, EntryView, SearchView, Summary, summary_of, view_of, view_of_entry, view_of_search,
+}
 import ./casework
 import ./investigation { Status }
 import ./names { Code, Note }
@@ -82,10 +84,12 @@ fn list_cases_of_parcel(
 }
 
 // The cases in which the caller's depot still has to search, oldest first.
-fn list_searches(caller: SignedIn<Text>, request: Request, wanted: Wanted) -> Listing<Summary> {
+fn list_searches(caller: SignedIn<Text>, request: Request, wanted: Wanted) -> Listing<SearchView> {
   database.read(request, state => {
     depot = access.permit(state, caller.id, :answer).own_depot()
     rows = state.cases.all_with_key(it => it.searching, depot)
-    listing(rows.page(wanted.from, wanted.limit, (id, case) => summary_of(id, case)))
+    listing(
+      rows.page(wanted.from, wanted.limit, (id, case) => view_of_search(state, id, case, depot))
+    )
   })
 }

@@ -1,6 +1,6 @@
 import tasks
 import server/scenarios { kill, start }
-import ./scene { depots, parcels, report, scan, with_team }
+import ./scene { depots, parcels, report, scan, scan_at, with_team }
 
 with scenarios
 
@@ -51,5 +51,21 @@ test "the claims office lists every case, and a depot lists its own" {
 
     first = team.agent.get("/cases?limit=2")
     expect parcels(team.agent.get("/cases?from={first.text_at("next")}")) == "P1"
+  })
+}
+
+test "a search shows its depot's last step on the trail" {
+  with_team(team => {
+    scan(team.c, "parcel:P1 loaded truck:T9", -12h)
+    scan(team.c, "truck:T9 seen", -11h)
+    tie = Clock.now() - 9h
+    scan_at(team.c, "parcel:P1 seen", tie)
+    scan_at(team.a, "parcel:P1 loaded truck:T1", tie)
+    for offset in [-8h, -7h] { scan(team.b, "truck:T1 seen", offset) }
+
+    case = team.agent.get(report(team.agent, "P1"))
+    for (clerk, step) in [(team.c, 2), (team.a, 3), (team.b, 5)] {
+      expect clerk.get("/searches").json_at("items.0.step") == case.json_at("timeline.steps.{step}")
+    }
   })
 }

@@ -1,11 +1,11 @@
 // A journey, as it's sent to callers.
 import json { Json }
-import ./journey { Evidence, Journey, Leg, Stay }
+import ./journey { Evidence, Inference, Journey, Leg, Stay }
 import ./scan { ActionName, Scan, Unit }
 
 // `via` is the container that an assumed step rests on. That step is `outweighed` once the parcel
 // itself has been scanned again.
-data Step {
+pub data Step is Json {
   evidence: Evidence,
   depot: Text,
   at: Moment,
@@ -32,12 +32,7 @@ pub fn timeline_of(journey: Journey) -> Timeline {
   for i, leg in journey.legs {
     steps.push(step(leg.sighting))
     for inference in leg.assumed {
-      steps.push(Step {
-        ..step(inference.scan),
-        evidence: :assumed,
-        via: inference.container,
-        outweighed: i < journey.legs.size - 1,
-      })
+      steps.push(assumed_step(inference, outweighed: i < journey.legs.size - 1))
     }
   }
 
@@ -48,6 +43,20 @@ pub fn timeline_of(journey: Journey) -> Timeline {
     steps,
     containers: journey.stays().map(view_of_stay),
   }
+}
+
+// The depot has to be on the trail.
+pub fn last_step_at(journey: Journey, depot: Str) -> Step {
+  if journey.last_leg().assumed.last_where(it => it.scan.depot == depot) is some(inference) {
+    return assumed_step(inference, outweighed: false)
+  }
+
+  leg = journey.legs.last_where(it => it.sighting.depot == depot) else panic("it's on the trail")
+  step(leg.sighting)
+}
+
+fn assumed_step(inference: Inference, outweighed: Bool) -> Step {
+  Step { ..step(inference.scan), evidence: :assumed, via: inference.container, outweighed }
 }
 
 fn step(scan: Scan) -> Step {
