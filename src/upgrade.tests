@@ -9,8 +9,8 @@ import ./scan_log { ScanLog }
 import ./scene { answer, depots, hire_team, parcels, report, scan, settled }
 import ./state { State, database }
 
-// That build didn't notice a trip, so it's as if B had sent no scans.
-fn forget_trips(edit state: State) {
+// That build didn't notice a trip or a companion, so it's as if B had sent no scans.
+fn trace_as_of(edit state: State, version: Int) {
   var log = ScanLog()
   for sent in state.scans.rows.all().values().filter(it => it.depot != "B") { _ = log.record(sent) }
 
@@ -25,23 +25,26 @@ fn forget_trips(edit state: State) {
     state.journeys.put(id, journey.Journey { legs: traced.legs })
   }
 
-  state.journey_version = 0
+  state.journey_version = version
 }
 
-fn write_as_earlier_build() {
+fn write_as_earlier_build(version: Int) {
   with saved_state.Store = database.open() {
-    database.change(rules.no_caller(), (state, _) => forget_trips(edit state))
+    database.change(rules.no_caller(), (state, _) => trace_as_of(edit state, version))
   }
 }
 
-fn main_on_earlier_data() -> u8 {
-  write_as_earlier_build() catch e { panic("the data wasn't written: {e}") }
+fn main_on_earlier_data(version: Int) -> u8 {
+  write_as_earlier_build(version) catch e { panic("the data wasn't written: {e}") }
   main.main()
 }
 
+fn main_before_trips() -> u8 { main_on_earlier_data(0) }
+fn main_before_companions() -> u8 { main_on_earlier_data(1) }
+
 test "saved cases follow today's rules, and a closed one changes only its links" with scenarios {
   settings = ["ADMIN_NAME=root", "ADMIN_PASSWORD=root password"]
-  scenarios.run(main_on_earlier_data, settings: settings, () => {
+  scenarios.run(main_before_trips, settings: settings, () => {
     team = hire_team()
     scan(team.a, "bag:B1 loaded truck:T1", -9h)
     scan(team.b, "truck:T1 seen", -8h)
@@ -59,5 +62,24 @@ test "saved cases follow today's rules, and a closed one changes only its links"
     expect depots(settled(team.agent, open), "search") == "A open, C withdrawn"
     expect settled(team.agent, closed).body == found.body
     expect parcels(team.agent.get("{on_truck}/links")) == ""
+  })
+}
+
+test "saved cases follow their companions" with scenarios {
+  settings = ["ADMIN_NAME=root", "ADMIN_PASSWORD=root password"]
+  scenarios.run(main_before_companions, settings: settings, () => {
+    team = hire_team()
+    for n in 1..=5 { scan(team.a, "parcel:P{n} loaded bag:B1", -9h) }
+    for n in 3..=5 { scan(team.b, "parcel:P{n} seen", -8h) }
+    scan(team.c, "parcel:Q1 loaded bag:B1", -7h)
+    (open, closed) = (report(team.agent, "P1"), report(team.agent, "P2"))
+    in_reused_bag = report(team.agent, "Q1")
+    found = answer(team.a, closed, "found")
+
+    kill()
+    start([])
+    expect depots(settled(team.agent, open), "search") == "A open, B open, C withdrawn"
+    expect settled(team.agent, closed).body == found.body
+    expect parcels(team.agent.get("{in_reused_bag}/links")) == ""
   })
 }
