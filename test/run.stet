@@ -144,6 +144,59 @@ fn report_parcel_in_reused_bags(home: web.Client, away: web.Client, supervisor: 
   }
 }
 
+// Waits until none of the cases is being traced again.
+fn await_cases(supervisor: web.Client, ids: [Text], limit: Duration) {
+  deadline = Clock.monotonic() + limit
+  for id in ids {
+    while supervisor.get_json<json.Tree>("/cases/{id}").at("retracing").bool() {
+      if Clock.monotonic() > deadline { panic("the cases didn't catch up") }
+      _ = tasks.sleep(50ms)
+    }
+  }
+}
+
+data Companion is json.Json { parcel: Text }
+data Companions is json.Json { items: List<Companion>, next: Text? }
+
+fn pages_of_companions(supervisor: web.Client, parcel: Str) -> List<List<Text>> {
+  var pages = List<List<Text>>(), from = ""
+  loop {
+    page = supervisor.get_json<Companions>("/parcels/{parcel}/companions?limit=200&from={from}")
+    pages.push(page.items.map(it => it.parcel))
+    from = page.next else return pages
+  }
+}
+
+// Of a bag's 1,000 parcels, 300 are reported, and then the rest turn up at another depot.
+fn unpack_large_bag(home: web.Client, away: web.Client, supervisor: web.Client) {
+  began = Clock.now() - 72h
+  parcels: List<Text> = List.filled_by(batch_size, n => "P{n + 1}")
+  send(home, parcels.map(it => {
+    Scan { reference: it, unit: "parcel:{it}", action: "loaded", into: "bag:B1", at: began }
+  }))
+
+  ids = parcels[..reported].map(it => report(supervisor, it))
+  send(away, parcels[reported..].map(it => {
+    Scan { reference: it, unit: "parcel:{it}", action: "seen", at: began + 8h }
+  }))
+
+  await_cases(supervisor, ids, 10s)
+  for id in ids {
+    case = supervisor.get_json<json.Tree>("/cases/{id}")
+    searches =
+      case.at("depots").items().map(it => "{it.at("depot").text()} {it.at("search").text()}")
+    if searches != ["LDS open", "YRK open"]
+        or case.at("timeline").at("steps").items().count() != 2 {
+      panic("a case didn't follow its companions")
+    }
+  }
+
+  pages = pages_of_companions(supervisor, "P1")
+  if pages.size != 5 or pages.flat_map(page => page) != parcels[1..].sorted() {
+    panic("the companions aren't listed")
+  }
+}
+
 fn main() {
   var server = start()
   admin = log_in("root")
@@ -170,13 +223,8 @@ fn main() {
   send(york, [Scan { reference: "gate", unit: truck, action: "seen", at: began + 1h }])
   _ = exec.stop(server, :kill, 0s)
   server = start()
-  deadline = Clock.monotonic() + 2m
+  await_cases(supervisor, ids, 2m)
   for id in ids {
-    while supervisor.get_json<json.Tree>("/cases/{id}").at("retracing").bool() {
-      if Clock.monotonic() > deadline { panic("the cases didn't catch up") }
-      _ = tasks.sleep(50ms)
-    }
-
     _ = york.post_json<json.Tree>("/cases/{id}/search", `{"result":"not_found"}`)
   }
 
@@ -193,6 +241,7 @@ fn main() {
   scan_truck_of_closed_cases(leeds, supervisor)
   report_parcel_with_many_scans(leeds, supervisor)
   report_parcel_in_reused_bags(leeds, york, supervisor)
+  unpack_large_bag(leeds, york, supervisor)
 
   if exec.stop(server, :term, 10s) is not :exited(0) { panic("the server didn't stop cleanly") }
 }
