@@ -72,30 +72,33 @@ fn save(edit state: State, edit tx: Tx, id: Str, case: Case, remark: Remark?) {
 
 // Finding the parcel is a direct sighting, which is where any later case about it has to start.
 pub fn record_finding(edit state: State, edit tx: Tx, id: Str, depot: Str) {
+  claim if (old state).cases.row(id) is some(case) and case.is_closed() {
+    every key: Text { identical(state.cases.row(key), (old state).cases.row(key)) }
+  }
+
   unit = parcel_unit(case_of(state, id).parcel)
-  accompanied = cases_accompanied_by(state, unit, tx.now)
+  mark_accompanied(edit state, unit, tx.now)  // First, since the finding ends its time in its bag.
 
   // A scanner's reference can't have a colon. This one doesn't name the case, since a later case
   // shows it to other depots.
   scan = Scan { depot, reference: "found:{tx.new_id()}", unit, action: :seen, at: tx.now }
   if state.scans.record(scan) is not :added { panic("that reference is new") }
   state.stale.put(id, tx.now)  // The case is closed, but its timeline has to show this scan.
-  mark_stale(edit state, cases_about(state, unit) + accompanied, tx.now)
+  mark_stale(edit state, cases_about(state, unit), tx.now)
   retrace(edit state, edit tx, id)
 }
 
-// A finding mustn't mark the bag's other cases, since their `retracing` would give it away.
-fn cases_accompanied_by(state: State, parcel: Unit, at: Moment) -> List<Text> {
-  var ids = List<Text>()
-  for load in state.scans.scans_leading_to(parcel, at) {
-    (some(bag), some(bagged)) = (load.bag(), Bagged.by(state.scans, load)) else continue
-    held = cases_held_by(state, "{bag}", at)
-    ids.append(
-      held.filter(id => state.journeys.read(id, it => it.has_companion(bagged)) is some(true))
-    )
-  }
+// Marks the cases in which the parcel is a companion. A finding mustn't mark the bag's other cases,
+// since their `retracing` would give it away.
+fn mark_accompanied(edit state: State, parcel: Unit, now: Moment) {
+  claim identical(state, State { ..old state, stale: state.stale, stale_links: state.stale_links })
 
-  ids
+  previous = state.scans.scans_leading_to(parcel, now).last()?.at else return
+  bagged = Bagged.at(state.scans, parcel, previous) else return
+  bag = bagged.load.bag() else panic("it's in a bag")
+  var ids = cases_held_by(state, "{bag}", now)
+  ids.retain(id => state.journeys.read(id, it => it.has_companion(bagged)) is some(true))
+  mark_stale(edit state, ids, now)
 }
 
 // Closes the cases of parcels that have turned up, and marks each case that the new scans may bear
@@ -206,6 +209,13 @@ fn notice_sighting(edit state: State, edit tx: Tx, scan: Scan) {
 pub fn retrace(edit state: State, edit tx: Tx, id: Str) {
   claim state.cases.row(id) is some(now)
     and state.journeys.row(id) == journey.trace(state.scans, parcel_unit(now.parcel))
+
+  // It speaks for nobody, and leaves a closed case as it is.
+  claim (old state).cases.row(id) is some(was)
+    and state.cases.row(id) is some(now)
+    and now.says_no_more_than(was)
+    and if was.is_closed() { now == was }
+  claim state.cases.differs_only_at((old state).cases, id)
 
   // A ruling excuses a depot from just the direct scans that the case had when it was made.
   claim if (old state).cases.row(id) is some(was)

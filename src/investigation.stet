@@ -262,6 +262,14 @@ pub fn answer_ends_search_now(edit case: Case, depot: Str, now: Moment) {
 
 // A depot may come across the parcel after its search has ended.
 pub fn Case.answer_found(edit self, depot: Str) {
+  // It closes the case, and neither overrides a search nor rules on a contest.
+  claim if succeeds {
+    @status is :found and @parties.size == (old @parties).size and every i, party in @parties {
+      party == Party { ..(old @parties)[i], search: party.search }
+        and (party.search is :found | :withdrawn or party.search == (old @parties)[i].search)
+    }
+  }
+
   @refuse_if_closed()
   @parties[@position_of(depot)].search = :found
   @close_as_found()
@@ -300,10 +308,13 @@ pub fn changed_parties(before: Case?, after: Case?) -> List<(Party?, Party)> {
   }
 
   case = after else return []
-  case.parties.filter_map(party => {
+  var changed = List<(Party?, Party)>()
+  for party in case.parties {
     was = before?.party(party.depot)
-    if was == some(party) { none } else { (was, party) }
-  })
+    if was != some(party) { changed.push((was, party)) }
+  }
+
+  changed
 }
 
 fn Case.refuse_unless_searching(self) {

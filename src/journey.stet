@@ -1,7 +1,7 @@
 // Unfolds the scans of bags, cages and trucks into the journey of one parcel.
 part journey_terms, trips
 
-import ./companions { Bagfuls, Bagged }
+import ./companions { Bagfuls, Bagged, have_two_turned_up, is_turning_up, is_untied }
 import ./scan { Scan, Unit }
 import ./scan_log { ScanLog, is_in_order }
 
@@ -50,17 +50,26 @@ pub fn trace(log: ScanLog, parcel: Unit) -> Journey? {
   }
 
   // No lead is missed. If the parcel's last scan packed it, each scan in the next 30 days that
-  // shows a container it's still inside is a lead. Another unit's load only has to add its depot.
+  // shows a container it's still inside is a lead, until two of its companions have turned up.
+  // Another unit's load only has to add its depot.
   claim every load: Scan {
     every sign: Scan {
       every container: Unit {
         if is_last_scan(log, parcel, load)
             and log.has(sign)
             and sign.at < load.at + 24h * 30
-            and is_inside(log, load, container, sign) {
+            and is_inside(log, load, container, sign)
+            and not have_two_turned_up(log, load, sign.at) {
           result is some(journey) and is_among(journey.leads(), container, sign)
         }
       }
+    }
+  }
+
+  // Nor is a depot where a companion turns up while the parcel is taken to be in the bag.
+  claim every sign: Scan {
+    if result is some(journey) and is_in_time(log, journey.last_leg(), sign) {
+      any lead in journey.leads() { lead.depot == sign.depot }
     }
   }
 
@@ -83,6 +92,8 @@ pub fn trace(log: ScanLog, parcel: Unit) -> Journey? {
       if j == sightings.size - 1 { misses_nothing(log, leg, leg.sighting.at + 24h * 30) }
     }
 
+    invariant every leg in legs { misses_no_companion(log, leg) }
+
     expires = horizon_after(sighting)
     until = if sightings.get(i + 1) is some(next) { min(next.at, expires) } else { expires }
     legs.push(follow(log, edit trips, edit bagfuls, sighting, until))
@@ -98,33 +109,87 @@ fn follow(
   sighting: Scan,
   until: Moment,
 ) -> Leg {
-  proved require trips.is_right(log) and until <= trips.horizon
-  claim trips.is_right(log) and trips.horizon == old trips.horizon
+  proved require trips.is_right(log) and bagfuls.is_right(log) and until <= trips.horizon
+  claim trips.is_right(log) and bagfuls.is_right(log) and trips.horizon == old trips.horizon
   claim result.sighting == sighting
   claim every it in result.assumed {
-    sighting.action is :loaded(_) and is_sign(log, it.scan) and sighting.at < it.scan.at < until
+    sighting.action is :loaded(_)
+      and is_sign(log, sighting, it.scan)
+      and sighting.at < it.scan.at < until
   }
 
   claim misses_nothing(log, result, until)
+  claim misses_no_companion(log, result)
 
-  innermost = stay_after(log, edit trips, sighting, sighting.at, until)
+  var stay = stay_after(log, edit trips, sighting, sighting.at, until)
     else return Leg { sighting, stays: [], assumed: [] }
 
-  unpacking = bagfuls.unpacking(log, sighting, innermost.until)
-  reused = if unpacking.opened is some(opened) {
-    log.first_filling(innermost.container, opened, innermost.until)
-  } else {
-    none
+  unpacking = bagfuls.unpacking(log, sighting, stay.until)
+  var ends_by_reuse = false
+  if unpacking.opened is some(opened)
+      and log.first_filling(stay.container, opened, stay.until) is some(reused) {
+    stay = Stay { ..stay, until: reused, ends_by_emptying: false }
+    ends_by_reuse = true
   }
 
-  end = reused else until
-  stays = stays_after(log, edit trips, sighting, sighting.at, end, unpacking.opened)
-  arrivals = unpacking.arrivals.filter(scan => scan.at < end)
+  stays = stays_around(log, edit trips, stay, unpacking.opened)
+  arrivals = unpacking.arrivals.filter(scan => scan.at < stay.until)
+  prove every sign: Scan {
+    every outer: Unit {
+      if sign.at < until
+          and log.has(sign)
+          and is_inside(log, sighting, outer, sign)
+          and not have_two_turned_up(log, sighting, sign.at) {
+        any it in stays { it.container == outer and it.spans(sign) }
+      }
+    }
+  } by {
+    prove is_unopened(unpacking.opened, sign)
+    prove stay.spans(sign)
+  }
+
+  prove every scan in arrivals { log.has(scan) and scan.unit.kind is :parcel }
+  Leg { sighting, stays, assumed: steps_during(log, sighting, stays, arrivals), ends_by_reuse }
+}
+
+// `arrivals` are the companions' scans that are steps.
+fn steps_during(log: ScanLog, sighting: Scan, stays: [Stay], arrivals: [Scan]) -> List<Inference> {
+  proved require every stay in stays { stay.container.kind is not :parcel }
+  proved require every scan in arrivals { scan.unit.kind is :parcel }
+  claim every it in result { arrivals.has(it.scan) or is_during(log, stays, it.scan) }
+  claim every scan in arrivals {
+    any it in result { it.scan == scan }
+  }
+
+  claim every sign: Scan {
+    every stay in stays {
+      if log.has(sign) and shows(sign, stay.container) and stay.spans(sign) {
+        is_kept(sighting, result, stay.container, sign)
+      }
+    }
+  }
 
   // A companion may turn up by being loaded into one of these containers, which is still one step.
   var evidence = stays.flat_map(stay => evidence_during(log, stay))
+  prove every it in evidence { is_during(log, stays, it.scan) }
   evidence.retain(it => not arrivals.has(it.scan))
-  evidence.append(arrivals.map(scan => Inference { container: innermost.container, scan }))
+  evidence.append(arrivals.map(scan => Inference { container: stays[0].container, scan }))
+  prove every it in evidence { arrivals.has(it.scan) or is_during(log, stays, it.scan) }
+  prove every scan in arrivals {
+    evidence.has(Inference { container: stays[0].container, scan })
+  }
+
+  prove every sign: Scan {
+    every stay in stays {
+      if log.has(sign)
+          and shows(sign, stay.container)
+          and stay.spans(sign)
+          and not arrivals.has(sign) {
+        evidence.has(Inference { container: stay.container, scan: sign })
+      }
+    }
+  }
+
   evidence.sort_by(it => (it.scan.at, it.scan.depot[..], it.scan.reference[..]))
 
   // A truck may take thousands of other loads. One matters only if it shows the truck somewhere
@@ -136,6 +201,12 @@ fn follow(
       is_kept(sighting, assumed, sorted[i].container, sorted[i].scan)
     }
 
+    invariant every i in 0..done {
+      if arrivals.has(sorted[i].scan) { assumed.has(sorted[i]) }
+    }
+
+    invariant every it in assumed { sorted.has(it) }
+
     depot = assumed.last()?.scan.depot else sighting.depot
     if inference.scan.unit == inference.container
         or inference.scan.depot != depot
@@ -144,39 +215,38 @@ fn follow(
     }
   }
 
-  Leg { sighting, stays, assumed, ends_by_reuse: reused is not none }
+  assumed
 }
 
-// Returns the container that `scan` put its unit in, and each that then held that one, between
-// `from` and `until`. The unit itself isn't scanned again before `until`. If the container is a bag
-// that was `opened`, that takes it out of what it was then in.
+// Returns the stay, and one in each container that held its container during it. If that's a bag
+// which was `opened`, it left what it was then in.
 // allow(may-not-terminate): each call is for a unit of a higher rank, and there are four.
-fn stays_after(
-  log: ScanLog,
-  edit trips: Trips,
-  scan: Scan,
-  from: Moment,
-  until: Moment,
-  opened: Moment? = none,
-) -> List<Stay> {
-  proved require trips.is_right(log) and until <= trips.horizon
+fn stays_around(log: ScanLog, edit trips: Trips, stay: Stay, opened: Moment?) -> List<Stay> {
+  proved require trips.is_right(log) and stay.from < stay.until <= trips.horizon
+  proved require stay.container.kind is not :parcel
   claim trips.is_right(log) and trips.horizon == old trips.horizon
-  claim every stay in result {
-    scan.action is :loaded(_)
-      and stay.container.kind is not :parcel
-      and from <= stay.from < stay.until <= until
-      and if stay.ends_by_emptying { stay.until < until }
+  claim result.size > 0 and result[0] == stay
+  claim every it in result {
+    it.container.kind is not :parcel
+      and stay.from <= it.from < it.until <= stay.until
+      and if it.ends_by_emptying { it == stay or it.until < stay.until }
   }
 
   claim every sign: Scan {
     every outer: Unit {
-      if from < sign.at < until and log.has(sign) and is_inside(log, scan, outer, sign) {
-        any stay in result { stay.container == outer and stay.spans(sign) }
+      every next: Scan {
+        if stay.spans(sign)
+            and is_unopened(opened, sign)
+            and log.has(sign)
+            and log.has(next)
+            and next.unit == stay.container
+            and is_inside(log, next, outer, sign) {
+          any it in result { it.container == outer and it.spans(sign) }
+        }
       }
     }
   }
 
-  stay = stay_after(log, edit trips, scan, from, until) else return []
   container = stay.container
 
   // The container may have been loaded into another before this stay began.
@@ -185,11 +255,12 @@ fn stays_after(
 
   var stays: List<Stay> = [stay]
   for i, move in moves {
-    invariant stays.has(stay)
+    invariant stays.size > 0 and stays[0] == stay
     invariant every sign: Scan {
       every outer: Unit {
         every j in 0..i {
           if stay.from < sign.at < (moves.get(j + 1)?.at else stay.until)
+              and is_unopened(opened, sign)
               and log.has(sign)
               and is_inside(log, moves[j], outer, sign) {
             any it in stays { it.container == outer and it.spans(sign) }
@@ -200,7 +271,8 @@ fn stays_after(
 
     var taken_out = moves.get(i + 1)?.at else stay.until
     if opened is some(at) and move.at < at { taken_out = min(taken_out, at) }
-    stays.append(stays_after(log, edit trips, move, stay.from, taken_out))
+    outer_stay = stay_after(log, edit trips, move, stay.from, taken_out) else continue
+    stays.append(stays_around(log, edit trips, outer_stay, none))
   }
 
   // Whichever load put this container in the next one out, the loop has followed it.
@@ -208,6 +280,7 @@ fn stays_after(
     every outer: Unit {
       every next: Scan {
         if stay.spans(sign)
+            and is_unopened(opened, sign)
             and log.has(sign)
             and log.has(next)
             and next.unit == container

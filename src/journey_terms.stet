@@ -25,12 +25,26 @@ spec fn is_backed(log: ScanLog, parcel: Unit, lead: Lead) -> Bool {
 }
 
 spec fn may_follow(log: ScanLog, direct: Scan, sign: Scan) -> Bool {
-  direct.action is :loaded(_) and is_sign(log, sign) and direct.at < sign.at < direct.at + 24h * 30
+  direct.action is :loaded(_)
+    and is_sign(log, direct, sign)
+    and direct.at < sign.at < direct.at + 24h * 30
 }
 
-// A sign is a scan that shows where a container was.
-spec fn is_sign(log: ScanLog, scan: Scan) -> Bool {
-  log.has(scan) and (scan.unit.kind is not :parcel or scan.action is :loaded(_))
+// A sign is a scan that shows where a container was. For the bag that `direct` put the parcel in, a
+// companion's can.
+spec fn is_sign(log: ScanLog, direct: Scan, scan: Scan) -> Bool {
+  log.has(scan)
+    and (scan.unit.kind is not :parcel
+      or scan.action is :loaded(_)
+      or is_turning_up(log, direct, scan))
+}
+
+// Whether the sign is a companion turning up, while the leg has the parcel in its bag.
+spec fn is_in_time(log: ScanLog, leg: Leg, sign: Scan) -> Bool {
+  is_turning_up(log, leg.sighting, sign)
+    and is_untied(log, sign)
+    and leg.stays.size > 0
+    and sign.at < leg.stays[0].until
 }
 
 spec fn is_last_scan(log: ScanLog, parcel: Unit, last: Scan) -> Bool {
@@ -165,6 +179,18 @@ spec fn Stay.spans(self, sign: Scan) -> Bool {
   @from < sign.at and (sign.at < @until or (sign.at == @until and ends_it))
 }
 
+spec fn is_unopened(opened: Moment?, sign: Scan) -> Bool {
+  if opened is some(at) { sign.at < at }
+}
+
+spec fn is_during(log: ScanLog, stays: [Stay], scan: Scan) -> Bool {
+  log.has(scan) and any stay in stays {
+    shows(scan, stay.container)
+      and stay.from < scan.at
+      and if stay.ends_by_emptying { scan.at <= stay.until } else { scan.at < stay.until }
+  }
+}
+
 spec fn is_kept(sighting: Scan, assumed: [Inference], container: Unit, sign: Scan) -> Bool {
   assumed.has(Inference { container, scan: sign })
     or (sign.unit != container
@@ -177,9 +203,18 @@ spec fn misses_nothing(log: ScanLog, leg: Leg, until: Moment) -> Bool {
       if sign.at < until
           and log.has(sign)
           and shows(sign, container)
-          and is_inside(log, leg.sighting, container, sign) {
+          and is_inside(log, leg.sighting, container, sign)
+          and not have_two_turned_up(log, leg.sighting, sign.at) {
         is_kept(leg.sighting, leg.assumed, container, sign)
       }
+    }
+  }
+}
+
+spec fn misses_no_companion(log: ScanLog, leg: Leg) -> Bool {
+  every sign: Scan {
+    if is_in_time(log, leg, sign) {
+      any it in leg.assumed { it.scan.depot == sign.depot }
     }
   }
 }

@@ -89,6 +89,16 @@ pub spec fn ScanLog.is_last_load(self, load: Scan) -> Bool {
   }
 }
 
+// Whether `next` is one of the unit's earliest scans after that time, or none if there's none.
+pub spec fn ScanLog.is_next(self, unit: Unit, after: Moment, next: Scan?) -> Bool {
+  (if next is some(first) { @has(first) and first.unit == unit and after < first.at })
+    and every key: (Text, Text) {
+      if @rows.row(key) is some(scan) and scan.unit == unit and after < scan.at {
+        next is some(first) and first.at <= scan.at
+      }
+    }
+}
+
 pub type Recorded = added | repeated | clashed
 
 // A scan that's sent again changes nothing, and nor does another under the same reference.
@@ -182,22 +192,44 @@ pub fn ScanLog.latest_scan(self, unit: Unit, through: Moment) -> Scan? {
 
 // Returns the first of the unit's later scans, as `in_order` has them.
 pub fn ScanLog.next_scan(self, unit: Unit, after: Moment) -> Scan? {
+  claim @is_next(unit, after, result)
+
   first = try @next_entry(name_of(unit), after.micros() + 1).first()
   if first.unit != unit { return none }
   if first.action is not :loaded(_) { return first }
 
   tied = @rows.all_with_key(it => it.of_unit, key_at(unit, first.at)).values()
+  prove every scan in tied { name_of(scan.unit) == name_of(unit) and scan.at == first.at }
+  prove every scan in tied { scan.unit == unit } by { name_is_unique(scan.unit, unit) }
   tied.first_where(scan => scan.action is not :loaded(_)) else first
 }
 
-// Whether the unit has another load at the same instant, which counts as the later one.
-pub fn ScanLog.is_superseded(self, load: Scan) -> Bool {
-  tied = @rows.all_with_key(it => it.of_unit, key_at(load.unit, load.at))
-  for row in tied.after((load.depot, load.reference)) {
-    if row.value().action is :loaded(_) { return true }
+// Returns the one that counts of the unit's loads at that instant.
+pub fn ScanLog.last_load_at(self, unit: Unit, at: Moment) -> Scan? {
+  claim if result is some(load) { @is_last_load(load) }
+  claim every load: Scan {
+    if load.unit == unit and load.at == at and load.action is :loaded(_) and @is_last_load(load) {
+      result == some(load)
+    }
   }
 
-  false
+  tied = @rows.all_with_key(it => it.of_unit, key_at(unit, at)).to_list()
+  prove every it in tied {
+    @rows.row(it.0) == some(it.1) and name_of(it.1.unit) == name_of(unit) and it.1.at == at
+  }
+
+  prove every it in tied { it.1.unit == unit } by { name_is_unique(it.1.unit, unit) }
+  prove every key: (Text, Text) {
+    if @rows.row(key) is some(scan) and scan.unit == unit and scan.at == at {
+      tied.has((key, scan))
+    }
+  }
+
+  prove every i in 0..tied.size {
+    every j in i..tied.size { tied[i].0 <= tied[j].0 }
+  }
+
+  (try tied.last_where(it => it.1.action is :loaded(_))).1
 }
 
 // Returns the scans that a new one could come straight after: the unit's at that instant, and at
@@ -244,10 +276,21 @@ pub fn ScanLog.fillings_at(
   after: Moment,
   before: Moment,
 ) -> List<Scan> {
+  claim every key: (Text, Text) {
+    if @rows.row(key) is some(scan)
+        and scan.action == :loaded(container)
+        and scan.depot == depot
+        and after < scan.at < before {
+      result.has(scan)
+    }
+  }
+
   @fillings_named_at(name_at(container, depot), after.micros() + 1, before.micros())
 }
 
 pub fn ScanLog.first_filling(self, container: Unit, after: Moment, before: Moment) -> Moment? {
+  claim if result is some(at) { after < at < before }
+
   scan = try @next_filled(name_of(container), after.micros() + 1).first()
   if scan.action == :loaded(container) and scan.at < before { scan.at } else { none }
 }

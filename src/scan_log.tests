@@ -60,9 +60,9 @@ test "what follows a load is the next of all its unit's scans" (seed: u32) {
   lines: List<Text> = List.filled_by(60, _ => random_scan(edit rng, :half_a_day))
   log = log_of(lines.map(line => line[..]))
   scans = log.scans_of(unit("parcel:P"))
-  for i, load in scans {
+  for load in scans {
     if load.action is not :loaded(_) { continue }
-    expect log.is_superseded(load) == (scans.get(i + 1)?.at == some(load.at))
+    expect log.last_load_at(load.unit, load.at) == scans.last_where(it => it.at == load.at)
     expect log.next_scan(load.unit, load.at) == scans.first_where(it => it.at > load.at)
   }
 }

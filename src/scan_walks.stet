@@ -37,6 +37,15 @@ fn ScanLog.fillings_named(self, name: Text, from: Moment, before: Moment) -> Lis
 }
 
 fn ScanLog.fillings_named_at(self, name: Text, from: Int, before: Int) -> List<Scan> {
+  claim every key: (Text, Text) {
+    if @rows.row(key) is some(scan)
+        and scan.action is :loaded(into)
+        and name_at(into, scan.depot) == name
+        and from <= scan.at.micros() < before {
+      result.has(scan)
+    }
+  }
+
   @rows.all_by(it => it.filled_at).from((name, from)).before((name, before)).values()
 }
 
@@ -57,7 +66,7 @@ fn ScanLog.last_entry(self, name: Text, before: Int) -> List<Scan> {
 
 fn ScanLog.next_entry(self, name: Text, from: Int) -> List<Scan> {
   claim every scan in result {
-    if name_of(scan.unit) == name { from <= scan.at.micros() }
+    @has(scan) and if name_of(scan.unit) == name { from <= scan.at.micros() }
   }
 
   claim every key: (Text, Text) {
@@ -92,6 +101,10 @@ fn ScanLog.next_emptied(self, name: Text, from: Int) -> List<Scan> {
 }
 
 fn ScanLog.next_filled(self, name: Text, from: Int) -> List<Scan> {
+  claim every scan in result {
+    if scan.action is :loaded(into) and name_of(into) == name { from <= scan.at.micros() }
+  }
+
   @rows.all_by(it => it.filled).from((name, from)).limit(1).values()
 }
 
