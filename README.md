@@ -1,6 +1,6 @@
 # Missing Parcel Investigations
 
-An HTTP service that unfolds the scans of bags, cages and trucks into a missing parcel's journey, and assigns a search to each depot where it could have strayed. Depots answer their searches, and accept or contest responsibility. A supervisor then approves compensation, which the depots share. NOTES.md has the rules in detail.
+An HTTP service that unfolds the scans of bags, cages and trucks into a missing parcel's journey, and assigns a search to each depot where it could have strayed. That includes the depots where its *companions*, the parcels that were packed in its bag with it, turned up. Depots answer their searches, and accept or contest responsibility. A supervisor then approves compensation, which the depots share. NOTES.md has the rules in detail.
 
 ## Running it
 
@@ -54,13 +54,14 @@ The *office* is agents and supervisors. A `?` marks an optional field.
 | `DELETE /people/:name` | admin | Disables the account |
 | `POST /scans` | clerk | 1 to 1,000 `scans`, each with `reference`, `unit`, `action` (`seen`, `loaded`, `emptied`, `delivered`), `at`, and a load's `into` |
 | `GET /parcels/:label/journey` | office | The parcel's timeline |
+| `GET /parcels/:label/companions` | office | The companions from its last direct scan, by label. Each has `parcel`, and the `depot` and `at` where it turned up, if it has |
 | `GET /parcels/:label/cases` | office | |
 | `POST /cases` | office | `parcel`, `description` |
 | `GET /cases` | office, clerk | `?status=` takes `searching`, `found`, `lost` or `paid` |
 | `GET /cases/:id` | office, clerk | Its status, depots, timeline and any compensation |
 | `GET /cases/:id/history` | office, clerk | Who changed what, with their notes |
 | `GET /cases/:id/links` | office, clerk | Other cases, and the containers `shared` with each |
-| `GET /searches` | clerk | The cases in which their depot has to search |
+| `GET /searches` | clerk | The cases in which their depot has to search, each with that depot's last `step` on the trail |
 | `POST /cases/:id/search` | clerk | `result` (`found`, `not_found`), `note?` |
 | `POST /cases/:id/responsibility` | clerk | `answer` (`accept`, `contest`), and a `note`, which a contest needs |
 | `POST /cases/:id/loss` | office | `note?`. Declares the parcel lost |
@@ -69,7 +70,9 @@ The *office* is agents and supervisors. A `?` marks an optional field.
 | `POST /cases/:id/compensation` | supervisor | `amount`, `note?` |
 | `GET /healthz` | anyone | |
 
-A timeline's `steps` are each `direct`, or `assumed` by way of a container. `last_seen` is the last direct one, and `trail_ended` the last of all. `ending` says how the parcel was left: `delivered`, `loose`, `container_emptied` or `in_container`.
+A timeline's `steps` are each `direct`, or `assumed` by way of a container. `last_seen` is the last direct one, and `trail_ended` the last of all. `ending` says how the parcel was left: `delivered`, `loose`, `container_emptied`, `container_reused` or `in_container`.
+
+The list of companions shows where each turned up however late that was, and leaves out those that stopped being companions. One that was a companion twice is listed once, by its later load. The list is empty unless the parcel's last scan loaded it into a bag.
 
 A list has `items` and `next`, which you pass as `?from=` for the next page (`?limit=` goes up to 200). A refusal has an `error` code and a `message`. To retry a write safely, send an `idempotency-key` header.
 
@@ -77,6 +80,7 @@ A list has `items` and `next`, which you pass as `?from=` for the next page (`?l
 
 - Of two loads of one unit at one instant, only one is followed, so the other's depots neither search nor pay.
 - A scan from a clock that's up to five minutes fast outranks a finding made in those minutes.
+- A bag that's mostly unpacked, topped up and sent on isn't followed further.
 
 ## What's proved, and what isn't
 
@@ -84,8 +88,9 @@ Every proof is about calls that return, and trusts the store's library.
 
 **Proved of the trail,** which is the list of depots that have to search:
 - It begins at the parcel's latest direct scan. Nothing from before that counts, and nor does a container's scan at the same instant.
-- No depot is missed. If that scan loaded the parcel, the trail has each depot that scans or fills a container in the next 30 days while the parcel is still inside it, at any depth. Filling a bag or a cage where it was packed only ends that if the saved scans show that it had travelled. This proof leaves out ties: a unit that has a second scan at the instant it's loaded, and a container's scan at the instant that another scan packs or unpacks the parcel or what holds it.
-- No scan is made up. A direct lead is a saved scan of the parcel. An assumed one is a saved scan of a container, or of a load into one, less than 30 days after the parcel was loaded. That the parcel was still in that container is only tested.
+- No depot is missed, until two different companions have turned up. If that scan loaded the parcel, the trail has each depot that scans or fills a container in the next 30 days while the parcel is still inside it, at any depth. Filling a bag or a cage where it was packed only ends that if the saved scans show that it had travelled. This proof leaves out ties: a unit that has a second scan at the instant it's loaded, and a container's scan at the instant that another scan packs or unpacks the parcel or what holds it. If a companion's next scans tie, it counts as turning up when any of them would.
+- Each depot where a companion turns up is on the trail, if that's before the journey ends the parcel's time in the bag. This leaves out a companion that has a second scan at that instant. When that time ends is only tested.
+- No scan is made up. A direct lead is a saved scan of the parcel, so never a companion's. An assumed one is a saved scan of a container, of a load into one or of a companion turning up, less than 30 days after the parcel was loaded. That the parcel was still in that container is only tested.
 
 **Proved of a case:**
 - Given the trail, each depot on it is asked to search, unless a search that has ended covers that time. No other depot is asked, and none is in the case twice.
@@ -102,7 +107,7 @@ Every proof is about calls that return, and trusts the store's library.
 - Only a depot's own clerks add its scans. Scans and history are never changed or removed.
 - A case is never removed or moved to another parcel, a depot is never dropped from one, and a closed one never changes its status, depots or payment.
 
-**Proved of what a clerk is told:** a case that they may not see makes no difference to the reply to `GET /cases/:id`, or to whether and how the other routes under that path refuse them access. This trusts each handler to pass the real caller to that check, and says nothing of timing.
+**Proved of what a clerk is told:** a case that they may not see makes no difference to the reply to `GET /cases/:id`, or to whether and how the other routes under that path refuse them access. A finding isn't part of that, since it's a scan, and shows in the cases where its parcel is a companion. This trusts each handler to pass the real caller to that check, and says nothing of timing.
 
 **Checked on every change,** which is refused if it breaks one of these:
 - Each case has its own parcel's journey. Until it closes, and as it's paid, its depots, evidence and searches match that journey. So a search can't be withdrawn while its depot is on the trail.
@@ -113,10 +118,11 @@ Every proof is about calls that return, and trusts the store's library.
 - A closed case's timeline is never rewritten, except that a case which a scan closes is traced once more.
 
 **Only tested:**
-- That a parcel isn't assumed to be in a container that it or its bag has left, so that no trip is overlooked, and how ties are read. Journeys are compared with a plain model, on random scans over half a day and over two months, with and without reused bags.
-- That the work of a trace only grows in proportion to its scans.
-- That a late scan reaches every case that it bears on without waiting for a decision, even a scan of a truck that the parcel was never in, and that trails and links don't depend on when scans came or cases closed.
+- That a parcel isn't assumed to be in a container that it or its bag has left, so that no trip is overlooked, and how ties are read. Journeys are compared with a plain model, on random scans over half a day, two days and two months, with and without reused bags.
+- When a bag is opened, that nobody searches or pays for what it did once it was filled again, and which companion is a depot's step. The same model covers these, on bags that are unpacked at random. The list of companions is tested by examples.
+- That the work of a trace only grows in proportion to its scans, including its companions'.
+- That a late scan reaches every case that it bears on without waiting for a decision, even a scan of a truck that the parcel was never in, or a companion's scan or finding, and that trails and links don't depend on when scans came or cases closed.
 - That cases which an earlier build saved are traced again at the next start.
-- That a clerk's lists, links, history and `next` don't depend on the cases that they may not see. The same scene is played with and without those, and the replies are compared.
+- That a clerk's lists, links, history and `next` don't depend on the cases that they may not see, apart from a companion's finding. The same scene is played with and without those, and the replies are compared.
 - That the routes accept what they should, which role may read what, that a dismissed person is shut out, that the amount paid is the one that was sent, who gets a spare cent, and the JSON that's sent.
 - That acknowledged scans and payments survive crashes, a bad disk and races.
