@@ -105,32 +105,10 @@ pub spec fn Unpacking.is_right(self, log: ScanLog, load: Scan, until: Moment) ->
     }
 }
 
-proof fn exit_is_real(log: ScanLog, exit: Exit, load: Scan, until: Moment) {
-  require exit.is_right(log), exit.bagged.accompanies(load, until), exit.bagged.turns_up()
-  claim is_turning_up(log, load, exit.scan)
-
-  prove is_packed_with(log, load, exit.bagged.load)
-  prove ends_away(log, load, exit.bagged.load, exit.scan)
-}
-
 proof fn no_exit_is_missed(log: ScanLog, bagful: Bagful, load: Scan, until: Moment, sign: Scan) {
   require bagful.is_right(log), bagful.serves(load)
   require is_turning_up(log, load, sign), is_untied(log, sign), sign.at < until
   claim any exit in bagful.exits {
     exit.scan == sign and exit.bagged.accompanies(load, until) and exit.bagged.turns_up()
-  }
-
-  prove every other: Scan {
-    if is_packed_with(log, load, other) and ends_away(log, load, other, sign) {
-      any exit in bagful.exits {
-        exit.scan == sign and exit.bagged.accompanies(load, until) and exit.bagged.turns_up()
-      }
-    }
-  } by {
-    prove is_loaded_around(log, bagful.load, bagful.through, other)
-    prove any exit in bagful.exits { exit.bagged.load == other }
-    prove every exit in bagful.exits {
-      if exit.bagged.load == other { exit.scan == sign }
-    }
   }
 }

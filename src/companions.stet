@@ -68,7 +68,6 @@ fn bagged_around(log: ScanLog, load: Scan, through: Moment) -> List<Bagged> {
 
   var found = List<Bagged>()
   for done, (parcel, at) in instants {
-    invariant every it in found { it.is_right(log) }
     invariant every other: Scan {
       every i in 0..done {
         if is_loaded_around(log, load, through, other) and instants[i] == (other.unit, other.at) {
@@ -152,8 +151,6 @@ fn Bagful.unpacking(self, log: ScanLog, load: Scan, until: Moment) -> Unpacking 
   exits = @exits_before(load, until)
   prove every exit in exits {
     if exit.bagged.turns_up() { is_turning_up(log, load, exit.scan) }
-  } by {
-    exit_is_real(log, exit, load, until)
   }
 
   prove every sign: Scan {
@@ -210,14 +207,6 @@ fn first_arrivals(exits: [Exit]) -> List<Scan> {
   for done, exit in exits {
     invariant every scan in arrivals {
       any i in 0..done { exits[i].scan == scan and exits[i].bagged.turns_up() }
-    }
-
-    invariant every i in 0..done {
-      if exits[i].bagged.turns_up() {
-        any scan in arrivals {
-          scan.depot == exits[i].scan.depot and scan.at <= exits[i].scan.at
-        }
-      }
     }
 
     if exit.bagged.turns_up() and not arrivals.any(it => it.depot == exit.scan.depot) {

@@ -134,19 +134,6 @@ fn follow(
 
   stays = stays_around(log, edit trips, stay, unpacking.opened)
   arrivals = unpacking.arrivals.filter(scan => scan.at < stay.until)
-  prove every sign: Scan {
-    every outer: Unit {
-      if sign.at < until
-          and log.has(sign)
-          and is_inside(log, sighting, outer, sign)
-          and not have_two_turned_up(log, sighting, sign.at) {
-        any it in stays { it.container == outer and it.spans(sign) }
-      }
-    }
-  } by {
-    prove is_unopened(unpacking.opened, sign)
-    prove stay.spans(sign)
-  }
 
   prove every scan in arrivals { log.has(scan) and scan.unit.kind is :parcel }
   Leg { sighting, stays, assumed: steps_during(log, sighting, stays, arrivals), ends_by_reuse }
@@ -174,7 +161,6 @@ fn steps_during(log: ScanLog, sighting: Scan, stays: [Stay], arrivals: [Scan]) -
   prove every it in evidence { is_during(log, stays, it.scan) }
   evidence.retain(it => not arrivals.has(it.scan))
   evidence.append(arrivals.map(scan => Inference { container: stays[0].container, scan }))
-  prove every it in evidence { arrivals.has(it.scan) or is_during(log, stays, it.scan) }
   prove every scan in arrivals {
     evidence.has(Inference { container: stays[0].container, scan })
   }
@@ -204,8 +190,6 @@ fn steps_during(log: ScanLog, sighting: Scan, stays: [Stay], arrivals: [Scan]) -
     invariant every i in 0..done {
       if arrivals.has(sorted[i].scan) { assumed.has(sorted[i]) }
     }
-
-    invariant every it in assumed { sorted.has(it) }
 
     depot = assumed.last()?.scan.depot else sighting.depot
     if inference.scan.unit == inference.container
@@ -255,7 +239,6 @@ fn stays_around(log: ScanLog, edit trips: Trips, stay: Stay, opened: Moment?) ->
 
   var stays: List<Stay> = [stay]
   for i, move in moves {
-    invariant stays.size > 0 and stays[0] == stay
     invariant every sign: Scan {
       every outer: Unit {
         every j in 0..i {

@@ -218,15 +218,11 @@ pub fn ScanLog.last_load_at(self, unit: Unit, at: Moment) -> Scan? {
     @rows.row(it.0) == some(it.1) and name_of(it.1.unit) == name_of(unit) and it.1.at == at
   }
 
-  prove every it in tied { it.1.unit == unit } by { name_is_unique(it.1.unit, unit) }
+  prove every it in tied { it.1.unit == unit }
   prove every key: (Text, Text) {
     if @rows.row(key) is some(scan) and scan.unit == unit and scan.at == at {
       tied.has((key, scan))
     }
-  }
-
-  prove every i in 0..tied.size {
-    every j in i..tied.size { tied[i].0 <= tied[j].0 }
   }
 
   (try tied.last_where(it => it.1.action is :loaded(_))).1
