@@ -225,7 +225,8 @@ fn marked_parcels(state: State) -> Text {
 test "a parcel's next scan after its bag marks the bag's cases, and its later ones don't" {
   var tx = saved_state.fake_tx("", hour(99))
   lines: List<Str> = ["0 A parcel:P loaded bag:B", "0 A parcel:Q loaded bag:B", "5 D parcel:Q seen"]
-  var state = state_with_cases(lines, ["P"], edit tx)
+  tie: List<Str> = each([], ["0 G parcel:Q seen"])  // The load still counts as the later one.
+  var state = state_with_cases(lines + tie, ["P"], edit tx)
   at = each(4, 6)
   late = scan_of("{at} E parcel:Q seen", "late")
   expect state.scans.record(late) == :added

@@ -182,8 +182,8 @@ fn Bagful.opening(self, load: Scan, exits: [Exit]) -> Moment? {
 
     at = exit.scan.at
     if exit.bagged.turns_up() { turned_up.add(exit.scan.unit) }
-    if exits.get(i + 1)?.scan.at == some(at) { continue }
 
+    // This counts all of the instant's loads. Its other exits couldn't undo an opening.
     inside = @count_loaded(load, at) - (i + 1)
     if turned_up.size >= 2 and turned_up.size > inside { return at }
   }

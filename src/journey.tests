@@ -138,6 +138,12 @@ test "a load at the instant of an opening comes after it, and doesn't reuse the 
   expect route_after_opening(["3 A parcel:S loaded bag:B", "3 E bag:B seen"]) == "A A(bag)"
 }
 
+test "a companion that turns up as the bag is reused is too late" {
+  straggler: List<Str> = ["0 A parcel:S loaded bag:B", "3 E parcel:S seen"]
+  expect route_after_opening(straggler + ["4 A parcel:U loaded bag:B"]) == "A A(bag) E(bag)"
+  expect route_after_opening(straggler + ["3 A parcel:U loaded bag:B"]) == "A A(bag)"
+}
+
 test "an opening bears on only one load, and shows no trip" {
   expect route_after_opening(["3 A parcel:P loaded bag:B"]) == "A A(bag) A C(truck)"
 }
