@@ -1,9 +1,7 @@
 # Notes
 
 ## Open questions about the spec
-- Does a parcel that was a companion twice count twice towards an opening? Here it counts once among those that have turned up, so one parcel never opens a bag. While it's back in the bag, it also counts as inside.
-- Is such a parcel listed if it turned up after its earlier load, and stopped being a companion after its later one? Here the later load decides, so it isn't. Its step stays.
-- Which is a companion's next scan, if it has several at one instant? Here it's the first in its own timeline: loads come last, and otherwise they go by depot and `reference`. So it turns up at one depot at most, and the others aren't asked.
+- Should a clerk's `open_links` count the linked cases that they may not see? The ticket makes no exception, but that would break rule 8, by telling them when another depot's case opens or closes. Here it counts only those in their own list of links, so a clerk may get a lower number than the office does.
 
 ## Rules that must always hold
 1. A direct scan always outweighs a location inferred from a container.
@@ -20,6 +18,8 @@
 12. A depot where a companion turned up while the parcel was taken to be in the bag is asked to search, unless the parcel itself was scanned then or later.
 13. A companion's scan is never a sighting of the parcel: it never closes its case, or makes a depot's evidence direct.
 14. No depot searches or pays for what a bag did after it was opened and filled again.
+15. `open_links` never counts a closed case or the case itself, and never counts one case twice.
+16. `open_links` is never out of step with the links that the same caller is shown.
 
 ## Other rules
 Scans
@@ -40,8 +40,11 @@ Scans
 Companions
 - Each time a parcel is loaded into a bag, its companions are the other parcels that the same depot loaded into that bag less than 12 hours before or after. Their time in the bag, which lasts until their next scan or its emptying, has to overlap the parcel's. It doesn't if one ends just as the other begins. Cages and trucks give no companions.
 - A companion turns up at its next scan, if that's at another depot or is a delivery. Otherwise it stops being a companion at that scan. A finding counts as a scan.
+- Of a companion's scans at one instant, the first in its own timeline is its next: loads come last, and otherwise they go by depot and `reference`.
 - The first companion to turn up at each depot, and of those that tie the lowest `reference`, is an assumed step by way of the bag, if that's before the parcel's time in the bag ends. It's one step, even if that scan also fills the bag or what holds it.
 - A bag is opened at the first instant when, after all that instant's scans, at least two companions have turned up and they outnumber those still inside. One that's loaded later isn't inside yet.
+- A parcel that turns up twice counts once towards an opening, so one parcel never opens a bag. While it's back in the bag, it also counts as inside.
+- If a parcel was a companion twice, its later load decides whether it's listed, even if it then stopped being one. A step from its earlier load stays.
 - Opening takes the bag out of its cage or truck, as a scan of it would. The parcel is still taken to be inside, so the bag's later scans and loads are followed.
 - The first load into the bag that's later than its opening, at any depot, ends the parcel's time in it, and nothing from that instant on is a step. If the bag is emptied at that same instant, the emptying counts instead.
 - An opening bears only on that one load of that parcel. It doesn't show that the bag has travelled.
@@ -53,6 +56,7 @@ Cases
 - A search is withdrawn if its depot drops off the trail. One that was answered or overridden opens again if the trail shows the parcel there after that.
 - A lost case goes back to `searching` when a search opens, even after an override.
 - Cases are linked if their parcels were in the same container at the same time, at any point in their journeys. That includes closed cases, and scans that come or are dated after they close.
+- `open_links` is current in the next reply after a linked case opens or closes, even on a closed case. After a late scan, it changes when the links do. A change in it adds nothing to the history, and doesn't cause `retracing`.
 - A closed case's timeline stays as it was when it closed, even if a later scan changes its links. It shows `retracing` while those catch up.
 - If a scan closes a case, its timeline is final once `retracing` first ends, and has any other scans that came by then.
 - When the rules for journeys change, saved cases are traced again in the background at the next start. A closed one keeps its timeline, depots and payment, and only its links can change.

@@ -79,6 +79,7 @@ A list has `items` and `next`, which you pass as `?from=` for the next page (`?l
 ## Limits
 
 - Of two loads of one unit at one instant, only one is followed, so the other's depots neither search nor pay.
+- Of a companion's next scans at one instant, only the first in its own timeline counts, so the others' depots aren't asked to search.
 - A scan from a clock that's up to five minutes fast outranks a finding made in those minutes.
 - A bag that's mostly unpacked, topped up and sent on isn't followed further.
 
