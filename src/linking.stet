@@ -1,0 +1,41 @@
+// Finds the cases whose parcels were in the same container at the same time. Links are worked out
+// when they're read, so they're always as current as the journeys.
+import ./journey { Stay }
+import ./scan { Unit }
+import ./state { State }
+
+// One parcel's stays in each container. Those in one container are in order, and don't overlap.
+pub type StaysByContainer = Map<Unit, List<Stay>>
+
+pub fn by_container(stays: [Stay]) -> StaysByContainer { stays.group_by(stay => stay.container) }
+
+// Returns the ids of the cases that were in one of these containers at about that time.
+pub fn nearby_cases(state: State, own: [Stay]) -> List<Text> {
+  var ids = Set<Text>()
+  for container, stays in by_container(own) {
+    first = stays.min_by(stay => stay.from) else panic("a group isn't empty")
+    last = stays.max_by(stay => stay.until) else panic("a group isn't empty")
+
+    // No stay outlasts an assumption, so one that ends any later began after these.
+    latest_end = last.until + journey.longest_assumption
+    ending = state.journeys.all_by(it => it.held_by).after(("{container}", first.from))
+    ids.extend(ending.before(("{container}", latest_end)).keys())
+  }
+
+  ids.keys()
+}
+
+fn overlaps(own: StaysByContainer, other: Stay) -> Bool {
+  stays = own.get(other.container) else return false
+  first_not_over = stays.get(stays.partition_point(stay => stay.until <= other.from))
+  first_not_over is some(stay) and stay.from < other.until
+}
+
+pub fn shared_containers(own: StaysByContainer, others: [Stay]) -> List<Text> {
+  var shared = Set<Text>()
+  for other in others {
+    if overlaps(own, other) { shared.add("{other.container}") }
+  }
+
+  shared.keys()
+}
