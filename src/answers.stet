@@ -19,7 +19,8 @@ data Answer is Json { result: Outcome, note: Note? }
 
 fn answer_search(caller: SignedIn<Text>, request: Request, id: Str, answer: Answer) -> Response {
   database.write(request, caller, (state, tx) => {
-    depot = access.permit_on_case(state, tx.user_id, :answer, id).own_depot()
+    actor = access.permit_on_case(state, tx.user_id, :answer, id)
+    depot = actor.own_depot()
     now = tx.now
     change_case(edit state, edit tx, id, answer.note, case => match answer.result {
       :found => case.answer_found(depot)
@@ -27,7 +28,7 @@ fn answer_search(caller: SignedIn<Text>, request: Request, id: Str, answer: Answ
     })
 
     if answer.result is :found { casework.record_finding(edit state, edit tx, id, depot) }
-    http.json_of(200, view_of(state, id))
+    http.json_of(200, view_of(state, actor, id))
   })
 }
 
@@ -41,13 +42,14 @@ fn answer_for_responsibility(
   plea: Plea,
 ) -> Response {
   database.write(request, caller, (state, tx) => {
-    depot = access.permit_on_case(state, tx.user_id, :answer, id).own_depot()
+    actor = access.permit_on_case(state, tx.user_id, :answer, id)
+    depot = actor.own_depot()
     if plea.answer is :contest { _ = error.check_field("note", plea.note, "has to say why") }
     change_case(edit state, edit tx, id, plea.note, case => match plea.answer {
       :accept => case.accept_responsibility(depot)
       :contest => case.contest_responsibility(depot)
     })
 
-    http.json_of(200, view_of(state, id))
+    http.json_of(200, view_of(state, actor, id))
   })
 }

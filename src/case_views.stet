@@ -1,10 +1,12 @@
 // Cases, as they're sent to callers.
 import format
 import json { Json }
+import ./access { Actor }
 import ./casework
 import ./compensation { Money, Share }
 import ./history { Entry, Standing, standing_of }
 import ./investigation { Case, Search, Status }
+import ./linking
 import ./state { State }
 import ./timeline { Step, Timeline, last_step_at, timeline_of }
 
@@ -41,16 +43,18 @@ data CompensationView { amount: Money, shares: List<Share> }
 pub data CaseView is Json {
   summary: format.Flat<Summary>,
   retracing: Bool,
+  open_links: Int,
   depots: List<Standing>,
   compensation: CompensationView?,
   timeline: Timeline,
 }
 
-pub fn view_of(state: State, id: Str) -> CaseView {
+pub fn view_of(state: State, actor: Actor, id: Str) -> CaseView {
   case = casework.case_of(state, id)
   CaseView {
     summary: format.Flat(summary_of(id, case)),
     retracing: state.is_retracing(id),
+    open_links: linking.open_links(state, actor, id).size,
     depots: case.parties.map(standing_of),
     compensation: case.compensation.map(it => CompensationView {
       amount: it.amount,

@@ -25,15 +25,15 @@ data NewCase is Json { parcel: Code, description: Note }
 
 fn open_case(caller: SignedIn<Text>, request: Request, new: NewCase) -> Response {
   database.write(request, caller, (state, tx) => {
-    _ = access.permit(state, tx.user_id, :investigate)
+    actor = access.permit(state, tx.user_id, :investigate)
     id = casework.open_case(edit state, edit tx, new.parcel, new.description)
-    Created(view_of(state, id)).respond()
+    Created(view_of(state, actor, id)).respond()
   })
 }
 
 pub fn case_shown_to(state: State, user_id: Str, id: Str) -> CaseView {
-  _ = access.permit_on_case(state, user_id, :read_cases, id)
-  view_of(state, id)
+  actor = access.permit_on_case(state, user_id, :read_cases, id)
+  view_of(state, actor, id)
 }
 
 fn show_case(caller: SignedIn<Text>, request: Request, id: Str) -> CaseView {

@@ -30,10 +30,10 @@ fn decide(
   note: Note?,
   decision: fn(edit Case) fails error.Error,
 ) -> Response {
-  _ = access.permit_on_case(state, tx.user_id, duty, id)
+  actor = access.permit_on_case(state, tx.user_id, duty, id)
   casework.retrace(edit state, edit tx, id)
   casework.change_case(edit state, edit tx, id, note, decision)
-  http.json_of(200, view_of(state, id))
+  http.json_of(200, view_of(state, actor, id))
 }
 
 data Declaration is Json { note: Note? }

@@ -1,6 +1,7 @@
 // Finds the cases whose parcels were in the same container at the same time. Links are worked out
 // when they're read, so they're always as current as the journeys.
-import ./journey { Stay }
+import ./access { Actor }
+import ./journey { Journey, Stay }
 import ./scan { Unit }
 import ./state { State }
 
@@ -38,4 +39,24 @@ pub fn shared_containers(own: StaysByContainer, others: [Stay]) -> List<Text> {
   }
 
   shared.keys()
+}
+
+// This copies nothing, since a journey may have thousands of stays.
+fn shares_container(own: StaysByContainer, other: Journey) -> Bool {
+  other.legs.any(leg => leg.stays.any(stay => overlaps(own, stay)))
+}
+
+// Returns the ids of the linked cases that aren't closed. As in the list of links, a clerk gets
+// only those that they may see, or even a count would tell them about other depots' cases.
+pub fn open_links(state: State, actor: Actor, id: Str) -> List<Text> {
+  stays = state.journeys.read(id, it => it.stays()) else panic("each case has a journey")
+  own = by_container(stays)
+  var ids = nearby_cases(state, stays)
+  ids.retain(other => {
+    other != id
+      and state.cases.read(other, it => not it.is_closed() and actor.may_see(it)) is some(true)
+      and state.journeys.read(other, it => shares_container(own, it)) is some(true)
+  })
+
+  ids
 }

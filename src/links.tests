@@ -50,7 +50,7 @@ test "a closed case's links follow late scans, and its timeline doesn't" with sc
     expect parcels(team.agent.get("{other}/links")) == ""
 
     scan(team.c, "bag:B1 loaded truck:T2", -4h)
-    expect settled(team.agent, case).body == closed.body
+    expect settled(team.agent, case).body == closed.body.replace(`"open_links":0`, `"open_links":1`)
     expect parcels(team.agent.get("{case}/links")) == "P3"
     expect parcels(team.agent.get("{other}/links")) == "P1"
 
