@@ -29,12 +29,14 @@ pub fn summary_of(id: Str, case: Case) -> Summary {
 }
 
 // An open search. `step` is why the depot is asked.
-pub data SearchView is Json { summary: format.Flat<Summary>, step: Step }
+pub data SearchView is Json { summary: format.Flat<Summary>, open_links: Int, step: Step }
 
-pub fn view_of_search(state: State, id: Str, case: Case, depot: Str) -> SearchView {
+pub fn view_of_search(state: State, actor: Actor, id: Str, case: Case) -> SearchView {
+  depot = actor.own_depot()
   step =
     state.journeys.read(id, it => last_step_at(it, depot)) else panic("each case has a journey")
-  SearchView { summary: format.Flat(summary_of(id, case)), step }
+  open_links = linking.open_links(state, actor, id).size
+  SearchView { summary: format.Flat(summary_of(id, case)), open_links, step }
 }
 
 data CompensationView { amount: Money, shares: List<Share> }

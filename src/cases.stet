@@ -86,10 +86,10 @@ fn list_cases_of_parcel(
 // The cases in which the caller's depot still has to search, oldest first.
 fn list_searches(caller: SignedIn<Text>, request: Request, wanted: Wanted) -> Listing<SearchView> {
   database.read(request, state => {
-    depot = access.permit(state, caller.id, :answer).own_depot()
-    rows = state.cases.all_with_key(it => it.searching, depot)
+    actor = access.permit(state, caller.id, :answer)
+    rows = state.cases.all_with_key(it => it.searching, actor.own_depot())
     listing(
-      rows.page(wanted.from, wanted.limit, (id, case) => view_of_search(state, id, case, depot))
+      rows.page(wanted.from, wanted.limit, (id, case) => view_of_search(state, actor, id, case))
     )
   })
 }

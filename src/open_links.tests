@@ -23,6 +23,16 @@ fn counts(client: TestClient, cases: [Text]) -> List<Int> {
   cases.map(case => client.get(case).int_at("open_links"))
 }
 
+// The clerk's searches, as in "P1 2, P2 0".
+fn search_counts(clerk: TestClient) -> Text {
+  list = clerk.get("/searches")
+  List
+    .filled_by(list.int_at("items.size"), i => {
+      "{list.text_at("items.{i}.parcel")} {list.int_at("items.{i}.open_links")}"
+    })
+    .join(", ")
+}
+
 const bagged: List<Text> = ["0 A parcel:P1 loaded bag:B1", "0 A parcel:P2 loaded bag:B1"]
 
 const shipped: List<Text> =
@@ -41,6 +51,7 @@ test "a linked case counts once, as soon as it's opened, and leaves no mark on t
     }
 
     expect counts(agent, cases) == [2, 2, 2]
+    expect search_counts(network.team.b) == "P1 2, P2 2, P3 2"
     expect histories.all(history => history == histories[0])
   })
 }
@@ -54,10 +65,12 @@ test "a lost case is an open link, and a paid or a found one isn't" {
 
     expect team.agent.post("{cases[1]}/loss", "\{}").int_at("open_links") == 2
     expect counts(team.agent, cases) == [2, 2, 2]
+    expect search_counts(team.b) == "P1 2, P3 2"
     expect approve(team.supervisor, cases[1], "10").int_at("open_links") == 2
     expect counts(team.agent, cases) == [1, 2, 1]
     expect answer(team.b, cases[2], "found").int_at("open_links") == 1
     expect counts(team.agent, cases) == [0, 1, 1]
+    expect search_counts(team.b) == "P1 0"
     expect parcels(team.agent.get("{cases[0]}/links")) == "P2 P3"
   })
 }
@@ -118,6 +131,7 @@ test "a clerk's open links are only the cases that they may see" {
     team = network.team
     expect counts(team.agent, cases) == [2, 2, 2]
     expect counts(team.a, cases[..2]) == [1, 1] and counts(team.c, cases[2..]) == [0]
+    expect search_counts(team.a) == "P1 1, P2 1" and search_counts(team.c) == "P3 0"
     expect answer(team.a, cases[0], "not_found").int_at("open_links") == 1
     expect plead(team.a, cases[0], "contest").int_at("open_links") == 1
     expect rule(team.supervisor, cases[0], "A", "upheld").int_at("open_links") == 2

@@ -197,6 +197,26 @@ fn unpack_large_bag(home: web.Client, away: web.Client, supervisor: web.Client) 
   }
 }
 
+data Search is json.Json { parcel: Text, open_links: Int }
+data Searches is json.Json { items: List<Search> }
+
+// Each of a truck's 1,000 parcels is reported. The clerk's depot has no other searches.
+fn report_whole_truck(clerk: web.Client, supervisor: web.Client) {
+  began = Clock.now() - 72h
+  parcels: List<Text> = List.filled_by(batch_size, n => "T1-P{n + 1}")
+  send(clerk, parcels.map(it => {
+    Scan { reference: it, unit: "parcel:{it}", action: "loaded", into: "truck:T1", at: began }
+  }))
+
+  for parcel in parcels { _ = report(supervisor, parcel) }
+  asked = Clock.monotonic()
+  searches = clerk.get_json<Searches>("/searches?limit=200")
+  if Clock.monotonic() - asked > 10s { panic("the searches took too long to list") }
+  if searches.items != parcels[..200].map(parcel => Search { parcel, open_links: 999 }) {
+    panic("the searches don't count their open links")
+  }
+}
+
 fn main() {
   var server = start()
   admin = log_in("root")
@@ -242,6 +262,7 @@ fn main() {
   report_parcel_with_many_scans(leeds, supervisor)
   report_parcel_in_reused_bags(leeds, york, supervisor)
   unpack_large_bag(leeds, york, supervisor)
+  report_whole_truck(hire(admin, "hal", "clerk", "HUL"), supervisor)
 
   if exec.stop(server, :term, 10s) is not :exited(0) { panic("the server didn't stop cleanly") }
 }
