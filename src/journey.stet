@@ -354,6 +354,21 @@ fn horizon_after(sighting: Scan) -> Moment { sighting.at + longest_assumption }
 
 pub fn Journey.stays(self) -> List<Stay> { @legs.flat_map(leg => leg.stays) }
 
+// A container, and the number of a period as long as the longest assumption.
+pub type Period = (Text, Int)
+
+// No stay runs into a third period, so two that overlap have one of these in common.
+pub fn Journey.periods(self) -> List<Period> {
+  var periods = Set<Period>()
+  for stay in @stays() {
+    for at in [stay.from, stay.until] {
+      periods.add(("{stay.container}", at.micros().floor_div(longest_assumption.micros())))
+    }
+  }
+
+  periods.keys()
+}
+
 pub fn Journey.has_companion(self, other: Bagged) -> Bool {
   @legs.any(leg => leg.stays.first() is some(stay) and other.accompanies(leg.sighting, stay.until))
 }

@@ -1,7 +1,7 @@
 // Finds the cases whose parcels were in the same container at the same time. Links are worked out
 // when they're read, so they're always as current as the journeys.
 import ./access { Actor }
-import ./journey { Journey, Stay }
+import ./journey { Journey, Period, Stay }
 import ./scan { Unit }
 import ./state { State }
 
@@ -11,16 +11,10 @@ pub type StaysByContainer = Map<Unit, List<Stay>>
 pub fn by_container(stays: [Stay]) -> StaysByContainer { stays.group_by(stay => stay.container) }
 
 // Returns the ids of the cases that were in one of these containers at about that time.
-pub fn nearby_cases(state: State, own: [Stay]) -> List<Text> {
+pub fn nearby_cases(state: State, periods: [Period]) -> List<Text> {
   var ids = Set<Text>()
-  for container, stays in by_container(own) {
-    first = stays.min_by(stay => stay.from) else panic("a group isn't empty")
-    last = stays.max_by(stay => stay.until) else panic("a group isn't empty")
-
-    // No stay outlasts an assumption, so one that ends any later began after these.
-    latest_end = last.until + journey.longest_assumption
-    ending = state.journeys.all_by(it => it.held_by).after(("{container}", first.from))
-    ids.extend(ending.before(("{container}", latest_end)).keys())
+  for period in periods {
+    ids.extend(state.journeys.all_with_key(it => it.periods, period).keys())
   }
 
   ids.keys()
@@ -49,9 +43,10 @@ fn shares_container(own: StaysByContainer, other: Journey) -> Bool {
 // Returns the ids of the linked cases that aren't closed. As in the list of links, a clerk gets
 // only those that they may see, or even a count would tell them about other depots' cases.
 pub fn open_links(state: State, actor: Actor, id: Str) -> List<Text> {
-  stays = state.journeys.read(id, it => it.stays()) else panic("each case has a journey")
+  (stays, periods) =
+    state.journeys.read(id, it => (it.stays(), it.periods())) else panic("each case has a journey")
   own = by_container(stays)
-  var ids = nearby_cases(state, stays)
+  var ids = nearby_cases(state, periods)
   ids.retain(other => {
     other != id
       and state.cases.read(other, it => not it.is_closed() and actor.may_see(it)) is some(true)

@@ -19,10 +19,10 @@ pub data Link is Json { case: format.Flat<Summary>, shared: List<Text> }
 // Oldest first. A clerk sees only the linked cases that their depot is a party to.
 pub fn links_of(state: State, user_id: Str, id: Str, wanted: Wanted) -> Listing<Link> {
   actor = access.permit_on_case(state, user_id, :read_cases, id)
-  stays = journey_of(state, id).stays()
-  own = by_container(stays)
+  traced = journey_of(state, id)
+  own = by_container(traced.stays())
   var links = List<Link>()
-  for other in nearby_cases(state, stays).sorted() {
+  for other in nearby_cases(state, traced.periods()).sorted() {
     if other == id or other < wanted.from { continue }
     case = case_of(state, other)
     shared = shared_containers(own, journey_of(state, other).stays())

@@ -4,7 +4,7 @@ import server/saved_state { Tx }
 import server/store
 import ./history { Entry }
 import ./investigation { Case, Party, changed_parties }
-import ./journey { Journey }
+import ./journey { Journey, Period }
 import ./names { Title }
 import ./people { Role }
 import ./scan { parcel_unit }
@@ -40,12 +40,14 @@ pub CaseIndexes is store.Indexes<Text, Case> {
 pub data JourneyIndexes {
   held_by: store.Index<(Text, Moment)>,   // each container that held the parcel, and until when
   carriers: store.Index<(Text, Moment)>,  // each carrier, and until when its scans may matter
+  periods: store.Index<Period>,           // each container that held it, and roughly when
 }
 
 pub JourneyIndexes is store.Indexes<Text, Journey> {
   fn add_keys(edit self, _id: Text, journey: Journey) {
     for stay in journey.stays() { @held_by.add(("{stay.container}", stay.until)) }
     for carrier in journey.carriers { @carriers.add(("{carrier}", journey.horizon())) }
+    for period in journey.periods() { @periods.add(period) }
   }
 }
 
