@@ -1,9 +1,10 @@
 // Proves that a clerk who asks about a case by its id learns nothing of other depots' cases.
-// Nothing calls this code. Lists and links are left to privacy.tests, since a proof can't compare
-// two walks of an index.
+// Nothing calls this code. Lists and links are left to privacy.tests, since a proof doesn't know
+// which rows are on a page.
 import error
-import ./access
+import ./access { Actor }
 import ./cases
+import ./linking { is_open_link, open_links }
 import ./people { Duty }
 import ./state { State }
 
@@ -45,6 +46,21 @@ pub fn hidden_case_changes_no_refusal(
   proof_only(identical(before, after))
 }
 
+proof fn counts_agree(before: State, after: State, actor: Actor, id: Str) {
+  require every other: Text {
+    is_open_link(before, actor, id, other) == is_open_link(after, actor, id, other)
+  }
+
+  claim if open_links(before, actor, id) returns a and open_links(after, actor, id) returns b {
+    a.size == b.size
+  }
+
+  if open_links(before, actor, id) returns a and open_links(after, actor, id) returns b {
+    pigeonhole(a, other => other, b)
+    pigeonhole(b, other => other, a)
+  }
+}
+
 pub fn hidden_case_changes_no_view(
   edit state: State,
   user_id: Str,
@@ -57,5 +73,13 @@ pub fn hidden_case_changes_no_view(
   before = outcome(() => cases.case_shown_to(state, user_id, asked))
   erase(edit state, hidden)
   after = outcome(() => cases.case_shown_to(state, user_id, asked))
+
+  // The lemma needs an Actor, which a caller who's refused doesn't have.
+  actor = access.permit_on_case(state, user_id, :read_cases, asked) catch _ {
+    return proof_only(identical(before, after))
+  }
+
+  proof counts_agree(old state, state, actor, asked)
+  prove before is :replied(a) and after is :replied(b) and a.open_links == b.open_links
   proof_only(identical(before, after))
 }

@@ -45,9 +45,20 @@ pub data JourneyIndexes {
 
 pub JourneyIndexes is store.Indexes<Text, Journey> {
   fn add_keys(edit self, _id: Text, journey: Journey) {
+    claim every period: Period {
+      @periods.has(period) == ((old @periods).has(period) or journey.periods().has(period))
+    }
+
     for stay in journey.stays() { @held_by.add(("{stay.container}", stay.until)) }
     for carrier in journey.carriers { @carriers.add(("{carrier}", journey.horizon())) }
-    for period in journey.periods() { @periods.add(period) }
+    periods = journey.periods()
+    for done, period in periods {
+      invariant every key: Period {
+        @periods.has(key) == ((old @periods).has(key) or periods[..done].has(key))
+      }
+
+      @periods.add(period)
+    }
   }
 }
 
@@ -162,7 +173,7 @@ pub State is saved_state.Stored {
 
     supervised = role == some(:supervisor)
       or cases.all_changes(before.cases, (_, old_case, case) => {
-        not changed_parties(old_case, case).any(((was, party)) => is_supervisors_word(was, party))
+        not has_supervisors_word(old_case, case)
       })
 
     kept_supervised =
@@ -289,6 +300,18 @@ fn is_depots_word(was: Party?, party: Party) -> Bool {
   earlier = was?.responsibility else :unanswered
   keeps_contest = earlier.has_contested() and party.responsibility.has_contested()
   answers_search or (party.responsibility != earlier and not keeps_contest)
+}
+
+fn has_supervisors_word(before: Case?, after: Case?) -> Bool {
+  // This pairs the parties by depot, but a case's own claims pair them by position.
+  claim if result and before is some(was) and after is some(case) {
+    case.parties.size < was.parties.size or any i, party in case.parties {
+      is_supervisors_word(was.parties.get(i), party)
+        or (i < was.parties.size and was.parties[i].depot != party.depot)
+    }
+  }
+
+  changed_parties(before, after).any(((was, party)) => is_supervisors_word(was, party))
 }
 
 fn is_supervisors_word(was: Party?, party: Party) -> Bool {
