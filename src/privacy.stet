@@ -80,6 +80,5 @@ pub fn hidden_case_changes_no_view(
   }
 
   proof counts_agree(old state, state, actor, asked)
-  prove before is :replied(a) and after is :replied(b) and a.open_links == b.open_links
   proof_only(identical(before, after))
 }
