@@ -58,10 +58,10 @@ The *office* is agents and supervisors. A `?` marks an optional field.
 | `GET /parcels/:label/cases` | office | |
 | `POST /cases` | office | `parcel`, `description` |
 | `GET /cases` | office, clerk | `?status=` takes `searching`, `found`, `lost` or `paid` |
-| `GET /cases/:id` | office, clerk | Its status, depots, timeline and any compensation |
+| `GET /cases/:id` | office, clerk | Its status, `open_links`, depots, timeline and any compensation |
 | `GET /cases/:id/history` | office, clerk | Who changed what, with their notes |
 | `GET /cases/:id/links` | office, clerk | Other cases, and the containers `shared` with each |
-| `GET /searches` | clerk | The cases in which their depot has to search, each with that depot's last `step` on the trail |
+| `GET /searches` | clerk | The cases in which their depot has to search, each with its `open_links` and that depot's last `step` on the trail |
 | `POST /cases/:id/search` | clerk | `result` (`found`, `not_found`), `note?` |
 | `POST /cases/:id/responsibility` | clerk | `answer` (`accept`, `contest`), and a `note`, which a contest needs |
 | `POST /cases/:id/loss` | office | `note?`. Declares the parcel lost |
@@ -69,6 +69,8 @@ The *office* is agents and supervisors. A `?` marks an optional field.
 | `POST /cases/:id/rulings` | supervisor | `depot`, `ruling` (`upheld`, `dismissed`), `note` |
 | `POST /cases/:id/compensation` | supervisor | `amount`, `note?` |
 | `GET /healthz` | anyone | |
+
+`open_links` is how many of a case's linked cases are `searching` or `lost`. It's in every reply that shows a whole case, even a closed one. For a clerk it counts only the cases that they may see, like their list of links.
 
 A timeline's `steps` are each `direct`, or `assumed` by way of a container. `last_seen` is the last direct one, and `trail_ended` the last of all. `ending` says how the parcel was left: `delivered`, `loose`, `container_emptied`, `container_reused` or `in_container`.
 
@@ -82,6 +84,7 @@ A list has `items` and `next`, which you pass as `?from=` for the next page (`?l
 - Of a companion's next scans at one instant, only the first in its own timeline counts, so the others' depots aren't asked to search.
 - A scan from a clock that's up to five minutes fast outranks a finding made in those minutes.
 - A bag that's mostly unpacked, topped up and sent on isn't followed further.
+- `open_links` is counted afresh for each reply. A page of 200 searches takes about 0.1 s if 1,000 cases share their truck, and 1 s if 10,000 do.
 
 ## What's proved, and what isn't
 
@@ -102,13 +105,17 @@ Every proof is about calls that return, and trusts the store's library.
 - Each depot on the trail has exactly one share, unless its contest was upheld, and no other depot has any.
 - The shares add up to exactly the amount paid, and none is negative. Each is less than a cent from its exact part, where the last direct scan weighs 2 and an assumption 1.
 
+**Proved of the cases that `open_links` counts:**
+- None is closed or is the case itself, and none comes twice.
+- They're exactly the `searching` and `lost` cases in the list of links that the same caller would get at that moment, page by page. Which journeys overlap is only tested, as is that each reply shows this count.
+
 **Proved for every route and background job:**
 - When a parcel is declared lost or paid for, each depot on its trail has a search that was answered or overridden, and that's recorded as covering its last step on the trail. That trail comes from all of the scans saved so far, and is the one saved with the case.
 - Only a supervisor overrides, rules or pays, and only a parcel that was already declared lost is paid for.
 - Only a depot's own clerks add its scans. Scans and history are never changed or removed.
 - A case is never removed or moved to another parcel, a depot is never dropped from one, and a closed one never changes its status, depots or payment.
 
-**Proved of what a clerk is told:** a case that they may not see makes no difference to the reply to `GET /cases/:id`, or to whether and how the other routes under that path refuse them access. A finding isn't part of that, since it's a scan, and shows in the cases where its parcel is a companion. This trusts each handler to pass the real caller to that check, and says nothing of timing.
+**Proved of what a clerk is told:** a case that they may not see makes no difference to the reply to `GET /cases/:id`, including its `open_links`, or to whether and how the other routes under that path refuse them access. A finding isn't part of that, since it's a scan, and shows in the cases where its parcel is a companion. This trusts each handler to pass the real caller to that check, and says nothing of timing.
 
 **Checked on every change,** which is refused if it breaks one of these:
 - Each case has its own parcel's journey. Until it closes, and as it's paid, its depots, evidence and searches match that journey. So a search can't be withdrawn while its depot is on the trail.
@@ -121,6 +128,7 @@ Every proof is about calls that return, and trusts the store's library.
 **Only tested:**
 - That a parcel isn't assumed to be in a container that it or its bag has left, so that no trip is overlooked, and how ties are read. Journeys are compared with a plain model, on random scans over half a day, two days and two months, with and without reused bags.
 - When a bag is opened, that nobody searches or pays for what it did once it was filled again, and which companion is a depot's step. The same model covers these, on bags that are unpacked at random. The list of companions is tested by examples.
+- Which cases are linked. Each caller's links and open links are compared with a plain model, on random scans.
 - That the work of a trace only grows in proportion to its scans, including its companions'.
 - That a late scan reaches every case that it bears on without waiting for a decision, even a scan of a truck that the parcel was never in, or a companion's scan or finding, and that trails and links don't depend on when scans came or cases closed.
 - That cases which an earlier build saved are traced again at the next start.
