@@ -88,34 +88,40 @@ A list has `items` and `next`, which you pass as `?from=` for the next page (`?l
 
 ## What's proved, and what isn't
 
-Every proof is about calls that return, and trusts the store's library.
+Every proof is about calls that return, and trusts the store's library. None says that a request fits in the server's limits on time and memory. With about 250,000 steps in a journey, opening or deciding its case can be refused (see REVIEWS.md).
 
 **Proved of the trail,** which is the list of depots that have to search:
 - It begins at the parcel's latest direct scan. Nothing from before that counts, and nor does a container's scan at the same instant.
-- No depot is missed, until two different companions have turned up. If that scan loaded the parcel, the trail has each depot that scans or fills a container in the next 30 days while the parcel is still inside it, at any depth. Filling a bag or a cage where it was packed only ends that if the saved scans show that it had travelled. This proof leaves out ties: a unit that has a second scan at the instant it's loaded, and a container's scan at the instant that another scan packs or unpacks the parcel or what holds it. If a companion's next scans tie, it counts as turning up when any of them would.
-- Each depot where a companion turns up is on the trail, if that's before the journey ends the parcel's time in the bag. This leaves out a companion that has a second scan at that instant. When that time ends is only tested.
-- No scan is made up. A direct lead is a saved scan of the parcel, so never a companion's. An assumed one is a saved scan of a container, of a load into one or of a companion turning up, less than 30 days after the parcel was loaded. That the parcel was still in that container is only tested.
+- No depot is missed. If that scan loaded the parcel, the trail has each depot that scans or fills a container in the next 30 days while the parcel is still inside it, at any depth. This is proved only up to the time when a second companion turns up.
+- Each depot where a companion turns up is on the trail, if the parcel is then still taken to be in the bag. When it leaves the bag is only tested.
+- No scan is made up. A direct step is a saved scan of the parcel itself. An assumed one is a saved scan of some container, of a load into one or of a companion turning up, less than 30 days after the parcel was loaded. That the parcel was in that container, then or ever, is only tested.
+
+The two proofs that no depot is missed leave out scans that tie: two scans of one unit at the same instant, and a container's scan at the instant that the parcel, or what holds it, is packed or unpacked.
 
 **Proved of a case:**
 - Given the trail, each depot on it is asked to search, unless a search that has ended covers that time. No other depot is asked, and none is in the case twice.
-- Answering or overriding a search records it as covering just the time that's given, or a later one that it already had.
+- A `not_found` answer or an override covers that depot's steps up to that moment, and no later ones unless the case already had them.
 - When an open case is traced again, an upheld contest goes back to the supervisor exactly when the trail gains a direct scan by that depot at a new time.
 - A case that's lost or paid has no open search. A case that's being searched can be declared lost exactly when no search is open, and can always be overridden.
 - A payment is accepted exactly when the parcel is lost, no depot on its trail has an unheard contest, and at least one is liable.
 - Each depot on the trail has exactly one share, unless its contest was upheld, and no other depot has any.
-- The shares add up to exactly the amount paid, and none is negative. Each is less than a cent from its exact part, where the last direct scan weighs 2 and an assumption 1.
+- The shares add up to exactly the amount paid, and none is negative. Each is less than a cent from its exact part, where a depot that last scanned the parcel itself weighs 2, and any other weighs 1.
 
 **Proved of the cases that `open_links` counts:**
 - None is closed or is the case itself, and none comes twice.
-- They're exactly the `searching` and `lost` cases in the list of links that the same caller would get at that moment, page by page. Which journeys overlap is only tested, as is that each reply shows this count.
+- They're exactly the `searching` and `lost` cases in the list of links that the same caller would get at that moment, page by page. Which cases are linked is only tested, as is that each reply shows this count.
 
 **Proved for every route and background job:**
-- When a parcel is declared lost or paid for, each depot on its trail has a search that was answered or overridden, and that's recorded as covering its last step on the trail. That trail comes from all of the scans saved so far, and is the one saved with the case.
+- A parcel is declared lost or paid for only if each depot on its trail has a search that was answered or overridden, and that covers its last step. That trail comes from all of the scans saved so far, and is the one saved with the case.
 - Only a supervisor overrides, rules or pays, and only a parcel that was already declared lost is paid for.
 - Only a depot's own clerks add its scans. Scans and history are never changed or removed.
 - A case is never removed or moved to another parcel, a depot is never dropped from one, and a closed one never changes its status, depots or payment.
 
-**Proved of what a clerk is told:** a case that they may not see makes no difference to the reply to `GET /cases/:id`, including its `open_links`, or to whether and how the other routes under that path refuse them access. A finding isn't part of that, since it's a scan, and shows in the cases where its parcel is a companion. This trusts each handler to pass the real caller to that check, and says nothing of timing.
+**Proved of what a clerk is told,** about a case that they may not see:
+- Erasing it wouldn't change any reply to `GET /cases/:id`, including `open_links`.
+- Nor would it change whether or how the other routes under that path refuse them access.
+
+It's only tested that each route makes that check for the real caller, and that work on a hidden case leaves no mark on the others. A finding does leave one, since it's a scan: it shows in a later case about that parcel, and where that parcel is a companion. Nothing is proved about timing.
 
 **Checked on every change,** which is refused if it breaks one of these:
 - Each case has its own parcel's journey. Until it closes, and as it's paid, its depots, evidence and searches match that journey. So a search can't be withdrawn while its depot is on the trail.
