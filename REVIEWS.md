@@ -28,3 +28,32 @@ Each was tried, and does what README.md or NOTES.md says. Those most likely to c
 - Three reports of one parcel at once, and two payments racing a finding and a scan. An idempotency key repeated by its owner, a clerk and a stranger. A second server on the same data, which is refused.
 - A kill while a bag's 1,000 cases were being traced. All had caught up about 4 s after the restart, and one batch then closed them all.
 - A page of 200 searches took 0.1 s with 1,000 cases on one truck. With 10,000 it took about 3 s, where README.md says 1 s, and scans weren't held up.
+
+## 2027-01-08, a second review, of e38254d
+
+The code is the same, so this looked elsewhere: a case's life from opening to payment, accounts, upgrades, damaged data, and containers with a long past. One more bug.
+
+### Bug: a parcel with a few thousand steps can't be investigated if many depots once used its cage
+- **Input:** there are 200 other depots, D1 to D200. Each loaded a bag of its own into cage:C and emptied the cage an hour later, one depot a day, from 239 to 40 days before hour 0. Then `0 A parcel:P loaded cage:C`. From hour 1, A sends `cage:C loaded truck:T` for every minute of three days, as a reader at a loading dock might. That's 4,320 scans. Open a case for P.
+- **Right answer:** 201, with 4,321 steps, since the cage's old uses are no part of P's journey. If D1 made all 200 of them, that's the answer, in 0.1 s. README.md warns of refusals only at about 250,000 steps, and says that a trace's work grows only in proportion to its scans.
+- **What it did:** 422 `over_cpu` every time, also after a restart. So did two days of scans (2,880), or 50 depots and a week of scans. One day's worked.
+- **A case that's already open can't be closed by its depots or the office.** Its loss, override and payment, and a depot's `found`, all gave 422, also after a restart.
+- **Other depots are held up.** With 50 cases in the cage, one more scan of the truck took 118 s to reach them all, against 4 s if D1 made the old uses. All that time, each unrelated scan from another depot waited about 2.5 s.
+
+### Gaps, for the owner to decide
+Each was tried, and none breaks a written rule. They're numbered on from the first review's, with those most likely to cost someone first.
+
+10. **A depot can scan itself off the bill, unseen.** After `0 A bag:B1 loaded truck:T1`, `1 A parcel:P loaded bag:B1` and `3 B truck:T1 emptied`, A and B have to search. B then sends a backdated `0.5 B bag:B1 seen`. Its search is withdrawn, and A pays all 100.00. That scan isn't in the timeline, and the history gives no name or reason.
+11. **An admin can never be dismissed.** A restart with a new `ADMIN_NAME` adds a second admin, whose `DELETE /people/root` gets 403 `outranked`. The first could still add a supervisor, log in as them and approve 1,000,000,000.00. So nothing shuts out an admin who has left.
+12. **One lost truck can stop every depot.** With `STET_MEMORY=2G`, 1,000 cases on a truck that was seen every minute for ten days (14,400 scans) filled the memory. Unrelated scans, answers and new cases then got 507, also after a restart. With 8G it recovered, using 3 GB. README.md gives the cost in memory, but not what follows.
+13. **A late record of delivery doesn't stop a payment.** A and B answer `not_found`, and the parcel is declared lost. B's `delivered` scan then arrives, dated before the case was opened. The case shows it but stays `lost`, B isn't asked again, and the payment goes through, all from B.
+14. **A depot that unloads a truck without scanning the truck isn't asked.** A loads P and Q straight into it, and B scans Q. Only A searches and pays for P. It's the same if they're in two bags, and B empties Q's.
+15. **A depot that accepted responsibility may pay nothing.** B accepts, and a late scan then takes it off the trail. It still shows `accepted`, and A pays all 100.00.
+16. **A busy truck's cases slow every scanner, even once they're paid.** A truck takes 2,000 parcels twice a day for four weeks, and is never scanned as `emptied`. With 30 cases from its first trip, and a new load each second, another depot's single scans fell from about 1,150 a second to 20.
+
+### Tried, with nothing wrong
+- About 2,000 cases, in 500 random scenes, against a new model of a case's life, with a kill every 40 scenes. It mixed late and current scans with answers, contests, rulings, losses, overrides, payments and second cases. Refusals, searches, shares to the cent, closed timelines, history and each depot's lists all agreed. It took its trails from the journey route.
+- Data saved by four earlier builds (b2e0e51, 9b08d9a, 8e337ae, a8a77b8), and passed through all four in turn, with 600 cases each time and a kill just after the new build started. Open cases and links caught up, and closed cases kept their timelines and payments.
+- A new password, a logout and a dismissal each ended their sessions, also after a kill. An `ADMIN_NAME` that's a clerk's name gives them nothing. No password was in the data or the log.
+- A journal that's missing, has a flipped bit, or was cut short after a clean stop is refused. A data folder behind a link works, and one that's replaced in use gives 503. A journal that's cut short after a kill can start with just what's left, as one did with 140 of 300 cases, so check a copy that's made then.
+- A truck that took 600,000 loads in 30 days: its cases opened and one was paid, in up to 1.4 s a request. Forty readers at once, with 1,000 cases of 5,000 steps. Five cases with the first review's bug held up another case's trace by 6 s at most.
