@@ -1,6 +1,6 @@
 // Helpers for scenes with more depots, whose scans are written as a ticket writes them.
-import server/scenarios { TestClient }
-import ./scene { Team, depots, open_depot, report, scan_at, settled, signed_in, with_team }
+import server/scenarios { Reply, TestClient }
+import ./scene { Team, answer, depots, open_depot, report, scan_at, settled, signed_in, with_team }
 
 // `clerks` is by depot, and `began` is hour 0.
 pub data Network { team: Team, clerks: Map<Text, TestClient>, began: Moment }
@@ -31,4 +31,21 @@ pub fn Network.send(self, lines: [Text]) {
 
 pub fn Network.report(self, parcel: Str) -> Text { report(@team.agent, parcel) }
 
-pub fn Network.searches(self, case: Str) -> Text { depots(settled(@team.agent, case), "search") }
+pub fn Network.shown(self, case: Str) -> Reply { settled(@team.agent, case) }
+
+pub fn Network.searches(self, case: Str) -> Text { depots(@shown(case), "search") }
+
+pub fn Network.hour(self, n: Int) -> Text { "{@began + 1h * n}" }
+
+pub fn Network.has_steps_at(self, shown: Reply, hours: [Int]) -> Bool {
+  List.filled_by(shown.int_at("timeline.steps.size"), i => shown.text_at("timeline.steps.{i}.at"))
+    == hours.map(n => @hour(n))
+}
+
+pub fn Network.declare_lost(self, case: Str, searchers: Str) {
+  for depot in searchers.words() {
+    expect answer(@clerk(depot), case, "not_found").status() == 200
+  }
+
+  expect @team.agent.post("{case}/loss", "\{}").status() == 200
+}

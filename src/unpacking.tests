@@ -27,24 +27,7 @@ fn Network.lose(self, lines: [Text]) -> Text {
   @report("P1")
 }
 
-fn Network.shown(self, case: Str) -> Reply { settled(@team.agent, case) }
-
 fn Network.companions(self) -> Reply { @team.agent.get("/parcels/P1/companions") }
-
-fn Network.hour(self, n: Int) -> Text { "{@began + 1h * n}" }
-
-fn Network.has_steps_at(self, shown: Reply, hours: [Int]) -> Bool {
-  List.filled_by(shown.int_at("timeline.steps.size"), i => shown.text_at("timeline.steps.{i}.at"))
-    == hours.map(n => @hour(n))
-}
-
-fn Network.declare_lost(self, case: Str, searchers: Str) {
-  for depot in searchers.words() {
-    expect answer(@clerk(depot), case, "not_found").status() == 200
-  }
-
-  expect @team.agent.post("{case}/loss", "\{}").status() == 200
-}
 
 test "the depot where the rest of the bag turned up searches, and those that reuse it don't" {
   with_network(network => {
