@@ -1,6 +1,8 @@
 // Helpers for scenes with more depots, whose scans are written as a ticket writes them.
 import server/scenarios { Reply, TestClient }
-import ./scene { Team, answer, depots, open_depot, report, scan_at, settled, signed_in, with_team }
+import ./scene {
+  Team, answer, approve, depots, open_depot, report, scan_at, settled, signed_in, with_team,
+}
 
 // `clerks` is by depot, and `began` is hour 0.
 pub data Network { team: Team, clerks: Map<Text, TestClient>, began: Moment }
@@ -48,4 +50,9 @@ pub fn Network.declare_lost(self, case: Str, searchers: Str) {
   }
 
   expect @team.agent.post("{case}/loss", "\{}").status() == 200
+}
+
+// Pays 100.00, and returns the shares as JSON.
+pub fn Network.pay(self, case: Str) -> Text {
+  approve(@team.supervisor, case, "100").json_at("compensation.shares")
 }
