@@ -226,6 +226,23 @@ pub fn retrace(edit state: State, edit tx: Tx, id: Str) {
       and now.has_reviewed_rulings(was, before.leads(), after.leads())
   }
 
+  // Whatever a depot said before, it's asked about a delivery that the case didn't have, and the
+  // parcel can't be paid for meanwhile.
+  claim if (old state).cases.row(id) is some(was)
+      and not was.is_closed()
+      and (old state).journeys.row(id) is some(before)
+      and state.cases.row(id) is some(now)
+      and state.journeys.row(id) is some(after) {
+    every depot: Text {
+      every at: Moment {
+        if after.has_delivery(depot, at) and not before.has_delivery(depot, at) {
+          now.status is :searching
+            and any party in now.parties { party.depot == depot and party.search is :open }
+        }
+      }
+    }
+  }
+
   var case = case_of(state, id)
   traced =
     journey.trace(state.scans, parcel_unit(case.parcel)) else panic("scans are never removed")

@@ -132,6 +132,13 @@ spec fn is_among(leads: [Lead], container: Unit, sign: Scan) -> Bool {
     }
 }
 
+// Whether the trail has that depot's delivery of the parcel at that instant.
+pub spec fn Journey.has_delivery(self, depot: Text, at: Moment) -> Bool {
+  at == @legs[@legs.size - 1].sighting.at and any leg in @legs {
+    leg.sighting.action is :delivered and leg.sighting.depot == depot and leg.sighting.at == at
+  }
+}
+
 // The rest are just steps on the way to the claims on `trace`.
 
 // Any time that's given is that of a real trip. For a truck, no earlier one is missed.

@@ -1,6 +1,7 @@
 // Late scans that undo a search or a ruling, on the running server.
-import server/scenarios
-import ./network { with_depots }
+import random
+import server/scenarios { Reply }
+import ./network { Network, with_depots }
 import ./scene { answer, approve, depots }
 
 with scenarios
@@ -52,5 +53,76 @@ test "a late delivery reopens a search that was overridden, and no payment gets 
     expect network.searches(case) == "A overridden, B open"
     expect team.b.get("/searches").text_at("items.0.step.scan.action") == "delivered"
     expect answer(team.b, case, "found").text_at("status") == "found"
+  })
+}
+
+// `words` is like "bag:B1 emptied".
+data Step { depot: Text, at: Text, words: Text }
+
+// The steps from the instant of the parcel's last scan on.
+fn trail_in(case: Reply) -> List<Step> {
+  steps = List.filled_by(case.int_at("timeline.steps.size"), i => {
+    step = "timeline.steps.{i}"
+    Step {
+      depot: case.text_at("{step}.depot"),
+      at: case.text_at("{step}.at"),
+      words: "{case.text_at("{step}.scan.unit")} {case.text_at("{step}.scan.action")}",
+    }
+  })
+
+  steps.filter(it => it.at >= case.text_at("timeline.last_seen.at"))
+}
+
+// There are few hours, so that scans often tie or repeat. All are before the case's opening.
+fn random_late_scan(edit rng: random.Rng) -> Text {
+  own = ["delivered", "delivered", "seen", "loaded bag:B1", "loaded truck:T"]
+  others = ["bag:B1 emptied", "bag:B1 seen", "truck:T emptied", "parcel:Q delivered"]
+  depot = ["A", "B", "C"][rng.below(3)]
+  if rng.below(2) == 0 {
+    return "{rng.below(3) - 1} {depot} parcel:P {own[rng.below(own.size)]}"
+  }
+
+  "{1 + rng.below(5)} {depot} {others[rng.below(others.size)]}"
+}
+
+// Sends random scans, and calls `decide` before each. `check` is given the case as it was before
+// the scan and after it, and the steps that its trail gained.
+fn try_late_scans(seed: u32, decide: fn(Network, Str), check: fn(Reply, Reply, [Step])) {
+  with_depots("", 24h, network => {
+    var rng = random.new(seed)
+    network.send([
+      "0 A parcel:P loaded bag:B1",
+      "0 A parcel:Q loaded bag:B1",
+      "1 A bag:B1 loaded truck:T",
+      "2 B truck:T seen",
+    ])
+
+    case = network.report("P")
+    for _ in 0..12 {
+      decide(network, case)
+      before = network.shown(case)
+      network.send([random_late_scan(edit rng)])
+      (after, had) = (network.shown(case), trail_in(before))
+      check(before, after, trail_in(after).filter(it => not had.has(it)))
+    }
+  })
+}
+
+fn end_searches(network: Network, case: Str) {
+  _ = answer(network.team.b, case, "not_found")
+  _ = network.team.supervisor.post("{case}/override", `{"note":"No time"}`)
+}
+
+test "of the scans dated before a search ended, just a new delivery reopens it" (seed: u32) {
+  set_time_limit(2m)
+  try_late_scans(seed, end_searches, (before, after, gained) => {
+    expect before.text_at("status") == "lost"
+    for i in 0..before.int_at("depots.size") {
+      (depot, search) = (before.text_at("depots.{i}.depot"), "depots.{i}.search")
+      is_undone = gained.any(it => it.depot == depot and it.words == "parcel:P delivered")
+      expect after.text_at(search) == if is_undone { "open" } else { before.text_at(search) }
+    }
+
+    expect (after.text_at("status") == "searching") == depots(after, "search").contains("open")
   })
 }
