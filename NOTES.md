@@ -20,6 +20,7 @@
 14. No depot searches or pays for what a bag did after it was opened and filled again.
 15. `open_links` never counts a closed case or the case itself, and never counts one case twice.
 16. `open_links` is never out of step with the links that the same caller is shown.
+17. Nothing is paid on a search that a gained delivery has undone.
 
 ## Other rules
 Scans
@@ -54,6 +55,8 @@ Cases
 - A case closes as found when one of its depots says so, which counts as a direct scan whose `reference` begins with `found:`, or when a scan of the parcel arrives that's dated at or after the case's opening. The parcel can then have a new case.
 - Other scans change an open case in the background, while it shows `retracing`. That includes a scan that shows or disproves a bag's trip, even of a truck that the parcel was never in, and one that adds or removes a companion or changes where it turned up. A loss, an override, a ruling or a payment takes them into account first.
 - A search is withdrawn if its depot drops off the trail. One that was answered or overridden opens again if the trail shows the parcel there after that.
+- A search also opens again when an open case's trail gains that depot's delivery of the parcel itself, however it's dated. The depot may answer `not_found` again.
+- A trail *gains* a delivery if, when the case was last traced, it had none by that depot at that instant.
 - A lost case goes back to `searching` when a search opens, even after an override.
 - Cases are linked if their parcels were in the same container at the same time, at any point in their journeys. That includes closed cases, and scans that come or are dated after they close.
 - `open_links` is current in the next reply after a linked case opens or closes, even on a closed case. After a late scan, it changes when the links do. A change in it adds nothing to the history, and doesn't cause `retracing`.

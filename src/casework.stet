@@ -217,12 +217,13 @@ pub fn retrace(edit state: State, edit tx: Tx, id: Str) {
     and if was.is_closed() { now == was }
   claim state.cases.differs_only_at((old state).cases, id)
 
-  // A ruling excuses a depot from just the direct scans that the case had when it was made.
+  // What undoes a search or a ruling is judged against the journey that the case had until now.
   claim if (old state).cases.row(id) is some(was)
       and not was.is_closed()
       and (old state).journeys.row(id) is some(before) {
     state.cases.row(id) is some(now)
       and state.journeys.row(id) is some(after)
+      and now.has_reviewed_searches(was, before.leads(), after.leads())
       and now.has_reviewed_rulings(was, before.leads(), after.leads())
   }
 

@@ -2,7 +2,7 @@
 import error
 import server/store
 import ./compensation { Amount, Compensation, Stake }
-import ./journey { Evidence, Lead }
+import ./journey { Evidence, Lead, has_handling }
 import ./names { Code, Note }
 
 pub type Status = searching | found | lost | paid
@@ -70,6 +70,7 @@ spec fn Party.has_followed(self, before: Party, leads: [Lead]) -> Bool {
 
 fn Party.follow(edit self, leads: [Lead], known: [Lead]) {
   claim @has_followed(old self, leads)
+  claim @has_reviewed_search(old self, known, leads)
   claim @has_reviewed_ruling(old self, known, leads)
 
   own = leads.filter(lead => lead.depot == @depot)
@@ -82,12 +83,20 @@ fn Party.follow(edit self, leads: [Lead], known: [Lead]) {
   @evidence = if own.any(lead => lead.evidence is :direct) { :direct } else { :assumed }
 
   // A ruling that was made without this direct scan has to be made again.
-  has_new_sighting = own.any(lead => lead.evidence is :direct and not known.has(lead))
+  has_new_sighting = @gains(own, known, lead => lead.evidence is :direct)
   if @responsibility is :upheld and has_new_sighting { @responsibility = :contested }
 
-  // A depot can't have found a parcel that only got there after it looked.
-  if @search is :withdrawn or latest.at > @covered_until { @search = :open }
+  // A depot can't have found a parcel that only got there after it looked, or have checked a
+  // delivery that the case didn't show.
+  has_new_delivery = @gains(own, known, lead => lead.handling is some(:delivered))
+  if @search is :withdrawn or latest.at > @covered_until or has_new_delivery { @search = :open }
   @covered_until = max(@covered_until, latest.at)
+}
+
+// Whether the depot's `own` leads have one of that sort, at an instant for which it had none.
+fn Party.gains(self, own: [Lead], known: [Lead], is_sort: fn(Lead) -> Bool) -> Bool {
+  had = known.filter(lead => lead.depot == @depot and is_sort(lead))
+  own.any(lead => is_sort(lead) and had.all(it => it.at != lead.at))
 }
 
 fn Party.end_search(edit self, ending: Search, now: Moment) {
@@ -136,6 +145,17 @@ pub fn Case.follow(edit self, leads: [Lead], known: [Lead] = []) {
       or any party in old @parties { party.has_covered(lead) }
   }
 
+  // No depot has dealt with a delivery that wasn't known.
+  claim every depot: Text {
+    every at: Moment {
+      if has_handling(leads, :delivered, depot, at)
+          and not has_handling(known, :delivered, depot, at) {
+        @status is :searching
+          and any party in @parties { party.depot == depot and party.search is :open }
+      }
+    }
+  }
+
   // No other depot is searching, or is held to have had the parcel.
   claim every party in @parties {
     (party.evidence is not none) == leads.any(lead => lead.depot == party.depot)
@@ -150,6 +170,7 @@ pub fn Case.follow(edit self, leads: [Lead], known: [Lead] = []) {
 
   // Scans never speak for a depot or a supervisor.
   claim @says_no_more_than(old self)
+  claim @has_reviewed_searches(old self, known, leads)
   claim @has_reviewed_rulings(old self, known, leads)
   claim @status == old @status or @status is :searching
 
@@ -197,6 +218,28 @@ pub spec fn Case.has_searched(self, leads: [Lead]) -> Bool {
   }
 }
 
+// Whether each search that had ended is open again just if its depot has a later lead, or a
+// delivery that wasn't `known`.
+pub spec fn Case.has_reviewed_searches(self, before: Case, known: [Lead], leads: [Lead]) -> Bool {
+  @parties.size >= before.parties.size
+    and every i, was in before.parties { @parties[i].has_reviewed_search(was, known, leads) }
+}
+
+spec fn Party.has_reviewed_search(self, before: Party, known: [Lead], leads: [Lead]) -> Bool {
+  stands = every lead in leads {
+    if lead.depot == before.depot {
+      lead.at <= before.covered_until
+        and if lead.handling is some(:delivered) {
+          has_handling(known, :delivered, lead.depot, lead.at)
+        }
+    }
+  }
+
+  if before.search is not :open | :withdrawn {
+    if stands { @search == before.search } else { @search is :open }
+  }
+}
+
 // Whether each upheld contest still stands, unless its depot has a direct lead that wasn't `known`.
 pub spec fn Case.has_reviewed_rulings(self, before: Case, known: [Lead], leads: [Lead]) -> Bool {
   @parties.size >= before.parties.size
@@ -205,7 +248,11 @@ pub spec fn Case.has_reviewed_rulings(self, before: Case, known: [Lead], leads: 
 
 spec fn Party.has_reviewed_ruling(self, before: Party, known: [Lead], leads: [Lead]) -> Bool {
   stands = every lead in leads {
-    if lead.depot == before.depot and lead.evidence is :direct { known.has(lead) }
+    if lead.depot == before.depot and lead.evidence is :direct {
+      any it in known {
+        it.depot == lead.depot and it.at == lead.at and it.evidence is :direct
+      }
+    }
   }
 
   if before.responsibility is :upheld {

@@ -375,15 +375,28 @@ pub fn Journey.has_companion(self, other: Bagged) -> Bool {
 
 pub type Evidence = direct | assumed
 
+// What a depot has to answer for, however late the record of it comes.
+pub type Handling = delivered
+
 // A place and a time at which the parcel could have strayed.
-pub data Lead { depot: Text, at: Moment, evidence: Evidence }
+pub data Lead { depot: Text, at: Moment, evidence: Evidence, handling: Handling? = none }
+
+fn direct_lead(sighting: Scan) -> Lead {
+  handling: Handling? = if sighting.action is :delivered { :delivered } else { none }
+  Lead { depot: sighting.depot, at: sighting.at, evidence: :direct, handling }
+}
 
 // Returns where the parcel was last seen, and wherever it's assumed to have gone since. If two
 // depots scanned it at that same instant, there's no telling which was last, so both count.
 pub fn Journey.leads(self) -> List<Lead> {
+  claim every depot: Text {
+    every at: Moment {
+      has_handling(result, :delivered, depot, at) == @has_delivery(depot, at)
+    }
+  }
+
   last = @last_leg()
-  seen = @legs
-    .filter(leg => leg.sighting.at == last.sighting.at)
-    .map(leg => Lead { depot: leg.sighting.depot, at: leg.sighting.at, evidence: :direct })
+  seen =
+    @legs.filter(leg => leg.sighting.at == last.sighting.at).map(leg => direct_lead(leg.sighting))
   seen + last.assumed.map(it => Lead { depot: it.scan.depot, at: it.scan.at, evidence: :assumed })
 }

@@ -139,6 +139,12 @@ pub spec fn Journey.has_delivery(self, depot: Text, at: Moment) -> Bool {
   }
 }
 
+pub spec fn has_handling(leads: [Lead], handling: Handling, depot: Text, at: Moment) -> Bool {
+  any lead in leads {
+    lead.handling == some(handling) and lead.depot == depot and lead.at == at
+  }
+}
+
 // The rest are just steps on the way to the claims on `trace`.
 
 // Any time that's given is that of a real trip. For a truck, no earlier one is missed.
