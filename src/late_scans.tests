@@ -2,7 +2,7 @@
 import random
 import server/scenarios { Reply }
 import ./network { Network, with_depots }
-import ./scene { answer, approve, depots }
+import ./scene { answer, approve, depots, plead, rule }
 
 with scenarios
 
@@ -53,6 +53,42 @@ test "a late delivery reopens a search that was overridden, and no payment gets 
     expect network.searches(case) == "A overridden, B open"
     expect team.b.get("/searches").text_at("items.0.step.scan.action") == "delivered"
     expect answer(team.b, case, "found").text_at("status") == "found"
+  })
+}
+
+// Returns a lost case in which B was excused, when it had only seen the truck.
+fn Network.excuse_b(self) -> Text {
+  @send(["0 A parcel:P loaded bag:B1", "1 A bag:B1 loaded truck:T", "3 B truck:T seen"])
+  case = @report("P")
+  _ = plead(@team.b, case, "contest")
+  expect rule(@team.supervisor, case, "B", "upheld").status() == 200
+  @declare_lost(case, "A B")
+  case
+}
+
+test "an upheld contest needs a new ruling if its depot turns out to have emptied the bag" {
+  with_depots("", 24h, network => {
+    case = network.excuse_b()
+    network.send(["3.5 B truck:T emptied"])
+    expect depots(network.shown(case), "responsibility") == "A unanswered, B upheld"
+
+    refused = simulate(only: [], () => {
+      network.send(["4 B bag:B1 emptied"])
+      approve(network.team.supervisor, case, "100")
+    })
+
+    expect refused.status() == 409 and refused.text_at("error") == "contested"
+    shown = network.shown(case)
+    expect depots(shown, "responsibility") == "A unanswered, B contested"
+    expect shown.text_at("status") == "lost"
+
+    (ruling, shares) = each(
+      ("dismissed", `[{"depot":"A","amount":66.67},{"depot":"B","amount":33.33}]`),
+      ("upheld", `[{"depot":"A","amount":100.00}]`),
+    )
+
+    expect rule(network.team.supervisor, case, "B", ruling).status() == 200
+    expect network.pay(case) == shares
   })
 }
 
