@@ -228,7 +228,7 @@ pub fn retrace(edit state: State, edit tx: Tx, id: Str) {
   }
 
   // Whatever a depot said before, it's asked about a delivery that the case didn't have, and the
-  // parcel can't be paid for meanwhile.
+  // parcel can't be paid for meanwhile. Nor does it stay excused from such an emptying.
   claim if (old state).cases.row(id) is some(was)
       and not was.is_closed()
       and (old state).journeys.row(id) is some(before)
@@ -236,10 +236,15 @@ pub fn retrace(edit state: State, edit tx: Tx, id: Str) {
       and state.journeys.row(id) is some(after) {
     every depot: Text {
       every at: Moment {
-        if after.has_delivery(depot, at) and not before.has_delivery(depot, at) {
+        (if after.has_delivery(depot, at) and not before.has_delivery(depot, at) {
           now.status is :searching
             and any party in now.parties { party.depot == depot and party.search is :open }
-        }
+        })
+          and if after.has_emptying(depot, at) and not before.has_emptying(depot, at) {
+            every party in now.parties {
+              party.depot != depot or party.responsibility is not :upheld
+            }
+          }
       }
     }
   }

@@ -139,6 +139,17 @@ pub spec fn Journey.has_delivery(self, depot: Text, at: Moment) -> Bool {
   }
 }
 
+// The same for its emptying of the container that the parcel was directly in.
+pub spec fn Journey.has_emptying(self, depot: Text, at: Moment) -> Bool {
+  last = @legs[@legs.size - 1]
+  any it in last.assumed {
+    it.scan.action is :emptied
+      and last.sighting.action == :loaded(it.scan.unit)
+      and it.scan.depot == depot
+      and it.scan.at == at
+  }
+}
+
 pub spec fn has_handling(leads: [Lead], handling: Handling, depot: Text, at: Moment) -> Bool {
   any lead in leads {
     lead.handling == some(handling) and lead.depot == depot and lead.at == at

@@ -92,17 +92,21 @@ test "an upheld contest needs a new ruling if its depot turns out to have emptie
   })
 }
 
-// `words` is like "bag:B1 emptied".
-data Step { depot: Text, at: Text, words: Text }
+// `is_unpacking` means that it empties the container that the parcel was directly in.
+data Step { depot: Text, at: Text, is_direct: Bool, action: Text, is_unpacking: Bool }
 
 // The steps from the instant of the parcel's last scan on.
 fn trail_in(case: Reply) -> List<Step> {
+  last_scan = case.json_at("timeline.last_seen.scan")
   steps = List.filled_by(case.int_at("timeline.steps.size"), i => {
     step = "timeline.steps.{i}"
+    (unit, action) = (case.text_at("{step}.scan.unit"), case.text_at("{step}.scan.action"))
     Step {
       depot: case.text_at("{step}.depot"),
       at: case.text_at("{step}.at"),
-      words: "{case.text_at("{step}.scan.unit")} {case.text_at("{step}.scan.action")}",
+      is_direct: unit == "parcel:P",
+      action,
+      is_unpacking: action == "emptied" and last_scan.contains(unit),
     }
   })
 
@@ -155,10 +159,33 @@ test "of the scans dated before a search ended, just a new delivery reopens it" 
     expect before.text_at("status") == "lost"
     for i in 0..before.int_at("depots.size") {
       (depot, search) = (before.text_at("depots.{i}.depot"), "depots.{i}.search")
-      is_undone = gained.any(it => it.depot == depot and it.words == "parcel:P delivered")
+      is_undone = gained.any(it => it.depot == depot and it.is_direct and it.action == "delivered")
       expect after.text_at(search) == if is_undone { "open" } else { before.text_at(search) }
     }
 
     expect (after.text_at("status") == "searching") == depots(after, "search").contains("open")
+  })
+}
+
+fn uphold_contests(network: Network, case: Str) {
+  for depot, clerk in network.clerks {
+    _ = plead(clerk, case, "contest")
+    _ = rule(network.team.supervisor, case, depot, "upheld")
+  }
+}
+
+test "a ruling is undone by just a newer sighting, or a new emptying of the parcel's container" (
+  seed: u32,
+) {
+  set_time_limit(2m)
+  try_late_scans(seed, uphold_contests, (before, after, gained) => {
+    seen = trail_in(before).filter(it => it.is_direct).map(it => (it.depot, it.at))
+    for i in 0..before.int_at("depots.size") {
+      depot = before.text_at("depots.{i}.depot")
+      own = gained.filter(it => it.depot == depot)
+      is_undone = own.any(it => it.is_unpacking or (it.is_direct and not seen.has((depot, it.at))))
+      expect after.text_at("depots.{i}.responsibility")
+        == if is_undone { "contested" } else { "upheld" }
+    }
   })
 }
