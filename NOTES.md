@@ -20,7 +20,7 @@
 14. No depot searches or pays for what a bag did after it was opened and filled again.
 15. `open_links` never counts a closed case or the case itself, and never counts one case twice.
 16. `open_links` is never out of step with the links that the same caller is shown.
-17. Nothing is paid on a search that a gained delivery has undone.
+17. Nothing is paid on a search or a ruling that a gained delivery or emptying has undone.
 
 ## Other rules
 Scans
@@ -56,7 +56,7 @@ Cases
 - Other scans change an open case in the background, while it shows `retracing`. That includes a scan that shows or disproves a bag's trip, even of a truck that the parcel was never in, and one that adds or removes a companion or changes where it turned up. A loss, an override, a ruling or a payment takes them into account first.
 - A search is withdrawn if its depot drops off the trail. One that was answered or overridden opens again if the trail shows the parcel there after that.
 - A search also opens again when an open case's trail gains that depot's delivery of the parcel itself, however it's dated. The depot may answer `not_found` again.
-- A trail *gains* a delivery if, when the case was last traced, it had none by that depot at that instant.
+- A trail *gains* a delivery or an emptying if, when the case was last traced, it had none by that depot at that instant.
 - A lost case goes back to `searching` when a search opens, even after an override.
 - Cases are linked if their parcels were in the same container at the same time, at any point in their journeys. That includes closed cases, and scans that come or are dated after they close.
 - `open_links` is current in the next reply after a linked case opens or closes, even on a closed case. After a late scan, it changes when the links do. A change in it adds nothing to the history, and doesn't cause `retracing`.
@@ -70,6 +70,7 @@ Responsibility and compensation
 - A depot can contest once, and can give that up by accepting before there's a ruling. Accepting is final.
 - A supervisor can change a ruling until the case closes, and has to if every depot's contest was upheld, since someone must bear the amount.
 - An upheld contest needs a new ruling if the parcel's last direct scan then turns out to be a newer one at that depot, even if it had the one before too.
+- So does one whose trail gains that depot's emptying of the container that the parcel was directly in, even if it had an outer container's at that instant. No other assumed step undoes a ruling.
 - Amounts are in one currency, with two places, from 0.01 to 1,000,000,000.00. A spare cent goes to the share that lost most by rounding, or else to the depot that joined the case first.
 - Approving compensation records it as paid. The service moves no money.
 - If a parcel turns up after it's paid for, the scan is kept and the payment stands.

@@ -253,6 +253,8 @@ pub fn retrace(edit state: State, edit tx: Tx, id: Str) {
   traced =
     journey.trace(state.scans, parcel_unit(case.parcel)) else panic("scans are never removed")
   known = journey_of(state, id)
+  proof journey.leads_show_handling(traced)
+  proof journey.leads_show_handling(known)
   if not case.is_closed() { case.follow(traced.leads(), known.leads()) }
   save(edit state, edit tx, id, case, none)
   if traced != known {

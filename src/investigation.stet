@@ -82,9 +82,12 @@ fn Party.follow(edit self, leads: [Lead], known: [Lead]) {
 
   @evidence = if own.any(lead => lead.evidence is :direct) { :direct } else { :assumed }
 
-  // A ruling that was made without this direct scan has to be made again.
+  // A ruling that was made without this direct scan or emptying has to be made again.
   has_new_sighting = @gains(own, known, lead => lead.evidence is :direct)
-  if @responsibility is :upheld and has_new_sighting { @responsibility = :contested }
+  has_new_emptying = @gains(own, known, lead => lead.handling is some(:emptied))
+  if @responsibility is :upheld and (has_new_sighting or has_new_emptying) {
+    @responsibility = :contested
+  }
 
   // A depot can't have found a parcel that only got there after it looked, or have checked a
   // delivery that the case didn't show.
@@ -240,7 +243,8 @@ spec fn Party.has_reviewed_search(self, before: Party, known: [Lead], leads: [Le
   }
 }
 
-// Whether each upheld contest still stands, unless its depot has a direct lead that wasn't `known`.
+// Whether each upheld contest still stands, unless its depot has a direct lead or an emptying that
+// wasn't `known`.
 pub spec fn Case.has_reviewed_rulings(self, before: Case, known: [Lead], leads: [Lead]) -> Bool {
   @parties.size >= before.parties.size
     and every i, was in before.parties { @parties[i].has_reviewed_ruling(was, known, leads) }
@@ -248,10 +252,15 @@ pub spec fn Case.has_reviewed_rulings(self, before: Case, known: [Lead], leads: 
 
 spec fn Party.has_reviewed_ruling(self, before: Party, known: [Lead], leads: [Lead]) -> Bool {
   stands = every lead in leads {
-    if lead.depot == before.depot and lead.evidence is :direct {
-      any it in known {
-        it.depot == lead.depot and it.at == lead.at and it.evidence is :direct
-      }
+    if lead.depot == before.depot {
+      (if lead.evidence is :direct {
+        any it in known {
+          it.depot == lead.depot and it.at == lead.at and it.evidence is :direct
+        }
+      })
+        and if lead.handling is some(:emptied) {
+          has_handling(known, :emptied, lead.depot, lead.at)
+        }
     }
   }
 

@@ -375,8 +375,9 @@ pub fn Journey.has_companion(self, other: Bagged) -> Bool {
 
 pub type Evidence = direct | assumed
 
-// What a depot has to answer for, however late the record of it comes.
-pub type Handling = delivered
+// What a depot has to answer for, however late the record of it comes: it delivered the parcel, or
+// emptied the container that the parcel was directly in.
+pub type Handling = delivered | emptied
 
 // A place and a time at which the parcel could have strayed.
 pub data Lead { depot: Text, at: Moment, evidence: Evidence, handling: Handling? = none }
@@ -386,17 +387,17 @@ fn direct_lead(sighting: Scan) -> Lead {
   Lead { depot: sighting.depot, at: sighting.at, evidence: :direct, handling }
 }
 
+fn assumed_lead(sighting: Scan, scan: Scan) -> Lead {
+  releases_parcel = scan.action is :emptied and sighting.action == :loaded(scan.unit)
+  handling: Handling? = if releases_parcel { :emptied } else { none }
+  Lead { depot: scan.depot, at: scan.at, evidence: :assumed, handling }
+}
+
 // Returns where the parcel was last seen, and wherever it's assumed to have gone since. If two
 // depots scanned it at that same instant, there's no telling which was last, so both count.
 pub fn Journey.leads(self) -> List<Lead> {
-  claim every depot: Text {
-    every at: Moment {
-      has_handling(result, :delivered, depot, at) == @has_delivery(depot, at)
-    }
-  }
-
   last = @last_leg()
   seen =
     @legs.filter(leg => leg.sighting.at == last.sighting.at).map(leg => direct_lead(leg.sighting))
-  seen + last.assumed.map(it => Lead { depot: it.scan.depot, at: it.scan.at, evidence: :assumed })
+  seen + last.assumed.map(it => assumed_lead(last.sighting, it.scan))
 }

@@ -125,7 +125,9 @@ spec fn shows(sign: Scan, container: Unit) -> Bool {
 
 spec fn is_among(leads: [Lead], container: Unit, sign: Scan) -> Bool {
   (if sign.unit == container {
-    leads.has(Lead { depot: sign.depot, at: sign.at, evidence: :assumed })
+    any lead in leads {
+      lead.depot == sign.depot and lead.at == sign.at and lead.evidence is :assumed
+    }
   })
     and if sign.action == :loaded(container) {
       any lead in leads { lead.depot == sign.depot }
@@ -153,6 +155,15 @@ pub spec fn Journey.has_emptying(self, depot: Text, at: Moment) -> Bool {
 pub spec fn has_handling(leads: [Lead], handling: Handling, depot: Text, at: Moment) -> Bool {
   any lead in leads {
     lead.handling == some(handling) and lead.depot == depot and lead.at == at
+  }
+}
+
+pub proof fn leads_show_handling(journey: Journey) {
+  claim every depot: Text {
+    every at: Moment {
+      has_handling(journey.leads(), :delivered, depot, at) == journey.has_delivery(depot, at)
+        and has_handling(journey.leads(), :emptied, depot, at) == journey.has_emptying(depot, at)
+    }
   }
 }
 
