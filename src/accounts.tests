@@ -1,5 +1,5 @@
 import server/scenarios { anonymous, as_user }
-import ./scene { hire, signed_in, open_depot, with_server }
+import ./scene { hire, restart_with_admin, signed_in, open_depot, with_server }
 
 with scenarios
 
@@ -37,6 +37,32 @@ test "anyone whom the admin can add can be dismissed, whatever their name" {
       login = anonymous().post("/login", "name={name}&password={name}+password", :form)
       expect login.text_at("error") == "shut_out"
     }
+  })
+}
+
+test "a new admin shuts out the one who has left, for good" {
+  with_server(() => {
+    root = signed_in("root")
+    ann = hire(root, "ann", "agent")
+    restart_with_admin("second")
+    second = signed_in("second")
+    for (admin, name) in [(root, "second"), (root, "root"), (second, "second")] {
+      expect admin.delete("/people/{name}").status() == 403
+    }
+
+    expect second.delete("/people/root").status() == 204
+    for _ in 0..2 {
+      expect root.get("/depots").status() == 401
+      expect anonymous().post("/login", "name=root&password=root+password", :form).status() == 403
+      restart_with_admin("root")
+    }
+
+    expect ann.get("/cases").status() == 200 and second.get("/cases").status() == 403
+    _ = hire(second, "sue", "supervisor")
+    for name in ["ann", "sue"] { expect second.delete("/people/{name}").status() == 204 }
+
+    restart_with_admin("third")
+    expect signed_in("third").delete("/people/second").status() == 204
   })
 }
 

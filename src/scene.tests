@@ -1,7 +1,7 @@
 // Helpers for the tests that run the real server on a simulated network, disk and clock.
 import json
 import uuid
-import server/scenarios { Reply, TestClient, anonymous, as_user, becomes_true }
+import server/scenarios { Reply, TestClient, anonymous, as_user, becomes_true, start }
 import ./main
 
 pub fn with_server(scene: fn()) {
@@ -12,6 +12,11 @@ pub fn with_server(scene: fn()) {
 pub fn signed_in(name: Str) -> TestClient {
   as_user(name)
     .with_login(anonymous().post("/login", "name={name}&password={name}+password", :form))
+}
+
+// Restarts the server with that `ADMIN_NAME`.
+pub fn restart_with_admin(name: Str) {
+  start(["ADMIN_NAME={name}", "ADMIN_PASSWORD={name} password"])
 }
 
 pub fn hire(admin: TestClient, name: Str, role: Str, depot: Str? = none) -> TestClient {

@@ -1,4 +1,5 @@
 // Starts the server on cases whose journeys were traced by an earlier build's rules.
+import server/members
 import server/rules
 import server/saved_state
 import server/scenarios { kill, start }
@@ -6,7 +7,9 @@ import ./journey
 import ./main
 import ./sample { unit }
 import ./scan_log { ScanLog }
-import ./scene { answer, depots, hire_team, parcels, report, scan, settled }
+import ./scene {
+  answer, depots, hire_team, parcels, report, restart_with_admin, scan, settled, signed_in,
+}
 import ./state { State, database }
 
 // That build didn't notice a trip or a companion, so it's as if B had sent no scans.
@@ -81,5 +84,38 @@ test "saved cases follow their companions" with scenarios {
     expect depots(settled(team.agent, open), "search") == "A open, B open, C withdrawn"
     expect settled(team.agent, closed).body == found.body
     expect parcels(team.agent.get("{in_reused_bag}/links")) == ""
+  })
+}
+
+// An earlier build gave each admin role 1.
+fn add_admins_as_earlier_build() {
+  with saved_state.Store = database.open() {
+    members.add_admin_from_env("FIRST_NAME", "FIRST_PASSWORD", database, 1)
+    members.add_admin_from_env("SECOND_NAME", "SECOND_PASSWORD", database, 1)
+  }
+}
+
+fn main_with_saved_admins() -> u8 {
+  add_admins_as_earlier_build() catch e { panic("the admins weren't added: {e}") }
+  main.main()
+}
+
+test "saved admins are equally old, so only a new one can dismiss them" with scenarios {
+  settings = [
+    "FIRST_NAME=root",
+    "FIRST_PASSWORD=root password",
+    "SECOND_NAME=second",
+    "SECOND_PASSWORD=second password",
+  ]
+
+  scenarios.run(main_with_saved_admins, settings: settings, () => {
+    for (name, other) in [("root", "second"), ("second", "root")] {
+      restart_with_admin(name)
+      expect signed_in(name).delete("/people/{other}").status() == 403
+    }
+
+    restart_with_admin("third")
+    third = signed_in("third")
+    for name in ["root", "second"] { expect third.delete("/people/{name}").status() == 204 }
   })
 }
