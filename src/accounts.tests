@@ -1,3 +1,4 @@
+import random
 import server/scenarios { anonymous, as_user }
 import ./scene { hire, restart_with_admin, signed_in, open_depot, with_server }
 
@@ -63,6 +64,45 @@ test "a new admin shuts out the one who has left, for good" {
 
     restart_with_admin("third")
     expect signed_in("third").delete("/people/second").status() == 204
+  })
+}
+
+// A restart may name a new admin, one who's there or one who was dismissed.
+test "whatever the restarts, an admin is dismissed by just the later ones" (seed: u32) {
+  set_time_limit(2m)
+  with_server(() => {
+    var rng = random.new(seed)
+    var names: List<Text> = ["root"], dismissed = Set<Text>()  // oldest first
+    var sessions = names.map(name => signed_in(name))
+    supervisor = hire(sessions[0], "sue", "supervisor")
+    for _ in 0..5 {
+      name = ["root", "al", "mo", "zed"][rng.below(4)]
+      restart_with_admin(name)
+      if not names.has(name) {
+        names.push(name)
+        sessions.push(signed_in(name))
+      }
+
+      for _ in 0..3 {
+        (caller, target) = (rng.below(names.size), rng.below(names.size))
+        path = "/people/{names[target]}"
+        expected = if dismissed.has(names[caller]) {
+          401
+        } else if caller > target {
+          204
+        } else {
+          403
+        }
+
+        expect supervisor.delete(path).status() == 403
+        expect sessions[caller].delete(path).status() == expected
+        if expected == 204 { dismissed.add(names[target]) }
+      }
+
+      for i, session in sessions {
+        expect session.get("/depots").status() == if dismissed.has(names[i]) { 401 } else { 200 }
+      }
+    }
   })
 }
 
