@@ -21,6 +21,7 @@
 15. `open_links` never counts a closed case or the case itself, and never counts one case twice.
 16. `open_links` is never out of step with the links that the same caller is shown.
 17. Nothing is paid on a search or a ruling that a gained delivery or emptying has undone.
+18. An admin can be dismissed by a later admin, and by nobody else.
 
 ## Other rules
 Scans
@@ -79,3 +80,4 @@ People
 - A clerk sees all of each case that their depot has ever been a party to, and no other case.
 - The admin manages depots and people, and can't see cases. They choose each person's first password, so people should change it.
 - A role never changes, and a forgotten password can't be reset. The admin dismisses that account and adds another.
+- Dismissing an admin leaves the people that they added as they are.

@@ -39,6 +39,12 @@ post $sue $case/loss '{}'
 post $sue $case/compensation '{"amount":100.00}' # Leeds pays 66.67, and York 33.33
 ```
 
+### Replacing an admin
+
+Restart with an `ADMIN_NAME` that has never been used, and its `ADMIN_PASSWORD`. Log in as that admin, and send `DELETE /people/:name` for the old one. That ends their sessions, and a restart with their name doesn't bring them back. The people that they added still work, so also dismiss any whose password they may know.
+
+An admin can dismiss only earlier admins, and gets 403 for themselves or a later one. Those saved before the service kept their order count as equally old, so only a new one can dismiss them.
+
 ## Routes
 
 The *office* is agents and supervisors. A `?` marks an optional field.
@@ -51,7 +57,7 @@ The *office* is agents and supervisors. A `?` marks an optional field.
 | `POST /depots` | admin | `code`, `name` |
 | `GET /depots` | signed in | |
 | `POST /people` | admin | `name`, `password`, `role` (`clerk`, `agent`, `supervisor`), and a clerk's `depot` |
-| `DELETE /people/:name` | admin | Disables the account |
+| `DELETE /people/:name` | admin | Disables the account, which may be an earlier admin's |
 | `POST /scans` | clerk | 1 to 1,000 `scans`, each with `reference`, `unit`, `action` (`seen`, `loaded`, `emptied`, `delivered`), `at`, and a load's `into` |
 | `GET /parcels/:label/journey` | office | The parcel's timeline |
 | `GET /parcels/:label/companions` | office | The companions from its last direct scan, by label. Each has `parcel`, and the `depot` and `at` where it turned up, if it has |

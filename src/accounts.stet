@@ -7,7 +7,7 @@ import server/members
 import server/verbs { Verbs }
 import ./names { Code }
 import ./people { Role }
-import ./state { database, State }
+import ./state { admin_role, database, State }
 
 pub fn add_routes(edit router: http.Router<Text>) {
   router.write("POST /logout", log_out)
@@ -19,6 +19,14 @@ pub fn add_routes(edit router: http.Router<Text>) {
     group.write("POST /password", change_password)
     group.write("POST /people", add_person)
   })
+}
+
+// Adds the admin in the settings, if that name is new. Staff can dismiss only those whose role is
+// lower, so each admin's is above all the earlier ones'.
+pub fn add_admin() {
+  highest = database.members().list().items.map(member => member.role).max()
+  role = if highest is some(earlier) { earlier + 1 } else { admin_role }
+  members.add_admin_from_env("ADMIN_NAME", "ADMIN_PASSWORD", database, role)
 }
 
 // server/members limits this itself.

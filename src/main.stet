@@ -46,7 +46,7 @@ pub fn main() {
   // Check the settings first, since opening the data may upgrade it, and that can't be undone.
   http_config.validate(host)
   with saved_state.Store = database.open() {
-    members.add_admin_from_env("ADMIN_NAME", "ADMIN_PASSWORD", database, admin_role)
+    accounts.add_admin()
 
     // The server can run without this, since each decision traces its case first.
     casework.mark_outdated_cases() catch e { Log.line("saved cases wait for the next start: {e}") }

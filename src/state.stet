@@ -10,7 +10,8 @@ import ./people { Role }
 import ./scan { parcel_unit }
 import ./scan_log { ScanLog }
 
-// The admin adds depots and people, and has no Role of their own.
+// An admin adds depots and people, and has no Role of their own. This is the first one's role as a
+// member, and later ones have higher roles.
 pub const admin_role = 1
 
 pub data Depot { name: Title }
