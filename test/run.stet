@@ -217,6 +217,59 @@ fn report_whole_truck(clerk: web.Client, supervisor: web.Client) {
   }
 }
 
+// A reader sends the same scan again and again. The first is `gap` after `scan`'s own time.
+fn repeat(clerk: web.Client, scan: Scan, count: Int, gap: Duration) {
+  for sent in 0..count by batch_size {
+    send(clerk, List.filled_by(min(batch_size, count - sent), i => {
+      n = sent + i + 1
+      Scan { ..scan, reference: "{scan.reference}-{n}", at: scan.at + gap * n }
+    }))
+  }
+}
+
+fn load(unit: Str, into: Str, at: Moment) -> Scan {
+  Scan { reference: unit.replace(":", "-"), unit, action: "loaded", into, at }
+}
+
+fn count_steps(supervisor: web.Client, id: Str) -> Int {
+  await_cases(supervisor, [id], 1m)
+  supervisor.get_json<json.Tree>("/cases/{id}").at("timeline").at("steps").items().count()
+}
+
+// The depots find nothing, and the parcel is declared lost. Returns their shares of 100.00.
+fn settle(supervisor: web.Client, clerks: [web.Client], id: Str) -> Text {
+  for clerk in clerks {
+    _ = clerk.post_json<Case>("/cases/{id}/search", `{"result":"not_found"}`)
+  }
+
+  _ = supervisor.post_json<Case>("/cases/{id}/loss", "\{}")
+  paid = supervisor.post_json<json.Tree>("/cases/{id}/compensation", `{"amount":100}`)
+  paid.at("compensation").at("shares").json()
+}
+
+// Two hundred depots once used a cage, whose load is then read every minute for a week.
+fn report_parcels_in_much_used_cage(admin: web.Client, home: web.Client, supervisor: web.Client) {
+  (cage, began) = ("cage:much-used", Clock.now() - 24h * 31)
+  for n in 1..=200 {
+    used = began - 24h * (240 - n)
+    send(hire(admin, "clerk-{n}", "clerk", "D{n}"), [
+      load("bag:D{n}", cage, used),
+      Scan { reference: "emptied", unit: cage, action: "emptied", at: used + 1h },
+    ])
+  }
+
+  send(home, [load("parcel:caged-P", cage, began), load("parcel:caged-Q", cage, began)])
+  earlier = report(supervisor, "caged-P")
+  repeat(home, load(cage, "truck:docked", began + 59m), 10_080, 1m)
+  for id in [report(supervisor, "caged-Q"), earlier] {
+    if count_steps(supervisor, id) != 10_081 { panic("the cage's loads aren't all steps") }
+  }
+
+  if settle(supervisor, [home], earlier) != `[{"depot":"LDS","amount":100.00}]` {
+    panic("the shares for the cage are wrong")
+  }
+}
+
 fn main() {
   var server = start()
   admin = log_in("root")
@@ -263,6 +316,7 @@ fn main() {
   report_parcel_in_reused_bags(leeds, york, supervisor)
   unpack_large_bag(leeds, york, supervisor)
   report_whole_truck(hire(admin, "hal", "clerk", "HUL"), supervisor)
+  report_parcels_in_much_used_cage(admin, leeds, supervisor)
 
   if exec.stop(server, :term, 10s) is not :exited(0) { panic("the server didn't stop cleanly") }
 }
