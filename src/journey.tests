@@ -364,31 +364,42 @@ const packings: List<Text> = [
 ]
 
 // Each scan that's read is allocated, so bytes stand for work, and don't vary with the machine.
-fn work_to_trace(repacking: Str, other: Str, is_tied: Bool, count: Int) -> Int {
+fn journey_and_work(lines: [Text]) -> (Journey, Int) {
+  log = log_of(lines.map(line => line[..]))
+  var traced: Journey? = none
+  work = sim.bytes_allocated(() => traced = trace(log, unit("parcel:P")))
+  (traced else panic("the parcel was scanned"), work)
+}
+
+fn work_to_trace(lines: [Text]) -> Int { journey_and_work(lines).1 }
+
+fn repacked(repacking: Str, other: Str, is_tied: Bool, count: Int) -> List<Text> {
   var lines = packings.map(packing => "0 A {packing}")
   for n in 0..count {
     lines.push("{if is_tied { 0 } else { 2 * n + 1 }} {other}")
     lines.push("{2 * n + 2} A {repacking}")
   }
 
-  log = log_of(lines.map(line => line[..]))
-  sim.bytes_allocated(() => expect trace(log, unit("parcel:P")) is not none)
+  lines
+}
+
+const containers: List<Text> = ["bag:B", "cage:C", "truck:T"]
+
+fn each_other_scan() -> Text {
+  others =
+    packings + containers.flat_map(it => ["{it} seen", "{it} emptied", "parcel:Q loaded {it}"])
+  "{each("A", "B")} {each(others)}"
 }
 
 test "whatever is scanned again and again, a trace's work only grows in proportion" {
-  others = packings + ["bag:B", "cage:C", "truck:T"].flat_map(it => {
-    ["{it} seen", "{it} emptied", "parcel:Q loaded {it}"]
-  })
-
-  (repacking, other, is_tied) =
-    (each(packings), "{each("A", "B")} {each(others)}", each(false, true))
-  expect work_to_trace(repacking, other, is_tied, 512)
-    < 10 * work_to_trace(repacking, other, is_tied, 64)
+  (repacking, other, is_tied) = (each(packings), each_other_scan(), each(false, true))
+  expect work_to_trace(repacked(repacking, other, is_tied, 512))
+    < 10 * work_to_trace(repacked(repacking, other, is_tied, 64))
 }
 
 // Each bag is packed in one cage, which is then scanned as often as there are bags, with or without
 // trips in between. The parcel then goes through the bags, in one order or the other.
-fn work_to_trace_reuse(move: Str, other: Str, is_reversed: Bool, count: Int) -> Int {
+fn reused(move: Str, other: Str, is_reversed: Bool, count: Int) -> List<Text> {
   var lines: List<Text> = ["0 A cage:C loaded truck:T"]
   for n in 0..count {
     lines.push("{3 * n + 1} A bag:B{n} loaded cage:C")
@@ -399,16 +410,54 @@ fn work_to_trace_reuse(move: Str, other: Str, is_reversed: Bool, count: Int) -> 
     )
   }
 
-  log = log_of(lines.map(line => line[..]))
-  sim.bytes_allocated(() => expect trace(log, unit("parcel:P")) is not none)
+  lines
+}
+
+fn each_reuse() -> (Text, Text, Bool) {
+  move = each("cage:C seen", "cage:C loaded truck:T", "parcel:Q loaded cage:C")
+  (move, "{each("A", "B")} truck:T {each("seen", "emptied")}", each(false, true))
 }
 
 test "nor does it read a cage's past again for each of its bags" {
-  move = each("cage:C seen", "cage:C loaded truck:T", "parcel:Q loaded cage:C")
-  other = "{each("A", "B")} truck:T {each("seen", "emptied")}"
-  is_reversed = each(false, true)
-  expect work_to_trace_reuse(move, other, is_reversed, 512)
-    < 10 * work_to_trace_reuse(move, other, is_reversed, 64)
+  (move, other, is_reversed) = each_reuse()
+  expect work_to_trace(reused(move, other, is_reversed, 512))
+    < 10 * work_to_trace(reused(move, other, is_reversed, 64))
+}
+
+// Each container is filled and emptied 30 times long before the journey, and as often long after.
+fn other_uses(depots: Int) -> List<Text> {
+  var lines = List<Text>()
+  for n in 0..30 {
+    for at in [-2_000 + 2 * n, 2_000 + 2 * n] {
+      for container in containers {
+        lines.push("{at} D{n % depots} parcel:R{n} loaded {container}")
+        lines.push("{at + 1} D{n % depots} {container} emptied")
+      }
+    }
+  }
+
+  lines
+}
+
+// `scans` makes a journey with that many repeats. What the depots add to a short one is all that
+// they may add to a long one, give or take a twentieth of its work.
+fn compare_with_one_user(scans: fn(Int) -> List<Text>) {
+  (short, long) = (scans(8), scans(128))
+  (one, many) = (journey_and_work(long + other_uses(1)), journey_and_work(long + other_uses(30)))
+  expect many.0 == one.0
+
+  added = work_to_trace(short + other_uses(30)) - work_to_trace(short + other_uses(1))
+  expect many.1 - one.1 < added + one.1 / 20
+}
+
+test "depots that once used a container change no journey, and add nothing to each step's work" {
+  (repacking, other) = (each(packings), each_other_scan())
+  compare_with_one_user(count => repacked(repacking, other, false, count))
+}
+
+test "nor do they when a trace goes back and forth in a cage's past" {
+  (move, other, is_reversed) = each_reuse()
+  compare_with_one_user(count => reused(move, other, is_reversed, count))
 }
 
 // The parcel is loaded as often as it has companions, all within an hour. Some of those turn up
