@@ -1,6 +1,7 @@
 // Unfolds the scans of bags, cages and trucks into the journey of one parcel.
 part journey_terms, trips
 
+import ./absences { Absences }
 import ./companions { Bagfuls, Bagged, have_two_turned_up, is_turning_up, is_untied }
 import ./scan { Scan, Unit }
 import ./scan_log { ScanLog, is_in_order }
@@ -307,7 +308,8 @@ fn stay_after(log: ScanLog, edit trips: Trips, scan: Scan, from: Moment, until: 
   // one that has been away, and is being filled where it was packed.
   var taken_out = until
   if scan.unit.kind is not :parcel {
-    elsewhere = log.first_elsewhere(scan.unit, :filled, scan.depot, scan.at, until) else until
+    elsewhere =
+      trips.absences.first_elsewhere(log, scan.unit, :filled, scan.depot, scan.at, until) else until
     taken_out = trips.first_reuse(log, scan, elsewhere) else elsewhere
   }
 

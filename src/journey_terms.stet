@@ -194,7 +194,8 @@ spec fn is_first_away(
 }
 
 spec fn Trips.is_right(self, log: ScanLog) -> Bool {
-  every key, first in @known { is_first_away(log, key.0, key.1, key.2, @horizon, first) }
+  @absences.is_right(log)
+    and every key, first in @known { is_first_away(log, key.0, key.1, key.2, @horizon, first) }
 }
 
 // Nothing empties the truck or refills the unit in this stay, apart from an emptying that ends it.

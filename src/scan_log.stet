@@ -286,51 +286,63 @@ pub fn ScanLog.fillings_at(
 
 pub fn ScanLog.first_filling(self, container: Unit, after: Moment, before: Moment) -> Moment? {
   claim if result is some(at) { after < at < before }
+  claim every key: (Text, Text) {
+    if @rows.row(key) is some(scan)
+        and scan.action == :loaded(container)
+        and after < scan.at < before {
+      result is not none
+    }
+  }
 
   scan = try @next_filled(name_of(container), after.micros() + 1).first()
   if scan.action == :loaded(container) and scan.at < before { scan.at } else { none }
 }
 
-pub fn ScanLog.first_elsewhere(
+pub fn ScanLog.is_shown(
   self,
   container: Unit,
   how: Showing,
-  home: Text,
   after: Moment,
   before: Moment,
-) -> Moment? {
-  claim if result is some(at) {
-    after < at < before and @shows_elsewhere(container, how, home, at)
-  }
-
+) -> Bool {
   claim every key: (Text, Text) {
-    if @rows.row(key) is some(scan)
-        and how.fits(scan, container)
-        and scan.depot != home
-        and after < scan.at < before {
-      result is some(at) and at <= scan.at
+    if @rows.row(key) is some(scan) and how.fits(scan, container) and after < scan.at < before {
+      result
     }
   }
 
-  // This asks about each other depot in order of code, starting below them all, since there may be
-  // any number of scans at this one.
-  var first: Moment? = none, depot = ""
+  match how {
+    :scanned => @first_scan(container, after, before) is not none
+    :filled => @first_filling(container, after, before) is not none
+  }
+}
+
+// The list begins with "", which is below every code.
+pub fn ScanLog.depots_showing(self, container: Unit, how: Showing) -> List<Text> {
+  claim every key: (Text, Text) {
+    if @rows.row(key) is some(scan) and how.fits(scan, container) { result.has(scan.depot) }
+  }
+
+  // This goes from depot to depot in order of code, since each may have any number of scans.
+  var depots = List<Text>(), depot = ""
   loop {
     invariant every key: (Text, Text) {
-      if @rows.row(key) is some(scan)
-          and how.fits(scan, container)
-          and scan.depot != home
-          and scan.depot < depot
-          and after < scan.at < before {
-        first is some(at) and at <= scan.at
+      if @rows.row(key) is some(scan) and how.fits(scan, container) and scan.depot < depot {
+        depots.has(scan.depot)
       }
     }
 
-    if depot != home {
-      first = @first_at(container, how, depot, after, first else before) else first
-    }
+    depots.push(depot)
+    depot = @next_depot(container, how, depot) else return depots
+  }
+}
 
-    depot = @next_depot(container, how, depot) else return first
+pub spec fn ScanLog.shows_at(self, container: Unit, how: Showing, depot: Text, at: Moment) -> Bool {
+  any key: (Text, Text) {
+    @rows.row(key) is some(scan)
+      and how.fits(scan, container)
+      and scan.at == at
+      and scan.depot == depot
   }
 }
 
@@ -373,20 +385,27 @@ pub fn ScanLog.first_at(
   after: Moment,
   before: Moment,
 ) -> Moment? {
-  claim if result is some(at) {
-    after < at < before and any key: (Text, Text) {
-      @rows.row(key) is some(scan)
-        and how.fits(scan, container)
-        and scan.at == at
-        and scan.depot == depot
-    }
-  }
-
+  claim if result is some(at) { after < at < before and @shows_at(container, how, depot, at) }
   claim every key: (Text, Text) {
     if @rows.row(key) is some(scan)
         and how.fits(scan, container)
         and scan.depot == depot
         and after < scan.at < before {
+      result is some(at) and at <= scan.at
+    }
+  }
+
+  next = try @next_at(container, how, depot, after)
+  if next < before { next } else { none }
+}
+
+pub fn ScanLog.next_at(self, container: Unit, how: Showing, depot: Text, after: Moment) -> Moment? {
+  claim if result is some(at) { after < at and @shows_at(container, how, depot, at) }
+  claim every key: (Text, Text) {
+    if @rows.row(key) is some(scan)
+        and how.fits(scan, container)
+        and scan.depot == depot
+        and after < scan.at {
       result is some(at) and at <= scan.at
     }
   }
@@ -404,11 +423,40 @@ pub fn ScanLog.first_at(
     if scan.action is :loaded(into) { name_at_is_unique(into, scan.depot, container, depot) }
   }
 
-  if how.fits(scan, container) and scan.depot == depot and scan.at < before {
-    scan.at
-  } else {
-    none
+  if how.fits(scan, container) and scan.depot == depot { scan.at } else { none }
+}
+
+pub fn ScanLog.last_at(
+  self,
+  container: Unit,
+  how: Showing,
+  depot: Text,
+  through: Moment,
+) -> Moment? {
+  claim if result is some(at) { at <= through }
+  claim every key: (Text, Text) {
+    if @rows.row(key) is some(scan)
+        and how.fits(scan, container)
+        and scan.depot == depot
+        and scan.at <= through {
+      result is some(at) and scan.at <= at
+    }
   }
+
+  entries = match how {
+    :scanned => @last_scanned_at(name_at(container, depot), through.micros() + 1)
+    :filled => @last_filled_at(name_at(container, depot), through.micros() + 1)
+  }
+
+  scan = try entries.first()
+  proof name_at_is_unique(scan.unit, scan.depot, container, depot)
+  prove if scan.action is :loaded(into) and name_at(into, scan.depot) == name_at(container, depot) {
+    into == container and scan.depot == depot
+  } by {
+    if scan.action is :loaded(into) { name_at_is_unique(into, scan.depot, container, depot) }
+  }
+
+  if how.fits(scan, container) and scan.depot == depot { scan.at } else { none }
 }
 
 pub fn ScanLog.first_scan(self, unit: Unit, after: Moment, before: Moment) -> Moment? {

@@ -50,8 +50,6 @@ test "the first scan of each sort is the one that's found by reading them all" (
 
     expect log.first_at(cage, how, "D1", after, before)
       == shown.filter(it => it.depot == "D1").map(it => it.at).min()
-    expect log.first_elsewhere(cage, how, "D1", after, before)
-      == shown.filter(it => it.depot != "D1").map(it => it.at).min()
   }
 }
 

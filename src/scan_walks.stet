@@ -105,6 +105,18 @@ fn ScanLog.next_filled(self, name: Text, from: Int) -> List<Scan> {
     if scan.action is :loaded(into) and name_of(into) == name { from <= scan.at.micros() }
   }
 
+  claim every key: (Text, Text) {
+    if @rows.row(key) is some(scan)
+        and scan.action is :loaded(into)
+        and name_of(into) == name
+        and from <= scan.at.micros() {
+      result.size > 0
+        and result[0].at <= scan.at
+        and result[0].action is :loaded(first)
+        and name_of(first) == name
+    }
+  }
+
   @rows.all_by(it => it.filled).from((name, from)).limit(1).values()
 }
 
@@ -152,6 +164,50 @@ fn ScanLog.next_filled_at(self, name: Text, from: Int) -> List<Scan> {
   }
 
   @rows.all_by(it => it.filled_at).from((name, from)).limit(1).values()
+}
+
+fn ScanLog.last_scanned_at(self, name: Text, before: Int) -> List<Scan> {
+  claim every scan in result {
+    if scan.unit.kind is not :parcel and name_at(scan.unit, scan.depot) == name {
+      scan.at.micros() < before
+    }
+  }
+
+  claim every key: (Text, Text) {
+    if @rows.row(key) is some(scan)
+        and scan.unit.kind is not :parcel
+        and name_at(scan.unit, scan.depot) == name
+        and scan.at.micros() < before {
+      result.size > 0
+        and scan.at <= result[0].at
+        and result[0].unit.kind is not :parcel
+        and name_at(result[0].unit, result[0].depot) == name
+    }
+  }
+
+  @rows.all_by(it => it.scanned_at).before((name, before)).reversed().limit(1).values()
+}
+
+fn ScanLog.last_filled_at(self, name: Text, before: Int) -> List<Scan> {
+  claim every scan in result {
+    if scan.action is :loaded(into) and name_at(into, scan.depot) == name {
+      scan.at.micros() < before
+    }
+  }
+
+  claim every key: (Text, Text) {
+    if @rows.row(key) is some(scan)
+        and scan.action is :loaded(into)
+        and name_at(into, scan.depot) == name
+        and scan.at.micros() < before {
+      result.size > 0
+        and scan.at <= result[0].at
+        and result[0].action is :loaded(last)
+        and name_at(last, result[0].depot) == name
+    }
+  }
+
+  @rows.all_by(it => it.filled_at).before((name, before)).reversed().limit(1).values()
 }
 
 fn ScanLog.next_scanned_by(self, name: Text, depot: Text) -> List<Scan> {

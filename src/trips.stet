@@ -6,6 +6,7 @@ part of journey
 type Trips {
   horizon: Moment,                                    // the journey's
   known: Map<(Unit, Text, Moment), Moment?> = Map(),  // the arguments and results of `first_away`
+  absences: Absences = Absences(),
 }
 
 fn Trips.carriers(self) -> List<Unit> { Set.of(@known.keys().map(key => key.0)).keys() }
@@ -57,9 +58,9 @@ fn Trips.first_away(
 
   if @known.get((container, home, after)) is some(answer) { return answer }
 
-  scanned = log.first_elsewhere(container, :scanned, home, after, @horizon)
-  var first =
-    log.first_elsewhere(container, :filled, home, after, scanned else @horizon) else scanned
+  scanned = @absences.first_elsewhere(log, container, :scanned, home, after, @horizon)
+  var first = @absences.first_elsewhere(log, container, :filled, home, after, scanned else @horizon)
+    else scanned
 
   // A cage may go on and off any number of trucks before that. The answer is the same from each of
   // those moves, up to the one that takes it away.
