@@ -39,9 +39,12 @@ pub fn Network.searches(self, case: Str) -> Text { depots(@shown(case), "search"
 
 pub fn Network.hour(self, n: Int) -> Text { "{@began + 1h * n}" }
 
-pub fn Network.has_steps_at(self, shown: Reply, hours: [Int]) -> Bool {
+pub fn step_times(shown: Reply) -> List<Text> {
   List.filled_by(shown.int_at("timeline.steps.size"), i => shown.text_at("timeline.steps.{i}.at"))
-    == hours.map(n => @hour(n))
+}
+
+pub fn Network.has_steps_at(self, shown: Reply, hours: [Int]) -> Bool {
+  step_times(shown) == hours.map(n => @hour(n))
 }
 
 pub fn Network.declare_lost(self, case: Str, searchers: Str) {

@@ -270,6 +270,22 @@ fn report_parcels_in_much_used_cage(admin: web.Client, home: web.Client, supervi
   }
 }
 
+// A gate's reader sees a truck every 5 seconds for 30 days.
+fn report_parcels_on_parked_truck(home: web.Client, away: web.Client, supervisor: web.Client) {
+  (truck, began) = ("truck:parked", Clock.now() - 24h * 31)
+  send(home, [load("parcel:parked-P", truck, began), load("parcel:parked-Q", truck, began)])
+  earlier = report(supervisor, "parked-P")
+  repeat(away, Scan { reference: "parked", unit: truck, action: "seen", at: began }, 518_399, 5s)
+  for id in [report(supervisor, "parked-Q"), earlier] {
+    if count_steps(supervisor, id) != 3 { panic("the truck's repeats weren't dropped") }
+  }
+
+  shares = settle(supervisor, [home, away], earlier)
+  if shares != `[{"depot":"LDS","amount":66.67},{"depot":"YRK","amount":33.33}]` {
+    panic("the shares for the parked truck are wrong")
+  }
+}
+
 fn main() {
   var server = start()
   admin = log_in("root")
@@ -317,6 +333,7 @@ fn main() {
   unpack_large_bag(leeds, york, supervisor)
   report_whole_truck(hire(admin, "hal", "clerk", "HUL"), supervisor)
   report_parcels_in_much_used_cage(admin, leeds, supervisor)
+  report_parcels_on_parked_truck(leeds, york, supervisor)
 
   if exec.stop(server, :term, 10s) is not :exited(0) { panic("the server didn't stop cleanly") }
 }
