@@ -277,48 +277,57 @@ fn World.forget_reused_bag(edit self, now: [Scan]) -> Bool {
   is_reused
 }
 
-fn compare_with_model(log: ScanLog, span: Span) {
+// Leaves out each `seen` of a container that has the same just before it and just after.
+fn without_repeats(steps: [Scan]) -> List<Scan> {
+  steps.chunks_by(it => (it.depot, it.unit, it.action)).flat_map(run => {
+    is_parked = run[0].action is :seen and run[0].unit.kind is not :parcel
+    if is_parked and run.size > 2 { [run[0], run[run.size - 1]] } else { copy run }
+  })
+}
+
+fn compare_with_model(log: ScanLog) {
   scans = log.rows.all().values()
   legs = trace(log, unit("parcel:P"))?.legs else []
   expect legs.size == scans.count(it => it.unit == unit("parcel:P"))
 
   // Nothing happens between these hours.
-  hours = Set.of(span.hours().flat_map(n => [n, n + 24 * 30])).keys().sorted()
-  moments = hours.map(hour)
+  moments = Set.of(scans.flat_map(it => [it.at, it.at + 24h * 30])).keys().sorted()
   expect legs.flat_map(it => it.stays).all(it => moments.has(it.from) and moments.has(it.until))
 
-  var world = World {}, places = List<Text>()
-  for n in hours {
-    world.forget_old_load(hour(n))
-    now = scans.filter(it => it.at == hour(n)).sorted_by(it => (it.depot[..], it.reference[..]))
+  var world = World {}, places = List<Text>(), steps = List<Scan>()
+  for at in moments {
+    world.forget_old_load(at)
+    now = scans.filter(it => it.at == at).sorted_by(it => (it.depot[..], it.reference[..]))
     if now.any(it => it.unit == unit("parcel:P")) {
-      places = [legs.last_where(it => it.sighting.at == hour(n))?.sighting.depot else "no leg"]
+      places = [legs.last_where(it => it.sighting.at == at)?.sighting.depot else "no leg"]
     }
 
     is_reused = world.forget_reused_bag(now)
-    expect legs.any(it => it.ends_by_reuse and it.stays[0].until == hour(n)) == is_reused
+    expect legs.any(it => it.ends_by_reuse and it.stays[0].until == at) == is_reused
 
     arrivals = world.watch_companions(now)
     for step in legs.flat_map(it => it.assumed).filter(it => arrivals.has(it.scan)) {
       expect "{step.container}" == world.containers()[0]
     }
 
-    // The journey may leave out only another unit's load, at the depot where the parcel already is.
+    // Each is a step, except another unit's load at the depot where the parcel already is.
     expected = world.evidence(unit("parcel:P"), now) + arrivals
-    found = legs.flat_map(it => it.assumed).map(it => it.scan).filter(it => it.at == hour(n))
-    expect found.all(it => expected.has(it))
+    steps.append(legs.map(it => it.sighting).filter(it => it.at == at))
     for scan in now.filter(it => expected.has(it)) {
       is_news = arrivals.has(scan)
         or world.containers().has("{scan.unit}")
         or places.last() != some(scan.depot)
-      expect found.count(it => it == scan) == if is_news { 1 } else { 0 }
+      if is_news { steps.push(scan) }
       places.push(scan.depot)
     }
 
     world = world.after(now)
-    stays = legs.flat_map(it => it.stays).filter(it => it.from <= hour(n) < it.until)
+    stays = legs.flat_map(it => it.stays).filter(it => it.from <= at < it.until)
     expect stays.map(it => "{it.container}") == world.containers()
   }
+
+  expect legs.flat_map(leg => [leg.sighting] + leg.assumed.map(it => it.scan))
+    == without_repeats(steps)
 }
 
 test "a journey agrees with playing every scan forward" (seed: u32) {
@@ -331,7 +340,7 @@ test "a journey agrees with playing every scan forward" (seed: u32) {
     if rng.below(4) > 0 { lines.push("{rng.below(3)} D0 {packing}") }
   }
 
-  compare_with_model(log_of(lines.map(line => line[..])), span)
+  compare_with_model(log_of(lines.map(line => line[..])))
 }
 
 test "so does the journey of a parcel whose bags and cages are reused" (seed: u32) {
@@ -343,7 +352,7 @@ test "so does the journey of a parcel whose bags and cages are reused" (seed: u3
       if rng.below(4) > 0 { lines.push("{rng.below(3)} D0 {packing}") }
     }
 
-    compare_with_model(log_of(lines.map(line => line[..])), span)
+    compare_with_model(log_of(lines.map(line => line[..])))
   }
 }
 
@@ -353,8 +362,34 @@ test "and that of a parcel whose bag is unpacked without being scanned" (seed: u
   for _ in 0..20 {
     lines =
       random_bagful(edit rng) + List.filled_by(rng.below(30), _ => random_unpacking(edit rng, span))
-    compare_with_model(log_of(lines.map(line => line[..])), span)
+    compare_with_model(log_of(lines.map(line => line[..])))
   }
+}
+
+// A reader sees one container every hour for up to three days, and sometimes twice.
+fn random_parking(edit rng: random.Rng) -> List<Text> {
+  words = "D{rng.below(2)} {containers[min(rng.below(5), 2)]} seen"
+  from = rng.below(100)
+  var lines = List<Text>()
+  for at in from..from + rng.below(72) {
+    for _ in 0..1 + rng.below(8) / 7 { lines.push("{at} {words}") }
+  }
+
+  lines
+}
+
+test "and that of a parcel whose containers are parked, whatever happens meanwhile" (seed: u32) {
+  var rng = random.new(seed)
+  draw = each(random_scan, random_reuse, random_unpacking)
+  var lines = random_bagful(edit rng)
+  if rng.below(2) == 0 { lines.append(packings.map(packing => "3 D0 {packing}")) }
+  for _ in 0..=rng.below(3) { lines.append(random_parking(edit rng)) }
+  for _ in 0..rng.below(12) {
+    words = draw(edit rng, :half_a_day).words().list()
+    lines.push("{rng.below(150)} {words[1..].join(" ")}")
+  }
+
+  compare_with_model(log_of(lines.map(line => line[..])))
 }
 
 const packings: List<Text> = [
@@ -458,6 +493,24 @@ test "depots that once used a container change no journey, and add nothing to ea
 test "nor do they when a trace goes back and forth in a cage's past" {
   (move, other, is_reversed) = each_reuse()
   compare_with_one_user(count => reused(move, other, is_reversed, count))
+}
+
+// The parcel joins a bag that's already packed, so the trace has to look for trips too. A reader
+// then sees a container that many times an hour, and something else is scanned in the middle.
+fn work_to_trace_parked(reading: Str, other: Str, count: Int) -> Int {
+  lines: List<Text> = ["0 A {packings[1]}", "0 A {packings[2]}", "2 A {packings[0]}", "3 {other}"]
+  var log = log_of(lines.map(line => line[..]))
+  for n in 0..3 * count {
+    _ = log.record(Scan { ..scan_of("0 {reading}", "r{n}"), at: hour(1) + 1h * n / count })
+  }
+
+  sim.bytes_allocated(() => expect trace(log, unit("parcel:P")) is not none)
+}
+
+test "a parked container is no more work to trace, however often it's seen" {
+  (reading, other) = ("{each("A", "B")} {each(containers)} seen", each_other_scan())
+  expect work_to_trace_parked(reading, other, 400)
+    < work_to_trace_parked(reading, other, 100) * 5 / 4
 }
 
 // The parcel is loaded as often as it has companions, all within an hour. Some of those turn up
