@@ -22,6 +22,7 @@
 16. `open_links` is never out of step with the links that the same caller is shown.
 17. Nothing is paid on a search or a ruling that a gained delivery or emptying has undone.
 18. An admin can be dismissed by a later admin, and by nobody else.
+19. Dropping repeated steps never changes who searches or pays.
 
 ## Other rules
 Scans
@@ -37,7 +38,8 @@ Scans
 - Emptying a container releases only what's directly inside it, and not what's loaded at that same instant.
 - Loading something else into a container shows where that container is. It's a step in the timeline only if that's a new depot. So it doesn't reopen the search where the trail already ends, though scanning the container itself does.
 - If a unit has several scans at one instant, a load counts as the last, and of two loads, the later by depot and `reference`. So a parcel that's loaded and delivered at one instant follows its container. Each depot that scanned the parcel at that instant has to search.
-- A timeline has every scan of a container while the parcel was in it, and nothing limits how many a depot sends.
+- A timeline has every scan of a container while the parcel was in it, apart from repeats, and nothing limits how many a depot sends.
+- Where consecutive steps are `seen` scans of one container at one depot, only the first and the last are kept. Any other step ends such a run, and a scan that isn't a step doesn't. Every scan is still saved, so a late one can split a run.
 
 Companions
 - Each time a parcel is loaded into a bag, its companions are the other parcels that the same depot loaded into that bag less than 12 hours before or after. Their time in the bag, which lasts until their next scan or its emptying, has to overlap the parcel's. It doesn't if one ends just as the other begins. Cages and trucks give no companions.

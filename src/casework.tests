@@ -247,3 +247,24 @@ test "a finding marks just the cases in which its parcel is a companion" {
   close_unsigned(edit state, edit tx, cases_about(state, unit("parcel:Found"))[0], true)
   expect marked_parcels(state) == "Near"
 }
+
+test "a case that an earlier build paid keeps its repeats" {
+  var tx = saved_state.fake_tx("", hour(99))
+  sightings: List<Text> = List.filled_by(5, n => "{n + 1} B truck:T seen")
+  lines = sightings.map(line => line[..]) + ["0 A parcel:P loaded truck:T"]
+  var state = state_with_cases(lines, ["P"], edit tx)
+  id = cases_about(state, unit("parcel:P"))[0]
+  close_unsigned(edit state, edit tx, id, false)
+
+  var saved = journey_of(state, id)
+  container = unit("truck:T")
+  saved.legs[0].assumed =
+    state.scans.scans_of(container).map(it => journey.Inference { container, scan: it })
+  state.journeys.put(id, saved)
+
+  paid = case_of(state, id)
+  mark_stale(edit state, [id], tx.now)
+  retrace(edit state, edit tx, id)
+  expect shown_journey_of(state, id) == saved and case_of(state, id) == paid
+  expect (saved.leads().size, journey_of(state, id).leads().size) == (6, 3)
+}

@@ -11,7 +11,7 @@ import ./scan_log { ScanLog, is_in_order }
 pub const longest_assumption = 720h
 
 // Add 1 when the same scans come to give another journey, so that saved cases are traced again.
-pub const version = 2
+pub const version = 3
 
 // A time in which the parcel is assumed to have been inside a container, at any depth. It includes
 // `from`, and not `until`.
@@ -52,7 +52,7 @@ pub fn trace(log: ScanLog, parcel: Unit) -> Journey? {
 
   // No lead is missed. If the parcel's last scan packed it, each scan in the next 30 days that
   // shows a container it's still inside is a lead, until two of its companions have turned up.
-  // Another unit's load only has to add its depot.
+  // Another unit's load only has to add its depot, and a repeat that's dropped a later lead there.
   claim every load: Scan {
     every sign: Scan {
       every container: Unit {
@@ -61,7 +61,7 @@ pub fn trace(log: ScanLog, parcel: Unit) -> Journey? {
             and sign.at < load.at + 24h * 30
             and is_inside(log, load, container, sign)
             and not have_two_turned_up(log, load, sign.at) {
-          result is some(journey) and is_among(journey.leads(), container, sign)
+          result is some(journey) and is_among(journey, container, sign)
         }
       }
     }
@@ -189,18 +189,47 @@ fn steps_during(log: ScanLog, sighting: Scan, stays: [Stay], arrivals: [Scan]) -
     }
 
     invariant every i in 0..done {
-      if arrivals.has(sorted[i].scan) { assumed.has(sorted[i]) }
+      if arrivals.has(sorted[i].scan) { has_step(assumed, sorted[i].scan) }
     }
+
+    invariant every it in assumed { sorted[..done].has(it) }
 
     depot = assumed.last()?.scan.depot else sighting.depot
     if inference.scan.unit == inference.container
         or inference.scan.depot != depot
         or arrivals.has(inference.scan) {
-      assumed.push(inference)
+      add_step(edit assumed, inference)
     }
   }
 
   assumed
+}
+
+// Of a run of repeats, this keeps just the first and the last.
+fn add_step(edit steps: List<Inference>, take step: Inference) {
+  proved require every it in steps { it.scan.at <= step.scan.at }
+  claim steps.size > 0 and steps[steps.size - 1] == old step
+  claim every it in steps { it == old step or (old steps).has(it) }
+  claim keeps_all(steps, old steps)
+
+  last = steps.size - 1
+  if last > 0 and step.repeats(steps[last]) and step.repeats(steps[last - 1]) {
+    steps[last] = step
+  } else {
+    steps.push(step)
+  }
+}
+
+// A companion's `seen` is no scan of the container.
+fn Inference.sees_container(self) -> Bool {
+  @scan.action is :seen and @scan.unit.kind is not :parcel
+}
+
+fn Inference.repeats(self, other: Inference) -> Bool {
+  @sees_container()
+    and other.sees_container()
+    and @scan.unit == other.scan.unit
+    and @scan.depot == other.scan.depot
 }
 
 // Returns the stay, and one in each container that held its container during it. If that's a bag

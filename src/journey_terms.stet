@@ -123,15 +123,36 @@ spec fn shows(sign: Scan, container: Unit) -> Bool {
   sign.unit == container or sign.action == :loaded(container)
 }
 
-spec fn is_among(leads: [Lead], container: Unit, sign: Scan) -> Bool {
+spec fn is_among(journey: Journey, container: Unit, sign: Scan) -> Bool {
   (if sign.unit == container {
-    any lead in leads {
-      lead.depot == sign.depot and lead.at == sign.at and lead.evidence is :assumed
+    any lead in journey.leads() {
+      lead.depot == sign.depot
+        and lead.evidence is :assumed
+        and (lead.at == sign.at
+          or (lead.at > sign.at and is_dropped(journey.last_leg().assumed, sign)))
     }
   })
     and if sign.action == :loaded(container) {
-      any lead in leads { lead.depot == sign.depot }
+      any lead in journey.leads() { lead.depot == sign.depot }
     }
+}
+
+// Whether the sign falls between two consecutive steps, and all three see one container at one
+// depot.
+spec fn is_dropped(steps: [Inference], sign: Scan) -> Bool {
+  any i in 1..steps.size {
+    see_the_same(steps[i - 1].scan, sign)
+      and see_the_same(steps[i].scan, sign)
+      and steps[i - 1].scan.at <= sign.at <= steps[i].scan.at
+  }
+}
+
+spec fn see_the_same(a: Scan, b: Scan) -> Bool {
+  a.action is :seen
+    and b.action is :seen
+    and a.unit.kind is not :parcel
+    and a.unit == b.unit
+    and a.depot == b.depot
 }
 
 // Whether the trail has that depot's delivery of the parcel at that instant.
@@ -227,8 +248,18 @@ spec fn is_during(log: ScanLog, stays: [Stay], scan: Scan) -> Bool {
   }
 }
 
+spec fn has_step(steps: [Inference], sign: Scan) -> Bool {
+  (any it in steps { it.scan == sign }) or is_dropped(steps, sign)
+}
+
+spec fn keeps_all(steps: [Inference], earlier: [Inference]) -> Bool {
+  every sign: Scan {
+    if has_step(earlier, sign) { has_step(steps, sign) }
+  }
+}
+
 spec fn is_kept(sighting: Scan, assumed: [Inference], container: Unit, sign: Scan) -> Bool {
-  assumed.has(Inference { container, scan: sign })
+  has_step(assumed, sign)
     or (sign.unit != container
       and (sign.depot == sighting.depot or any it in assumed { it.scan.depot == sign.depot }))
 }

@@ -7,13 +7,18 @@ import ./scene {
 // `clerks` is by depot, and `began` is hour 0.
 pub data Network { team: Team, clerks: Map<Text, TestClient>, began: Moment }
 
+pub fn Network.new(team: Team, age: Duration) -> Network {
+  clerks: Map<Text, TestClient> = Map.of_pairs([("A", team.a), ("B", team.b), ("C", team.c)])
+  Network { team, clerks, began: Clock.now() - age }
+}
+
 // `more_depots` has the codes of those that the team lacks, as in "D E".
 pub fn with_depots(more_depots: Str, age: Duration, scene: fn(Network)) {
   with_team(team => {
-    var clerks: Map<Text, TestClient> = Map.of_pairs([("A", team.a), ("B", team.b), ("C", team.c)])
+    var network = Network(team, age)
     admin = signed_in("root")
-    for code in more_depots.words() { clerks[code] = open_depot(admin, code) }
-    scene(Network { team, clerks, began: Clock.now() - age })
+    for code in more_depots.words() { network.clerks[code] = open_depot(admin, code) }
+    scene(network)
   })
 }
 

@@ -5,10 +5,12 @@ import server/saved_state
 import server/scenarios { kill, start }
 import ./journey
 import ./main
+import ./network { Network }
 import ./sample { unit }
 import ./scan_log { ScanLog }
 import ./scene {
-  answer, depots, hire_team, parcels, report, restart_with_admin, scan, settled, signed_in,
+  answer, depots, hire_team, parcels, plead, report, restart_with_admin, rule, scan, settled,
+  signed_in,
 }
 import ./state { State, database }
 
@@ -31,19 +33,19 @@ fn trace_as_of(edit state: State, version: Int) {
   state.journey_version = version
 }
 
-fn write_as_earlier_build(version: Int) {
+fn write_as_earlier_build(rewrite: fn(edit State)) {
   with saved_state.Store = database.open() {
-    database.change(rules.no_caller(), (state, _) => trace_as_of(edit state, version))
+    database.change(rules.no_caller(), (state, _) => rewrite(edit state))
   }
 }
 
-fn main_on_earlier_data(version: Int) -> u8 {
-  write_as_earlier_build(version) catch e { panic("the data wasn't written: {e}") }
+fn main_after(rewrite: fn(edit State)) -> u8 {
+  write_as_earlier_build(rewrite) catch e { panic("the data wasn't written: {e}") }
   main.main()
 }
 
-fn main_before_trips() -> u8 { main_on_earlier_data(0) }
-fn main_before_companions() -> u8 { main_on_earlier_data(1) }
+fn main_before_trips() -> u8 { main_after(state => trace_as_of(edit state, 0)) }
+fn main_before_companions() -> u8 { main_after(state => trace_as_of(edit state, 1)) }
 
 test "saved cases follow today's rules, and a closed one changes only its links" with scenarios {
   settings = ["ADMIN_NAME=root", "ADMIN_PASSWORD=root password"]
@@ -84,6 +86,50 @@ test "saved cases follow their companions" with scenarios {
     expect depots(settled(team.agent, open), "search") == "A open, B open, C withdrawn"
     expect settled(team.agent, closed).body == found.body
     expect parcels(team.agent.get("{in_reused_bag}/links")) == ""
+  })
+}
+
+// That build kept every scan of a container as a step. These parcels are each in just one.
+fn keep_repeats(edit state: State) {
+  for (id, traced) in state.journeys.all().to_list() {
+    leg = traced.legs[0]
+    container = leg.stays[0].container
+    assumed = state.scans.scans_of(container).map(it => journey.Inference { container, scan: it })
+    state.journeys.put(id, journey.Journey {
+      legs: [journey.Leg { ..leg, assumed }] + traced.legs[1..],
+    })
+  }
+
+  state.journey_version = 2
+}
+
+fn main_before_runs() -> u8 { main_after(keep_repeats) }
+
+test "saved cases drop their repeats, and what they already show undoes nothing" with scenarios {
+  settings = ["ADMIN_NAME=root", "ADMIN_PASSWORD=root password"]
+  scenarios.run(main_before_runs, settings: settings, () => {
+    network = Network(hire_team(), 24h)
+    team = network.team
+    for parcel in ["P", "D", "E"] {
+      network.send(["0 A parcel:{parcel} loaded truck:{parcel}"])
+      network.send(List.filled_by(5, n => "{n + 1} B truck:{parcel} seen"))
+    }
+
+    network.send(["2.5 B parcel:Q loaded truck:P", "6 B parcel:D delivered", "6 B truck:E emptied"])
+    (open, delivered, emptied) = (network.report("P"), network.report("D"), network.report("E"))
+    network.declare_lost(delivered, "B")
+    _ = plead(team.b, emptied, "contest")
+    _ = rule(team.supervisor, emptied, "B", "upheld")
+
+    kill()
+    start([])
+    expect network.has_steps_at(network.shown(open), [0, 1, 5])
+    for case in [delivered, emptied] {
+      expect network.has_steps_at(network.shown(case), [0, 1, 5, 6])
+    }
+
+    expect network.shown(delivered).text_at("status") == "lost"
+    expect depots(network.shown(emptied), "responsibility") == "A unanswered, B upheld"
   })
 }
 
