@@ -1,4 +1,4 @@
-// Finds when a container was first shown at any depot but a given one.
+// Finds when a container was first shown, either anywhere or at any depot but a given one.
 import ./scan { Unit }
 import ./scan_log { ScanLog, Showing }
 
@@ -19,16 +19,50 @@ fn Absence.covers(self, at: Moment) -> Bool {
   not (@since is some(since) and at < since) and not (@until is some(until) and until <= at)
 }
 
+// A time in which no depot showed a container.
+type Lull { after: Moment, until: Moment? }
+
+fn Lull.covers(self, at: Moment) -> Bool {
+  @after <= at and not (@until is some(until) and until <= at)
+}
+
 // What one trace has read about where its containers were. Any number of depots may have used one,
 // and without this each of them would be looked up again for each of its loads.
 pub type Absences {
   known: Map<(Unit, Showing), List<Absence>> = Map(),  // one for each depot that ever showed it
+  lulls: Map<(Unit, Showing), Lull> = Map(),
 }
 
 pub fn Absences.new() -> Absences {
   claim every log: ScanLog { result.is_right(log) }
 
   Absences {}
+}
+
+pub fn Absences.first_anywhere(
+  edit self,
+  log: ScanLog,
+  container: Unit,
+  how: Showing,
+  after: Moment,
+  before: Moment,
+) -> Moment? {
+  proved require @is_right(log)
+  claim @is_right(log)
+  claim if result is some(at) { after < at < before }
+  claim every key: (Text, Text) {
+    if log.rows.row(key) is some(scan) and how.fits(scan, container) and after < scan.at < before {
+      result is some(at) and at <= scan.at
+    }
+  }
+
+  edit lull = @lulls.get_or_insert((container, how), Lull { after, until: after })
+  if not lull.covers(after) {
+    lull = Lull { after, until: log.next_showing(container, how, after) }
+  }
+
+  first = try lull.until
+  if first < before { first } else { none }
 }
 
 pub fn Absences.first_elsewhere(
@@ -57,7 +91,7 @@ pub fn Absences.first_elsewhere(
 
   if not @known.has((container, how)) {
     // Most containers aren't shown at all while they're packed, and then their depots don't matter.
-    if not log.is_shown(container, how, after, before) { return none }
+    if @first_anywhere(log, container, how, after, before) is none { return none }
     @known[(container, how)] = absences_around(log, container, how, after)
   }
 
@@ -122,6 +156,14 @@ spec fn Absence.is_right(self, log: ScanLog, container: Unit, how: Showing) -> B
     }
 }
 
+spec fn Lull.is_right(self, log: ScanLog, container: Unit, how: Showing) -> Bool {
+  every key: (Text, Text) {
+    if log.rows.row(key) is some(scan) and how.fits(scan, container) and @after < scan.at {
+      @until is some(until) and until <= scan.at
+    }
+  }
+}
+
 spec fn are_right(absences: [Absence], log: ScanLog, container: Unit, how: Showing) -> Bool {
   (every it in absences { it.is_right(log, container, how) }) and every key: (Text, Text) {
     if log.rows.row(key) is some(scan) and how.fits(scan, container) {
@@ -131,5 +173,6 @@ spec fn are_right(absences: [Absence], log: ScanLog, container: Unit, how: Showi
 }
 
 pub spec fn Absences.is_right(self, log: ScanLog) -> Bool {
-  every key, absences in @known { are_right(absences, log, key.0, key.1) }
+  (every key, absences in @known { are_right(absences, log, key.0, key.1) })
+    and every key, lull in @lulls { lull.is_right(log, key.0, key.1) }
 }

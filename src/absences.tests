@@ -1,9 +1,7 @@
 import random
 import ./sample { hour, log_of, random_scan, unit }
 
-test "whatever was asked before, the first scan elsewhere is found as by reading them all" (
-  seed: u32,
-) {
+test "whatever was asked before, the first scan is found as by reading them all" (seed: u32) {
   var rng = random.new(seed)
   lines: List<Text> = List.filled_by(60, _ => random_scan(edit rng, :half_a_day))
   log = log_of(lines.map(line => line[..]))
@@ -16,6 +14,8 @@ test "whatever was asked before, the first scan elsewhere is found as by reading
       :filled => it.action == :loaded(container)
     })
 
+    expect absences.first_anywhere(log, container, how, after, before)
+      == shown.filter(it => after < it.at < before).map(it => it.at).min()
     expect absences.first_elsewhere(log, container, how, home, after, before)
       == shown.filter(it => it.depot != home and after < it.at < before).map(it => it.at).min()
   }

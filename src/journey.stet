@@ -1,5 +1,5 @@
 // Unfolds the scans of bags, cages and trucks into the journey of one parcel.
-part journey_terms, trips
+part journey_terms, steps, trips
 
 import ./absences { Absences }
 import ./companions { Bagfuls, Bagged, have_two_turned_up, is_turning_up, is_untied }
@@ -137,99 +137,8 @@ fn follow(
   arrivals = unpacking.arrivals.filter(scan => scan.at < stay.until)
 
   prove every scan in arrivals { log.has(scan) and scan.unit.kind is :parcel }
-  Leg { sighting, stays, assumed: steps_during(log, sighting, stays, arrivals), ends_by_reuse }
-}
-
-// `arrivals` are the companions' scans that are steps.
-fn steps_during(log: ScanLog, sighting: Scan, stays: [Stay], arrivals: [Scan]) -> List<Inference> {
-  proved require every stay in stays { stay.container.kind is not :parcel }
-  proved require every scan in arrivals { scan.unit.kind is :parcel }
-  claim every it in result { arrivals.has(it.scan) or is_during(log, stays, it.scan) }
-  claim every scan in arrivals {
-    any it in result { it.scan == scan }
-  }
-
-  claim every sign: Scan {
-    every stay in stays {
-      if log.has(sign) and shows(sign, stay.container) and stay.spans(sign) {
-        is_kept(sighting, result, stay.container, sign)
-      }
-    }
-  }
-
-  // A companion may turn up by being loaded into one of these containers, which is still one step.
-  var evidence = stays.flat_map(stay => evidence_during(log, stay))
-  prove every it in evidence { is_during(log, stays, it.scan) }
-  evidence.retain(it => not arrivals.has(it.scan))
-  evidence.append(arrivals.map(scan => Inference { container: stays[0].container, scan }))
-  prove every scan in arrivals {
-    evidence.has(Inference { container: stays[0].container, scan })
-  }
-
-  prove every sign: Scan {
-    every stay in stays {
-      if log.has(sign)
-          and shows(sign, stay.container)
-          and stay.spans(sign)
-          and not arrivals.has(sign) {
-        evidence.has(Inference { container: stay.container, scan: sign })
-      }
-    }
-  }
-
-  evidence.sort_by(it => (it.scan.at, it.scan.depot[..], it.scan.reference[..]))
-
-  // A truck may take thousands of other loads. One matters only if it shows the truck somewhere
-  // new.
-  var assumed = List<Inference>()
-  spec sorted = evidence
-  for done, inference in take evidence {
-    invariant every i in 0..done {
-      is_kept(sighting, assumed, sorted[i].container, sorted[i].scan)
-    }
-
-    invariant every i in 0..done {
-      if arrivals.has(sorted[i].scan) { has_step(assumed, sorted[i].scan) }
-    }
-
-    invariant every it in assumed { sorted[..done].has(it) }
-
-    depot = assumed.last()?.scan.depot else sighting.depot
-    if inference.scan.unit == inference.container
-        or inference.scan.depot != depot
-        or arrivals.has(inference.scan) {
-      add_step(edit assumed, inference)
-    }
-  }
-
-  assumed
-}
-
-// Of a run of repeats, this keeps just the first and the last.
-fn add_step(edit steps: List<Inference>, take step: Inference) {
-  proved require every it in steps { it.scan.at <= step.scan.at }
-  claim steps.size > 0 and steps[steps.size - 1] == old step
-  claim every it in steps { it == old step or (old steps).has(it) }
-  claim keeps_all(steps, old steps)
-
-  last = steps.size - 1
-  if last > 0 and step.repeats(steps[last]) and step.repeats(steps[last - 1]) {
-    steps[last] = step
-  } else {
-    steps.push(step)
-  }
-}
-
-// A companion's `seen` is no scan of the container.
-fn Inference.sees_container(self) -> Bool {
-  @scan.action is :seen and @scan.unit.kind is not :parcel
-}
-
-fn Inference.repeats(self, other: Inference) -> Bool {
-  @sees_container()
-    and other.sees_container()
-    and @scan.unit == other.scan.unit
-    and @scan.depot == other.scan.depot
+  assumed = steps_during(log, edit trips.absences, sighting, stays, arrivals)
+  Leg { sighting, stays, assumed, ends_by_reuse }
 }
 
 // Returns the stay, and one in each container that held its container during it. If that's a bag
@@ -264,7 +173,14 @@ fn stays_around(log: ScanLog, edit trips: Trips, stay: Stay, opened: Moment?) ->
   container = stay.container
 
   // The container may have been loaded into another before this stay began.
-  var moves = log.scans_between(container, stay.from, stay.until)
+  is_scanned =
+    trips.absences.first_anywhere(log, container, :scanned, stay.from, stay.until) is not none
+  var moves: List<Scan> = if is_scanned {
+    log.loads_between(container, stay.from, stay.until)
+  } else {
+    []
+  }
+
   if log.latest_scan(container, stay.from) is some(earlier) { moves.insert(0, earlier) }
 
   var stays: List<Stay> = [stay]
@@ -282,7 +198,10 @@ fn stays_around(log: ScanLog, edit trips: Trips, stay: Stay, opened: Moment?) ->
       }
     }
 
-    var taken_out = moves.get(i + 1)?.at else stay.until
+    if move.action is not :loaded(_) { continue }
+    reloaded = moves.get(i + 1)?.at else stay.until
+    var taken_out =
+      trips.absences.first_anywhere(log, container, :scanned, move.at, reloaded) else reloaded
     if opened is some(at) and move.at < at { taken_out = min(taken_out, at) }
     outer_stay = stay_after(log, edit trips, move, stay.from, taken_out) else continue
     stays.append(stays_around(log, edit trips, outer_stay, none))
@@ -351,29 +270,6 @@ fn stay_after(log: ScanLog, edit trips: Trips, scan: Scan, from: Moment, until: 
   }
 
   if stay.from < stay.until { stay } else { none }
-}
-
-// A stay begins and ends with a scan of something inside the container, unless that's emptied. So
-// leaving out its first and last instants is what lets the inner scan win a tie.
-fn evidence_during(log: ScanLog, stay: Stay) -> List<Inference> {
-  require stay.from < stay.until
-  claim every it in result {
-    log.has(it.scan)
-      and (it.scan.unit == stay.container or it.scan.action == :loaded(stay.container))
-      and stay.from < it.scan.at
-      and if stay.ends_by_emptying { it.scan.at <= stay.until } else { it.scan.at < stay.until }
-  }
-
-  claim every sign: Scan {
-    if log.has(sign) and shows(sign, stay.container) and stay.spans(sign) {
-      result.has(Inference { container: stay.container, scan: sign })
-    }
-  }
-
-  var scans = log.scans_between(stay.container, stay.from, stay.until)
-  scans.append(log.fillings_between(stay.container, stay.from, stay.until))
-  if stay.ends_by_emptying { scans.append(log.emptyings_at(stay.container, stay.until)) }
-  scans.map(scan => Inference { container: stay.container, scan })
 }
 
 pub fn Journey.last_leg(self) -> read Leg { @legs[@legs.size - 1] }

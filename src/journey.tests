@@ -463,7 +463,7 @@ test "nor does it read a cage's past again for each of its bags" {
 fn other_uses(depots: Int) -> List<Text> {
   var lines = List<Text>()
   for n in 0..30 {
-    for at in [-2_000 + 2 * n, 2_000 + 2 * n] {
+    for at in [-2_000 + 2 * n, 4_000 + 2 * n] {
       for container in containers {
         lines.push("{at} D{n % depots} parcel:R{n} loaded {container}")
         lines.push("{at + 1} D{n % depots} {container} emptied")
@@ -477,7 +477,7 @@ fn other_uses(depots: Int) -> List<Text> {
 // `scans` makes a journey with that many repeats. What the depots add to a short one is all that
 // they may add to a long one, give or take a twentieth of its work.
 fn compare_with_one_user(scans: fn(Int) -> List<Text>) {
-  (short, long) = (scans(8), scans(128))
+  (short, long) = (scans(2 * batch_size), scans(512))
   (one, many) = (journey_and_work(long + other_uses(1)), journey_and_work(long + other_uses(30)))
   expect many.0 == one.0
 

@@ -240,6 +240,14 @@ spec fn is_unopened(opened: Moment?, sign: Scan) -> Bool {
   if opened is some(at) { sign.at < at }
 }
 
+spec fn are_nested(stays: [Stay]) -> Bool {
+  stays.size > 0 and every stay in stays {
+    stay.container.kind is not :parcel
+      and stays[0].from <= stay.from
+      and stay.until <= stays[0].until
+  }
+}
+
 spec fn is_during(log: ScanLog, stays: [Stay], scan: Scan) -> Bool {
   log.has(scan) and any stay in stays {
     shows(scan, stay.container)

@@ -157,6 +157,27 @@ pub fn ScanLog.scans_between(self, unit: Unit, after: Moment, before: Moment) ->
   in_order(scans)
 }
 
+// Returns the scans that loaded the container into another.
+pub fn ScanLog.loads_between(self, container: Unit, after: Moment, before: Moment) -> List<Scan> {
+  require container.kind is not :parcel
+  claim every key: (Text, Text) {
+    if @rows.row(key) is some(scan)
+        and scan.unit == container
+        and scan.action is :loaded(_)
+        and after < scan.at < before {
+      result.has(scan)
+    }
+  }
+
+  claim every scan in result {
+    @has(scan) and scan.unit == container and after < scan.at < before
+  }
+
+  claim is_in_order(result)
+
+  in_order(@loads_named(name_of(container), after.micros() + 1, before.micros()))
+}
+
 pub fn ScanLog.latest_scan(self, unit: Unit, through: Moment) -> Scan? {
   require unit.kind is not :parcel
   claim every key: (Text, Text) {
@@ -286,35 +307,26 @@ pub fn ScanLog.fillings_at(
 
 pub fn ScanLog.first_filling(self, container: Unit, after: Moment, before: Moment) -> Moment? {
   claim if result is some(at) { after < at < before }
-  claim every key: (Text, Text) {
-    if @rows.row(key) is some(scan)
-        and scan.action == :loaded(container)
-        and after < scan.at < before {
-      result is not none
-    }
-  }
 
   scan = try @next_filled(name_of(container), after.micros() + 1).first()
   if scan.action == :loaded(container) and scan.at < before { scan.at } else { none }
 }
 
-pub fn ScanLog.is_shown(
-  self,
-  container: Unit,
-  how: Showing,
-  after: Moment,
-  before: Moment,
-) -> Bool {
+pub fn ScanLog.next_showing(self, container: Unit, how: Showing, after: Moment) -> Moment? {
+  claim if result is some(at) { after < at }
   claim every key: (Text, Text) {
-    if @rows.row(key) is some(scan) and how.fits(scan, container) and after < scan.at < before {
-      result
+    if @rows.row(key) is some(scan) and how.fits(scan, container) and after < scan.at {
+      result is some(at) and at <= scan.at
     }
   }
 
-  match how {
-    :scanned => @first_scan(container, after, before) is not none
-    :filled => @first_filling(container, after, before) is not none
+  entries = match how {
+    :scanned => @next_entry(name_of(container), after.micros() + 1)
+    :filled => @next_filled(name_of(container), after.micros() + 1)
   }
+
+  scan = try entries.first()
+  if how.fits(scan, container) { scan.at } else { none }
 }
 
 // The list begins with "", which is below every code.
@@ -469,6 +481,36 @@ pub fn ScanLog.first_scan(self, unit: Unit, after: Moment, before: Moment) -> Mo
 
   scan = try @next_entry(name_of(unit), after.micros() + 1).first()
   if scan.unit == unit and scan.at < before { scan.at } else { none }
+}
+
+// Returns the time of the unit's `n`th scan in that range, counting from 1, if it has that many.
+pub fn ScanLog.nth_scan(self, unit: Unit, n: Int, after: Moment, before: Moment) -> Moment? {
+  claim if result is some(at) { after < at < before }
+
+  keys = @rows
+    .all_by(it => it.of_unit)
+    .after(key_at(unit, after))
+    .before(key_at(unit, before))
+    .limit(n)
+    .keys()
+  at = try @rows.read(try keys.get(n - 1), scan => scan.at)
+  if after < at < before { at } else { none }
+}
+
+pub fn ScanLog.first_load(self, container: Unit, after: Moment, before: Moment) -> Moment? {
+  require container.kind is not :parcel
+  claim if result is some(at) { after < at < before }
+  claim every key: (Text, Text) {
+    if @rows.row(key) is some(scan)
+        and scan.unit == container
+        and scan.action is :loaded(_)
+        and after < scan.at < before {
+      result is some(at) and at <= scan.at
+    }
+  }
+
+  scan = try @next_loaded(name_of(container), after.micros() + 1).first()
+  if scan.unit == container and scan.at < before { scan.at } else { none }
 }
 
 pub fn ScanLog.first_emptying(self, container: Unit, after: Moment, before: Moment) -> Moment? {

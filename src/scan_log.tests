@@ -35,6 +35,13 @@ test "the first scan of each sort is the one that's found by reading them all" (
   expect log.first_scan(cage, after, before)
     == between.filter(it => it.unit == cage).map(it => it.at).min()
 
+  expect log.nth_scan(cage, 3, after, before)
+    == between.filter(it => it.unit == cage).map(it => it.at).sorted().get(2)
+
+  loads = between.filter(it => it.unit == cage and it.action is :loaded(_)).sorted_by(it => it.at)
+  expect log.loads_between(cage, after, before) == loads
+  expect log.first_load(cage, after, before) == loads.first()?.at
+
   emptyings = between.filter(it => it.unit == cage and it.action is :emptied)
   expect log.first_emptying(cage, after, before) == emptyings.map(it => it.at).min()
 

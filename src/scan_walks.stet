@@ -18,6 +18,25 @@ fn ScanLog.scans_named(self, name: Text, from: Moment, before: Moment) -> List<S
     .values()
 }
 
+fn ScanLog.loads_named(self, name: Text, from: Int, before: Int) -> List<Scan> {
+  claim every scan in result {
+    name_of(scan.unit) == name and from <= scan.at.micros() < before
+  }
+
+  claim every scan in result { @has(scan) }
+  claim every key: (Text, Text) {
+    if @rows.row(key) is some(scan)
+        and scan.action is :loaded(_)
+        and scan.unit.kind is not :parcel
+        and name_of(scan.unit) == name
+        and from <= scan.at.micros() < before {
+      result.has(scan)
+    }
+  }
+
+  @rows.all_by(it => it.loaded).from((name, from)).before((name, before)).values()
+}
+
 fn ScanLog.fillings_named(self, name: Text, from: Moment, before: Moment) -> List<Scan> {
   claim every scan in result {
     scan.action is :loaded(into) and name_of(into) == name and from <= scan.at < before
@@ -98,6 +117,24 @@ fn ScanLog.next_emptied(self, name: Text, from: Int) -> List<Scan> {
   }
 
   @rows.all_by(it => it.emptied).from((name, from)).limit(1).values()
+}
+
+fn ScanLog.next_loaded(self, name: Text, from: Int) -> List<Scan> {
+  claim every scan in result {
+    if name_of(scan.unit) == name { from <= scan.at.micros() }
+  }
+
+  claim every key: (Text, Text) {
+    if @rows.row(key) is some(scan)
+        and scan.action is :loaded(_)
+        and scan.unit.kind is not :parcel
+        and name_of(scan.unit) == name
+        and from <= scan.at.micros() {
+      result.size > 0 and result[0].at <= scan.at and name_of(result[0].unit) == name
+    }
+  }
+
+  @rows.all_by(it => it.loaded).from((name, from)).limit(1).values()
 }
 
 fn ScanLog.next_filled(self, name: Text, from: Int) -> List<Scan> {

@@ -76,7 +76,8 @@ fn Trips.first_away(
       break
     }
 
-    move = next else break
+    // It's on no truck from then until its next load, however often it's seen.
+    move = log.first_load(container, from, first else @horizon) else break
     if @known.get((container, home, move)) is some(answer) {
       first = answer
       break
