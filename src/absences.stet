@@ -49,7 +49,7 @@ pub fn Absences.first_anywhere(
 ) -> Moment? {
   proved require @is_right(log)
   claim @is_right(log)
-  claim if result is some(at) { after < at < before }
+  claim if result is some(at) { after < at < before and log.shows(container, how, at) }
   claim every key: (Text, Text) {
     if log.rows.row(key) is some(scan) and how.fits(scan, container) and after < scan.at < before {
       result is some(at) and at <= scan.at
@@ -157,11 +157,12 @@ spec fn Absence.is_right(self, log: ScanLog, container: Unit, how: Showing) -> B
 }
 
 spec fn Lull.is_right(self, log: ScanLog, container: Unit, how: Showing) -> Bool {
-  every key: (Text, Text) {
-    if log.rows.row(key) is some(scan) and how.fits(scan, container) and @after < scan.at {
-      @until is some(until) and until <= scan.at
+  (if @until is some(until) and @after < until { log.shows(container, how, until) })
+    and every key: (Text, Text) {
+      if log.rows.row(key) is some(scan) and how.fits(scan, container) and @after < scan.at {
+        @until is some(until) and until <= scan.at
+      }
     }
-  }
 }
 
 spec fn are_right(absences: [Absence], log: ScanLog, container: Unit, how: Showing) -> Bool {

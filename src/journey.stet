@@ -1,5 +1,5 @@
 // Unfolds the scans of bags, cages and trucks into the journey of one parcel.
-part journey_terms, steps, trips
+part journey_terms, step_terms, steps, trips
 
 import ./absences { Absences }
 import ./companions { Bagfuls, Bagged, have_two_turned_up, is_turning_up, is_untied }
@@ -137,7 +137,7 @@ fn follow(
   arrivals = unpacking.arrivals.filter(scan => scan.at < stay.until)
 
   prove every scan in arrivals { log.has(scan) and scan.unit.kind is :parcel }
-  assumed = steps_during(log, edit trips.absences, sighting, stays, arrivals)
+  assumed = steps_during(Source { log, sighting, arrivals }, edit trips.absences, stays)
   Leg { sighting, stays, assumed, ends_by_reuse }
 }
 
@@ -202,6 +202,12 @@ fn stays_around(log: ScanLog, edit trips: Trips, stay: Stay, opened: Moment?) ->
     reloaded = moves.get(i + 1)?.at else stay.until
     var taken_out =
       trips.absences.first_anywhere(log, container, :scanned, move.at, reloaded) else reloaded
+    prove every sign: Scan {
+      every outer: Unit {
+        if sign.at < reloaded and is_inside(log, move, outer, sign) { sign.at < taken_out }
+      }
+    }
+
     if opened is some(at) and move.at < at { taken_out = min(taken_out, at) }
     outer_stay = stay_after(log, edit trips, move, stay.from, taken_out) else continue
     stays.append(stays_around(log, edit trips, outer_stay, none))

@@ -313,7 +313,7 @@ pub fn ScanLog.first_filling(self, container: Unit, after: Moment, before: Momen
 }
 
 pub fn ScanLog.next_showing(self, container: Unit, how: Showing, after: Moment) -> Moment? {
-  claim if result is some(at) { after < at }
+  claim if result is some(at) { after < at and @shows(container, how, at) }
   claim every key: (Text, Text) {
     if @rows.row(key) is some(scan) and how.fits(scan, container) and after < scan.at {
       result is some(at) and at <= scan.at
@@ -346,6 +346,12 @@ pub fn ScanLog.depots_showing(self, container: Unit, how: Showing) -> List<Text>
 
     depots.push(depot)
     depot = @next_depot(container, how, depot) else return depots
+  }
+}
+
+pub spec fn ScanLog.shows(self, container: Unit, how: Showing, at: Moment) -> Bool {
+  any key: (Text, Text) {
+    @rows.row(key) is some(scan) and how.fits(scan, container) and scan.at == at
   }
 }
 

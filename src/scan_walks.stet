@@ -139,7 +139,8 @@ fn ScanLog.next_loaded(self, name: Text, from: Int) -> List<Scan> {
 
 fn ScanLog.next_filled(self, name: Text, from: Int) -> List<Scan> {
   claim every scan in result {
-    if scan.action is :loaded(into) and name_of(into) == name { from <= scan.at.micros() }
+    @has(scan)
+      and if scan.action is :loaded(into) and name_of(into) == name { from <= scan.at.micros() }
   }
 
   claim every key: (Text, Text) {

@@ -7,94 +7,228 @@ const batch_size = 16
 // A part of a leg, in which the parcel has the same `stays` throughout. The innermost is first.
 type Stretch { stays: List<Stay>, after: Moment, through: Moment }
 
-// `arrivals` are the companions' scans that are steps.
-fn steps_during(
-  log: ScanLog,
-  edit absences: Absences,
-  sighting: Scan,
-  stays: [Stay],
-  arrivals: [Scan],
-) -> List<Inference> {
-  proved require absences.is_right(log) and are_nested(stays)
-  proved require every scan in arrivals {
+// What a leg's steps come from. `sighting` begins the leg, and `arrivals` are the companions' scans
+// that are steps.
+type Source { log: read ScanLog, sighting: read Scan, arrivals: [Scan] }
+
+fn steps_during(source: Source, edit absences: Absences, stays: [Stay]) -> List<Inference> {
+  proved require absences.is_right(source.log) and are_nested(stays)
+  proved require every scan in source.arrivals {
     scan.unit.kind is :parcel and stays[0].from < scan.at < stays[0].until
   }
 
-  claim absences.is_right(log)
-  claim every it in result { arrivals.has(it.scan) or is_during(log, stays, it.scan) }
-  claim every scan in arrivals {
+  claim absences.is_right(source.log)
+  claim every it in result {
+    source.arrivals.has(it.scan) or is_during(source.log, stays, it.scan)
+  }
+
+  claim every scan in source.arrivals {
     any it in result { it.scan == scan }
   }
 
   claim every sign: Scan {
     every stay in stays {
-      if log.has(sign) and shows(sign, stay.container) and stay.spans(sign) {
-        is_kept(sighting, result, stay.container, sign)
+      if source.log.has(sign) and shows(sign, stay.container) and stay.spans(sign) {
+        is_kept(source.sighting, result, stay.container, sign)
       }
     }
   }
 
-  in_order = stays.sorted_by(stay => stay.from)
-  var steps = List<Inference>(), begun = 0
-  var stretch = Stretch { stays: [], after: stays[0].from, through: stays[0].from }
-  while stretch.after < stays[0].until {
-    after = stretch.after
-    while in_order.get(begun) is some(stay) and stay.from <= after {
-      stretch.stays.push(stay)
-      begun += 1
-    }
+  var steps = List<Inference>()
+  stretches = stretches_of(stays)
+  spec all = stretches
+  spec whole = Stretch { stays, after: stays[0].from, through: stays[0].until }
+  for done, stretch in take stretches {
+    invariant absences.is_right(source.log)
+    invariant whole.up_to(reach(stays, all, done)).gives(source, [], steps)
 
-    stretch.stays.retain(stay => after < stay.until)
-    outermost = stretch.stays.last() else panic("the innermost stay hasn't ended")
-    end = min(outermost.until, in_order.get(begun)?.from else outermost.until)
-
-    // Only the outermost container can have many scans, since a scan takes a unit out.
-    stretch.through = end
-    if absences.first_anywhere(log, outermost.container, :scanned, after, end) is not none {
-      stretch.through = log.nth_scan(outermost.container, batch_size, after, end) else end
-    }
-
-    add_steps(log, edit absences, edit steps, sighting, stretch, arrivals)
-    (stretch.after, stretch.through) = (stretch.through, end)
-    stretch.after = skip_repeats(log, edit absences, edit steps, stretch, arrivals)
+    spec earlier = steps
+    add_stretch(source, edit absences, edit steps, stretch)
+    proof stretches_join(source, whole.up_to(all[done].after), all[done], [], earlier, steps)
   }
 
   steps
 }
 
-fn add_steps(
-  log: ScanLog,
+// Cuts the leg wherever a stay begins or ends.
+fn stretches_of(stays: [Stay]) -> List<Stretch> {
+  proved require are_nested(stays)
+  claim reach(stays, result, result.size) >= stays[0].until
+  claim every i, stretch in result {
+    stretch.after == reach(stays, result, i) and stretch.is_sound() and stretch.is_cut_from(stays)
+  }
+
+  in_order = stays.sorted_by(stay => stay.from)
+  var stretches = List<Stretch>(), current = List<Stay>(), begun = 0, after = stays[0].from
+  while after < stays[0].until {
+    invariant after == reach(stays, stretches, stretches.size) and stays[0].from <= after
+    invariant every i, stretch in stretches {
+      stretch.after == reach(stays, stretches, i)
+        and stretch.is_sound()
+        and stretch.is_cut_from(stays)
+    }
+
+    invariant every stay in current { stays.has(stay) and stay.from <= after }
+    invariant 0 <= begun <= in_order.size
+      and every i in 0..begun { in_order[i].until <= after or current.has(in_order[i]) }
+
+    next_start = in_order.get(begun)?.from else stays[0].until
+    if next_start <= after {
+      current.push(in_order[begun])
+      begun += 1
+      continue
+    }
+
+    current.retain(stay => after < stay.until)
+    prove every i in 0..in_order.size {
+      if in_order[i].from < next_start and after < in_order[i].until { current.has(in_order[i]) }
+    }
+
+    prove every stay in stays {
+      if stay.from < next_start and after < stay.until { current.has(stay) }
+    }
+
+    first_end = current.map(stay => stay.until).min() else panic("the innermost stay hasn't ended")
+    through = min(next_start, first_end)
+    prove after < through and every stay in current { through <= stay.until }
+    stretches.push(Stretch { stays: current, after, through })
+    after = through
+  }
+
+  stretches
+}
+
+fn add_stretch(
+  source: Source,
   edit absences: Absences,
   edit steps: List<Inference>,
-  sighting: Scan,
-  stretch: Stretch,
-  arrivals: [Scan],
+  take stretch: Stretch,
 ) {
-  var evidence = List<Inference>()
-  for stay in stretch.stays {
-    evidence.append(evidence_during(log, edit absences, stretch.part_of(stay)))
-  }
+  proved require absences.is_right(source.log)
+    and end_by(steps, stretch.after)
+    and stretch.is_sound()
+  claim absences.is_right(source.log) and (old stretch).gives(source, old steps, steps)
 
-  // A companion may turn up by being loaded into one of these containers, which is still one step.
-  evidence.retain(it => not arrivals.has(it.scan))
-  for scan in arrivals {
-    if stretch.after < scan.at <= stretch.through {
-      evidence.push(Inference { container: stretch.stays[0].container, scan })
+  // Only the outermost container can have many scans, since a scan takes a unit out.
+  (container, end) = (stretch.outermost(), stretch.through)
+  spec whole = stretch
+  var part = stretch
+  while part.after < end {
+    invariant absences.is_right(source.log)
+      and part.stays == whole.stays
+      and whole.after <= part.after <= end
+    invariant whole.up_to(part.after).gives(source, old steps, steps)
+
+    part.through = end
+    if absences.first_anywhere(source.log, container, :scanned, part.after, end) is not none {
+      part.through = source.log.nth_scan(container, batch_size, part.after, end) else end
     }
-  }
 
-  evidence.sort_by(it => (it.scan.at, it.scan.depot[..], it.scan.reference[..]))
+    spec unread = steps
+    add_steps(source, edit absences, edit steps, part)
+    proof stretches_join(source, whole.up_to(part.after), part, old steps, unread, steps)
+
+    (part.after, part.through) = (part.through, end)
+    spec unskipped = steps
+    part.through = skip_repeats(source, edit absences, edit steps, part)
+    proof stretches_join(source, whole.up_to(part.after), part, old steps, unskipped, steps)
+    part.after = part.through
+  }
+}
+
+fn Stretch.outermost(self) -> Unit { @stays[@stays.size - 1].container }
+
+fn add_steps(
+  source: Source,
+  edit absences: Absences,
+  edit steps: List<Inference>,
+  stretch: Stretch,
+) {
+  proved require absences.is_right(source.log) and end_by(steps, stretch.after)
+  proved require stretch.is_sound() and stretch.after < stretch.through
+  claim absences.is_right(source.log) and stretch.gives(source, old steps, steps)
+
+  evidence = evidence_in(source, edit absences, stretch)
 
   // A truck may take thousands of other loads. One matters only if it shows the truck somewhere
   // new.
-  for inference in take evidence {
-    depot = steps.last()?.scan.depot else sighting.depot
+  spec sorted = evidence
+  for done, inference in take evidence {
+    invariant keeps_all(steps, old steps)
+    invariant end_by(steps, if done == 0 { stretch.after } else { sorted[done - 1].scan.at })
+    invariant every it in steps { (old steps).has(it) or sorted.has(it) }
+    invariant every i in 0..done {
+      is_kept(source.sighting, steps, sorted[i].container, sorted[i].scan)
+    }
+
+    invariant every i in 0..done {
+      if source.arrivals.has(sorted[i].scan) { has_step(steps, sorted[i].scan) }
+    }
+
+    depot = steps.last()?.scan.depot else source.sighting.depot
     if inference.scan.unit == inference.container
         or inference.scan.depot != depot
-        or arrivals.has(inference.scan) {
+        or source.arrivals.has(inference.scan) {
+      spec earlier = steps
       add_step(edit steps, inference)
+      proof stays_kept(source.sighting, steps, earlier)
     }
   }
+}
+
+fn evidence_in(source: Source, edit absences: Absences, stretch: Stretch) -> List<Inference> {
+  proved require absences.is_right(source.log)
+    and stretch.is_sound()
+    and stretch.after < stretch.through
+  claim absences.is_right(source.log)
+  claim every i in 1..result.size { result[i - 1].scan.at <= result[i].scan.at }
+  claim every it in result {
+    stretch.after < it.scan.at <= stretch.through
+      and (source.arrivals.has(it.scan) or is_during(source.log, stretch.stays, it.scan))
+  }
+
+  claim every scan in source.arrivals {
+    if stretch.after < scan.at <= stretch.through {
+      any it in result { it.scan == scan }
+    }
+  }
+
+  claim every sign: Scan {
+    every stay in stretch.stays {
+      if stretch.has_sign(source.log, stay, sign) and not source.arrivals.has(sign) {
+        result.has(Inference { container: stay.container, scan: sign })
+      }
+    }
+  }
+
+  var evidence = List<Inference>()
+  for done, stay in stretch.stays {
+    invariant every it in evidence {
+      stretch.after < it.scan.at <= stretch.through
+        and is_during(source.log, stretch.stays, it.scan)
+    }
+
+    invariant every sign: Scan {
+      every i in 0..done {
+        if stretch.has_sign(source.log, stretch.stays[i], sign) {
+          evidence.has(Inference { container: stretch.stays[i].container, scan: sign })
+        }
+      }
+    }
+
+    evidence.append(evidence_during(source.log, edit absences, stretch.part_of(stay)))
+  }
+
+  // A companion may turn up by being loaded into one of these containers, which is still one step.
+  evidence.retain(it => not source.arrivals.has(it.scan))
+  arrived = source.arrivals.filter(scan => stretch.after < scan.at <= stretch.through)
+  evidence.append(arrived.map(scan => Inference { container: stretch.stays[0].container, scan }))
+  prove every scan in arrived {
+    evidence.has(Inference { container: stretch.stays[0].container, scan })
+  }
+
+  evidence.sort_by(it => (it.scan.at, it.scan.depot[..], it.scan.reference[..]))
+  evidence
 }
 
 fn Stretch.part_of(self, stay: Stay) -> Stay {
@@ -138,21 +272,26 @@ fn evidence_during(log: ScanLog, edit absences: Absences, stay: Stay) -> List<In
 // A parked truck may be seen any number of times. If the stretch begins with repeats of the last
 // step, this adds the last of them without reading the rest. It returns how far it got.
 fn skip_repeats(
-  log: ScanLog,
+  source: Source,
   edit absences: Absences,
   edit steps: List<Inference>,
   stretch: Stretch,
-  arrivals: [Scan],
 ) -> Moment {
+  proved require absences.is_right(source.log)
+    and end_by(steps, stretch.after)
+    and stretch.is_sound()
+  claim absences.is_right(source.log) and stretch.after <= result <= stretch.through
+  claim stretch.up_to(result).gives(source, old steps, steps)
+
   after = stretch.after
   [.., previous, step] = steps else return after
-  container = stretch.stays[stretch.stays.size - 1].container
+  container = stretch.outermost()
   if after == stretch.through or step.scan.unit != container or not step.repeats(previous) {
     return after
   }
 
-  end = first_other_step(log, edit absences, step.scan, stretch, arrivals)
-  scan = log.latest_scan(container, end - 1us) else return after
+  end = first_other_step(source, edit absences, step.scan, stretch)
+  scan = source.log.latest_scan(container, end - 1us) else return after
   if scan.at <= after { return after }
   add_step(edit steps, Inference { container, scan })
   scan.at
@@ -160,25 +299,42 @@ fn skip_repeats(
 
 // Returns when the stretch first has a step that doesn't repeat `seen`, or else when it ends.
 fn first_other_step(
-  log: ScanLog,
+  source: Source,
   edit absences: Absences,
   seen: Scan,
   stretch: Stretch,
-  arrivals: [Scan],
 ) -> Moment {
+  proved require absences.is_right(source.log)
+    and stretch.is_sound()
+    and stretch.after < stretch.through
+  proved require seen.action is :seen and seen.unit.kind is not :parcel
+  claim absences.is_right(source.log) and stretch.after < result <= stretch.through
+  claim stretch.is_parked(source, seen, result)
+
   after = stretch.after
   var end = stretch.through
-  end = absences.first_elsewhere(log, seen.unit, :scanned, seen.depot, after, end) else end
-  end = log.first_emptying(seen.unit, after, end) else end
-  end = log.first_load(seen.unit, after, end) else end
-  for stay in stretch.stays {
-    end = absences.first_elsewhere(log, stay.container, :filled, seen.depot, after, end) else end
+  end = absences.first_elsewhere(source.log, seen.unit, :scanned, seen.depot, after, end) else end
+  end = source.log.first_emptying(seen.unit, after, end) else end
+  end = source.log.first_load(seen.unit, after, end) else end
+  for done, stay in stretch.stays {
+    invariant every sign: Scan {
+      if source.log.has(sign) and sign.unit == seen.unit and after < sign.at < end {
+        see_the_same(sign, seen)
+      }
+    }
+
+    invariant every i in 0..done {
+      is_parked(source.log, stretch.stays[i].container, seen, after, end)
+    }
+
+    end = absences.first_elsewhere(source.log, stay.container, :filled, seen.depot, after, end)
+      else end
     if stay.container != seen.unit {
-      end = absences.first_anywhere(log, stay.container, :scanned, after, end) else end
+      end = absences.first_anywhere(source.log, stay.container, :scanned, after, end) else end
     }
   }
 
-  for scan in arrivals {
+  for scan in source.arrivals {
     if after < scan.at { end = min(end, scan.at) }
   }
 
@@ -187,10 +343,19 @@ fn first_other_step(
 
 // Of a run of repeats, this keeps just the first and the last.
 fn add_step(edit steps: List<Inference>, take step: Inference) {
-  proved require every it in steps { it.scan.at <= step.scan.at }
+  proved require end_by(steps, step.scan.at)
+  claim end_by(steps, (old step).scan.at)
   claim steps.size > 0 and steps[steps.size - 1] == old step
   claim every it in steps { it == old step or (old steps).has(it) }
   claim keeps_all(steps, old steps)
+  claim every sign: Scan {
+    if (old steps).last() is some(previous)
+        and see_the_same(previous.scan, sign)
+        and see_the_same((old step).scan, sign)
+        and previous.scan.at <= sign.at <= (old step).scan.at {
+      is_dropped(steps, sign)
+    }
+  }
 
   last = steps.size - 1
   if last > 0 and step.repeats(steps[last]) and step.repeats(steps[last - 1]) {
