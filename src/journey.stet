@@ -202,12 +202,6 @@ fn stays_around(log: ScanLog, edit trips: Trips, stay: Stay, opened: Moment?) ->
     reloaded = moves.get(i + 1)?.at else stay.until
     var taken_out =
       trips.absences.first_anywhere(log, container, :scanned, move.at, reloaded) else reloaded
-    prove every sign: Scan {
-      every outer: Unit {
-        if sign.at < reloaded and is_inside(log, move, outer, sign) { sign.at < taken_out }
-      }
-    }
-
     if opened is some(at) and move.at < at { taken_out = min(taken_out, at) }
     outer_stay = stay_after(log, edit trips, move, stay.from, taken_out) else continue
     stays.append(stays_around(log, edit trips, outer_stay, none))

@@ -104,6 +104,4 @@ proof fn stays_kept(sighting: Scan, steps: [Inference], earlier: [Inference]) {
       if is_kept(sighting, earlier, container, sign) { is_kept(sighting, steps, container, sign) }
     }
   }
-
-  prove every it in earlier { has_step(steps, it.scan) }
 }

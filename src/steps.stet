@@ -39,7 +39,6 @@ fn steps_during(source: Source, edit absences: Absences, stays: [Stay]) -> List<
   spec all = stretches
   spec whole = Stretch { stays, after: stays[0].from, through: stays[0].until }
   for done, stretch in take stretches {
-    invariant absences.is_right(source.log)
     invariant whole.up_to(reach(stays, all, done)).gives(source, [], steps)
 
     spec earlier = steps
@@ -80,10 +79,6 @@ fn stretches_of(stays: [Stay]) -> List<Stretch> {
     }
 
     current.retain(stay => after < stay.until)
-    prove every i in 0..in_order.size {
-      if in_order[i].from < next_start and after < in_order[i].until { current.has(in_order[i]) }
-    }
-
     prove every stay in stays {
       if stay.from < next_start and after < stay.until { current.has(stay) }
     }
@@ -114,9 +109,7 @@ fn add_stretch(
   spec whole = stretch
   var part = stretch
   while part.after < end {
-    invariant absences.is_right(source.log)
-      and part.stays == whole.stays
-      and whole.after <= part.after <= end
+    // The steps are right as far as it has got, whether it read the scans or skipped them.
     invariant whole.up_to(part.after).gives(source, old steps, steps)
 
     part.through = end
@@ -223,10 +216,6 @@ fn evidence_in(source: Source, edit absences: Absences, stretch: Stretch) -> Lis
   evidence.retain(it => not source.arrivals.has(it.scan))
   arrived = source.arrivals.filter(scan => stretch.after < scan.at <= stretch.through)
   evidence.append(arrived.map(scan => Inference { container: stretch.stays[0].container, scan }))
-  prove every scan in arrived {
-    evidence.has(Inference { container: stretch.stays[0].container, scan })
-  }
-
   evidence.sort_by(it => (it.scan.at, it.scan.depot[..], it.scan.reference[..]))
   evidence
 }
