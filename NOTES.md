@@ -1,7 +1,7 @@
 # Notes
 
 ## Open questions about the spec
-- Should a clerk's `open_links` count the linked cases that they may not see? The ticket makes no exception, but that would break rule 8, by telling them when another depot's case opens or closes. Here it counts only those in their own list of links, so a clerk may get a lower number than the office does.
+- Is an emptying gained if the trail had it only as that of an outer container, and a late scan shows that the parcel was directly in that one? Here it is, and the contest needs a new ruling, since the old one was made without knowing that.
 
 ## Rules that must always hold
 1. A direct scan always outweighs a location inferred from a container.
@@ -62,10 +62,11 @@ Cases
 - A trail *gains* a delivery or an emptying if, when the case was last traced, it had none by that depot at that instant.
 - A lost case goes back to `searching` when a search opens, even after an override.
 - Cases are linked if their parcels were in the same container at the same time, at any point in their journeys. That includes closed cases, and scans that come or are dated after they close.
+- A clerk's `open_links` counts only the linked cases that they may see, so it may be lower than the office's.
 - `open_links` is current in the next reply after a linked case opens or closes, even on a closed case. After a late scan, it changes when the links do. A change in it adds nothing to the history, and doesn't cause `retracing`.
 - A closed case's timeline stays as it was when it closed, even if a later scan changes its links. It shows `retracing` while those catch up.
 - If a scan closes a case, its timeline is final once `retracing` first ends, and has any other scans that came by then.
-- When the rules for journeys change, saved cases are traced again in the background at the next start. A closed one keeps its timeline, depots and payment, and only its links can change.
+- When the rules for journeys change, saved cases are traced again in the background at the next start. A closed one keeps its timeline, depots and payment, and only its links can change. A delivery or an emptying that an open one already shows undoes nothing.
 
 Responsibility and compensation
 - The depot that last scanned the parcel itself has twice the weight of a depot that it's only assumed to have reached.
@@ -73,7 +74,7 @@ Responsibility and compensation
 - A depot can contest once, and can give that up by accepting before there's a ruling. Accepting is final.
 - A supervisor can change a ruling until the case closes, and has to if every depot's contest was upheld, since someone must bear the amount.
 - An upheld contest needs a new ruling if the parcel's last direct scan then turns out to be a newer one at that depot, even if it had the one before too.
-- So does one whose trail gains that depot's emptying of the container that the parcel was directly in, even if it had an outer container's at that instant. No other assumed step undoes a ruling.
+- It also needs one if the trail gains that depot's emptying of the container that the parcel was directly in. No other assumed step undoes a ruling, and nor does a delivery at the instant of a direct scan that the trail already had from that depot.
 - Amounts are in one currency, with two places, from 0.01 to 1,000,000,000.00. A spare cent goes to the share that lost most by rounding, or else to the depot that joined the case first.
 - Approving compensation records it as paid. The service moves no money.
 - If a parcel turns up after it's paid for, the scan is kept and the payment stands.

@@ -7,7 +7,7 @@ An HTTP service that unfolds the scans of bags, cages and trucks into a missing 
     stet build
     ADMIN_NAME=root ADMIN_PASSWORD='a long password' tmp/main
 
-It listens on 127.0.0.1:8080 (`HOST`, `PORT`), and saves to data/ (`DATA`). The rows are also held in memory, at about 180 MB for a million scans. Each case also keeps its whole timeline, so 300 cases on a truck with 5,000 scans take about 360 MB.
+It listens on 127.0.0.1:8080 (`HOST`, `PORT`), and saves to data/ (`DATA`). The rows are also held in memory, at about 180 MB for a million scans. Each case also keeps its whole timeline, so 300 cases on a journey of 5,000 steps take about 360 MB.
 
 This takes one parcel from its first scan to its compensation:
 
@@ -80,12 +80,19 @@ The *office* is agents and supervisors. A `?` marks an optional field.
 
 A timeline's `steps` are each `direct`, or `assumed` by way of a container. `last_seen` is the last direct one, and `trail_ended` the last of all. `ending` says how the parcel was left: `delivered`, `loose`, `container_emptied`, `container_reused` or `in_container`.
 
+Where consecutive steps are `seen` scans of one container at one depot, a timeline has only the first and the last. A late record of the parcel's delivery reopens that depot's search, and a late record that a depot emptied the parcel's own container sends its upheld contest back to the supervisor.
+
 The list of companions shows where each turned up however late that was, and leaves out those that stopped being companions. One that was a companion twice is listed once, by its later load. The list is empty unless the parcel's last scan loaded it into a bag.
 
 A list has `items` and `next`, which you pass as `?from=` for the next page (`?limit=` goes up to 200). A refusal has an `error` code and a `message`. To retry a write safely, send an `idempotency-key` header.
 
 ## Limits
 
+- A request that opens or decides a case has about a second to trace it. Past that it gets 422 `over_cpu` or 413 `over_memory`, and nothing is saved. A parked container can be seen any number of times, but other very long journeys reach the limit, and sooner on a slow machine:
+  - at about 200,000 steps, as when two depots' readers take turns to see a truck;
+  - at about 40,000 loads of the parcel or of what holds it, which is one a minute for four weeks;
+  - at about 500,000 scans that are read but aren't steps: other units' loads into its container, or sightings that all have one instant.
+- A case that closed before repeats were dropped keeps them, so with several hundred thousand it can't be shown.
 - Of two loads of one unit at one instant, only one is followed, so the other's depots neither search nor pay.
 - Of a companion's next scans at one instant, only the first in its own timeline counts, so the others' depots aren't asked to search.
 - A scan from a clock that's up to five minutes fast outranks a finding made in those minutes.
@@ -94,11 +101,12 @@ A list has `items` and `next`, which you pass as `?from=` for the next page (`?l
 
 ## What's proved, and what isn't
 
-Every proof is about calls that return, and trusts the store's library. None says that a request fits in the server's limits on time and memory. With about 250,000 steps in a journey, opening or deciding its case can be refused (see REVIEWS.md).
+Every proof is about calls that return, and trusts the store's library. None says that a request fits in the server's limits on time and memory.
 
 **Proved of the trail,** which is the list of depots that have to search:
 - It begins at the parcel's latest direct scan. Nothing from before that counts, and nor does a container's scan at the same instant.
 - No depot is missed. If that scan loaded the parcel, the trail has each depot that scans or fills a container in the next 30 days while the parcel is still inside it, at any depth. This is proved only up to the time when a second companion turns up.
+- Each of those scans of a container is on the trail with its own time, except a `seen` that lies between two consecutive steps which see that container at that depot. So a dropped repeat's depot is on the trail at that time or later.
 - Each depot where a companion turns up is on the trail, if the parcel is then still taken to be in the bag. When it leaves the bag is only tested.
 - No scan is made up. A direct step is a saved scan of the parcel itself. An assumed one is a saved scan of some container, of a load into one or of a companion turning up, less than 30 days after the parcel was loaded. That the parcel was in that container, then or ever, is only tested.
 
@@ -107,7 +115,8 @@ The two proofs that no depot is missed leave out scans that tie: two scans of on
 **Proved of a case:**
 - Given the trail, each depot on it is asked to search, unless a search that has ended covers that time. No other depot is asked, and none is in the case twice.
 - A `not_found` answer or an override covers that depot's steps up to that moment, and no later ones unless the case already had them.
-- When an open case is traced again, an upheld contest goes back to the supervisor exactly when the trail gains a direct scan by that depot at a new time.
+- When an open case is traced again, a search that had ended opens again exactly when the trail has a step at that depot after the time it covered, or gains that depot's delivery of the parcel. A case that gains a delivery goes back to `searching`.
+- An upheld contest then goes back to the supervisor exactly when the trail gains a direct scan by that depot at a new time, or its emptying of the container that the parcel was directly in.
 - A case that's lost or paid has no open search. A case that's being searched can be declared lost exactly when no search is open, and can always be overridden.
 - A payment is accepted exactly when the parcel is lost, no depot on its trail has an unheard contest, and at least one is liable.
 - Each depot on the trail has exactly one share, unless its contest was upheld, and no other depot has any.
@@ -139,11 +148,13 @@ It's only tested that each route makes that check for the real caller, and that 
 
 **Only tested:**
 - That a parcel isn't assumed to be in a container that it or its bag has left, so that no trip is overlooked, and how ties are read. Journeys are compared with a plain model, on random scans over half a day, two days and two months, with and without reused bags.
+- That every repeat is dropped, and that any other step splits a run. The same model covers these, on containers that are parked for days.
 - When a bag is opened, that nobody searches or pays for what it did once it was filled again, and which companion is a depot's step. The same model covers these, on bags that are unpacked at random. The list of companions is tested by examples.
 - Which cases are linked. Each caller's links and open links are compared with a plain model, on random scans.
-- That the work of a trace only grows in proportion to its scans, including its companions'.
+- That the work of a trace only grows in proportion to its scans, including its companions', and not at all with a parked container's repeats. Depots that once used a container are looked up once in a trace, and not for each step.
 - That a late scan reaches every case that it bears on without waiting for a decision, even a scan of a truck that the parcel was never in, or a companion's scan or finding, and that trails and links don't depend on when scans came or cases closed.
 - That cases which an earlier build saved are traced again at the next start.
+- That an admin can be dismissed by a later admin and by nobody else, over random restarts.
 - That a clerk's lists, links, history and `next` don't depend on the cases that they may not see, apart from a companion's finding. The same scene is played with and without those, and the replies are compared.
 - That the routes accept what they should, which role may read what, that a dismissed person is shut out, that the amount paid is the one that was sent, who gets a spare cent, and the JSON that's sent.
 - That acknowledged scans and payments survive crashes, a bad disk and races.

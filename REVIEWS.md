@@ -1,5 +1,7 @@
 # Reviews
 
+Both bugs below have since been fixed, as have gaps 3, 11 and 13. The owner has settled gap 9 as it stands.
+
 ## 2027-01-08, of 874abf2
 
 One bug, which takes a very large input. A scan is written as its hour, its depot and what it says.
