@@ -91,7 +91,7 @@ A list has `items` and `next`, which you pass as `?from=` for the next page (`?l
 - A request that opens or decides a case has about a second to trace it. Past that it gets 422 `over_cpu` or 413 `over_memory`, and nothing is saved. A parked container can be seen any number of times, but other very long journeys reach the limit, and sooner on a slow machine:
   - at about 200,000 steps, as when two depots' readers take turns to see a truck;
   - at about 40,000 loads of the parcel or of what holds it, which is one a minute for four weeks;
-  - at about 500,000 scans that are read but aren't steps: other units' loads into its container, or sightings that all have one instant.
+  - somewhere past 500,000 scans that are read but aren't steps: other units' loads into its container, or sightings that all have one instant.
 - A case that closed before repeats were dropped keeps them, so with several hundred thousand it can't be shown.
 - Of two loads of one unit at one instant, only one is followed, so the other's depots neither search nor pay.
 - Of a companion's next scans at one instant, only the first in its own timeline counts, so the others' depots aren't asked to search.
