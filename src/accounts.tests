@@ -1,5 +1,5 @@
 import random
-import server/scenarios { anonymous, as_user }
+import server/scenarios { anonymous, as_user, kill, start }
 import ./scene { hire, restart_with_admin, signed_in, open_depot, with_server }
 
 with scenarios
@@ -112,5 +112,17 @@ test "a new password ends the old session" {
     reply = ann.post("/password", `{"old_password":"ann password","password":"only ann knows"}`)
     expect as_user("ann").with_login(reply).get("/depots").status() == 200
     expect ann.get("/depots").status() == 401
+  })
+}
+
+test "logging out ends just that session, even after a restart" {
+  with_server(() => {
+    (first, second) = (hire(signed_in("root"), "ann", "agent"), signed_in("ann"))
+    expect first.post("/logout", "").status() == 204
+    expect first.get("/cases").status() == 401 and second.get("/cases").status() == 200
+
+    kill()
+    start([])
+    expect first.get("/cases").status() == 401 and second.get("/cases").status() == 200
   })
 }

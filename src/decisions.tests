@@ -1,6 +1,7 @@
 import tasks
 import time
 import server/scenarios { wait }
+import ./network { with_depots }
 import ./scene {
   Team, answer, approve, depots, parcels, plead, report, rule, scan, scan_at, settled, with_team,
 }
@@ -196,6 +197,46 @@ test "a depot that a direct scan has cleared pays nothing" {
     scan(team.a, "parcel:P1 seen", -1h)
     shares = approve(team.supervisor, case, "5").json_at("compensation.shares")
     expect shares == `[{"depot":"A","amount":5.00}]`
+  })
+}
+
+test "a depot that accepted responsibility pays nothing once it's off the trail" {
+  with_depots("", 24h, network => {
+    network.send(["0 A parcel:P loaded bag:B1", "2 B bag:B1 seen"])
+    case = network.report("P")
+    _ = plead(network.team.b, case, "accept")
+    network.send(["1 A bag:B1 emptied"])
+    expect depots(network.shown(case), "responsibility") == "A unanswered, B accepted"
+    expect network.searches(case) == "A open, B withdrawn"
+
+    _ = network.override(case)
+    expect network.pay(case) == `[{"depot":"A","amount":100.00}]`
+  })
+}
+
+test "of equal shares, a spare cent goes to the depot that joined the case first" {
+  with_depots("", 24h, network => {
+    network.send(["0 A parcel:P loaded bag:B1", "4 C bag:B1 seen"])
+    case = network.report("P")
+    network.send(["2 B bag:B1 seen"])
+    expect network.searches(case) == "A open, C open, B open"
+
+    _ = network.override(case)
+    expect approve(network.team.supervisor, case, "100.02").json_at("compensation.shares")
+      == `[{"depot":"A","amount":50.01},{"depot":"C","amount":25.01},{"depot":"B","amount":25.00}]`
+  })
+}
+
+test "a parcel that's loaded and delivered at one instant follows its bag, and both depots weigh 2" {
+  with_depots("", 24h, network => {
+    network.send(["0 A parcel:P loaded bag:B1", "0 B parcel:P delivered", "2 C bag:B1 seen"])
+    case = network.report("P")
+    expect network.searches(case) == "B open, A open, C open"
+    expect network.shown(case).text_at("timeline.ending") == "in_container"
+
+    _ = network.override(case)
+    expect network.pay(case)
+      == `[{"depot":"B","amount":40.00},{"depot":"A","amount":40.00},{"depot":"C","amount":20.00}]`
   })
 }
 

@@ -92,6 +92,23 @@ test "an upheld contest needs a new ruling if its depot turns out to have emptie
   })
 }
 
+test "an upheld contest needs a new ruling if the parcel was directly in the truck that it emptied" {
+  with_depots("", 24h, network => {
+    network.send(["0 A parcel:P loaded bag:B1", "1 A bag:B1 loaded truck:T", "3 B truck:T emptied"])
+    case = network.report("P")
+    _ = plead(network.team.b, case, "contest")
+    _ = rule(network.team.supervisor, case, "B", "upheld")
+    expect depots(network.override(case), "responsibility") == "A unanswered, B upheld"
+
+    network.send(["2 A parcel:P loaded truck:T"])
+    shown = network.shown(case)
+    expect depots(shown, "responsibility") == "A unanswered, B contested"
+    expect shown.text_at("status") == "lost"
+    refused = approve(network.team.supervisor, case, "100")
+    expect refused.status() == 409 and refused.text_at("error") == "contested"
+  })
+}
+
 // `is_unpacking` means that it empties the container that the parcel was directly in.
 data Step { depot: Text, at: Text, is_direct: Bool, action: Text, is_unpacking: Bool }
 

@@ -60,6 +60,10 @@ pub fn Network.declare_lost(self, case: Str, searchers: Str) {
   expect @team.agent.post("{case}/loss", "\{}").status() == 200
 }
 
+pub fn Network.override(self, case: Str) -> Reply {
+  @team.supervisor.post("{case}/override", `{"note":"No time"}`)
+}
+
 // Pays 100.00, and returns the shares as JSON.
 pub fn Network.pay(self, case: Str) -> Text {
   approve(@team.supervisor, case, "100").json_at("compensation.shares")

@@ -27,3 +27,21 @@ test "a run of sightings keeps just its ends, and a late scan can split it" {
     expect network.searches(case) == "A not_found, B open, C not_found"
   })
 }
+
+test "a sighting of a parked truck reopens that depot's search, and a load into it doesn't" {
+  with_depots("", 24h, network => {
+    team = network.team
+    network.send(["0 A parcel:P loaded truck:T", "2 B truck:T seen"])
+    case = network.report("P")
+    _ = answer(team.b, case, "not_found")
+
+    wait(1s)
+    scan(team.b, "parcel:Q loaded truck:T", 0s)
+    expect network.has_steps_at(network.shown(case), [0, 2])
+    expect network.searches(case) == "A open, B not_found"
+
+    scan(team.b, "truck:T seen", 0s)
+    expect step_times(network.shown(case)).size == 3
+    expect network.searches(case) == "A open, B open"
+  })
+}
