@@ -22,6 +22,12 @@ fn Absence.covers(self, at: Moment) -> Bool {
 // A time in which no depot showed a container.
 type Lull { after: Moment, until: Moment? }
 
+fn Lull.following(log: ScanLog, container: Unit, how: Showing, after: Moment) -> Lull {
+  claim result.is_right(log, container, how) and result.covers(after)
+
+  Lull { after, until: log.next_showing(container, how, after) }
+}
+
 fn Lull.covers(self, at: Moment) -> Bool {
   @after <= at and not (@until is some(until) and until <= at)
 }
@@ -56,13 +62,35 @@ pub fn Absences.first_anywhere(
     }
   }
 
-  edit lull = @lulls.get_or_insert((container, how), Lull { after, until: after })
-  if not lull.covers(after) {
-    lull = Lull { after, until: log.next_showing(container, how, after) }
-  }
+  edit lull =
+    @lulls.get_or_insert_by((container, how), () => Lull.following(log, container, how, after))
+  if not lull.covers(after) { lull = Lull.following(log, container, how, after) }
 
   first = try lull.until
   if first < before { first } else { none }
+}
+
+// Whether nothing shows the container in that range, so that there's no need to read it. This is
+// only for speed. A journey may have thousands of stays in a container that's seldom shown, and
+// then one remembered lull answers for them all, where each read would search an index to find
+// nothing.
+pub fn Absences.can_skip(
+  edit self,
+  log: ScanLog,
+  container: Unit,
+  how: Showing,
+  after: Moment,
+  before: Moment,
+) -> Bool {
+  proved require @is_right(log)
+  claim @is_right(log)
+  claim every key: (Text, Text) {
+    if log.rows.row(key) is some(scan) and how.fits(scan, container) and after < scan.at < before {
+      not result
+    }
+  }
+
+  @first_anywhere(log, container, how, after, before) is none
 }
 
 pub fn Absences.first_elsewhere(
@@ -157,12 +185,11 @@ spec fn Absence.is_right(self, log: ScanLog, container: Unit, how: Showing) -> B
 }
 
 spec fn Lull.is_right(self, log: ScanLog, container: Unit, how: Showing) -> Bool {
-  (if @until is some(until) and @after < until { log.shows(container, how, until) })
-    and every key: (Text, Text) {
-      if log.rows.row(key) is some(scan) and how.fits(scan, container) and @after < scan.at {
-        @until is some(until) and until <= scan.at
-      }
+  (if @until is some(until) { log.shows(container, how, until) }) and every key: (Text, Text) {
+    if log.rows.row(key) is some(scan) and how.fits(scan, container) and @after < scan.at {
+      @until is some(until) and until <= scan.at
     }
+  }
 }
 
 spec fn are_right(absences: [Absence], log: ScanLog, container: Unit, how: Showing) -> Bool {

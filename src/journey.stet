@@ -35,6 +35,14 @@ pub data Leg {
 // parcel may never have been in them.
 pub data Journey { legs: List<Leg>, carriers: List<Unit> = [] } where legs.size > 0
 
+// What one trace has worked out, so that it doesn't read the same scans for each leg or stay.
+type Memory {
+  horizon: Moment,                  // the journey's, which is as far ahead as trips are sought
+  bagfuls: Bagfuls,                 // what else was in the parcel's bags
+  absences: Absences = Absences(),  // when and where its containers were next shown
+  trips: Trips = Map(),             // when they first left the depots that packed them
+}
+
 // Returns none if the parcel has never been scanned.
 pub fn trace(log: ScanLog, parcel: Unit) -> Journey? {
   // Take any direct scan of the parcel. Nothing from before it is a lead, and nor is anything that
@@ -77,8 +85,7 @@ pub fn trace(log: ScanLog, parcel: Unit) -> Journey? {
   sightings = log.scans_of(parcel)
   last = try sightings.last()
 
-  var trips = Trips { horizon: horizon_after(last) }
-  var bagfuls = Bagfuls(last.at)
+  var memory = Memory { horizon: horizon_after(last), bagfuls: Bagfuls(last.at) }
   var legs = List<Leg>()
   for i, sighting in sightings {
     invariant legs.size == i and every j, leg in legs {
@@ -97,21 +104,15 @@ pub fn trace(log: ScanLog, parcel: Unit) -> Journey? {
 
     expires = horizon_after(sighting)
     until = if sightings.get(i + 1) is some(next) { min(next.at, expires) } else { expires }
-    legs.push(follow(log, edit trips, edit bagfuls, sighting, until))
+    legs.push(follow(log, edit memory, sighting, until))
   }
 
-  Journey { legs, carriers: trips.carriers() }
+  Journey { legs, carriers: carriers_in(memory.trips) }
 }
 
-fn follow(
-  log: ScanLog,
-  edit trips: Trips,
-  edit bagfuls: Bagfuls,
-  sighting: Scan,
-  until: Moment,
-) -> Leg {
-  proved require trips.is_right(log) and bagfuls.is_right(log) and until <= trips.horizon
-  claim trips.is_right(log) and bagfuls.is_right(log) and trips.horizon == old trips.horizon
+fn follow(log: ScanLog, edit memory: Memory, sighting: Scan, until: Moment) -> Leg {
+  proved require memory.is_right(log) and until <= memory.horizon
+  claim memory.is_right(log) and memory.horizon == old memory.horizon
   claim result.sighting == sighting
   claim every it in result.assumed {
     sighting.action is :loaded(_)
@@ -122,10 +123,10 @@ fn follow(
   claim misses_nothing(log, result, until)
   claim misses_no_companion(log, result)
 
-  var stay = stay_after(log, edit trips, sighting, sighting.at, until)
+  var stay = stay_after(log, edit memory, sighting, sighting.at, until)
     else return Leg { sighting, stays: [], assumed: [] }
 
-  unpacking = bagfuls.unpacking(log, sighting, stay.until)
+  unpacking = memory.bagfuls.unpacking(log, sighting, stay.until)
   var ends_by_reuse = false
   if unpacking.opened is some(opened)
       and log.first_filling(stay.container, opened, stay.until) is some(reused) {
@@ -133,21 +134,21 @@ fn follow(
     ends_by_reuse = true
   }
 
-  stays = stays_around(log, edit trips, stay, unpacking.opened)
+  stays = stays_around(log, edit memory, stay, unpacking.opened)
   arrivals = unpacking.arrivals.filter(scan => scan.at < stay.until)
 
   prove every scan in arrivals { log.has(scan) and scan.unit.kind is :parcel }
-  assumed = steps_during(Source { log, sighting, arrivals }, edit trips.absences, stays)
+  assumed = steps_during(Source { log, sighting, arrivals }, edit memory.absences, stays)
   Leg { sighting, stays, assumed, ends_by_reuse }
 }
 
 // Returns the stay, and one in each container that held its container during it. If that's a bag
 // which was `opened`, it left what it was then in.
 // allow(may-not-terminate): each call is for a unit of a higher rank, and there are four.
-fn stays_around(log: ScanLog, edit trips: Trips, stay: Stay, opened: Moment?) -> List<Stay> {
-  proved require trips.is_right(log) and stay.from < stay.until <= trips.horizon
+fn stays_around(log: ScanLog, edit memory: Memory, stay: Stay, opened: Moment?) -> List<Stay> {
+  proved require memory.is_right(log) and stay.from < stay.until <= memory.horizon
   proved require stay.container.kind is not :parcel
-  claim trips.is_right(log) and trips.horizon == old trips.horizon
+  claim memory.is_right(log) and memory.horizon == old memory.horizon
   claim result.size > 0 and result[0] == stay
   claim every it in result {
     it.container.kind is not :parcel
@@ -171,16 +172,12 @@ fn stays_around(log: ScanLog, edit trips: Trips, stay: Stay, opened: Moment?) ->
   }
 
   container = stay.container
-
-  // The container may have been loaded into another before this stay began.
-  is_scanned =
-    trips.absences.first_anywhere(log, container, :scanned, stay.from, stay.until) is not none
-  var moves: List<Scan> = if is_scanned {
-    log.loads_between(container, stay.from, stay.until)
-  } else {
-    []
+  var moves = List<Scan>()
+  if not memory.absences.can_skip(log, container, :scanned, stay.from, stay.until) {
+    moves = log.loads_between(container, stay.from, stay.until)
   }
 
+  // The container may have been loaded into another before this stay began.
   if log.latest_scan(container, stay.from) is some(earlier) { moves.insert(0, earlier) }
 
   var stays: List<Stay> = [stay]
@@ -201,10 +198,10 @@ fn stays_around(log: ScanLog, edit trips: Trips, stay: Stay, opened: Moment?) ->
     if move.action is not :loaded(_) { continue }
     reloaded = moves.get(i + 1)?.at else stay.until
     var taken_out =
-      trips.absences.first_anywhere(log, container, :scanned, move.at, reloaded) else reloaded
+      memory.absences.first_anywhere(log, container, :scanned, move.at, reloaded) else reloaded
     if opened is some(at) and move.at < at { taken_out = min(taken_out, at) }
-    outer_stay = stay_after(log, edit trips, move, stay.from, taken_out) else continue
-    stays.append(stays_around(log, edit trips, outer_stay, none))
+    outer_stay = stay_after(log, edit memory, move, stay.from, taken_out) else continue
+    stays.append(stays_around(log, edit memory, outer_stay, none))
   }
 
   // Whichever load put this container in the next one out, the loop has followed it.
@@ -231,9 +228,9 @@ fn stays_around(log: ScanLog, edit trips: Trips, stay: Stay, opened: Moment?) ->
 
 // Returns the part of that time which the unit spent in the container that `scan` put it in.
 // allow(may-not-terminate): a trip only depends on the stays of units of a higher rank.
-fn stay_after(log: ScanLog, edit trips: Trips, scan: Scan, from: Moment, until: Moment) -> Stay? {
-  proved require trips.is_right(log) and until <= trips.horizon
-  claim trips.is_right(log) and trips.horizon == old trips.horizon
+fn stay_after(log: ScanLog, edit memory: Memory, scan: Scan, from: Moment, until: Moment) -> Stay? {
+  proved require memory.is_right(log) and until <= memory.horizon
+  claim memory.is_right(log) and memory.horizon == old memory.horizon
   claim if result is some(stay) {
     scan.action == :loaded(stay.container)
       and max(scan.at, from) == stay.from < stay.until <= until
@@ -256,9 +253,9 @@ fn stay_after(log: ScanLog, edit trips: Trips, scan: Scan, from: Moment, until: 
   // one that has been away, and is being filled where it was packed.
   var taken_out = until
   if scan.unit.kind is not :parcel {
-    elsewhere =
-      trips.absences.first_elsewhere(log, scan.unit, :filled, scan.depot, scan.at, until) else until
-    taken_out = trips.first_reuse(log, scan, elsewhere) else elsewhere
+    elsewhere = memory.absences.first_elsewhere(log, scan.unit, :filled, scan.depot, scan.at, until)
+      else until
+    taken_out = first_reuse(log, edit memory, scan, elsewhere) else elsewhere
   }
 
   emptied = log.first_emptying(container, scan.at, taken_out)

@@ -214,9 +214,10 @@ spec fn is_first_away(
     }
 }
 
-spec fn Trips.is_right(self, log: ScanLog) -> Bool {
-  @absences.is_right(log)
-    and every key, first in @known { is_first_away(log, key.0, key.1, key.2, @horizon, first) }
+spec fn Memory.is_right(self, log: ScanLog) -> Bool {
+  @bagfuls.is_right(log)
+    and @absences.is_right(log)
+    and every key, first in @trips { is_first_away(log, key.0, key.1, key.2, @horizon, first) }
 }
 
 // Nothing empties the truck or refills the unit in this stay, apart from an emptying that ends it.

@@ -329,24 +329,28 @@ pub fn ScanLog.next_showing(self, container: Unit, how: Showing, after: Moment) 
   if how.fits(scan, container) { scan.at } else { none }
 }
 
-// The list begins with "", which is below every code.
 pub fn ScanLog.depots_showing(self, container: Unit, how: Showing) -> List<Text> {
   claim every key: (Text, Text) {
     if @rows.row(key) is some(scan) and how.fits(scan, container) { result.has(scan.depot) }
   }
 
   // This goes from depot to depot in order of code, since each may have any number of scans.
-  var depots = List<Text>(), depot = ""
+  var depots = List<Text>(), previous: Text? = none
   loop {
     invariant every key: (Text, Text) {
-      if @rows.row(key) is some(scan) and how.fits(scan, container) and scan.depot < depot {
-        depots.has(scan.depot)
+      if @rows.row(key) is some(scan) and how.fits(scan, container) {
+        depots.has(scan.depot) or comes_after(previous, scan.depot)
       }
     }
 
+    depot = @next_depot(container, how, previous) else return depots
     depots.push(depot)
-    depot = @next_depot(container, how, depot) else return depots
+    previous = depot
   }
+}
+
+spec fn comes_after(previous: Text?, depot: Text) -> Bool {
+  if previous is some(code) { code < depot }
 }
 
 pub spec fn ScanLog.shows(self, container: Unit, how: Showing, at: Moment) -> Bool {
@@ -379,9 +383,11 @@ pub spec fn ScanLog.shows_elsewhere(
   }
 }
 
-fn ScanLog.next_depot(self, container: Unit, how: Showing, previous: Text) -> Text? {
+fn ScanLog.next_depot(self, container: Unit, how: Showing, previous: Text?) -> Text? {
   claim every key: (Text, Text) {
-    if @rows.row(key) is some(scan) and how.fits(scan, container) and previous < scan.depot {
+    if @rows.row(key) is some(scan)
+        and how.fits(scan, container)
+        and comes_after(previous, scan.depot) {
       result is some(depot) and depot <= scan.depot
     }
   }

@@ -82,3 +82,17 @@ test "a container is emptied elsewhere if any other depot empties it at that ins
   ])
   expect log.is_emptied_elsewhere(unit("cage:C"), "B", hour(1)) == (other != "B")
 }
+
+test "the depots that have shown a container are listed once each, and no others" {
+  log = log_of([
+    "1 C cage:C seen",
+    "2 A cage:C seen",
+    "3 C cage:C emptied",
+    "4 B bag:B loaded cage:C",
+    "5 D cage:D seen",
+  ])
+
+  expect log.depots_showing(unit("cage:C"), :scanned) == ["A", "C"]
+  expect log.depots_showing(unit("cage:C"), :filled) == ["B"]
+  expect log.depots_showing(unit("cage:D"), :filled).is_empty()
+}

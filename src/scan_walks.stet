@@ -248,12 +248,12 @@ fn ScanLog.last_filled_at(self, name: Text, before: Int) -> List<Scan> {
   @rows.all_by(it => it.filled_at).before((name, before)).reversed().limit(1).values()
 }
 
-fn ScanLog.next_scanned_by(self, name: Text, depot: Text) -> List<Scan> {
+fn ScanLog.next_scanned_by(self, name: Text, previous: Text?) -> List<Scan> {
   claim every key: (Text, Text) {
     if @rows.row(key) is some(scan)
         and scan.unit.kind is not :parcel
         and name_of(scan.unit) == name
-        and depot < scan.depot {
+        and comes_after(previous, scan.depot) {
       result.size > 0
         and result[0].depot <= scan.depot
         and result[0].unit.kind is not :parcel
@@ -261,15 +261,18 @@ fn ScanLog.next_scanned_by(self, name: Text, depot: Text) -> List<Scan> {
     }
   }
 
-  @rows.all_by(it => it.scanned_by).after((name, depot)).limit(1).values()
+  match previous {
+    some(depot) => @rows.all_by(it => it.scanned_by).after((name, depot)).limit(1).values()
+    none => @rows.all_by(it => it.scanned_by).under(name).limit(1).values()
+  }
 }
 
-fn ScanLog.next_filled_by(self, name: Text, depot: Text) -> List<Scan> {
+fn ScanLog.next_filled_by(self, name: Text, previous: Text?) -> List<Scan> {
   claim every key: (Text, Text) {
     if @rows.row(key) is some(scan)
         and scan.action is :loaded(into)
         and name_of(into) == name
-        and depot < scan.depot {
+        and comes_after(previous, scan.depot) {
       result.size > 0
         and result[0].depot <= scan.depot
         and result[0].action is :loaded(first)
@@ -277,5 +280,8 @@ fn ScanLog.next_filled_by(self, name: Text, depot: Text) -> List<Scan> {
     }
   }
 
-  @rows.all_by(it => it.filled_by).after((name, depot)).limit(1).values()
+  match previous {
+    some(depot) => @rows.all_by(it => it.filled_by).after((name, depot)).limit(1).values()
+    none => @rows.all_by(it => it.filled_by).under(name).limit(1).values()
+  }
 }

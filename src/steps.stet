@@ -113,7 +113,7 @@ fn add_stretch(
     invariant whole.up_to(part.after).gives(source, old steps, steps)
 
     part.through = end
-    if absences.first_anywhere(source.log, container, :scanned, part.after, end) is not none {
+    if not absences.can_skip(source.log, container, :scanned, part.after, end) {
       part.through = source.log.nth_scan(container, batch_size, part.after, end) else end
     }
 
@@ -246,11 +246,11 @@ fn evidence_during(log: ScanLog, edit absences: Absences, stay: Stay) -> List<In
 
   Stay { container, from, until, .. } = stay
   var scans = List<Scan>()
-  if absences.first_anywhere(log, container, :scanned, from, until) is not none {
+  if not absences.can_skip(log, container, :scanned, from, until) {
     scans = log.scans_between(container, from, until)
   }
 
-  if absences.first_anywhere(log, container, :filled, from, until) is not none {
+  if not absences.can_skip(log, container, :filled, from, until) {
     scans.append(log.fillings_between(container, from, until))
   }
 
