@@ -10,8 +10,8 @@ fn Absence.around(log: ScanLog, container: Unit, how: Showing, depot: Text, at: 
 
   Absence {
     depot,
-    since: log.last_at(container, how, depot, at),
-    until: log.next_at(container, how, depot, at),
+    since: log.latest_showing_by(container, how, depot, at),
+    until: log.next_showing_by(container, how, depot, at),
   }
 }
 

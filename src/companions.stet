@@ -56,7 +56,7 @@ fn bagged_around(log: ScanLog, load: Scan, through: Moment) -> List<Bagged> {
   }
 
   bag = load.bag() else return []
-  fillings = log.fillings_at(bag, load.depot, load.at - widest_gap, through + widest_gap)
+  fillings = log.fillings_by(bag, load.depot, load.at - widest_gap, through + widest_gap)
 
   // A parcel may have any number of loads at one instant, and the last may be into something else.
   instants = Set.of(fillings.filter(it => it.unit != load.unit).map(it => (it.unit, it.at))).keys()

@@ -129,7 +129,7 @@ fn follow(log: ScanLog, edit memory: Memory, sighting: Scan, until: Moment) -> L
   unpacking = memory.bagfuls.unpacking(log, sighting, stay.until)
   var ends_by_reuse = false
   if unpacking.opened is some(opened)
-      and log.first_filling(stay.container, opened, stay.until) is some(reused) {
+      and log.first_showing(stay.container, :filled, opened, stay.until) is some(reused) {
     stay = Stay { ..stay, until: reused, ends_by_emptying: false }
     ends_by_reuse = true
   }

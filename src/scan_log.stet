@@ -22,8 +22,8 @@ pub data ScanIndexes {
   loaded: store.Index<(Text, Int)>,  // just for containers
   filled: store.Index<(Text, Int)>,
 
-  // These begin with a container's text and a depot. Proofs can't follow a range of keys that have
-  // three parts, so each pair stands for one such index.
+  // Proofs can't follow a range of keys that have three parts. So each of these pairs stands for an
+  // index by container, depot and time: `_by` has a container's depots, and `_at` each one's times.
   scanned_by: store.Index<(Text, Text)>,
   scanned_at: store.Index<(Text, Int)>,
   filled_by: store.Index<(Text, Text)>,
@@ -38,10 +38,14 @@ proof fn name_is_unique(a: Unit, b: Unit) {
 
 fn key_at(unit: Unit, at: Moment) -> (Text, Int) { (name_of(unit), at.micros()) }
 
-fn name_at(container: Unit, depot: Text) -> Text { "{container} {depot}" }
+fn just_after(at: Moment) -> Int { at.micros() + 1 }
 
-proof fn name_at_is_unique(a: Unit, depot_a: Text, b: Unit, depot_b: Text) {
-  claim if name_at(a, depot_a) == name_at(b, depot_b) { a == b and depot_a == depot_b }
+fn name_with_depot(container: Unit, depot: Text) -> Text { "{container} {depot}" }
+
+proof fn name_with_depot_is_unique(a: Unit, depot_a: Text, b: Unit, depot_b: Text) {
+  claim if name_with_depot(a, depot_a) == name_with_depot(b, depot_b) {
+    a == b and depot_a == depot_b
+  }
 }
 
 pub ScanIndexes is store.Indexes<(Text, Text), Scan> {
@@ -49,7 +53,7 @@ pub ScanIndexes is store.Indexes<(Text, Text), Scan> {
     @of_unit.add(key_at(scan.unit, scan.at))
     if scan.unit.kind is not :parcel {
       @scanned_by.add((name_of(scan.unit), scan.depot))
-      @scanned_at.add((name_at(scan.unit, scan.depot), scan.at.micros()))
+      @scanned_at.add((name_with_depot(scan.unit, scan.depot), scan.at.micros()))
     }
 
     if scan.action is :emptied { @emptied.add(key_at(scan.unit, scan.at)) }
@@ -57,7 +61,7 @@ pub ScanIndexes is store.Indexes<(Text, Text), Scan> {
       if scan.unit.kind is not :parcel { @loaded.add(key_at(scan.unit, scan.at)) }
       @filled.add(key_at(container, scan.at))
       @filled_by.add((name_of(container), scan.depot))
-      @filled_at.add((name_at(container, scan.depot), scan.at.micros()))
+      @filled_at.add((name_with_depot(container, scan.depot), scan.at.micros()))
     }
   }
 }
@@ -123,7 +127,9 @@ pub spec fn is_in_order(scans: [Scan]) -> Bool {
   }
 }
 
-// The lists below are in order of time. `after` and `before` both leave out their own instant.
+// In the questions below, lists of scans are in order of time. `after` and `before` leave out their
+// own instant, and `through` includes it. `first_` asks within a range, and `next_` with no end. A
+// name that ends in `_at` asks about one instant, and one that ends in `_by` about one depot.
 
 pub fn ScanLog.scans_of(self, unit: Unit) -> List<Scan> {
   claim every key: (Text, Text) {
@@ -152,9 +158,7 @@ pub fn ScanLog.scans_between(self, unit: Unit, after: Moment, before: Moment) ->
 
   claim is_in_order(result)
 
-  var scans = @scans_named(name_of(unit), after, before)
-  scans.retain(scan => scan.at > after)
-  in_order(scans)
+  in_order(@walk_scans(name_of(unit), just_after(after), before.micros()))
 }
 
 // Returns the scans that loaded the container into another.
@@ -175,7 +179,7 @@ pub fn ScanLog.loads_between(self, container: Unit, after: Moment, before: Momen
 
   claim is_in_order(result)
 
-  in_order(@loads_named(name_of(container), after.micros() + 1, before.micros()))
+  in_order(@walk_loads(name_of(container), just_after(after), before.micros()))
 }
 
 pub fn ScanLog.latest_scan(self, unit: Unit, through: Moment) -> Scan? {
@@ -189,7 +193,7 @@ pub fn ScanLog.latest_scan(self, unit: Unit, through: Moment) -> Scan? {
   claim if result is some(scan) { @has(scan) and scan.unit == unit and scan.at <= through }
   claim if result is some(scan) and scan.action is :loaded(_) { @is_last_load(scan) }
 
-  last = try @last_entry(name_of(unit), through.micros() + 1).first()
+  last = try @seek_latest_scan(name_of(unit), just_after(through)).first()
   proof name_is_unique(last.unit, unit)
   if last.unit != unit { return none }
 
@@ -215,7 +219,7 @@ pub fn ScanLog.latest_scan(self, unit: Unit, through: Moment) -> Scan? {
 pub fn ScanLog.next_scan(self, unit: Unit, after: Moment) -> Scan? {
   claim @is_next(unit, after, result)
 
-  first = try @next_entry(name_of(unit), after.micros() + 1).first()
+  first = try @seek_scan(name_of(unit), just_after(after)).first()
   if first.unit != unit { return none }
   if first.action is not :loaded(_) { return first }
 
@@ -281,12 +285,10 @@ pub fn ScanLog.fillings_between(
     @has(scan) and scan.action == :loaded(container) and after < scan.at < before
   }
 
-  var scans = @fillings_named(name_of(container), after, before)
-  scans.retain(scan => scan.at > after)
-  scans
+  @walk_fillings(name_of(container), just_after(after), before.micros())
 }
 
-pub fn ScanLog.fillings_at(
+pub fn ScanLog.fillings_by(
   self,
   container: Unit,
   depot: Text,
@@ -302,14 +304,25 @@ pub fn ScanLog.fillings_at(
     }
   }
 
-  @fillings_named_at(name_at(container, depot), after.micros() + 1, before.micros())
+  @walk_fillings_by(name_with_depot(container, depot), just_after(after), before.micros())
 }
 
-pub fn ScanLog.first_filling(self, container: Unit, after: Moment, before: Moment) -> Moment? {
+pub fn ScanLog.first_showing(
+  self,
+  container: Unit,
+  how: Showing,
+  after: Moment,
+  before: Moment,
+) -> Moment? {
   claim if result is some(at) { after < at < before }
+  claim every key: (Text, Text) {
+    if @rows.row(key) is some(scan) and how.fits(scan, container) and after < scan.at < before {
+      result is some(at) and at <= scan.at
+    }
+  }
 
-  scan = try @next_filled(name_of(container), after.micros() + 1).first()
-  if scan.action == :loaded(container) and scan.at < before { scan.at } else { none }
+  next = try @next_showing(container, how, after)
+  if next < before { next } else { none }
 }
 
 pub fn ScanLog.next_showing(self, container: Unit, how: Showing, after: Moment) -> Moment? {
@@ -321,8 +334,8 @@ pub fn ScanLog.next_showing(self, container: Unit, how: Showing, after: Moment) 
   }
 
   entries = match how {
-    :scanned => @next_entry(name_of(container), after.micros() + 1)
-    :filled => @next_filled(name_of(container), after.micros() + 1)
+    :scanned => @seek_scan(name_of(container), just_after(after))
+    :filled => @seek_filling(name_of(container), just_after(after))
   }
 
   scan = try entries.first()
@@ -393,15 +406,15 @@ fn ScanLog.next_depot(self, container: Unit, how: Showing, previous: Text?) -> T
   }
 
   entries = match how {
-    :scanned => @next_scanned_by(name_of(container), previous)
-    :filled => @next_filled_by(name_of(container), previous)
+    :scanned => @seek_scanning_depot(name_of(container), previous)
+    :filled => @seek_filling_depot(name_of(container), previous)
   }
 
   scan = try entries.first()
   if how.fits(scan, container) { scan.depot } else { none }
 }
 
-pub fn ScanLog.first_at(
+pub fn ScanLog.first_showing_by(
   self,
   container: Unit,
   how: Showing,
@@ -419,11 +432,17 @@ pub fn ScanLog.first_at(
     }
   }
 
-  next = try @next_at(container, how, depot, after)
+  next = try @next_showing_by(container, how, depot, after)
   if next < before { next } else { none }
 }
 
-pub fn ScanLog.next_at(self, container: Unit, how: Showing, depot: Text, after: Moment) -> Moment? {
+pub fn ScanLog.next_showing_by(
+  self,
+  container: Unit,
+  how: Showing,
+  depot: Text,
+  after: Moment,
+) -> Moment? {
   claim if result is some(at) { after < at and @shows_at(container, how, depot, at) }
   claim every key: (Text, Text) {
     if @rows.row(key) is some(scan)
@@ -435,22 +454,25 @@ pub fn ScanLog.next_at(self, container: Unit, how: Showing, depot: Text, after: 
   }
 
   entries = match how {
-    :scanned => @next_scanned_at(name_at(container, depot), after.micros() + 1)
-    :filled => @next_filled_at(name_at(container, depot), after.micros() + 1)
+    :scanned => @seek_scan_by(name_with_depot(container, depot), just_after(after))
+    :filled => @seek_filling_by(name_with_depot(container, depot), just_after(after))
   }
 
   scan = try entries.first()
-  proof name_at_is_unique(scan.unit, scan.depot, container, depot)
-  prove if scan.action is :loaded(into) and name_at(into, scan.depot) == name_at(container, depot) {
+  proof name_with_depot_is_unique(scan.unit, scan.depot, container, depot)
+  prove if scan.action is :loaded(into)
+      and name_with_depot(into, scan.depot) == name_with_depot(container, depot) {
     into == container and scan.depot == depot
   } by {
-    if scan.action is :loaded(into) { name_at_is_unique(into, scan.depot, container, depot) }
+    if scan.action is :loaded(into) {
+      name_with_depot_is_unique(into, scan.depot, container, depot)
+    }
   }
 
   if how.fits(scan, container) and scan.depot == depot { scan.at } else { none }
 }
 
-pub fn ScanLog.last_at(
+pub fn ScanLog.latest_showing_by(
   self,
   container: Unit,
   how: Showing,
@@ -468,31 +490,22 @@ pub fn ScanLog.last_at(
   }
 
   entries = match how {
-    :scanned => @last_scanned_at(name_at(container, depot), through.micros() + 1)
-    :filled => @last_filled_at(name_at(container, depot), through.micros() + 1)
+    :scanned => @seek_latest_scan_by(name_with_depot(container, depot), just_after(through))
+    :filled => @seek_latest_filling_by(name_with_depot(container, depot), just_after(through))
   }
 
   scan = try entries.first()
-  proof name_at_is_unique(scan.unit, scan.depot, container, depot)
-  prove if scan.action is :loaded(into) and name_at(into, scan.depot) == name_at(container, depot) {
+  proof name_with_depot_is_unique(scan.unit, scan.depot, container, depot)
+  prove if scan.action is :loaded(into)
+      and name_with_depot(into, scan.depot) == name_with_depot(container, depot) {
     into == container and scan.depot == depot
   } by {
-    if scan.action is :loaded(into) { name_at_is_unique(into, scan.depot, container, depot) }
-  }
-
-  if how.fits(scan, container) and scan.depot == depot { scan.at } else { none }
-}
-
-pub fn ScanLog.first_scan(self, unit: Unit, after: Moment, before: Moment) -> Moment? {
-  claim if result is some(at) { after < at < before }
-  claim every key: (Text, Text) {
-    if @rows.row(key) is some(scan) and scan.unit == unit and after < scan.at < before {
-      result is some(at) and at <= scan.at
+    if scan.action is :loaded(into) {
+      name_with_depot_is_unique(into, scan.depot, container, depot)
     }
   }
 
-  scan = try @next_entry(name_of(unit), after.micros() + 1).first()
-  if scan.unit == unit and scan.at < before { scan.at } else { none }
+  if how.fits(scan, container) and scan.depot == depot { scan.at } else { none }
 }
 
 // Returns the time of the unit's `n`th scan in that range, counting from 1, if it has that many.
@@ -521,7 +534,7 @@ pub fn ScanLog.first_load(self, container: Unit, after: Moment, before: Moment) 
     }
   }
 
-  scan = try @next_loaded(name_of(container), after.micros() + 1).first()
+  scan = try @seek_load(name_of(container), just_after(after)).first()
   if scan.unit == container and scan.at < before { scan.at } else { none }
 }
 
@@ -544,7 +557,7 @@ pub fn ScanLog.first_emptying(self, container: Unit, after: Moment, before: Mome
     }
   }
 
-  scan = try @next_emptied(name_of(container), after.micros() + 1).first()
+  scan = try @seek_emptying(name_of(container), just_after(after)).first()
   if scan.unit == container and scan.at < before { scan.at } else { none }
 }
 

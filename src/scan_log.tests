@@ -32,9 +32,6 @@ test "the first scan of each sort is the one that's found by reading them all" (
   log = log_of(lines.map(line => line[..]))
   (cage, after, before) = (unit("cage:C"), hour(rng.below(8)), hour(4 + rng.below(9)))
   between = log.rows.all().values().filter(it => after < it.at < before)
-  expect log.first_scan(cage, after, before)
-    == between.filter(it => it.unit == cage).map(it => it.at).min()
-
   expect log.nth_scan(cage, 3, after, before)
     == between.filter(it => it.unit == cage).map(it => it.at).sorted().get(2)
 
@@ -46,8 +43,8 @@ test "the first scan of each sort is the one that's found by reading them all" (
   expect log.first_emptying(cage, after, before) == emptyings.map(it => it.at).min()
 
   fillings = between.filter(it => it.action == :loaded(cage)).sorted_by(it => it.at)
-  expect log.first_filling(cage, after, before) == fillings.first()?.at
-  expect log.fillings_at(cage, "D1", after, before) == fillings.filter(it => it.depot == "D1")
+  expect log.fillings_between(cage, after, before) == fillings
+  expect log.fillings_by(cage, "D1", after, before) == fillings.filter(it => it.depot == "D1")
 
   for how in Showing.all {
     shown = between.filter(it => match how {
@@ -55,7 +52,8 @@ test "the first scan of each sort is the one that's found by reading them all" (
       :filled => it.action == :loaded(cage)
     })
 
-    expect log.first_at(cage, how, "D1", after, before)
+    expect log.first_showing(cage, how, after, before) == shown.map(it => it.at).min()
+    expect log.first_showing_by(cage, how, "D1", after, before)
       == shown.filter(it => it.depot == "D1").map(it => it.at).min()
   }
 }

@@ -1,24 +1,26 @@
-// The walks of the indexes. They're apart from their callers, and take a unit's name, which keeps
-// their proofs short.
+// The reads of the indexes. Their shape is for the prover, which barely manages them. So each is
+// apart from its callers, reads one index, and takes its key's own parts: a name, and times in
+// microseconds. Some of the proofs fail with Moments. A range includes `from`, and not `before`.
 part of scan_log
 
-fn ScanLog.scans_named(self, name: Text, from: Moment, before: Moment) -> List<Scan> {
-  claim every scan in result { name_of(scan.unit) == name and from <= scan.at < before }
+fn ScanLog.walk_scans(self, name: Text, from: Int, before: Int) -> List<Scan> {
+  claim every scan in result {
+    name_of(scan.unit) == name and from <= scan.at.micros() < before
+  }
+
   claim every scan in result { @has(scan) }
   claim every key: (Text, Text) {
-    if @rows.row(key) is some(scan) and name_of(scan.unit) == name and from < scan.at < before {
+    if @rows.row(key) is some(scan)
+        and name_of(scan.unit) == name
+        and from <= scan.at.micros() < before {
       result.has(scan)
     }
   }
 
-  @rows
-    .all_by(it => it.of_unit)
-    .from((name, from.micros()))
-    .before((name, before.micros()))
-    .values()
+  @rows.all_by(it => it.of_unit).from((name, from)).before((name, before)).values()
 }
 
-fn ScanLog.loads_named(self, name: Text, from: Int, before: Int) -> List<Scan> {
+fn ScanLog.walk_loads(self, name: Text, from: Int, before: Int) -> List<Scan> {
   claim every scan in result {
     name_of(scan.unit) == name and from <= scan.at.micros() < before
   }
@@ -37,9 +39,9 @@ fn ScanLog.loads_named(self, name: Text, from: Int, before: Int) -> List<Scan> {
   @rows.all_by(it => it.loaded).from((name, from)).before((name, before)).values()
 }
 
-fn ScanLog.fillings_named(self, name: Text, from: Moment, before: Moment) -> List<Scan> {
+fn ScanLog.walk_fillings(self, name: Text, from: Int, before: Int) -> List<Scan> {
   claim every scan in result {
-    scan.action is :loaded(into) and name_of(into) == name and from <= scan.at < before
+    scan.action is :loaded(into) and name_of(into) == name and from <= scan.at.micros() < before
   }
 
   claim every scan in result { @has(scan) }
@@ -47,19 +49,19 @@ fn ScanLog.fillings_named(self, name: Text, from: Moment, before: Moment) -> Lis
     if @rows.row(key) is some(scan)
         and scan.action is :loaded(into)
         and name_of(into) == name
-        and from < scan.at < before {
+        and from <= scan.at.micros() < before {
       result.has(scan)
     }
   }
 
-  @rows.all_by(it => it.filled).from((name, from.micros())).before((name, before.micros())).values()
+  @rows.all_by(it => it.filled).from((name, from)).before((name, before)).values()
 }
 
-fn ScanLog.fillings_named_at(self, name: Text, from: Int, before: Int) -> List<Scan> {
+fn ScanLog.walk_fillings_by(self, name: Text, from: Int, before: Int) -> List<Scan> {
   claim every key: (Text, Text) {
     if @rows.row(key) is some(scan)
         and scan.action is :loaded(into)
-        and name_at(into, scan.depot) == name
+        and name_with_depot(into, scan.depot) == name
         and from <= scan.at.micros() < before {
       result.has(scan)
     }
@@ -70,7 +72,7 @@ fn ScanLog.fillings_named_at(self, name: Text, from: Int, before: Int) -> List<S
 
 // Each of the rest returns at most one scan. It's another name's if this one has none in range.
 
-fn ScanLog.last_entry(self, name: Text, before: Int) -> List<Scan> {
+fn ScanLog.seek_latest_scan(self, name: Text, before: Int) -> List<Scan> {
   claim if result.size > 0 and name_of(result[0].unit) == name { result[0].at.micros() < before }
   claim every key: (Text, Text) {
     if @rows.row(key) is some(scan) and name_of(scan.unit) == name and scan.at.micros() < before {
@@ -83,7 +85,7 @@ fn ScanLog.last_entry(self, name: Text, before: Int) -> List<Scan> {
   @rows.all_by(it => it.of_unit).before((name, before)).reversed().limit(1).values()
 }
 
-fn ScanLog.next_entry(self, name: Text, from: Int) -> List<Scan> {
+fn ScanLog.seek_scan(self, name: Text, from: Int) -> List<Scan> {
   claim every scan in result {
     @has(scan) and if name_of(scan.unit) == name { from <= scan.at.micros() }
   }
@@ -97,7 +99,7 @@ fn ScanLog.next_entry(self, name: Text, from: Int) -> List<Scan> {
   @rows.all_by(it => it.of_unit).from((name, from)).limit(1).values()
 }
 
-fn ScanLog.next_emptied(self, name: Text, from: Int) -> List<Scan> {
+fn ScanLog.seek_emptying(self, name: Text, from: Int) -> List<Scan> {
   claim every scan in result {
     @has(scan)
       and scan.action is :emptied
@@ -119,7 +121,7 @@ fn ScanLog.next_emptied(self, name: Text, from: Int) -> List<Scan> {
   @rows.all_by(it => it.emptied).from((name, from)).limit(1).values()
 }
 
-fn ScanLog.next_loaded(self, name: Text, from: Int) -> List<Scan> {
+fn ScanLog.seek_load(self, name: Text, from: Int) -> List<Scan> {
   claim every scan in result {
     if name_of(scan.unit) == name { from <= scan.at.micros() }
   }
@@ -137,7 +139,7 @@ fn ScanLog.next_loaded(self, name: Text, from: Int) -> List<Scan> {
   @rows.all_by(it => it.loaded).from((name, from)).limit(1).values()
 }
 
-fn ScanLog.next_filled(self, name: Text, from: Int) -> List<Scan> {
+fn ScanLog.seek_filling(self, name: Text, from: Int) -> List<Scan> {
   claim every scan in result {
     @has(scan)
       and if scan.action is :loaded(into) and name_of(into) == name { from <= scan.at.micros() }
@@ -158,10 +160,10 @@ fn ScanLog.next_filled(self, name: Text, from: Int) -> List<Scan> {
   @rows.all_by(it => it.filled).from((name, from)).limit(1).values()
 }
 
-fn ScanLog.next_scanned_at(self, name: Text, from: Int) -> List<Scan> {
+fn ScanLog.seek_scan_by(self, name: Text, from: Int) -> List<Scan> {
   claim every scan in result {
     @has(scan)
-      and if scan.unit.kind is not :parcel and name_at(scan.unit, scan.depot) == name {
+      and if scan.unit.kind is not :parcel and name_with_depot(scan.unit, scan.depot) == name {
         from <= scan.at.micros()
       }
   }
@@ -169,22 +171,22 @@ fn ScanLog.next_scanned_at(self, name: Text, from: Int) -> List<Scan> {
   claim every key: (Text, Text) {
     if @rows.row(key) is some(scan)
         and scan.unit.kind is not :parcel
-        and name_at(scan.unit, scan.depot) == name
+        and name_with_depot(scan.unit, scan.depot) == name
         and from <= scan.at.micros() {
       result.size > 0
         and result[0].at <= scan.at
         and result[0].unit.kind is not :parcel
-        and name_at(result[0].unit, result[0].depot) == name
+        and name_with_depot(result[0].unit, result[0].depot) == name
     }
   }
 
   @rows.all_by(it => it.scanned_at).from((name, from)).limit(1).values()
 }
 
-fn ScanLog.next_filled_at(self, name: Text, from: Int) -> List<Scan> {
+fn ScanLog.seek_filling_by(self, name: Text, from: Int) -> List<Scan> {
   claim every scan in result {
     @has(scan)
-      and if scan.action is :loaded(into) and name_at(into, scan.depot) == name {
+      and if scan.action is :loaded(into) and name_with_depot(into, scan.depot) == name {
         from <= scan.at.micros()
       }
   }
@@ -192,21 +194,21 @@ fn ScanLog.next_filled_at(self, name: Text, from: Int) -> List<Scan> {
   claim every key: (Text, Text) {
     if @rows.row(key) is some(scan)
         and scan.action is :loaded(into)
-        and name_at(into, scan.depot) == name
+        and name_with_depot(into, scan.depot) == name
         and from <= scan.at.micros() {
       result.size > 0
         and result[0].at <= scan.at
         and result[0].action is :loaded(first)
-        and name_at(first, result[0].depot) == name
+        and name_with_depot(first, result[0].depot) == name
     }
   }
 
   @rows.all_by(it => it.filled_at).from((name, from)).limit(1).values()
 }
 
-fn ScanLog.last_scanned_at(self, name: Text, before: Int) -> List<Scan> {
+fn ScanLog.seek_latest_scan_by(self, name: Text, before: Int) -> List<Scan> {
   claim every scan in result {
-    if scan.unit.kind is not :parcel and name_at(scan.unit, scan.depot) == name {
+    if scan.unit.kind is not :parcel and name_with_depot(scan.unit, scan.depot) == name {
       scan.at.micros() < before
     }
   }
@@ -214,21 +216,21 @@ fn ScanLog.last_scanned_at(self, name: Text, before: Int) -> List<Scan> {
   claim every key: (Text, Text) {
     if @rows.row(key) is some(scan)
         and scan.unit.kind is not :parcel
-        and name_at(scan.unit, scan.depot) == name
+        and name_with_depot(scan.unit, scan.depot) == name
         and scan.at.micros() < before {
       result.size > 0
         and scan.at <= result[0].at
         and result[0].unit.kind is not :parcel
-        and name_at(result[0].unit, result[0].depot) == name
+        and name_with_depot(result[0].unit, result[0].depot) == name
     }
   }
 
   @rows.all_by(it => it.scanned_at).before((name, before)).reversed().limit(1).values()
 }
 
-fn ScanLog.last_filled_at(self, name: Text, before: Int) -> List<Scan> {
+fn ScanLog.seek_latest_filling_by(self, name: Text, before: Int) -> List<Scan> {
   claim every scan in result {
-    if scan.action is :loaded(into) and name_at(into, scan.depot) == name {
+    if scan.action is :loaded(into) and name_with_depot(into, scan.depot) == name {
       scan.at.micros() < before
     }
   }
@@ -236,19 +238,19 @@ fn ScanLog.last_filled_at(self, name: Text, before: Int) -> List<Scan> {
   claim every key: (Text, Text) {
     if @rows.row(key) is some(scan)
         and scan.action is :loaded(into)
-        and name_at(into, scan.depot) == name
+        and name_with_depot(into, scan.depot) == name
         and scan.at.micros() < before {
       result.size > 0
         and scan.at <= result[0].at
         and result[0].action is :loaded(last)
-        and name_at(last, result[0].depot) == name
+        and name_with_depot(last, result[0].depot) == name
     }
   }
 
   @rows.all_by(it => it.filled_at).before((name, before)).reversed().limit(1).values()
 }
 
-fn ScanLog.next_scanned_by(self, name: Text, previous: Text?) -> List<Scan> {
+fn ScanLog.seek_scanning_depot(self, name: Text, previous: Text?) -> List<Scan> {
   claim every key: (Text, Text) {
     if @rows.row(key) is some(scan)
         and scan.unit.kind is not :parcel
@@ -267,7 +269,7 @@ fn ScanLog.next_scanned_by(self, name: Text, previous: Text?) -> List<Scan> {
   }
 }
 
-fn ScanLog.next_filled_by(self, name: Text, previous: Text?) -> List<Scan> {
+fn ScanLog.seek_filling_depot(self, name: Text, previous: Text?) -> List<Scan> {
   claim every key: (Text, Text) {
     if @rows.row(key) is some(scan)
         and scan.action is :loaded(into)

@@ -34,9 +34,9 @@ fn first_reuse(log: ScanLog, edit memory: Memory, load: Scan, before: Moment) ->
   :loaded(container) = load.action else return none
 
   // Most units aren't filled once they're packed, and then it doesn't matter where they've been.
-  if log.first_at(load.unit, :filled, load.depot, load.at, before) is none { return none }
+  if log.first_showing_by(load.unit, :filled, load.depot, load.at, before) is none { return none }
   trip = try first_away(log, edit memory, container, load.depot, load.at)
-  log.first_at(load.unit, :filled, load.depot, trip, before)
+  log.first_showing_by(load.unit, :filled, load.depot, trip, before)
 }
 
 // Returns when the container, or a truck that was then holding it, was first shown at a depot other
@@ -68,7 +68,7 @@ fn first_away(
     invariant every move in moves { is_first_away(log, container, home, move, horizon, first) }
 
     (from, end) = (moves[moves.size - 1], first else horizon)
-    taken_off = log.first_scan(container, from, end) else end
+    taken_off = log.first_showing(container, :scanned, from, end) else end
     if first_carried_away(log, edit memory, container, home, from, taken_off) is some(at) {
       first = at
       break
