@@ -4,7 +4,7 @@ import ./sample { hour, log_of, random_scan, unit }
 test "whatever was asked before, the first scan is found as by reading them all" (seed: u32) {
   var rng = random.new(seed)
   lines: List<Text> = List.filled_by(60, _ => random_scan(edit rng, :half_a_day))
-  log = log_of(lines.map(line => line[..]))
+  log = log_of(lines)
   var absences = Absences()
   for _ in 0..20 {
     (container, how) = (unit(["cage:C", "truck:T"][rng.below(2)]), Showing.all[rng.below(2)])

@@ -74,7 +74,7 @@ test "whatever fails, an acknowledged scan leads to its search" with scenarios {
 }
 
 // Opens a case on the first scans, and traces it again only when a batch of late ones marks it.
-fn check_late_scans(first: [Str], edit rng: random.Rng, draw: fn(edit random.Rng) -> Text) {
+fn check_late_scans(first: [Text], edit rng: random.Rng, draw: fn(edit random.Rng) -> Text) {
   var state = State { scans: log_of(first) }, tx = saved_state.fake_tx("", hour(9_999))
   trace_now = journey.trace(state.scans, unit("parcel:P")) else panic("it was scanned")
   state.cases.put("case", Case("P", "A box", tx.now, trace_now.leads()))
@@ -115,11 +115,7 @@ test "nor has it missed a scan of what held its bag before the parcel was in it"
       "{hours[rng.below(hours.size)]} D0 parcel:P loaded bag:B",
     ]
 
-    check_late_scans(
-      first.map(line => line[..]),
-      edit rng,
-      source => random_reuse(edit source, span),
-    )
+    check_late_scans(first, edit rng, source => random_reuse(edit source, span))
   }
 }
 
@@ -128,11 +124,7 @@ test "nor a scan that adds or removes a companion, or changes where one turned u
   span = each(Span.all)
   for _ in 0..5 {
     first = random_bagful(edit rng)
-    check_late_scans(
-      first.map(line => line[..]),
-      edit rng,
-      source => random_unpacking(edit source, span),
-    )
+    check_late_scans(first, edit rng, source => random_unpacking(edit source, span))
   }
 }
 
@@ -212,7 +204,7 @@ test "links depend on the scans, and not on when they came or a case closed" (se
   }
 }
 
-fn state_with_cases(lines: [Str], parcels: [Code], edit tx: Tx) -> State {
+fn state_with_cases(lines: [Text], parcels: [Code], edit tx: Tx) -> State {
   var state = State { scans: log_of(lines) }
   for parcel in parcels { open_unsigned(edit state, edit tx, parcel, tx.now) }
   state
@@ -224,8 +216,12 @@ fn marked_parcels(state: State) -> Text {
 
 test "a parcel's next scan after its bag marks the bag's cases, and its later ones don't" {
   var tx = saved_state.fake_tx("", hour(99))
-  lines: List<Str> = ["0 A parcel:P loaded bag:B", "0 A parcel:Q loaded bag:B", "5 D parcel:Q seen"]
-  tie: List<Str> = each([], ["0 G parcel:Q seen"])  // The load still counts as the later one.
+  lines: List<Text> = [
+    "0 A parcel:P loaded bag:B",
+    "0 A parcel:Q loaded bag:B",
+    "5 D parcel:Q seen",
+  ]
+  tie: List<Text> = each([], ["0 G parcel:Q seen"])  // The load still counts as the later one.
   var state = state_with_cases(lines + tie, ["P"], edit tx)
   at = each(4, 6)
   late = scan_of("{at} E parcel:Q seen", "late")
@@ -236,7 +232,7 @@ test "a parcel's next scan after its bag marks the bag's cases, and its later on
 
 test "a finding marks just the cases in which its parcel is a companion" {
   var tx = saved_state.fake_tx("", hour(99))
-  lines: List<Str> = [
+  lines: List<Text> = [
     "0 A parcel:Found loaded bag:B",
     "0 G parcel:Elsewhere loaded bag:B",
     "11 A parcel:Near loaded bag:B",
@@ -251,7 +247,7 @@ test "a finding marks just the cases in which its parcel is a companion" {
 test "a case that an earlier build paid keeps its repeats" {
   var tx = saved_state.fake_tx("", hour(99))
   sightings: List<Text> = List.filled_by(5, n => "{n + 1} B truck:T seen")
-  lines = sightings.map(line => line[..]) + ["0 A parcel:P loaded truck:T"]
+  lines = sightings + ["0 A parcel:P loaded truck:T"]
   var state = state_with_cases(lines, ["P"], edit tx)
   id = cases_about(state, unit("parcel:P"))[0]
   close_unsigned(edit state, edit tx, id, false)

@@ -3,7 +3,7 @@ import ./sample { hour, log_of, unit }
 import ./scene { parcels, scan, scan_at, with_team }
 
 // The companions of P, which A loaded at hour 0, as in "Q@D8 R".
-fn listed(lines: [Str]) -> Text {
+fn listed(lines: [Text]) -> Text {
   log = log_of(["0 A parcel:P loaded bag:B"] + lines)
   traced = journey.trace(log, unit("parcel:P")) else panic("it was scanned")
   companions_on(log, traced.last_leg())
@@ -41,14 +41,18 @@ test "a companion turns up at its next scan, however late, or else stops being o
 }
 
 test "one that was a companion twice is listed by its later load" {
-  twice: List<Str> = ["0 A parcel:Q loaded bag:B", "1 D parcel:Q seen", "2 A parcel:Q loaded bag:B"]
+  twice: List<Text> = [
+    "0 A parcel:Q loaded bag:B",
+    "1 D parcel:Q seen",
+    "2 A parcel:Q loaded bag:B",
+  ]
   expect listed(twice) == "Q"
   expect listed(twice + ["3 E parcel:Q seen"]) == "Q@E3"
   expect listed(twice + ["3 A parcel:Q seen"]) == ""
 }
 
 test "a parcel that reuses the bag is no companion" {
-  packed: List<Str> = ["0 A parcel:Q loaded bag:B", "0 A parcel:R loaded bag:B"]
+  packed: List<Text> = ["0 A parcel:Q loaded bag:B", "0 A parcel:R loaded bag:B"]
   opened = packed + ["1 D parcel:Q seen", "2 D parcel:R seen"]
   expect listed(opened + ["2 A parcel:S loaded bag:B", "3 A parcel:T loaded bag:B"])
     == "Q@D1 R@D2 S"

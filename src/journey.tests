@@ -4,12 +4,12 @@ import ./sample {
   Span, hour, log_of, random_bagful, random_reuse, random_scan, random_unpacking, scan_of, unit,
 }
 
-fn journey_of(lines: [Str]) -> Journey {
+fn journey_of(lines: [Text]) -> Journey {
   trace(log_of(lines), unit("parcel:P")) else panic("the parcel was scanned")
 }
 
 // A direct sighting is its depot, and an assumed one also names the container.
-fn route(lines: [Str]) -> Text {
+fn route(lines: [Text]) -> Text {
   var steps = List<Text>()
   for leg in journey_of(lines).legs {
     steps.push(leg.sighting.depot)
@@ -22,7 +22,7 @@ fn route(lines: [Str]) -> Text {
 expect trace(log_of(["1 A bag:B seen"]), unit("parcel:P")) is none
 
 test "a parcel follows its bag, cage and truck, in whatever order the scans come" {
-  lines: List<Str> = [
+  lines: List<Text> = [
     "1 A parcel:P loaded bag:B",
     "2 A bag:B loaded cage:C",
     "3 A cage:C loaded truck:T",
@@ -37,13 +37,17 @@ test "a parcel follows its bag, cage and truck, in whatever order the scans come
 }
 
 test "a cage that was already on its truck takes the parcel along" {
-  lines: List<Str> = ["1 A cage:C loaded truck:T", "3 A parcel:P loaded cage:C", "4 B truck:T seen"]
+  lines: List<Text> = [
+    "1 A cage:C loaded truck:T",
+    "3 A parcel:P loaded cage:C",
+    "4 B truck:T seen",
+  ]
   expect route(lines) == "A B(truck)"
   expect route(lines + ["2 A truck:T emptied"]) == "A"
 }
 
 test "emptying a truck leaves the parcel in its cage" {
-  lines: List<Str> = [
+  lines: List<Text> = [
     "1 A parcel:P loaded cage:C",
     "1 A cage:C loaded truck:T",
     "2 B truck:T emptied",
@@ -52,7 +56,7 @@ test "emptying a truck leaves the parcel in its cage" {
 }
 
 test "a direct scan takes the parcel out of its bag" {
-  lines: List<Str> = ["1 A parcel:P loaded bag:B", "2 B bag:B seen", "4 C bag:B seen"]
+  lines: List<Text> = ["1 A parcel:P loaded bag:B", "2 B bag:B seen", "4 C bag:B seen"]
   expect route(lines + ["3 A parcel:P seen"]) == "A B(bag) A"
 }
 
@@ -72,7 +76,7 @@ test "other loads count only if they show the container somewhere new" {
 }
 
 test "a bag that's filled at another depot has left its cage" {
-  lines: List<Str> = ["1 A bag:B loaded cage:C", "3 D cage:C seen"]
+  lines: List<Text> = ["1 A bag:B loaded cage:C", "3 D cage:C seen"]
   expect route(lines + ["2 A parcel:P loaded bag:B"]) == "A D(cage)"
   expect route(lines + ["1 A parcel:P loaded bag:B", "2 B parcel:Q loaded bag:B"]) == "A B(bag)"
 }
@@ -82,7 +86,7 @@ test "a container is followed for 30 days" {
 }
 
 test "the 30 days count from the parcel's own scan, however deep it's packed" {
-  lines: List<Str> = [
+  lines: List<Text> = [
     "0 A parcel:P loaded bag:B",
     "700 A bag:B loaded cage:C",
     "710 A cage:C loaded truck:T",
@@ -95,7 +99,7 @@ test "the 30 days count from the parcel's own scan, however deep it's packed" {
 }
 
 test "the leads are the last sighting and what's assumed after it" {
-  lines: List<Str> = ["1 A parcel:P loaded bag:B", "2 B bag:B seen", "4 C bag:B seen"]
+  lines: List<Text> = ["1 A parcel:P loaded bag:B", "2 B bag:B seen", "4 C bag:B seen"]
   expect journey_of(lines).leads() == [
     Lead { depot: "A", at: hour(1), evidence: :direct },
     Lead { depot: "B", at: hour(2), evidence: :assumed },
@@ -108,8 +112,8 @@ test "the leads are the last sighting and what's assumed after it" {
 }
 
 test "the first companion to turn up at each depot is one step" {
-  lines = ["P", "Q", "R", "S"].map(it => "0 A parcel:{it} loaded bag:B")
-  packed = lines.map(line => line[..]) + ["0 A bag:B loaded truck:T"]
+  lines: List<Text> = ["P", "Q", "R", "S"].map(it => "0 A parcel:{it} loaded bag:B")
+  packed = lines + ["0 A bag:B loaded truck:T"]
   first = each("seen", "delivered", "loaded bag:B", "loaded truck:T")
   expect route(packed + ["2 D parcel:Q {first}", "3 E parcel:R seen", "4 D parcel:S seen"])
     == "A D(bag) E(bag)"
@@ -129,7 +133,7 @@ const opened_at_2: List<Text> = [
   "5 C truck:T seen",
 ]
 
-fn route_after_opening(lines: [Str]) -> Text { route(opened_at_2.map(line => line[..]) + lines) }
+fn route_after_opening(lines: [Text]) -> Text { route(opened_at_2 + lines) }
 
 test "a load at the instant of an opening comes after it, and doesn't reuse the bag" {
   expect route_after_opening([]) == "A A(bag)"
@@ -139,7 +143,7 @@ test "a load at the instant of an opening comes after it, and doesn't reuse the 
 }
 
 test "a companion that turns up as the bag is reused is too late" {
-  straggler: List<Str> = ["0 A parcel:S loaded bag:B", "3 E parcel:S seen"]
+  straggler: List<Text> = ["0 A parcel:S loaded bag:B", "3 E parcel:S seen"]
   expect route_after_opening(straggler + ["4 A parcel:U loaded bag:B"]) == "A A(bag) E(bag)"
   expect route_after_opening(straggler + ["3 A parcel:U loaded bag:B"]) == "A A(bag)"
 }
@@ -340,7 +344,7 @@ test "a journey agrees with playing every scan forward" (seed: u32) {
     if rng.below(4) > 0 { lines.push("{rng.below(3)} D0 {packing}") }
   }
 
-  compare_with_model(log_of(lines.map(line => line[..])))
+  compare_with_model(log_of(lines))
 }
 
 test "so does the journey of a parcel whose bags and cages are reused" (seed: u32) {
@@ -352,7 +356,7 @@ test "so does the journey of a parcel whose bags and cages are reused" (seed: u3
       if rng.below(4) > 0 { lines.push("{rng.below(3)} D0 {packing}") }
     }
 
-    compare_with_model(log_of(lines.map(line => line[..])))
+    compare_with_model(log_of(lines))
   }
 }
 
@@ -362,7 +366,7 @@ test "and that of a parcel whose bag is unpacked without being scanned" (seed: u
   for _ in 0..20 {
     lines =
       random_bagful(edit rng) + List.filled_by(rng.below(30), _ => random_unpacking(edit rng, span))
-    compare_with_model(log_of(lines.map(line => line[..])))
+    compare_with_model(log_of(lines))
   }
 }
 
@@ -389,7 +393,7 @@ test "and that of a parcel whose containers are parked, whatever happens meanwhi
     lines.push("{rng.below(150)} {words[1..].join(" ")}")
   }
 
-  compare_with_model(log_of(lines.map(line => line[..])))
+  compare_with_model(log_of(lines))
 }
 
 const packings: List<Text> = [
@@ -400,7 +404,7 @@ const packings: List<Text> = [
 
 // Each scan that's read is allocated, so bytes stand for work, and don't vary with the machine.
 fn journey_and_work(lines: [Text]) -> (Journey, Int) {
-  log = log_of(lines.map(line => line[..]))
+  log = log_of(lines)
   var traced: Journey? = none
   work = sim.bytes_allocated(() => traced = trace(log, unit("parcel:P")))
   (traced else panic("the parcel was scanned"), work)
@@ -499,7 +503,7 @@ test "nor do they when a trace goes back and forth in a cage's past" {
 // then sees a container that many times an hour, and something else is scanned in the middle.
 fn work_to_trace_parked(reading: Str, other: Str, count: Int) -> Int {
   lines: List<Text> = ["0 A {packings[1]}", "0 A {packings[2]}", "2 A {packings[0]}", "3 {other}"]
-  var log = log_of(lines.map(line => line[..]))
+  var log = log_of(lines)
   for n in 0..3 * count {
     _ = log.record(Scan { ..scan_of("0 {reading}", "r{n}"), at: hour(1) + 1h * n / count })
   }

@@ -8,7 +8,7 @@ test "the shared containers are those found by comparing every pair of stays" (s
   var rng = random.new(seed)
   span = each(Span.all)
   lines: List<Text> = List.filled_by(40, _ => random_scan(edit rng, span))
-  log = log_of(lines.map(line => line[..]))
+  log = log_of(lines)
   own = journey.trace(log, unit("parcel:P"))?.stays() else []
   others = journey.trace(log, unit("parcel:Q"))?.stays() else []
   shared = others.filter(a => own.any(b => {
@@ -22,14 +22,9 @@ test "the shared containers are those found by comparing every pair of stays" (s
 // Each parcel that random scans name has a case, whose id is its label.
 fn random_cases(edit rng: random.Rng, span: Span) -> State {
   // This moves the scans across the periods' edges, and to either side of 1970.
-  shift = rng.below(2_000) - 1_000
-  lines: List<Text> = List.filled_by(40, _ => {
-    line = random_unpacking(edit rng, span)
-    words = line.words().list()
-    "{shift + (words[0].to_int() else panic("that isn't an hour"))} {words[1..].join(" ")}"
-  })
-
-  var state = State { scans: log_of(lines.map(line => line[..])) }
+  began = hour(rng.below(2_000) - 1_000)
+  lines: List<Text> = List.filled_by(40, _ => random_unpacking(edit rng, span))
+  var state = State { scans: log_of(lines, began) }
   for label in ["P", "Q0", "Q1", "Q2", "Q3", "Q4"] {
     parcel = unit("parcel:{label}")
     traced = journey.trace(state.scans, parcel) else continue

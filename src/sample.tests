@@ -7,24 +7,31 @@ pub fn hour(n: Int) -> Moment { Moment.epoch() + 1h * n }
 
 pub fn unit(text: Str) -> Unit { Unit.read(text) else panic("that isn't a unit") }
 
-// A line is an hour, a depot and what happened there, as in "3 A bag:B loaded cage:C".
-pub fn scan_of(line: Str, reference: Str) -> Scan {
-  words = line.words().list()
-  action: Action = match words[3] {
+// `text` is a depot and what happened there, as in "A bag:B loaded cage:C".
+pub fn scan_dated(at: Moment, text: Str, reference: Str) -> Scan {
+  words = text.words().list()
+  action: Action = match words[2] {
     "seen" => :seen
-    "loaded" => :loaded(unit(words[4]))
+    "loaded" => :loaded(unit(words[3]))
     "emptied" => :emptied
     "delivered" => :delivered
     else => panic("that isn't an action")
   }
 
-  at = hour(words[0].to_int() else panic("that isn't an hour"))
-  Scan { depot: words[1], reference, unit: unit(words[2]), action, at }
+  Scan { depot: words[0], reference, unit: unit(words[1]), action, at }
 }
 
-pub fn log_of(lines: [Str]) -> ScanLog {
+// A line has an hour before that, as in "3.5 A bag:B loaded cage:C". `began` is hour 0.
+pub fn scan_of(line: Str, reference: Str, began: Moment = Moment.epoch()) -> Scan {
+  (first, rest) = line.cut(' ')
+  hours = first.to_float() else panic("that isn't an hour")
+  minutes = (hours * 60.0).to_int() else panic("that isn't an hour")
+  scan_dated(began + 1m * minutes, rest else panic("that's just an hour"), reference)
+}
+
+pub fn log_of(lines: [Text], began: Moment = Moment.epoch()) -> ScanLog {
   var log = ScanLog()
-  for i, line in lines { expect log.record(scan_of(line, "s{i}")) == :added }
+  for i, line in lines { expect log.record(scan_of(line, "s{i}", began)) == :added }
   log
 }
 

@@ -29,7 +29,7 @@ test "a scan is never changed or removed, even by its own depot" {
 test "the first scan of each sort is the one that's found by reading them all" (seed: u32) {
   var rng = random.new(seed)
   lines: List<Text> = List.filled_by(60, _ => random_scan(edit rng, :half_a_day))
-  log = log_of(lines.map(line => line[..]))
+  log = log_of(lines)
   (cage, after, before) = (unit("cage:C"), hour(rng.below(8)), hour(4 + rng.below(9)))
   between = log.rows.all().values().filter(it => after < it.at < before)
   expect log.nth_scan(cage, 3, after, before)
@@ -61,7 +61,7 @@ test "the first scan of each sort is the one that's found by reading them all" (
 test "what follows a load is the next of all its unit's scans" (seed: u32) {
   var rng = random.new(seed)
   lines: List<Text> = List.filled_by(60, _ => random_scan(edit rng, :half_a_day))
-  log = log_of(lines.map(line => line[..]))
+  log = log_of(lines)
   scans = log.scans_of(unit("parcel:P"))
   for load in scans {
     if load.action is not :loaded(_) { continue }
