@@ -103,7 +103,7 @@ test "a case that isn't marked stale has missed no scan" (seed: u32) {
   )
 }
 
-test "nor has it missed a scan of what held its bag before the parcel was in it" (seed: u32) {
+test "a case that isn't marked stale has missed no scan of what held its bag earlier" (seed: u32) {
   var rng = random.new(seed)
   span = each(Span.all)
   hours = span.hours()
@@ -119,7 +119,7 @@ test "nor has it missed a scan of what held its bag before the parcel was in it"
   }
 }
 
-test "nor a scan that adds or removes a companion, or changes where one turned up" (seed: u32) {
+test "a case that isn't marked stale has missed no scan that bears on its companions" (seed: u32) {
   var rng = random.new(seed)
   span = each(Span.all)
   for _ in 0..5 {

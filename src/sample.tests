@@ -35,6 +35,15 @@ pub fn log_of(lines: [Text], began: Moment = Moment.epoch()) -> ScanLog {
   log
 }
 
+// These pack parcel P three deep, in `containers`.
+pub const packings: List<Text> = [
+  "parcel:P loaded bag:B",
+  "bag:B loaded cage:C",
+  "cage:C loaded truck:T",
+]
+
+pub const containers: List<Text> = ["bag:B", "cage:C", "truck:T"]
+
 // The time that random scans are spread over.
 pub type Span = half_a_day | two_days | two_months
 
@@ -127,4 +136,16 @@ pub fn random_unpacking(edit rng: random.Rng, span: Span) -> Text {
 pub fn random_bagful(edit rng: random.Rng) -> List<Text> {
   others: List<Text> = List.filled_by(2 + rng.below(4), n => "parcel:Q{n} loaded bag:B")
   (others + ["parcel:P loaded bag:B", "bag:B loaded truck:T"]).map(it => "{rng.below(3)} D0 {it}")
+}
+
+// A reader sees one container every hour for up to three days, and sometimes twice.
+pub fn random_parking(edit rng: random.Rng) -> List<Text> {
+  words = "D{rng.below(2)} {containers[min(rng.below(5), 2)]} seen"
+  from = rng.below(100)
+  var lines = List<Text>()
+  for at in from..from + rng.below(72) {
+    for _ in 0..1 + rng.below(8) / 7 { lines.push("{at} {words}") }
+  }
+
+  lines
 }

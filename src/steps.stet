@@ -2,7 +2,7 @@
 part of journey
 
 // The most scans of a container that are read before looking for a run of repeats to skip.
-const batch_size = 16
+pub const batch_size = 16
 
 // A part of a leg, in which the parcel has the same `stays` throughout. The innermost is first.
 type Stretch { stays: List<Stay>, after: Moment, through: Moment }
