@@ -1,12 +1,12 @@
 import server/scenarios
-import ./scene { report, scan_json, signed_in, with_team }
+import ./scene { scan_json, signed_in, with_team }
 
 with scenarios
 
 test "each route refuses just the roles that it isn't for" {
   with_team(team => {
     team.ship()
-    case = report(team.agent, "P1")
+    case = team.report("P1")
     (office, note) = ("agent supervisor", `{"note":"Because"}`)
     routes: List<(Text, Text, Text, Text)> = [
       ("POST", "/scans", `{"scans":[` + scan_json("s", "bag:B9 seen", -1h) + "]}", "clerk"),

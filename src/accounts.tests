@@ -1,6 +1,6 @@
 import random
 import server/scenarios { anonymous, as_user, kill, start }
-import ./scene { hire, restart_with_admin, signed_in, open_depot, with_server }
+import ./scene { hire, open_depot, restart_with_admin, signed_in, with_server }
 
 with scenarios
 

@@ -1,12 +1,12 @@
 import server/scenarios
-import ./scene { answer, depots, parcels, plead, report, rule, scan, settled, with_team }
+import ./scene { answer, depots, parcels, plead, rule, scan, with_team }
 
 with scenarios
 
 test "a depot answers its own search, once" {
   with_team(team => {
     team.ship()
-    case = report(team.agent, "P1")
+    case = team.report("P1")
     expect answer(team.c, case, "not_found").status() == 404
     expect answer(team.supervisor, case, "not_found").status() == 403
     expect depots(answer(team.a, case, "not_found"), "search") == "A not_found, B open"
@@ -18,7 +18,7 @@ test "a depot answers its own search, once" {
 test "finding the parcel closes its case, and a later case starts from there" {
   with_team(team => {
     team.ship()
-    case = report(team.agent, "P1")
+    case = team.report("P1")
     _ = answer(team.b, case, "not_found")
     found = answer(team.b, case, "found")
     expect found.text_at("status") == "found" and found.text_at("timeline.last_seen.depot") == "B"
@@ -26,7 +26,7 @@ test "finding the parcel closes its case, and a later case starts from there" {
     expect answer(team.a, case, each("found", "not_found")).text_at("error") == "closed"
     expect parcels(team.agent.get("/cases?status=searching")) == ""
 
-    expect depots(team.agent.get(report(team.agent, "P1")), "search") == "B open"
+    expect depots(team.agent.get(team.report("P1")), "search") == "B open"
     expect parcels(team.agent.get("/parcels/P1/cases")) == "P1 P1"
   })
 }
@@ -34,7 +34,7 @@ test "finding the parcel closes its case, and a later case starts from there" {
 test "a depot accepts or contests responsibility, and a supervisor rules on a contest" {
   with_team(team => {
     team.ship()
-    case = report(team.agent, "P1")
+    case = team.report("P1")
     expect plead(team.c, case, "contest").status() == 404
     expect team.b.post("{case}/responsibility", `{"answer":"contest"}`).text_at("field") == "note"
     expect rule(team.supervisor, case, "B", "upheld").text_at("error") == "no_contest"
@@ -54,13 +54,13 @@ test "a depot accepts or contests responsibility, and a supervisor rules on a co
 test "a direct scan at a depot sends its upheld contest back to the supervisor" {
   with_team(team => {
     team.ship()
-    case = report(team.agent, "P1")
+    case = team.report("P1")
     _ = plead(team.b, case, "contest")
     _ = rule(team.supervisor, case, "B", "upheld")
     scan(team.b, "bag:B1 seen", -5h)
-    expect depots(settled(team.agent, case), "responsibility") == "A unanswered, B upheld"
+    expect depots(team.shown(case), "responsibility") == "A unanswered, B upheld"
 
     scan(team.b, "parcel:P1 seen", -4h)
-    expect depots(settled(team.agent, case), "responsibility") == "A unanswered, B contested"
+    expect depots(team.shown(case), "responsibility") == "A unanswered, B contested"
   })
 }

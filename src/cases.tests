@@ -1,6 +1,6 @@
 import tasks
 import server/scenarios { kill, start }
-import ./scene { depots, parcels, report, scan, scan_at, with_team }
+import ./scene { depots, parcels, scan, scan_at, with_team }
 
 with scenarios
 
@@ -11,7 +11,7 @@ test "a new case asks each depot on the trail to search, and only they can see i
     expect team.agent.post("/cases", missing).text_at("error") == "no_scans"
     team.ship()
     expect team.a.post("/cases", missing).status() == 403
-    path = report(team.agent, "P1")
+    path = team.report("P1")
 
     kill()
     start([])
@@ -41,7 +41,7 @@ test "the claims office lists every case, and a depot lists its own" {
   with_team(team => {
     team.ship()
     scan(team.c, "parcel:P3 seen", -1h)
-    for parcel in ["P1", "P2", "P3"] { _ = report(team.agent, parcel) }
+    for parcel in ["P1", "P2", "P3"] { _ = team.report(parcel) }
 
     expect parcels(team.agent.get("/cases?status=searching")) == "P3 P2 P1"
     expect parcels(team.agent.get("/parcels/P2/cases")) == "P2"
@@ -63,7 +63,7 @@ test "a search shows its depot's last step on the trail" {
     scan_at(team.a, "parcel:P1 loaded truck:T1", tie)
     for offset in [-8h, -7h] { scan(team.b, "truck:T1 seen", offset) }
 
-    case = team.agent.get(report(team.agent, "P1"))
+    case = team.agent.get(team.report("P1"))
     for (clerk, step) in [(team.c, 2), (team.a, 3), (team.b, 5)] {
       expect clerk.get("/searches").json_at("items.0.step") == case.json_at("timeline.steps.{step}")
     }

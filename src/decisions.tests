@@ -1,27 +1,24 @@
 import tasks
 import time
 import server/scenarios { wait }
-import ./network { with_depots }
 import ./scene {
-  Team, answer, approve, depots, parcels, plead, report, rule, scan, scan_at, settled, with_team,
+  Team, answer, approve, depots, override, parcels, plead, post_loss, rule, scan, scan_at, settled,
+  with_team,
 }
 
 with scenarios
 
-const reason = `{"note":"B is flooded"}`
-
 test "a parcel is declared lost only once every search is answered" {
   with_team(team => {
     team.ship()
-    case = report(team.agent, "P1")
+    case = team.report("P1")
     _ = answer(team.a, case, "not_found")
-    expect each(team.agent, team.supervisor).post("{case}/loss", "\{}").text_at("error")
-      == "search_open"
+    expect post_loss(each(team.agent, team.supervisor), case).text_at("error") == "search_open"
 
     _ = answer(team.b, case, "not_found")
-    expect team.b.post("{case}/loss", "\{}").status() == 403
-    expect team.agent.post("{case}/loss", "\{}").text_at("status") == "lost"
-    expect team.agent.post("{case}/loss", "\{}").text_at("error") == "not_searching"
+    expect post_loss(team.b, case).status() == 403
+    expect post_loss(team.agent, case).text_at("status") == "lost"
+    expect post_loss(team.agent, case).text_at("error") == "not_searching"
     expect answer(team.b, case, "found").text_at("status") == "found"
   })
 }
@@ -29,35 +26,35 @@ test "a parcel is declared lost only once every search is answered" {
 test "only a supervisor overrides an open search, and has to say why" {
   with_team(team => {
     team.ship()
-    case = report(team.agent, "P1")
+    case = team.report("P1")
     _ = answer(team.a, case, "not_found")
-    expect each(team.agent, team.b).post("{case}/override", reason).status() == 403
+    expect override(each(team.agent, team.b), case).status() == 403
     expect team.supervisor.post("{case}/override", "\{}").status() == 400
 
-    lost = team.supervisor.post("{case}/override", reason)
+    lost = override(team.supervisor, case)
     expect lost.text_at("status") == "lost"
       and depots(lost, "search") == "A not_found, B overridden"
     expect parcels(team.b.get("/searches")) == ""
-    expect team.agent.get("{case}/history").text_at("items.2.note") == "B is flooded"
+    expect team.agent.get("{case}/history").text_at("items.2.note") == "No time"
   })
 }
 
 test "a new lead reopens a lost case, and old news doesn't" {
   with_team(team => {
     team.ship()
-    case = report(team.agent, "P1")
-    _ = team.supervisor.post("{case}/override", reason)
+    case = team.report("P1")
+    _ = override(team.supervisor, case)
     scan(team.b, "truck:T1 seen", -5h)
-    expect settled(team.agent, case).text_at("status") == "lost"
+    expect team.shown(case).text_at("status") == "lost"
 
     scan(team.c, "truck:T1 seen", -4h)
-    reopened = settled(team.agent, case)
+    reopened = team.shown(case)
     expect reopened.text_at("status") == "searching"
     expect depots(reopened, "search") == "A overridden, B overridden, C open"
 
     wait(1h)
     scan(team.b, "truck:T1 seen", 0s)
-    expect depots(settled(team.agent, case), "search") == "A overridden, B open, C open"
+    expect team.searches(case) == "A overridden, B open, C open"
   })
 }
 
@@ -65,7 +62,7 @@ test "a new lead reopens a lost case, and old news doesn't" {
 fn case_awaiting_b(team: Team) -> Text {
   scan(team.a, "parcel:P1 loaded bag:B1", -24h)
   scan(team.b, "bag:B1 seen", -22h)
-  case = report(team.agent, "P1")
+  case = team.report("P1")
   _ = answer(team.a, case, "not_found")
   case
 }
@@ -78,7 +75,7 @@ fn scan_after_search(team: Team, case: Str) {
     time.parse(team.agent.get("{case}/history").text_at("items.2.at")) else panic("it's a time")
   wait(1s)
   scan_at(team.b, "bag:B1 seen", ended)
-  expect settled(team.agent, case).json_at("depots") == before.json_at("depots")
+  expect team.shown(case).json_at("depots") == before.json_at("depots")
   scan_at(team.b, "bag:B1 seen", ended + each(1s, 1ms))
 }
 
@@ -87,9 +84,9 @@ test "a search opens again if the parcel gets there just after it was answered" 
     case = case_awaiting_b(team)
     expect depots(answer(team.b, case, "not_found"), "search") == "A not_found, B not_found"
     scan_after_search(team, case)
-    expect depots(settled(team.agent, case), "search") == "A not_found, B open"
+    expect team.searches(case) == "A not_found, B open"
 
-    refused = team.agent.post("{case}/loss", "\{}")
+    refused = post_loss(team.agent, case)
     expect refused.status() == 409 and refused.text_at("error") == "search_open"
   })
 }
@@ -97,9 +94,9 @@ test "a search opens again if the parcel gets there just after it was answered" 
 test "a search opens again if the parcel gets there just after it was overridden" {
   with_team(team => {
     case = case_awaiting_b(team)
-    expect team.supervisor.post("{case}/override", reason).text_at("status") == "lost"
+    expect override(team.supervisor, case).text_at("status") == "lost"
     scan_after_search(team, case)
-    reopened = settled(team.agent, case)
+    reopened = team.shown(case)
     expect reopened.text_at("status") == "searching"
     expect depots(reopened, "search") == "A not_found, B open"
 
@@ -111,11 +108,11 @@ test "a search opens again if the parcel gets there just after it was overridden
 test "a loss doesn't get ahead of a scan that was acknowledged" {
   with_team(team => {
     team.ship()
-    case = report(team.agent, "P1")
+    case = team.report("P1")
     for clerk in [team.a, team.b] { _ = answer(clerk, case, "not_found") }
     refused = simulate(only: [], () => {
       scan(team.c, "truck:T1 seen", -1h)
-      team.agent.post("{case}/loss", "\{}")
+      post_loss(team.agent, case)
     })
 
     expect refused.text_at("error") == "search_open"
@@ -124,15 +121,15 @@ test "a loss doesn't get ahead of a scan that was acknowledged" {
 
 fn lost_case(team: Team) -> Text {
   team.ship()
-  case = report(team.agent, "P1")
-  expect team.supervisor.post("{case}/override", reason).status() == 200
+  case = team.report("P1")
+  expect override(team.supervisor, case).status() == 200
   case
 }
 
 test "a supervisor approves compensation, and then nothing about the case changes" {
   with_team(team => {
     case = lost_case(team)
-    expect approve(team.supervisor, report(team.agent, "P2"), "100").text_at("error") == "not_lost"
+    expect approve(team.supervisor, team.report("P2"), "100").text_at("error") == "not_lost"
     for person in [team.agent, team.a] { expect approve(person, case, "100").status() == 403 }
     for amount in ["0", "-1", "1.001", "1000000000.01"] {
       expect approve(team.supervisor, case, amount).status() == 400
@@ -176,12 +173,12 @@ test "a ruling doesn't excuse a depot from a direct scan that came after it" {
     // Neither of these changes where the parcel was last seen.
     scan(team.a, "parcel:P1 seen", -10h)
     scan(team.a, "truck:T1 seen", -5h)
-    expect depots(settled(team.agent, case), "responsibility") == "A upheld, B unanswered"
+    expect depots(team.shown(case), "responsibility") == "A upheld, B unanswered"
 
     // A still had the parcel after its bag had gone, and sent it to C.
     scan(team.a, "parcel:P1 loaded bag:B2", -4h)
     scan(team.c, "bag:B2 seen", -3h)
-    _ = team.supervisor.post("{case}/override", reason)
+    _ = override(team.supervisor, case)
     expect approve(team.supervisor, case, "90").text_at("error") == "contested"
 
     _ = rule(team.supervisor, case, "A", "upheld")
@@ -201,41 +198,41 @@ test "a depot that a direct scan has cleared pays nothing" {
 }
 
 test "a depot that accepted responsibility pays nothing once it's off the trail" {
-  with_depots("", 24h, network => {
-    network.send(["0 A parcel:P loaded bag:B1", "2 B bag:B1 seen"])
-    case = network.report("P")
-    _ = plead(network.team.b, case, "accept")
-    network.send(["1 A bag:B1 emptied"])
-    expect depots(network.shown(case), "responsibility") == "A unanswered, B accepted"
-    expect network.searches(case) == "A open, B withdrawn"
+  with_team(team => {
+    team.send(["0 A parcel:P loaded bag:B1", "2 B bag:B1 seen"])
+    case = team.report("P")
+    _ = plead(team.b, case, "accept")
+    team.send(["1 A bag:B1 emptied"])
+    expect depots(team.shown(case), "responsibility") == "A unanswered, B accepted"
+    expect team.searches(case) == "A open, B withdrawn"
 
-    _ = network.override(case)
-    expect network.pay(case) == `[{"depot":"A","amount":100.00}]`
+    _ = override(team.supervisor, case)
+    expect team.pay(case) == `[{"depot":"A","amount":100.00}]`
   })
 }
 
 test "of equal shares, a spare cent goes to the depot that joined the case first" {
-  with_depots("", 24h, network => {
-    network.send(["0 A parcel:P loaded bag:B1", "4 C bag:B1 seen"])
-    case = network.report("P")
-    network.send(["2 B bag:B1 seen"])
-    expect network.searches(case) == "A open, C open, B open"
+  with_team(team => {
+    team.send(["0 A parcel:P loaded bag:B1", "4 C bag:B1 seen"])
+    case = team.report("P")
+    team.send(["2 B bag:B1 seen"])
+    expect team.searches(case) == "A open, C open, B open"
 
-    _ = network.override(case)
-    expect approve(network.team.supervisor, case, "100.02").json_at("compensation.shares")
+    _ = override(team.supervisor, case)
+    expect approve(team.supervisor, case, "100.02").json_at("compensation.shares")
       == `[{"depot":"A","amount":50.01},{"depot":"C","amount":25.01},{"depot":"B","amount":25.00}]`
   })
 }
 
 test "a parcel that's loaded and delivered at one instant follows its bag, and both depots weigh 2" {
-  with_depots("", 24h, network => {
-    network.send(["0 A parcel:P loaded bag:B1", "0 B parcel:P delivered", "2 C bag:B1 seen"])
-    case = network.report("P")
-    expect network.searches(case) == "B open, A open, C open"
-    expect network.shown(case).text_at("timeline.ending") == "in_container"
+  with_team(team => {
+    team.send(["0 A parcel:P loaded bag:B1", "0 B parcel:P delivered", "2 C bag:B1 seen"])
+    case = team.report("P")
+    expect team.searches(case) == "B open, A open, C open"
+    expect team.shown(case).text_at("timeline.ending") == "in_container"
 
-    _ = network.override(case)
-    expect network.pay(case)
+    _ = override(team.supervisor, case)
+    expect team.pay(case)
       == `[{"depot":"B","amount":40.00},{"depot":"A","amount":40.00},{"depot":"C","amount":20.00}]`
   })
 }
@@ -249,7 +246,7 @@ test "of two approvals and a finding at the same time, just one succeeds" {
 
     winners = replies.filter(reply => reply.status() == 200)
     expect winners.size == 1 and replies.count(reply => reply.status() == 409) == 2
-    expect settled(team.agent, case).body == winners[0].body
+    expect team.shown(case).body == winners[0].body
   })
 }
 

@@ -1,5 +1,5 @@
 import server/scenarios { anonymous, kill, start }
-import ./scene { signed_in, open_depot, with_server }
+import ./scene { open_depot, signed_in, with_server }
 
 with scenarios
 

@@ -1,17 +1,17 @@
 import server/scenarios
-import ./scene { depots, report, scan, settled, with_team }
+import ./scene { scan, with_team }
 
 with scenarios
 
 test "a case's history says who changed what" {
   with_team(team => {
     team.ship()
-    case = report(team.agent, "P1")
+    case = team.report("P1")
     _ = team.b.post("{case}/search", `{"result":"not_found","note":"Swept bay 4"}`)
     scan(team.a, "truck:T1 seen", -5h)  // A is already searching, so this changes nothing.
-    _ = settled(team.agent, case)
+    _ = team.shown(case)
     scan(team.c, "truck:T1 seen", -4h)
-    _ = settled(team.agent, case)
+    _ = team.shown(case)
 
     history = team.a.get("{case}/history")
     expect history.int_at("items.size") == 3

@@ -1,84 +1,81 @@
 // Late scans that undo a search or a ruling, on the running server.
 import random
 import server/scenarios { Reply }
-import ./network { Network, with_depots }
-import ./scene { answer, approve, depots, plead, rule }
+import ./scene { Team, answer, approve, depots, override, plead, post_loss, rule, with_team }
 
 with scenarios
 
 const bag_seen_at_b: List<Text> = ["0 A parcel:P loaded bag:B1", "2 B bag:B1 seen"]
 
 test "a late delivery reopens a search that was answered, and only once" {
-  with_depots("", 24h, network => {
-    team = network.team
-    network.send(bag_seen_at_b)
-    case = network.report("P")
-    network.declare_lost(case, "A B")
+  with_team(team => {
+    team.send(bag_seen_at_b)
+    case = team.report("P")
+    team.declare_lost(case, "A B")
 
-    network.send(["-1 B parcel:P delivered"])  // This isn't on the trail.
-    expect network.shown(case).text_at("status") == "lost"
+    team.send(["-1 B parcel:P delivered"])  // This isn't on the trail.
+    expect team.shown(case).text_at("status") == "lost"
 
-    network.send(["5 B parcel:P seen"])
-    seen = network.shown(case)
+    team.send(["5 B parcel:P seen"])
+    seen = team.shown(case)
     expect seen.text_at("status") == "lost" and seen.text_at("depots.1.evidence") == "direct"
 
-    network.send(["5 B parcel:P delivered"])
-    expect network.shown(case).text_at("status") == "searching"
-    expect network.searches(case) == "A not_found, B open"
-    refused = team.agent.post("{case}/loss", "\{}")
+    team.send(["5 B parcel:P delivered"])
+    expect team.shown(case).text_at("status") == "searching"
+    expect team.searches(case) == "A not_found, B open"
+    refused = post_loss(team.agent, case)
     expect refused.status() == 409 and refused.text_at("error") == "search_open"
 
     expect answer(team.b, case, "not_found").status() == 200
-    network.send(["5 B parcel:P delivered"])
-    expect network.searches(case) == "A not_found, B not_found"
-    network.declare_lost(case, "")
-    expect network.pay(case) == `[{"depot":"B","amount":100.00}]`
+    team.send(["5 B parcel:P delivered"])
+    expect team.searches(case) == "A not_found, B not_found"
+    team.declare_lost(case, "")
+    expect team.pay(case) == `[{"depot":"B","amount":100.00}]`
   })
 }
 
 test "a late delivery reopens a search that was overridden, and no payment gets ahead of it" {
-  with_depots("", 24h, network => {
-    team = network.team
-    network.send(bag_seen_at_b)
-    case = network.report("P")
-    lost = team.supervisor.post("{case}/override", `{"note":"No time"}`)
+  with_team(team => {
+    team.send(bag_seen_at_b)
+    case = team.report("P")
+    lost = override(team.supervisor, case)
     expect depots(lost, "search") == "A overridden, B overridden"
 
     refused = simulate(only: [], () => {
-      network.send(["5 B parcel:P delivered"])
+      team.send(["5 B parcel:P delivered"])
       approve(team.supervisor, case, "100")
     })
 
     expect refused.status() == 409 and refused.text_at("error") == "not_lost"
-    expect network.searches(case) == "A overridden, B open"
+    expect team.searches(case) == "A overridden, B open"
     expect team.b.get("/searches").text_at("items.0.step.scan.action") == "delivered"
     expect answer(team.b, case, "found").text_at("status") == "found"
   })
 }
 
 // Returns a lost case in which B was excused, when it had only seen the truck.
-fn Network.excuse_b(self) -> Text {
+fn Team.excuse_b(self) -> Text {
   @send(["0 A parcel:P loaded bag:B1", "1 A bag:B1 loaded truck:T", "3 B truck:T seen"])
   case = @report("P")
-  _ = plead(@team.b, case, "contest")
-  expect rule(@team.supervisor, case, "B", "upheld").status() == 200
+  _ = plead(@b, case, "contest")
+  expect rule(@supervisor, case, "B", "upheld").status() == 200
   @declare_lost(case, "A B")
   case
 }
 
 test "an upheld contest needs a new ruling if its depot turns out to have emptied the bag" {
-  with_depots("", 24h, network => {
-    case = network.excuse_b()
-    network.send(["3.5 B truck:T emptied"])
-    expect depots(network.shown(case), "responsibility") == "A unanswered, B upheld"
+  with_team(team => {
+    case = team.excuse_b()
+    team.send(["3.5 B truck:T emptied"])
+    expect depots(team.shown(case), "responsibility") == "A unanswered, B upheld"
 
     refused = simulate(only: [], () => {
-      network.send(["4 B bag:B1 emptied"])
-      approve(network.team.supervisor, case, "100")
+      team.send(["4 B bag:B1 emptied"])
+      approve(team.supervisor, case, "100")
     })
 
     expect refused.status() == 409 and refused.text_at("error") == "contested"
-    shown = network.shown(case)
+    shown = team.shown(case)
     expect depots(shown, "responsibility") == "A unanswered, B contested"
     expect shown.text_at("status") == "lost"
 
@@ -87,24 +84,24 @@ test "an upheld contest needs a new ruling if its depot turns out to have emptie
       ("upheld", `[{"depot":"A","amount":100.00}]`),
     )
 
-    expect rule(network.team.supervisor, case, "B", ruling).status() == 200
-    expect network.pay(case) == shares
+    expect rule(team.supervisor, case, "B", ruling).status() == 200
+    expect team.pay(case) == shares
   })
 }
 
 test "an upheld contest needs a new ruling if the parcel was directly in the truck that it emptied" {
-  with_depots("", 24h, network => {
-    network.send(["0 A parcel:P loaded bag:B1", "1 A bag:B1 loaded truck:T", "3 B truck:T emptied"])
-    case = network.report("P")
-    _ = plead(network.team.b, case, "contest")
-    _ = rule(network.team.supervisor, case, "B", "upheld")
-    expect depots(network.override(case), "responsibility") == "A unanswered, B upheld"
+  with_team(team => {
+    team.send(["0 A parcel:P loaded bag:B1", "1 A bag:B1 loaded truck:T", "3 B truck:T emptied"])
+    case = team.report("P")
+    _ = plead(team.b, case, "contest")
+    _ = rule(team.supervisor, case, "B", "upheld")
+    expect depots(override(team.supervisor, case), "responsibility") == "A unanswered, B upheld"
 
-    network.send(["2 A parcel:P loaded truck:T"])
-    shown = network.shown(case)
+    team.send(["2 A parcel:P loaded truck:T"])
+    shown = team.shown(case)
     expect depots(shown, "responsibility") == "A unanswered, B contested"
     expect shown.text_at("status") == "lost"
-    refused = approve(network.team.supervisor, case, "100")
+    refused = approve(team.supervisor, case, "100")
     expect refused.status() == 409 and refused.text_at("error") == "contested"
   })
 }
@@ -144,30 +141,30 @@ fn random_late_scan(edit rng: random.Rng) -> Text {
 
 // Sends random scans, and calls `decide` before each. `check` is given the case as it was before
 // the scan and after it, and the steps that its trail gained.
-fn try_late_scans(seed: u32, decide: fn(Network, Str), check: fn(Reply, Reply, [Step])) {
-  with_depots("", 24h, network => {
+fn try_late_scans(seed: u32, decide: fn(Team, Str), check: fn(Reply, Reply, [Step])) {
+  with_team(team => {
     var rng = random.new(seed)
-    network.send([
+    team.send([
       "0 A parcel:P loaded bag:B1",
       "0 A parcel:Q loaded bag:B1",
       "1 A bag:B1 loaded truck:T",
       "2 B truck:T seen",
     ])
 
-    case = network.report("P")
+    case = team.report("P")
     for _ in 0..12 {
-      decide(network, case)
-      before = network.shown(case)
-      network.send([random_late_scan(edit rng)])
-      (after, had) = (network.shown(case), trail_in(before))
+      decide(team, case)
+      before = team.shown(case)
+      team.send([random_late_scan(edit rng)])
+      (after, had) = (team.shown(case), trail_in(before))
       check(before, after, trail_in(after).filter(it => not had.has(it)))
     }
   })
 }
 
-fn end_searches(network: Network, case: Str) {
-  _ = answer(network.team.b, case, "not_found")
-  _ = network.team.supervisor.post("{case}/override", `{"note":"No time"}`)
+fn end_searches(team: Team, case: Str) {
+  _ = answer(team.b, case, "not_found")
+  _ = override(team.supervisor, case)
 }
 
 test "of the scans dated before a search ended, just a new delivery reopens it" (seed: u32) {
@@ -184,10 +181,10 @@ test "of the scans dated before a search ended, just a new delivery reopens it" 
   })
 }
 
-fn uphold_contests(network: Network, case: Str) {
-  for depot, clerk in network.clerks {
-    _ = plead(clerk, case, "contest")
-    _ = rule(network.team.supervisor, case, depot, "upheld")
+fn uphold_contests(team: Team, case: Str) {
+  for depot in ["A", "B", "C"] {
+    _ = plead(team.clerk(depot), case, "contest")
+    _ = rule(team.supervisor, case, depot, "upheld")
   }
 }
 

@@ -2,7 +2,7 @@
 // change would show here as a 500, or as a case that never catches up.
 import random
 import server/scenarios { Reply, wait }
-import ./scene { Team, answer, approve, plead, report, rule, scan, settled, with_team }
+import ./scene { Team, answer, approve, override, plead, post_loss, rule, scan, with_team }
 
 with scenarios
 
@@ -71,13 +71,13 @@ fn take_step(team: Team, path: Str, case: Reply, edit rng: random.Rng) {
       expect rule(team.supervisor, path, depot, ruling).status()
         == if is_open and has_contest { 200 } else { refusal }
     }
-    7 => expect team.agent.post("{path}/loss", "\{}").status()
+    7 => expect post_loss(team.agent, path).status()
       == if status == "searching" and parts_in(case).all(it => it.search != "open") {
         200
       } else {
         409
       }
-    8 => expect team.supervisor.post("{path}/override", `{"note":"No time"}`).status()
+    8 => expect override(team.supervisor, path).status()
       == if status == "searching" { 200 } else { 409 }
     else => pay_if_due(team, path, case)
   }
@@ -99,12 +99,12 @@ test "whatever happens to a case, its depots are those of its timeline" (seed: u
   with_team(team => {
     var rng = random.new(seed)
     team.ship()
-    path = report(team.agent, "P1")
-    var case = settled(team.agent, path)
+    path = team.report("P1")
+    var case = team.shown(path)
     for _ in 0..25 {
       wait(7m)  // So no two scans are at the same instant.
       take_step(team, path, case, edit rng)
-      case = settled(team.agent, path)
+      case = team.shown(path)
       if case.text_at("status") == "found" { continue }
 
       parts = parts_in(case)

@@ -1,5 +1,5 @@
 import server/scenarios
-import ./scene { answer, approve, parcels, report, scan, settled, with_team }
+import ./scene { answer, approve, override, parcels, scan, with_team }
 
 test "cases are linked by a container that they shared at the same time" with scenarios {
   with_team(team => {
@@ -8,7 +8,7 @@ test "cases are linked by a container that they shared at the same time" with sc
 
     // P4 goes into the same bag, at the instant that it's emptied.
     for words in ["bag:B1 emptied", "parcel:P4 loaded bag:B1"] { scan(team.b, words, -5h) }
-    cases = ["P1", "P2", "P3", "P4"].map(parcel => report(team.agent, parcel))
+    cases = ["P1", "P2", "P3", "P4"].map(parcel => team.report(parcel))
 
     links = team.agent.get("{cases[0]}/links")
     expect parcels(links) == "P2 P3"
@@ -24,7 +24,7 @@ test "cases are linked by a container that they shared at the same time" with sc
 
     // A late scan shows that the bag was off the truck before P3 was put on it.
     scan(team.a, "bag:B1 seen", -450m)
-    _ = settled(team.agent, cases[0])
+    _ = team.shown(cases[0])
     expect parcels(team.agent.get("{cases[0]}/links")) == "P2"
   })
 }
@@ -35,28 +35,28 @@ test "a closed case's links follow late scans, and its timeline doesn't" with sc
   with_team(team => {
     team.ship()
     scan(team.c, "parcel:P3 loaded truck:T2", -5h)
-    (case, other) = (report(team.agent, "P1"), report(team.agent, "P3"))
+    (case, other) = (team.report("P1"), team.report("P3"))
     match each(Closing.all) {
       :found_by_depot => _ = answer(team.b, case, "found")
       :found_by_scan => scan(team.b, "parcel:P1 seen", 0s)
       :paid => {
-        _ = team.supervisor.post("{case}/override", `{"note":"No time"}`)
+        _ = override(team.supervisor, case)
         _ = approve(team.supervisor, case, "10")
       }
     }
 
-    closed = settled(team.agent, case)
+    closed = team.shown(case)
     expect closed.text_at("status") != "searching"
     expect parcels(team.agent.get("{other}/links")) == ""
 
     scan(team.c, "bag:B1 loaded truck:T2", -4h)
-    expect settled(team.agent, case).body == closed.body.replace(`"open_links":0`, `"open_links":1`)
+    expect team.shown(case).body == closed.body.replace(`"open_links":0`, `"open_links":1`)
     expect parcels(team.agent.get("{case}/links")) == "P3"
     expect parcels(team.agent.get("{other}/links")) == "P1"
 
     // The parcel was out of its bag by then.
     scan(team.b, "parcel:P1 seen", -5h)
-    expect settled(team.agent, case).body == closed.body
+    expect team.shown(case).body == closed.body
     expect parcels(team.agent.get("{other}/links")) == ""
   })
 }
@@ -66,7 +66,7 @@ test "a link doesn't show a depot another's case" with scenarios {
     team.ship()
     scan(team.b, "bag:B1 emptied", -5h)  // Otherwise P2 would bring C into P1's case.
     scan(team.c, "parcel:P2 seen", -1h)
-    (case, _) = (report(team.agent, "P1"), report(team.agent, "P2"))
+    (case, _) = (team.report("P1"), team.report("P2"))
     expect parcels(team.agent.get("{case}/links")) == "P2"
     expect parcels(team.a.get("{case}/links")) == ""
     expect team.c.get("{case}/links").status() == 404

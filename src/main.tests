@@ -3,7 +3,8 @@ import server/access_test { Customer }
 import server/request_search
 import server/scenarios
 import ./scene {
-  answer, approve, hire, open_depot, plead, report, rule, scan_json, send, signed_in, with_server,
+  answer, approve, hire, open_depot, override, plead, post_loss, report, rule, scan_json, send,
+  signed_in, with_server,
 }
 
 with scenarios
@@ -31,10 +32,10 @@ fn set_up_depot(name: Str) -> Customer {
 
   _ = plead(clerk, cases[0], "contest")
   _ = rule(supervisor, cases[0], name, "dismissed")
-  _ = supervisor.post("{cases[0]}/override", `{"note":"No time"}`)
+  _ = override(supervisor, cases[0])
   _ = approve(supervisor, cases[0], "12.50")
   _ = answer(clerk, cases[1], "not_found")
-  _ = agent.post("{cases[1]}/loss", "\{}")
+  _ = post_loss(agent, cases[1])
 
   Customer {
     people: [clerk],

@@ -2,7 +2,7 @@
 // sent.
 import server/scenarios { wait }
 import server/two_worlds
-import ./scene { Team, answer, approve, hire_team, plead, report, scan, with_server, with_team }
+import ./scene { Team, answer, approve, hire_team, override, plead, scan, with_server, with_team }
 
 with scenarios
 
@@ -35,7 +35,7 @@ test "a clerk can't tell that another depot has a case" {
         hidden = "/cases/{opened.text_at("id")}"
       }
 
-      if n < 2 { seen.push(report(team.agent, "P{2 * n + 1}")) }
+      if n < 2 { seen.push(team.report("P{2 * n + 1}")) }
     }
 
     for reply in [
@@ -55,10 +55,10 @@ test "a clerk can't tell what has become of another depot's case" {
   two_worlds.run(with_server, worlds => {
     team = hire_team()
     ship_five(team)
-    cases = ["P1", "P2", "P3", "P4", "P5"].map(parcel => report(team.agent, parcel))
+    cases = ["P1", "P2", "P3", "P4", "P5"].map(parcel => team.report(parcel))
     _ = worlds.secretly(owner: team.c, outsiders: [team.a], () => {
       _ = answer(team.c, cases[1], "found")
-      _ = team.supervisor.post("{cases[3]}/override", `{"note":"No time"}`)
+      _ = override(team.supervisor, cases[3])
       approve(team.supervisor, cases[3], "10")
     })
 
@@ -74,11 +74,11 @@ test "a clerk can't tell what has become of another depot's case" {
 test "a parcel's second case doesn't name its first to a depot that wasn't in it" {
   with_team(team => {
     team.ship()
-    first = report(team.agent, "P1")
+    first = team.report("P1")
     id = answer(team.b, first, "found").text_at("id")
     wait(1h)
     scan(team.c, "parcel:P1 seen", -1m)
-    second = team.c.get(report(team.agent, "P1"))
+    second = team.c.get(team.report("P1"))
     expect second.status() == 200 and not second.contains(id)
   })
 }

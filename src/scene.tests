@@ -3,6 +3,8 @@ import json
 import uuid
 import server/scenarios { Reply, TestClient, anonymous, as_user, becomes_true, start }
 import ./main
+import ./sample { scan_of }
+import ./scan as scan_types { Scan }
 
 pub fn with_server(scene: fn()) {
   settings = ["ADMIN_NAME=root", "ADMIN_PASSWORD=root password"]
@@ -51,27 +53,76 @@ pub fn scan(clerk: TestClient, words: Str, offset: Duration) {
 
 pub fn scan_at(clerk: TestClient, words: Str, at: Moment) { scan(clerk, words, at - Clock.now()) }
 
-// The clerks of depots A, B and C, and the claims office.
+// The claims office and the depots' clerks. `began` is hour 0 of the scene's scans.
 pub data Team {
   a: TestClient,
   b: TestClient,
   c: TestClient,
+  other_clerks: Map<Text, TestClient>,  // by depot
   agent: TestClient,
   supervisor: TestClient,
+  began: Moment,
 }
 
-pub fn hire_team() -> Team {
+// Opens depots A, B and C, and any `other_depots`. Hour 0 is `age` ago.
+pub fn hire_team(other_depots: [Text] = [], age: Duration = 24h) -> Team {
   admin = signed_in("root")
   Team {
     a: open_depot(admin, "A"),
     b: open_depot(admin, "B"),
     c: open_depot(admin, "C"),
+    other_clerks: Map.of(other_depots, code => (code, open_depot(admin, code))),
     agent: hire(admin, "ann", "agent"),
     supervisor: hire(admin, "sue", "supervisor"),
+    began: Clock.now() - age,
   }
 }
 
 pub fn with_team(scene: fn(Team)) { with_server(() => scene(hire_team())) }
+
+pub fn Team.clerk(self, depot: Str) -> TestClient {
+  match depot {
+    "A" => @a
+    "B" => @b
+    "C" => @c
+    else => @other_clerks.get(depot) else panic("that depot isn't open")
+  }
+}
+
+pub fn Team.hour(self, n: Int) -> Moment { @began + 1h * n }
+
+// A scan as it's sent, which needn't be a possible one.
+pub data SentScan is json.Json {
+  reference: Text,
+  unit: Text,
+  action: Text,
+  into: Text?,
+  at: Moment,
+}
+
+pub fn as_sent(it: Scan) -> SentScan {
+  (action, into): (Text, Text?) = match it.action {
+    :loaded(container) => ("loaded", "{container}")
+    :seen | :emptied | :delivered => ("{it.action}", none)
+  }
+
+  SentScan { reference: it.reference, unit: "{it.unit}", action, into, at: it.at }
+}
+
+pub fn post_scans(clerk: TestClient, scans: [SentScan]) -> Reply {
+  clerk.post("/scans", json.object().put("scans", scans).finish())
+}
+
+fn new_reference() -> Text { "{uuid.v4(Random.bytes(16))}" }
+
+fn Team.record(self, new: Scan) {
+  expect post_scans(@clerk(new.depot), [as_sent(new)]).status() == 200
+}
+
+// Has each line's depot send it. A line is like "3 A bag:B1 loaded cage:C1".
+pub fn Team.send(self, lines: [Text]) {
+  for line in lines { @record(scan_of(line, new_reference(), @began)) }
+}
 
 // A packs parcels P1 and P2 in one bag, and sends it to B.
 pub fn Team.ship(self) {
@@ -86,6 +137,8 @@ pub fn report(agent: TestClient, parcel: Str) -> Text {
   body = json.object().put("parcel", parcel).put("description", "The box of {parcel}").finish()
   "/cases/{agent.post("/cases", body).text_at("id")}"
 }
+
+pub fn Team.report(self, parcel: Str) -> Text { report(@agent, parcel) }
 
 // One field of each of a case's depots, as in "A open, B not_found".
 pub fn depots(case: Reply, field: Str) -> Text {
@@ -111,6 +164,18 @@ pub fn settled(client: TestClient, case: Str) -> Reply {
   client.get(case)
 }
 
+pub fn Team.shown(self, case: Str) -> Reply { settled(@agent, case) }
+
+pub fn Team.searches(self, case: Str) -> Text { depots(@shown(case), "search") }
+
+pub fn step_times(shown: Reply) -> List<Text> {
+  List.filled_by(shown.int_at("timeline.steps.size"), i => shown.text_at("timeline.steps.{i}.at"))
+}
+
+pub fn Team.has_steps_at(self, shown: Reply, hours: [Int]) -> Bool {
+  step_times(shown) == hours.map(n => "{@hour(n)}")
+}
+
 pub fn plead(clerk: TestClient, case: Str, stance: Str) -> Reply {
   clerk.post(
     "{case}/responsibility",
@@ -125,4 +190,24 @@ pub fn rule(supervisor: TestClient, case: Str, depot: Str, ruling: Str) -> Reply
 
 pub fn approve(supervisor: TestClient, case: Str, amount: Str) -> Reply {
   supervisor.post("{case}/compensation", "\{\"amount\":{amount}}")
+}
+
+pub fn post_loss(client: TestClient, case: Str) -> Reply { client.post("{case}/loss", "\{}") }
+
+pub fn override(supervisor: TestClient, case: Str) -> Reply {
+  supervisor.post("{case}/override", `{"note":"No time"}`)
+}
+
+// The `searchers`, as in "A B", find nothing, and the agent declares the parcel lost.
+pub fn Team.declare_lost(self, case: Str, searchers: Str) {
+  for depot in searchers.words() {
+    expect answer(@clerk(depot), case, "not_found").status() == 200
+  }
+
+  expect post_loss(@agent, case).status() == 200
+}
+
+// Pays 100.00, and returns the shares as JSON.
+pub fn Team.pay(self, case: Str) -> Text {
+  approve(@supervisor, case, "100").json_at("compensation.shares")
 }

@@ -5,12 +5,10 @@ import server/saved_state
 import server/scenarios { kill, start }
 import ./journey
 import ./main
-import ./network { Network }
 import ./sample { unit }
 import ./scan_log { ScanLog }
 import ./scene {
-  answer, depots, hire_team, parcels, plead, report, restart_with_admin, rule, scan, settled,
-  signed_in,
+  answer, depots, hire_team, parcels, plead, restart_with_admin, rule, scan, signed_in,
 }
 import ./state { State, database }
 
@@ -58,14 +56,14 @@ test "saved cases follow today's rules, and a closed one changes only its links"
     }
 
     scan(team.c, "truck:T1 seen", -6h)
-    (open, closed) = (report(team.agent, "P1"), report(team.agent, "P2"))
-    on_truck = report(team.agent, "P3")
+    (open, closed) = (team.report("P1"), team.report("P2"))
+    on_truck = team.report("P3")
     found = answer(team.a, closed, "found")
 
     kill()
     start([])
-    expect depots(settled(team.agent, open), "search") == "A open, C withdrawn"
-    expect settled(team.agent, closed).body == found.body
+    expect team.searches(open) == "A open, C withdrawn"
+    expect team.shown(closed).body == found.body
     expect parcels(team.agent.get("{on_truck}/links")) == ""
   })
 }
@@ -77,14 +75,14 @@ test "saved cases follow their companions" with scenarios {
     for n in 1..=5 { scan(team.a, "parcel:P{n} loaded bag:B1", -9h) }
     for n in 3..=5 { scan(team.b, "parcel:P{n} seen", -8h) }
     scan(team.c, "parcel:Q1 loaded bag:B1", -7h)
-    (open, closed) = (report(team.agent, "P1"), report(team.agent, "P2"))
-    in_reused_bag = report(team.agent, "Q1")
+    (open, closed) = (team.report("P1"), team.report("P2"))
+    in_reused_bag = team.report("Q1")
     found = answer(team.a, closed, "found")
 
     kill()
     start([])
-    expect depots(settled(team.agent, open), "search") == "A open, B open, C withdrawn"
-    expect settled(team.agent, closed).body == found.body
+    expect team.searches(open) == "A open, B open, C withdrawn"
+    expect team.shown(closed).body == found.body
     expect parcels(team.agent.get("{in_reused_bag}/links")) == ""
   })
 }
@@ -108,28 +106,25 @@ fn main_before_runs() -> u8 { main_after(keep_repeats) }
 test "saved cases drop their repeats, and what they already show undoes nothing" with scenarios {
   settings = ["ADMIN_NAME=root", "ADMIN_PASSWORD=root password"]
   scenarios.run(main_before_runs, settings: settings, () => {
-    network = Network(hire_team(), 24h)
-    team = network.team
+    team = hire_team()
     for parcel in ["P", "D", "E"] {
-      network.send(["0 A parcel:{parcel} loaded truck:{parcel}"])
-      network.send(List.filled_by(5, n => "{n + 1} B truck:{parcel} seen"))
+      team.send(["0 A parcel:{parcel} loaded truck:{parcel}"])
+      team.send(List.filled_by(5, n => "{n + 1} B truck:{parcel} seen"))
     }
 
-    network.send(["2.5 B parcel:Q loaded truck:P", "6 B parcel:D delivered", "6 B truck:E emptied"])
-    (open, delivered, emptied) = (network.report("P"), network.report("D"), network.report("E"))
-    network.declare_lost(delivered, "B")
+    team.send(["2.5 B parcel:Q loaded truck:P", "6 B parcel:D delivered", "6 B truck:E emptied"])
+    (open, delivered, emptied) = (team.report("P"), team.report("D"), team.report("E"))
+    team.declare_lost(delivered, "B")
     _ = plead(team.b, emptied, "contest")
     _ = rule(team.supervisor, emptied, "B", "upheld")
 
     kill()
     start([])
-    expect network.has_steps_at(network.shown(open), [0, 1, 5])
-    for case in [delivered, emptied] {
-      expect network.has_steps_at(network.shown(case), [0, 1, 5, 6])
-    }
+    expect team.has_steps_at(team.shown(open), [0, 1, 5])
+    for case in [delivered, emptied] { expect team.has_steps_at(team.shown(case), [0, 1, 5, 6]) }
 
-    expect network.shown(delivered).text_at("status") == "lost"
-    expect depots(network.shown(emptied), "responsibility") == "A unanswered, B upheld"
+    expect team.shown(delivered).text_at("status") == "lost"
+    expect depots(team.shown(emptied), "responsibility") == "A unanswered, B upheld"
   })
 }
 
