@@ -1,5 +1,5 @@
 import server/scenarios
-import ./scene { scan_json, signed_in, with_team }
+import ./scene { batch_of, signed_in, with_team }
 
 with scenarios
 
@@ -9,7 +9,7 @@ test "each route refuses just the roles that it isn't for" {
     case = team.report("P1")
     (office, note) = ("agent supervisor", `{"note":"Because"}`)
     routes: List<(Text, Text, Text, Text)> = [
-      ("POST", "/scans", `{"scans":[` + scan_json("s", "bag:B9 seen", -1h) + "]}", "clerk"),
+      ("POST", "/scans", batch_of([team.prepare("8 A bag:B9 seen")]), "clerk"),
       ("GET", "/parcels/P1/journey", "", office),
       ("GET", "/parcels/P1/companions", "", office),
       ("GET", "/parcels/P1/cases", "", office),

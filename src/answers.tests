@@ -1,5 +1,5 @@
 import server/scenarios
-import ./scene { answer, depots, parcels, plead, rule, scan, with_team }
+import ./scene { answer, depots, parcels, plead, rule, with_team }
 
 with scenarios
 
@@ -57,10 +57,10 @@ test "a direct scan at a depot sends its upheld contest back to the supervisor" 
     case = team.report("P1")
     _ = plead(team.b, case, "contest")
     _ = rule(team.supervisor, case, "B", "upheld")
-    scan(team.b, "bag:B1 seen", -5h)
+    team.send(["4 B bag:B1 seen"])
     expect depots(team.shown(case), "responsibility") == "A unanswered, B upheld"
 
-    scan(team.b, "parcel:P1 seen", -4h)
+    team.send(["5 B parcel:P1 seen"])
     expect depots(team.shown(case), "responsibility") == "A unanswered, B contested"
   })
 }

@@ -1,6 +1,6 @@
 import tasks
 import server/scenarios { kill, start }
-import ./scene { depots, parcels, scan, scan_at, with_team }
+import ./scene { depots, parcels, with_team }
 
 with scenarios
 
@@ -40,7 +40,7 @@ test "when two people report the same parcel, it gets one case" {
 test "the claims office lists every case, and a depot lists its own" {
   with_team(team => {
     team.ship()
-    scan(team.c, "parcel:P3 seen", -1h)
+    team.send(["8 C parcel:P3 seen"])
     for parcel in ["P1", "P2", "P3"] { _ = team.report(parcel) }
 
     expect parcels(team.agent.get("/cases?status=searching")) == "P3 P2 P1"
@@ -56,12 +56,14 @@ test "the claims office lists every case, and a depot lists its own" {
 
 test "a search shows its depot's last step on the trail" {
   with_team(team => {
-    scan(team.c, "parcel:P1 loaded truck:T9", -12h)
-    scan(team.c, "truck:T9 seen", -11h)
-    tie = Clock.now() - 9h
-    scan_at(team.c, "parcel:P1 seen", tie)
-    scan_at(team.a, "parcel:P1 loaded truck:T1", tie)
-    for offset in [-8h, -7h] { scan(team.b, "truck:T1 seen", offset) }
+    team.send([
+      "-3 C parcel:P1 loaded truck:T9",
+      "-2 C truck:T9 seen",
+      "0 C parcel:P1 seen",
+      "0 A parcel:P1 loaded truck:T1",
+      "1 B truck:T1 seen",
+      "2 B truck:T1 seen",
+    ])
 
     case = team.agent.get(team.report("P1"))
     for (clerk, step) in [(team.c, 2), (team.a, 3), (team.b, 5)] {

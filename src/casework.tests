@@ -5,23 +5,23 @@ import ./paging { Wanted }
 import ./sample {
   Span, hour, log_of, random_bagful, random_reuse, random_scan, random_unpacking, scan_of, unit,
 }
-import ./scene { answer, depots, scan, scan_json, send, with_team }
+import ./scene { answer, depots, post_scans, with_team }
 
 test "searches follow the scans that come after a case is opened" with scenarios {
   with_team(team => {
     team.ship()
     case = team.report("P1")
-    scan(team.c, "truck:T1 seen", -4h)
+    team.send(["5 C truck:T1 seen"])
     expect team.searches(case) == "A open, B open, C open"
 
     // This shows that the bag was off the truck by then.
-    scan(team.b, "bag:B1 seen", -5h)
+    team.send(["4 B bag:B1 seen"])
     expect team.searches(case) == "A open, B open, C withdrawn"
 
-    scan(team.c, "parcel:P9 loaded bag:B1", -3h)
+    team.send(["6 C parcel:P9 loaded bag:B1"])
     expect team.searches(case) == "A open, B open, C open"
 
-    scan(team.b, "parcel:P1 seen", -2h)
+    team.send(["7 B parcel:P1 seen"])
     seen = team.shown(case)
     expect depots(seen, "search") == "A withdrawn, B open, C withdrawn"
     expect seen.text_at("status") == "searching" and seen.text_at("depots.1.evidence") == "direct"
@@ -32,14 +32,14 @@ test "a depot searches again only if the parcel may have strayed there since it 
     with scenarios {
   with_team(team => {
     team.ship()
-    scan(team.b, "truck:T1 seen", 4m)  // This scanner's clock is fast.
+    team.send_dated(Clock.now() + 4m, "B truck:T1 seen")  // This scanner's clock is fast.
     case = team.report("P1")
     _ = answer(team.b, case, "not_found")
-    scan(team.b, "truck:T1 seen", -1h)
+    team.send(["8 B truck:T1 seen"])
     expect team.searches(case) == "A open, B not_found"
 
     wait(1h)
-    scan(team.b, "bag:B1 emptied", 0s)
+    team.send_now("B bag:B1 emptied")
     expect team.searches(case) == "A open, B open"
   })
 }
@@ -48,7 +48,7 @@ test "a parcel that's scanned after it was reported is found" with scenarios {
   with_team(team => {
     team.ship()
     (case, other) = (team.report("P1"), team.report("P2"))
-    scan(team.c, "parcel:P1 seen", 0s)
+    team.send_now("C parcel:P1 seen")
     expect team.agent.get(case).text_at("status") == "found"
     found = team.shown(case)
     expect depots(found, "search") == "A withdrawn, B withdrawn"
@@ -61,14 +61,14 @@ test "whatever fails, an acknowledged scan leads to its search" with scenarios {
   with_team(team => {
     team.ship()
     case = team.report("P1")
-    late = scan_json("late", "truck:T1 seen", -1h)
+    late = team.prepare("8 C truck:T1 seen")
     reply = simulate(() => {
-      sent = send(team.c, [late])
+      sent = post_scans(team.c, [late])
       wait(1s)
       sent
     })
 
-    if reply.end is not :status(200) { expect send(team.c, [late]).status() == 200 }
+    if reply.end is not :status(200) { expect post_scans(team.c, [late]).status() == 200 }
     expect team.searches(case) == "A open, B open, C open"
   })
 }

@@ -1,6 +1,6 @@
 import server/scenarios
 import ./sample { hour, log_of, unit }
-import ./scene { parcels, scan, scan_at, with_team }
+import ./scene { parcels, with_team }
 
 // The companions of P, which A loaded at hour 0, as in "Q@D8 R".
 fn listed(lines: [Text]) -> Text {
@@ -66,14 +66,14 @@ test "the list is empty unless the parcel's last scan put it in a bag" {
 
 test "the office reads the companions in pages, in order of label" with scenarios {
   with_team(team => {
-    (path, seen) = ("/parcels/P1/companions?limit=2", Clock.now() - 1h)
+    path = "/parcels/P1/companions?limit=2"
     expect team.agent.get(path).status() == 404
-    for n in [3, 1, 2, 10] { scan(team.a, "parcel:P{n} loaded bag:B1", -9h) }
-    scan_at(team.b, "parcel:P3 seen", seen)
+    for n in [3, 1, 2, 10] { team.send(["0 A parcel:P{n} loaded bag:B1"]) }
+    team.send(["8 B parcel:P3 seen"])
 
     first = team.agent.get(path)
     expect parcels(first) == "P10 P2" and first.json_at("items.0") == `{"parcel":"P10"}`
     expect team.agent.get("{path}&from={first.text_at("next")}").body
-      == `{"items":[{"parcel":"P3","depot":"B","at":"` + "{seen}" + `"}],"next":null}`
+      == `{"items":[{"parcel":"P3","depot":"B","at":"` + "{team.hour(8)}" + `"}],"next":null}`
   })
 }

@@ -2,8 +2,7 @@ import tasks
 import time
 import server/scenarios { wait }
 import ./scene {
-  Team, answer, approve, depots, override, parcels, plead, post_loss, rule, scan, scan_at, settled,
-  with_team,
+  Team, answer, approve, depots, override, parcels, plead, post_loss, rule, settled, with_team,
 }
 
 with scenarios
@@ -44,24 +43,23 @@ test "a new lead reopens a lost case, and old news doesn't" {
     team.ship()
     case = team.report("P1")
     _ = override(team.supervisor, case)
-    scan(team.b, "truck:T1 seen", -5h)
+    team.send(["4 B truck:T1 seen"])
     expect team.shown(case).text_at("status") == "lost"
 
-    scan(team.c, "truck:T1 seen", -4h)
+    team.send(["5 C truck:T1 seen"])
     reopened = team.shown(case)
     expect reopened.text_at("status") == "searching"
     expect depots(reopened, "search") == "A overridden, B overridden, C open"
 
     wait(1h)
-    scan(team.b, "truck:T1 seen", 0s)
+    team.send_now("B truck:T1 seen")
     expect team.searches(case) == "A overridden, B open, C open"
   })
 }
 
 // Returns a case in which A has answered its search, and B's is open.
 fn case_awaiting_b(team: Team) -> Text {
-  scan(team.a, "parcel:P1 loaded bag:B1", -24h)
-  scan(team.b, "bag:B1 seen", -22h)
+  team.send(["0 A parcel:P1 loaded bag:B1", "2 B bag:B1 seen"])
   case = team.report("P1")
   _ = answer(team.a, case, "not_found")
   case
@@ -74,9 +72,9 @@ fn scan_after_search(team: Team, case: Str) {
   ended =
     time.parse(team.agent.get("{case}/history").text_at("items.2.at")) else panic("it's a time")
   wait(1s)
-  scan_at(team.b, "bag:B1 seen", ended)
+  team.send_dated(ended, "B bag:B1 seen")
   expect team.shown(case).json_at("depots") == before.json_at("depots")
-  scan_at(team.b, "bag:B1 seen", ended + each(1s, 1ms))
+  team.send_dated(ended + each(1s, 1ms), "B bag:B1 seen")
 }
 
 test "a search opens again if the parcel gets there just after it was answered" {
@@ -111,7 +109,7 @@ test "a loss doesn't get ahead of a scan that was acknowledged" {
     case = team.report("P1")
     for clerk in [team.a, team.b] { _ = answer(clerk, case, "not_found") }
     refused = simulate(only: [], () => {
-      scan(team.c, "truck:T1 seen", -1h)
+      team.send(["8 C truck:T1 seen"])
       post_loss(team.agent, case)
     })
 
@@ -140,8 +138,8 @@ test "a supervisor approves compensation, and then nothing about the case change
     expect paid.json_at("compensation")
       == `{"amount":100.00,"shares":[{"depot":"A","amount":66.67},{"depot":"B","amount":33.33}]}`
 
-    scan(team.c, "truck:T1 seen", -1h)
-    scan(team.c, "parcel:P1 seen", 0s)
+    team.send(["8 C truck:T1 seen"])
+    team.send_now("C parcel:P1 seen")
     expect approve(team.supervisor, case, "100").text_at("error") == "closed"
     expect plead(team.a, case, "contest").text_at("error") == "closed"
     expect answer(team.a, case, "found").text_at("error") == "closed"
@@ -171,13 +169,11 @@ test "a ruling doesn't excuse a depot from a direct scan that came after it" {
     _ = rule(team.supervisor, case, "A", "upheld")
 
     // Neither of these changes where the parcel was last seen.
-    scan(team.a, "parcel:P1 seen", -10h)
-    scan(team.a, "truck:T1 seen", -5h)
+    team.send(["-1 A parcel:P1 seen", "4 A truck:T1 seen"])
     expect depots(team.shown(case), "responsibility") == "A upheld, B unanswered"
 
     // A still had the parcel after its bag had gone, and sent it to C.
-    scan(team.a, "parcel:P1 loaded bag:B2", -4h)
-    scan(team.c, "bag:B2 seen", -3h)
+    team.send(["5 A parcel:P1 loaded bag:B2", "6 C bag:B2 seen"])
     _ = override(team.supervisor, case)
     expect approve(team.supervisor, case, "90").text_at("error") == "contested"
 
@@ -191,7 +187,7 @@ test "a depot that a direct scan has cleared pays nothing" {
   with_team(team => {
     case = lost_case(team)
     _ = plead(team.b, case, "contest")
-    scan(team.a, "parcel:P1 seen", -1h)
+    team.send(["8 A parcel:P1 seen"])
     shares = approve(team.supervisor, case, "5").json_at("compensation.shares")
     expect shares == `[{"depot":"A","amount":5.00}]`
   })

@@ -1,5 +1,5 @@
 import server/scenarios
-import ./scene { scan, with_team }
+import ./scene { with_team }
 
 with scenarios
 
@@ -8,9 +8,9 @@ test "a case's history says who changed what" {
     team.ship()
     case = team.report("P1")
     _ = team.b.post("{case}/search", `{"result":"not_found","note":"Swept bay 4"}`)
-    scan(team.a, "truck:T1 seen", -5h)  // A is already searching, so this changes nothing.
+    team.send(["4 A truck:T1 seen"])  // A is already searching, so this changes nothing.
     _ = team.shown(case)
-    scan(team.c, "truck:T1 seen", -4h)
+    team.send(["5 C truck:T1 seen"])
     _ = team.shown(case)
 
     history = team.a.get("{case}/history")

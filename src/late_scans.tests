@@ -110,7 +110,7 @@ test "an upheld contest needs a new ruling if the parcel was directly in the tru
 data Step { depot: Text, at: Text, is_direct: Bool, action: Text, is_unpacking: Bool }
 
 // The steps from the instant of the parcel's last scan on.
-fn trail_in(case: Reply) -> List<Step> {
+fn steps_on_trail(case: Reply) -> List<Step> {
   last_scan = case.json_at("timeline.last_seen.scan")
   steps = List.filled_by(case.int_at("timeline.steps.size"), i => {
     step = "timeline.steps.{i}"
@@ -156,8 +156,8 @@ fn try_late_scans(seed: u32, decide: fn(Team, Str), check: fn(Reply, Reply, [Ste
       decide(team, case)
       before = team.shown(case)
       team.send([random_late_scan(edit rng)])
-      (after, had) = (team.shown(case), trail_in(before))
-      check(before, after, trail_in(after).filter(it => not had.has(it)))
+      (after, had) = (team.shown(case), steps_on_trail(before))
+      check(before, after, steps_on_trail(after).filter(it => not had.has(it)))
     }
   })
 }
@@ -193,7 +193,7 @@ test "a ruling is undone by just a newer sighting, or a new emptying of the parc
 ) {
   set_time_limit(2m)
   try_late_scans(seed, uphold_contests, (before, after, gained) => {
-    seen = trail_in(before).filter(it => it.is_direct).map(it => (it.depot, it.at))
+    seen = steps_on_trail(before).filter(it => it.is_direct).map(it => (it.depot, it.at))
     for i in 0..before.int_at("depots.size") {
       depot = before.text_at("depots.{i}.depot")
       own = gained.filter(it => it.depot == depot)

@@ -2,7 +2,7 @@
 // change would show here as a 500, or as a case that never catches up.
 import random
 import server/scenarios { Reply, wait }
-import ./scene { Team, answer, approve, override, plead, post_loss, rule, scan, with_team }
+import ./scene { Team, answer, approve, hire_team, override, plead, post_loss, rule, with_server }
 
 with scenarios
 
@@ -51,8 +51,8 @@ fn pay_if_due(team: Team, path: Str, case: Reply) {
 
 // Each step has to be accepted exactly when NOTES.md allows it.
 fn take_step(team: Team, path: Str, case: Reply, edit rng: random.Rng) {
-  n = rng.below(3)
-  (depot, clerk) = (codes[n], [team.a, team.b, team.c][n])
+  depot = codes[rng.below(3)]
+  clerk = team.clerk(depot)
   part = parts_in(case).first_where(it => it.depot == depot)
   status = case.text_at("status")
   is_open = status is "searching" | "lost"
@@ -60,7 +60,10 @@ fn take_step(team: Team, path: Str, case: Reply, edit rng: random.Rng) {
   clerks_refusal = if part is none { 404 } else { 409 }
 
   match rng.below(10) {
-    0..=2 => scan(clerk, events[rng.below(events.size)], -50m * rng.below(12))
+    0..=2 => {
+      event = events[rng.below(events.size)]
+      team.send_dated(Clock.now() - 50m * rng.below(12), "{depot} {event}")
+    }
     3 | 4 => expect answer(clerk, path, "not_found").status()
       == if part?.search is some("open") { 200 } else { clerks_refusal }
     5 => expect plead(clerk, path, "contest").status()
@@ -84,7 +87,7 @@ fn take_step(team: Team, path: Str, case: Reply, edit rng: random.Rng) {
 }
 
 // The depots of the timeline's last direct step, and of all that come after it.
-fn trail_in(case: Reply) -> Set<Text> {
+fn depots_on_trail(case: Reply) -> Set<Text> {
   var trail = Set<Text>()
   for i in 0..case.int_at("timeline.steps.size") {
     if case.text_at("timeline.steps.{i}.evidence") == "direct" { trail = Set() }
@@ -96,7 +99,8 @@ fn trail_in(case: Reply) -> Set<Text> {
 
 test "whatever happens to a case, its depots are those of its timeline" (seed: u32) {
   set_time_limit(2m)
-  with_team(team => {
+  with_server(() => {
+    team = hire_team(age: 9h)  // So the random scans fall among the shipment's.
     var rng = random.new(seed)
     team.ship()
     path = team.report("P1")
@@ -109,7 +113,7 @@ test "whatever happens to a case, its depots are those of its timeline" (seed: u
 
       parts = parts_in(case)
       on_trail = parts.filter(it => it.weight > 0)
-      expect Set.of(on_trail.map(it => it.depot)) == trail_in(case)
+      expect Set.of(on_trail.map(it => it.depot)) == depots_on_trail(case)
       expect on_trail.all(it => it.search != "withdrawn")
       expect case.text_at("status") == "searching" or parts.all(it => it.search != "open")
     }

@@ -2,8 +2,9 @@
 import server/access_test { Customer }
 import server/request_search
 import server/scenarios
+import ./sample { scan_of }
 import ./scene {
-  answer, approve, hire, open_depot, override, plead, post_loss, report, rule, scan_json, send,
+  answer, approve, as_sent, hire, open_depot, override, plead, post_loss, post_scans, report, rule,
   signed_in, with_server,
 }
 
@@ -18,14 +19,13 @@ fn set_up_depot(name: Str) -> Customer {
   agent = hire(admin, "agent-{name}", "agent")
   supervisor = hire(admin, "boss-{name}", "supervisor")
 
-  packed = List.filled_by(4, i => scan_json("s{i}", "parcel:{name}-{i} loaded bag:{name}", -1h))
-  _ = send(
-    clerk,
-    packed + [
-      scan_json("emptied", "bag:{name} emptied", -30m),
-      scan_json("delivered", "parcel:{name}-2 delivered", -20m),
-    ],
-  )
+  packed: List<Text> = List.filled_by(4, i => "0 {name} parcel:{name}-{i} loaded bag:{name}")
+  lines = packed + ["0.5 {name} bag:{name} emptied", "0.75 {name} parcel:{name}-2 delivered"]
+  began = Clock.now() - 1h
+
+  // Each depot has its own references, so that the search can replay this as another's clerk.
+  scans = List.filled_by(lines.size, i => as_sent(scan_of(lines[i], "{name}-s{i}", began)))
+  expect post_scans(clerk, scans).status() == 200
   _ = agent.get("/parcels/{name}-0/journey")
   _ = agent.get("/parcels/{name}-0/companions")
   cases = List.filled_by(3, i => report(agent, "{name}-{i}"))

@@ -1,7 +1,7 @@
 // How many of a case's links are still open, as the running server shows it.
 import tasks
 import server/scenarios { TestClient, kill, start }
-import ./scene { Team, answer, approve, override, parcels, plead, post_loss, rule, scan, with_team }
+import ./scene { Team, answer, approve, override, parcels, plead, post_loss, rule, with_team }
 
 with scenarios
 
@@ -115,7 +115,7 @@ test "of a parcel's two cases, only the second is an open link" {
 
 test "a case that a scan closes stops being an open link at once" {
   with_cases(bagged, 2, (team, cases) => {
-    scan(team.c, "parcel:P2 seen", 0s)
+    team.send_now("C parcel:P2 seen")
     expect counts(team.agent, cases) == [0, 1]
   })
 }

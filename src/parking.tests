@@ -1,6 +1,6 @@
 // What becomes of a journey when a container is seen again and again at one depot.
 import server/scenarios { wait }
-import ./scene { answer, scan, step_times, with_team }
+import ./scene { answer, step_times, with_team }
 
 with scenarios
 
@@ -20,7 +20,7 @@ test "a run of sightings keeps just its ends, and a late scan can split it" {
     for clerk in [team.a, team.b, team.c] { _ = answer(clerk, case, "not_found") }
     wait(1s)
     now = Clock.now()
-    scan(team.b, "truck:T seen", 0s)
+    team.send_now("B truck:T seen")
     expect step_times(team.shown(case)) == split[..5] + ["{now}"]
     expect team.searches(case) == "A not_found, B open, C not_found"
   })
@@ -33,11 +33,11 @@ test "a sighting of a parked truck reopens that depot's search, and a load into 
     _ = answer(team.b, case, "not_found")
 
     wait(1s)
-    scan(team.b, "parcel:Q loaded truck:T", 0s)
+    team.send_now("B parcel:Q loaded truck:T")
     expect team.has_steps_at(team.shown(case), [0, 2])
     expect team.searches(case) == "A open, B not_found"
 
-    scan(team.b, "truck:T seen", 0s)
+    team.send_now("B truck:T seen")
     expect step_times(team.shown(case)).size == 3
     expect team.searches(case) == "A open, B open"
   })

@@ -2,14 +2,14 @@
 // sent.
 import server/scenarios { wait }
 import server/two_worlds
-import ./scene { Team, answer, approve, hire_team, override, plead, scan, with_server, with_team }
+import ./scene { Team, answer, approve, hire_team, override, plead, with_server, with_team }
 
 with scenarios
 
 // Five parcels share a truck. P2 and P4 are last seen at C, so A is no party to their cases.
 fn ship_five(team: Team) {
-  for n in 1..=5 { scan(team.a, "parcel:P{n} loaded truck:T1", -9h) }
-  for n in [2, 4] { scan(team.c, "parcel:P{n} seen", -5h) }
+  for n in 1..=5 { team.send(["0 A parcel:P{n} loaded truck:T1"]) }
+  for n in [2, 4] { team.send(["4 C parcel:P{n} seen"]) }
 }
 
 fn pages_of(case: Str) -> List<Text> {
@@ -77,7 +77,7 @@ test "a parcel's second case doesn't name its first to a depot that wasn't in it
     first = team.report("P1")
     id = answer(team.b, first, "found").text_at("id")
     wait(1h)
-    scan(team.c, "parcel:P1 seen", -1m)
+    team.send_dated(Clock.now() - 1m, "C parcel:P1 seen")
     second = team.c.get(team.report("P1"))
     expect second.status() == 200 and not second.contains(id)
   })

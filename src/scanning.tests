@@ -1,57 +1,54 @@
 import tasks
 import server/scenarios { kill, start }
-import ./scene { hire, open_depot, scan_json, send, signed_in, with_server }
+import ./scene { SentScan, post_scans, signed_in, with_team }
 
 with scenarios
 
 test "a scan that's sent again is saved once, and can't be rewritten" {
-  with_server(() => {
-    admin = signed_in("root")
-    (a, b) = (open_depot(admin, "A"), open_depot(admin, "B"))
-    seen = scan_json("s1", "parcel:P1 seen", -1h)
-    expect send(a, [seen, seen]).body == `{"added":1,"repeated":1}`
+  with_team(team => {
+    seen = team.prepare("0 A parcel:P1 seen")
+    expect post_scans(team.a, [seen, seen]).body == `{"added":1,"repeated":1}`
 
     kill()
     start([])
-    expect send(a, [seen]).int_at("repeated") == 1
-    expect send(a, [scan_json("s1", "parcel:P2 seen", -1h)]).status() == 409
-    expect send(b, [seen]).int_at("added") == 1  // Each depot has its own references.
-    expect send(hire(admin, "sue", "supervisor"), [seen]).status() == 403
-    expect send(admin, [seen]).status() == 403
+    expect post_scans(team.a, [seen]).int_at("repeated") == 1
+    expect post_scans(team.a, [SentScan { ..seen, unit: "parcel:P2" }]).status() == 409
+    expect post_scans(team.b, [seen]).int_at("added") == 1  // Each depot has its own references.
+    expect post_scans(team.supervisor, [seen]).status() == 403
+    expect post_scans(signed_in("root"), [seen]).status() == 403
   })
 }
 
 test "one impossible scan refuses its whole batch" {
-  with_server(() => {
-    a = open_depot(signed_in("root"), "A")
-    good = scan_json("good", "parcel:P1 loaded truck:T1", 4m)
+  with_team(team => {
+    load = team.prepare("0 A bag:B1 loaded cage:C1")
+    seen = team.prepare("0 A bag:B1 seen")
+    good = SentScan { ..team.prepare("0 A parcel:P1 loaded truck:T1"), at: Clock.now() + 4m }
     impossible = [
-      "cage:C1 loaded bag:B1",
-      "bag:B1 loaded bag:B2",
-      "bag:B1 loaded",
-      "bag:B1 seen cage:C1",
-      "parcel:P1 emptied",
-      "bag:B1 delivered",
-      "van:V1 seen",
+      SentScan { ..load, unit: "cage:C1", into: "bag:B1" },
+      SentScan { ..load, into: "bag:B2" },
+      SentScan { ..load, into: none },
+      SentScan { ..seen, into: "cage:C1" },
+      SentScan { ..seen, unit: "parcel:P1", action: "emptied" },
+      SentScan { ..seen, action: "delivered" },
+      SentScan { ..seen, unit: "van:V1" },
     ]
 
-    for words in impossible {
-      expect send(a, [good, scan_json("bad", words, 0s)]).status() == 400
-    }
+    for bad in impossible { expect post_scans(team.a, [good, bad]).status() == 400 }
 
-    expect send(a, [good, scan_json("bad", "parcel:P1 seen", 6m)]).contains("scans[1]")
-    expect send(a, []).status() == 400
-    expect send(a, [good]).int_at("added") == 1
+    too_far_ahead = SentScan { ..seen, at: Clock.now() + 6m }
+    expect post_scans(team.a, [good, too_far_ahead]).contains("scans[1]")
+    expect post_scans(team.a, []).status() == 400
+    expect post_scans(team.a, [good]).int_at("added") == 1
   })
 }
 
 test "whatever fails, an acknowledged scan is kept" {
-  with_server(() => {
-    a = open_depot(signed_in("root"), "A")
-    scans = List.filled_by(3, i => scan_json("s{i}", "parcel:P{i} seen", -1h))
-    replies = simulate(() => tasks.map_index(3, i => send(a, [scans[i]])))
+  with_team(team => {
+    scans = List.filled_by(3, i => team.prepare("0 A parcel:P{i} seen"))
+    replies = simulate(() => tasks.map_index(3, i => post_scans(team.a, [scans[i]])))
     for i, reply in replies {
-      again = send(a, [scans[i]])
+      again = post_scans(team.a, [scans[i]])
       expect again.status() == 200
       if reply.end is :status(200) { expect again.int_at("repeated") == 1 }
     }

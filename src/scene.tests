@@ -3,8 +3,8 @@ import json
 import uuid
 import server/scenarios { Reply, TestClient, anonymous, as_user, becomes_true, start }
 import ./main
-import ./sample { scan_of }
-import ./scan as scan_types { Scan }
+import ./sample { scan_dated, scan_of }
+import ./scan { Scan }
 
 pub fn with_server(scene: fn()) {
   settings = ["ADMIN_NAME=root", "ADMIN_PASSWORD=root password"]
@@ -34,24 +34,6 @@ pub fn open_depot(admin: TestClient, code: Str) -> TestClient {
   expect admin.post("/depots", depot).status() == 201
   hire(admin, "clerk-{code.lower_ascii()}", "clerk", code)
 }
-
-// `words` is like "bag:B1 loaded cage:C1", and `offset` is the scan's time from now.
-pub fn scan_json(reference: Str, words: Str, offset: Duration) -> Text {
-  var scan = json.object().put("reference", reference).put("at", "{Clock.now() + offset}")
-  fields = ["unit", "action", "into"]
-  for i, word in words.words().list() { scan = scan.put(fields[i], word) }
-  scan.finish()
-}
-
-pub fn send(clerk: TestClient, scans: [Text]) -> Reply {
-  clerk.post("/scans", `{"scans":[` + scans.join(",") + "]}")
-}
-
-pub fn scan(clerk: TestClient, words: Str, offset: Duration) {
-  expect send(clerk, [scan_json("{uuid.v4(Random.bytes(16))}", words, offset)]).status() == 200
-}
-
-pub fn scan_at(clerk: TestClient, words: Str, at: Moment) { scan(clerk, words, at - Clock.now()) }
 
 // The claims office and the depots' clerks. `began` is hour 0 of the scene's scans.
 pub data Team {
@@ -100,23 +82,28 @@ pub data SentScan is json.Json {
   at: Moment,
 }
 
-pub fn as_sent(it: Scan) -> SentScan {
-  (action, into): (Text, Text?) = match it.action {
+pub fn as_sent(scan: Scan) -> SentScan {
+  (action, into): (Text, Text?) = match scan.action {
     :loaded(container) => ("loaded", "{container}")
-    :seen | :emptied | :delivered => ("{it.action}", none)
+    :seen | :emptied | :delivered => ("{scan.action}", none)
   }
 
-  SentScan { reference: it.reference, unit: "{it.unit}", action, into, at: it.at }
+  SentScan { reference: scan.reference, unit: "{scan.unit}", action, into, at: scan.at }
 }
 
+// For a test that posts the scan itself.
+pub fn Team.prepare(self, line: Str) -> SentScan { as_sent(scan_of(line, new_reference(), @began)) }
+
+pub fn batch_of(scans: [SentScan]) -> Text { json.object().put("scans", scans).finish() }
+
 pub fn post_scans(clerk: TestClient, scans: [SentScan]) -> Reply {
-  clerk.post("/scans", json.object().put("scans", scans).finish())
+  clerk.post("/scans", batch_of(scans))
 }
 
 fn new_reference() -> Text { "{uuid.v4(Random.bytes(16))}" }
 
-fn Team.record(self, new: Scan) {
-  expect post_scans(@clerk(new.depot), [as_sent(new)]).status() == 200
+fn Team.record(self, scan: Scan) {
+  expect post_scans(@clerk(scan.depot), [as_sent(scan)]).status() == 200
 }
 
 // Has each line's depot send it. A line is like "3 A bag:B1 loaded cage:C1".
@@ -124,12 +111,21 @@ pub fn Team.send(self, lines: [Text]) {
   for line in lines { @record(scan_of(line, new_reference(), @began)) }
 }
 
+// For a scan that's dated by what has happened in the scene, and so has no hour.
+pub fn Team.send_dated(self, at: Moment, text: Str) {
+  @record(scan_dated(at, text, new_reference()))
+}
+
+pub fn Team.send_now(self, text: Str) { @send_dated(Clock.now(), text) }
+
 // A packs parcels P1 and P2 in one bag, and sends it to B.
 pub fn Team.ship(self) {
-  scan(@a, "parcel:P1 loaded bag:B1", -9h)
-  scan(@a, "parcel:P2 loaded bag:B1", -9h)
-  scan(@a, "bag:B1 loaded truck:T1", -8h)
-  scan(@b, "truck:T1 seen", -6h)
+  @send([
+    "0 A parcel:P1 loaded bag:B1",
+    "0 A parcel:P2 loaded bag:B1",
+    "1 A bag:B1 loaded truck:T1",
+    "3 B truck:T1 seen",
+  ])
 }
 
 // Opens a case, and returns its path.

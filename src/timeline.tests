@@ -1,5 +1,5 @@
 import server/scenarios
-import ./scene { scan, with_team }
+import ./scene { with_team }
 
 with scenarios
 
@@ -20,18 +20,18 @@ test "a timeline keeps direct sightings apart from assumed movement" {
     expect shipped.json_at("steps.2.outweighed") == "false"
     expect shipped.text_at("containers.1.container") == "truck:T1"
 
-    scan(team.b, "bag:B1 emptied", -5h)
+    team.send(["4 B bag:B1 emptied"])
     expect team.agent.get(path).text_at("ending") == "container_emptied"
 
     // It never left A.
-    scan(team.a, "parcel:P1 seen", -4h)
+    team.send(["5 A parcel:P1 seen"])
     left_behind = team.agent.get(path)
     expect left_behind.json_at("trail_ended") == left_behind.json_at("last_seen")
     expect left_behind.text_at("trail_ended.depot") == "A"
       and left_behind.text_at("ending") == "loose"
     expect left_behind.json_at("steps.2.outweighed") == "true"
 
-    scan(team.c, "parcel:P1 delivered", -3h)
+    team.send(["6 C parcel:P1 delivered"])
     expect team.agent.get(path).text_at("ending") == "delivered"
   })
 }

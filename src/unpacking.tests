@@ -2,7 +2,7 @@
 import tasks
 import server/scenarios { Reply, wait }
 import ./scene {
-  Team, answer, approve, depots, hire_team, parcels, scan, scan_json, send, settled, with_server,
+  Team, answer, approve, depots, hire_team, parcels, post_scans, settled, with_server,
 }
 
 with scenarios
@@ -172,7 +172,7 @@ test "finding a companion reopens that depot's search, and the next to turn up t
 
     _ = answer(clerk, case, "not_found")
     wait(1s)
-    scan(clerk, "parcel:P3 seen", 0s)
+    team.send_now("B parcel:P3 seen")
     expect team.searches(case) == "A not_found, B not_found"
     expect team.shown(case).text_at("status") == "searching"
   })
@@ -206,9 +206,9 @@ test "companions that two depots scan at the same time both reach the case" {
   with_seven_depots(team => {
     case = team.lose(sent + later)
     clerks = [team.clerk("D"), team.clerk("G")]
-    scans = [scan_json("s", "parcel:P2 seen", -64h), scan_json("s", "parcel:P3 seen", -63h)]
+    scans = [team.prepare("8 D parcel:P2 seen"), team.prepare("9 G parcel:P3 seen")]
     statuses = simulate(only: [], () => {
-      tasks.map_index(2, i => send(clerks[i], [scans[i]]).status())
+      tasks.map_index(2, i => post_scans(clerks[i], [scans[i]]).status())
     })
 
     expect statuses == [200, 200]

@@ -7,9 +7,7 @@ import ./journey
 import ./main
 import ./sample { unit }
 import ./scan_log { ScanLog }
-import ./scene {
-  answer, depots, hire_team, parcels, plead, restart_with_admin, rule, scan, signed_in,
-}
+import ./scene { answer, depots, hire_team, parcels, plead, restart_with_admin, rule, signed_in }
 import ./state { State, database }
 
 // That build didn't notice a trip or a companion, so it's as if B had sent no scans.
@@ -49,13 +47,15 @@ test "saved cases follow today's rules, and a closed one changes only its links"
   settings = ["ADMIN_NAME=root", "ADMIN_PASSWORD=root password"]
   scenarios.run(main_before_trips, settings: settings, () => {
     team = hire_team()
-    scan(team.a, "bag:B1 loaded truck:T1", -9h)
-    scan(team.b, "truck:T1 seen", -8h)
-    for words in ["P1 loaded bag:B1", "P2 loaded bag:B1", "P3 loaded truck:T1"] {
-      scan(team.a, "parcel:{words}", -7h)
-    }
+    team.send([
+      "0 A bag:B1 loaded truck:T1",
+      "1 B truck:T1 seen",
+      "2 A parcel:P1 loaded bag:B1",
+      "2 A parcel:P2 loaded bag:B1",
+      "2 A parcel:P3 loaded truck:T1",
+      "3 C truck:T1 seen",
+    ])
 
-    scan(team.c, "truck:T1 seen", -6h)
     (open, closed) = (team.report("P1"), team.report("P2"))
     on_truck = team.report("P3")
     found = answer(team.a, closed, "found")
@@ -72,9 +72,9 @@ test "saved cases follow their companions" with scenarios {
   settings = ["ADMIN_NAME=root", "ADMIN_PASSWORD=root password"]
   scenarios.run(main_before_companions, settings: settings, () => {
     team = hire_team()
-    for n in 1..=5 { scan(team.a, "parcel:P{n} loaded bag:B1", -9h) }
-    for n in 3..=5 { scan(team.b, "parcel:P{n} seen", -8h) }
-    scan(team.c, "parcel:Q1 loaded bag:B1", -7h)
+    for n in 1..=5 { team.send(["0 A parcel:P{n} loaded bag:B1"]) }
+    for n in 3..=5 { team.send(["1 B parcel:P{n} seen"]) }
+    team.send(["2 C parcel:Q1 loaded bag:B1"])
     (open, closed) = (team.report("P1"), team.report("P2"))
     in_reused_bag = team.report("Q1")
     found = answer(team.a, closed, "found")
