@@ -69,7 +69,8 @@ pub fn trace(log: ScanLog, parcel: Unit) -> Journey? {
             and sign.at < load.at + 24h * 30
             and is_inside(log, load, container, sign)
             and not have_two_turned_up(log, load, sign.at) {
-          result is some(journey) and is_among(journey, container, sign)
+          result is some(journey)
+            and is_among(journey.leads(), journey.last_leg().assumed, container, sign)
         }
       }
     }
@@ -324,4 +325,13 @@ pub fn Journey.leads(self) -> List<Lead> {
   seen =
     @legs.filter(leg => leg.sighting.at == last.sighting.at).map(leg => direct_lead(leg.sighting))
   seen + last.assumed.map(it => assumed_lead(last.sighting, it.scan))
+}
+
+pub proof fn leads_show_handling(journey: Journey) {
+  claim every depot: Text {
+    every at: Moment {
+      has_handling(journey.leads(), :delivered, depot, at) == journey.has_delivery(depot, at)
+        and has_handling(journey.leads(), :emptied, depot, at) == journey.has_emptying(depot, at)
+    }
+  }
 }

@@ -1,5 +1,5 @@
-// The terms that the claims in journey.stet use. They speak of the saved scans, and call none of
-// the code that they describe.
+// The terms that the claims in journey.stet use, apart from those about steps in step_terms.stet.
+// They speak of the saved scans, and call none of the code that they describe.
 part of journey
 
 spec fn is_respected(direct: Scan, leads: [Lead]) -> Bool {
@@ -123,36 +123,17 @@ spec fn shows(sign: Scan, container: Unit) -> Bool {
   sign.unit == container or sign.action == :loaded(container)
 }
 
-spec fn is_among(journey: Journey, container: Unit, sign: Scan) -> Bool {
+spec fn is_among(leads: [Lead], steps: [Inference], container: Unit, sign: Scan) -> Bool {
   (if sign.unit == container {
-    any lead in journey.leads() {
+    any lead in leads {
       lead.depot == sign.depot
         and lead.evidence is :assumed
-        and (lead.at == sign.at
-          or (lead.at > sign.at and is_dropped(journey.last_leg().assumed, sign)))
+        and (lead.at == sign.at or (lead.at > sign.at and is_dropped(steps, sign)))
     }
   })
     and if sign.action == :loaded(container) {
-      any lead in journey.leads() { lead.depot == sign.depot }
+      any lead in leads { lead.depot == sign.depot }
     }
-}
-
-// Whether the sign falls between two consecutive steps, and all three see one container at one
-// depot.
-spec fn is_dropped(steps: [Inference], sign: Scan) -> Bool {
-  any i in 1..steps.size {
-    see_the_same(steps[i - 1].scan, sign)
-      and see_the_same(steps[i].scan, sign)
-      and steps[i - 1].scan.at <= sign.at <= steps[i].scan.at
-  }
-}
-
-spec fn see_the_same(a: Scan, b: Scan) -> Bool {
-  a.action is :seen
-    and b.action is :seen
-    and a.unit.kind is not :parcel
-    and a.unit == b.unit
-    and a.depot == b.depot
 }
 
 // Whether the trail has that depot's delivery of the parcel at that instant.
@@ -176,15 +157,6 @@ pub spec fn Journey.has_emptying(self, depot: Text, at: Moment) -> Bool {
 pub spec fn has_handling(leads: [Lead], handling: Handling, depot: Text, at: Moment) -> Bool {
   any lead in leads {
     lead.handling == some(handling) and lead.depot == depot and lead.at == at
-  }
-}
-
-pub proof fn leads_show_handling(journey: Journey) {
-  claim every depot: Text {
-    every at: Moment {
-      has_handling(journey.leads(), :delivered, depot, at) == journey.has_delivery(depot, at)
-        and has_handling(journey.leads(), :emptied, depot, at) == journey.has_emptying(depot, at)
-    }
   }
 }
 
@@ -239,38 +211,6 @@ spec fn Stay.spans(self, sign: Scan) -> Bool {
 
 spec fn is_unopened(opened: Moment?, sign: Scan) -> Bool {
   if opened is some(at) { sign.at < at }
-}
-
-spec fn are_nested(stays: [Stay]) -> Bool {
-  stays.size > 0 and every stay in stays {
-    stay.container.kind is not :parcel
-      and stays[0].from <= stay.from
-      and stay.until <= stays[0].until
-  }
-}
-
-spec fn is_during(log: ScanLog, stays: [Stay], scan: Scan) -> Bool {
-  log.has(scan) and any stay in stays {
-    shows(scan, stay.container)
-      and stay.from < scan.at
-      and if stay.ends_by_emptying { scan.at <= stay.until } else { scan.at < stay.until }
-  }
-}
-
-spec fn has_step(steps: [Inference], sign: Scan) -> Bool {
-  (any it in steps { it.scan == sign }) or is_dropped(steps, sign)
-}
-
-spec fn keeps_all(steps: [Inference], earlier: [Inference]) -> Bool {
-  every sign: Scan {
-    if has_step(earlier, sign) { has_step(steps, sign) }
-  }
-}
-
-spec fn is_kept(sighting: Scan, assumed: [Inference], container: Unit, sign: Scan) -> Bool {
-  has_step(assumed, sign)
-    or (sign.unit != container
-      and (sign.depot == sighting.depot or any it in assumed { it.scan.depot == sign.depot }))
 }
 
 spec fn misses_nothing(log: ScanLog, leg: Leg, until: Moment) -> Bool {

@@ -1,5 +1,57 @@
-// The terms and lemmas that lead to the claims on `steps_during`.
+// The terms for the claims about a leg's steps. They call none of the code that they describe.
 part of journey
+
+// Whether the sign falls between two consecutive steps, and all three see one container at one
+// depot.
+spec fn is_dropped(steps: [Inference], sign: Scan) -> Bool {
+  any i in 1..steps.size {
+    see_the_same(steps[i - 1].scan, sign)
+      and see_the_same(steps[i].scan, sign)
+      and steps[i - 1].scan.at <= sign.at <= steps[i].scan.at
+  }
+}
+
+spec fn see_the_same(a: Scan, b: Scan) -> Bool {
+  a.action is :seen
+    and b.action is :seen
+    and a.unit.kind is not :parcel
+    and a.unit == b.unit
+    and a.depot == b.depot
+}
+
+spec fn has_step(steps: [Inference], sign: Scan) -> Bool {
+  (any it in steps { it.scan == sign }) or is_dropped(steps, sign)
+}
+
+spec fn keeps_all(steps: [Inference], earlier: [Inference]) -> Bool {
+  every sign: Scan {
+    if has_step(earlier, sign) { has_step(steps, sign) }
+  }
+}
+
+spec fn is_kept(sighting: Scan, assumed: [Inference], container: Unit, sign: Scan) -> Bool {
+  has_step(assumed, sign)
+    or (sign.unit != container
+      and (sign.depot == sighting.depot or any it in assumed { it.scan.depot == sign.depot }))
+}
+
+spec fn is_during(log: ScanLog, stays: [Stay], scan: Scan) -> Bool {
+  log.has(scan) and any stay in stays {
+    shows(scan, stay.container)
+      and stay.from < scan.at
+      and if stay.ends_by_emptying { scan.at <= stay.until } else { scan.at < stay.until }
+  }
+}
+
+spec fn are_nested(stays: [Stay]) -> Bool {
+  stays.size > 0 and every stay in stays {
+    stay.container.kind is not :parcel
+      and stays[0].from <= stay.from
+      and stay.until <= stays[0].until
+  }
+}
+
+// The rest only lead to the claims on `steps_during`.
 
 spec fn Stretch.up_to(self, through: Moment) -> Stretch { Stretch { ..self, through } }
 
