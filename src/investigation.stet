@@ -192,22 +192,10 @@ fn Case.position_of(self, depot: Str) -> Size {
 }
 
 pub fn Case.answer_not_found(edit self, depot: Str, now: Moment) {
-  @refuse_if_closed()
-  edit party = @parties[@position_of(depot)]
-  if party.search is not :open {
-    fail error.conflict("that search isn't open", code: "not_open")
-  }
-
-  party.end_search(:not_found, now)
-}
-
-// An answer ends that depot's search as of now, and changes nothing else about a depot. Nothing
-// calls this. With the claim on `answer_not_found` itself, the prover loses its proofs of
-// `State.rules`.
-pub fn answer_ends_search_now(edit case: Case, depot: Str, now: Moment) {
+  // It ends that depot's search as of now, and changes nothing else about a depot.
   claim if succeeds {
-    case.parties.size == (old case.parties).size and every i, was in old case.parties {
-      case.parties[i]
+    @parties.size == (old @parties).size and every i, was in old @parties {
+      @parties[i]
         == if was.depot == depot {
           Party { ..was, search: :not_found, covered_until: max(was.covered_until, now) }
         } else {
@@ -216,7 +204,13 @@ pub fn answer_ends_search_now(edit case: Case, depot: Str, now: Moment) {
     }
   }
 
-  case.answer_not_found(depot, now)
+  @refuse_if_closed()
+  edit party = @parties[@position_of(depot)]
+  if party.search is not :open {
+    fail error.conflict("that search isn't open", code: "not_open")
+  }
+
+  party.end_search(:not_found, now)
 }
 
 // A depot may come across the parcel after its search has ended.
