@@ -1,14 +1,13 @@
-// The changes that keep a case in step with the scans and the other tables.
+// The changes to a saved case, which keep it in step with its journey and its history.
 import error
-import server/rules
 import server/saved_state { Tx }
-import ./companions { Bagged }
 import ./history { Remark }
 import ./investigation { Case }
 import ./journey
+import ./marking
 import ./names { Code, Note }
-import ./scan { Scan, Unit, parcel_unit }
-import ./state { database, State }
+import ./scan { Scan, parcel_unit }
+import ./state { State }
 
 // Returns the new case's id.
 pub fn open_case(edit state: State, edit tx: Tx, parcel: Code, description: Note) -> Text {
@@ -77,57 +76,27 @@ pub fn record_finding(edit state: State, edit tx: Tx, id: Str, depot: Str) {
   }
 
   unit = parcel_unit(case_of(state, id).parcel)
-  mark_accompanied(edit state, unit, tx.now)  // First, since the finding ends its time in its bag.
+
+  // This comes first, since the finding ends the parcel's time in its bag.
+  marking.mark_accompanied(edit state, unit, tx.now)
 
   // A scanner's reference can't have a colon. This one doesn't name the case, since a later case
   // shows it to other depots.
   scan = Scan { depot, reference: "found:{tx.new_id()}", unit, action: :seen, at: tx.now }
   if state.scans.record(scan) is not :added { panic("that reference is new") }
   state.stale.put(id, tx.now)  // The case is closed, but its timeline has to show this scan.
-  mark_stale(edit state, cases_about(state, unit), tx.now)
+  marking.mark_cases_about(edit state, unit, tx.now)
   retrace(edit state, edit tx, id)
 }
 
-// Marks the cases in which the parcel is a companion. A finding mustn't mark the bag's other cases,
-// since their `retracing` would give it away.
-fn mark_accompanied(edit state: State, parcel: Unit, now: Moment) {
-  claim identical(state, State { ..old state, stale: state.stale, stale_links: state.stale_links })
-
-  previous = state.scans.scans_leading_to(parcel, now).last()?.at else return
-  bagged = Bagged.at(state.scans, parcel, previous) else return
-  bag = bagged.load.bag() else panic("it's in a bag")
-  var ids = cases_held_by(state, "{bag}", now)
-  ids.retain(id => state.journeys.read(id, it => it.has_companion(bagged)) is some(true))
-  mark_stale(edit state, ids, now)
-}
-
-// Closes the cases of parcels that have turned up, and marks each case that the new scans may bear
-// on. One truck can hold thousands of missing parcels, so tracing them is left to the background.
+// Marks each case that the new scans may bear on, and closes those whose parcels have turned up.
 pub fn notice_scans(edit state: State, edit tx: Tx, scans: [Scan]) {
   claim only_finds(old state, state)
 
-  var earliest = Map<Text, Moment>()  // by container
+  // This comes first, so that a case which a scan closes gets that scan in its timeline.
+  marking.mark_affected(edit state, scans, tx.now)
   for scan in scans {
-    if scan.unit.kind is :parcel {
-      notice_sighting(edit state, edit tx, scan)
-    } else {
-      keep_earliest(edit earliest, scan.unit, scan.at)
-    }
-
-    if scan.action is :loaded(container) { keep_earliest(edit earliest, container, scan.at) }
-  }
-
-  // A parcel's next scan after a load into a bag bears on the others in that bag.
-  sightings = scans.filter(it => it.unit.kind is :parcel).map(it => (it.unit, it.at))
-  for (parcel, at) in Set.of(sightings) {
-    for earlier in state.scans.scans_leading_to(parcel, at) {
-      if earlier.bag() is some(bag) { keep_earliest(edit earliest, bag, at) }
-    }
-  }
-
-  for container, at in earliest {
-    carried = state.journeys.all_by(it => it.carriers).under(container).from((container, at))
-    mark_stale(edit state, cases_held_by(state, container, at) + carried.keys(), tx.now)
+    if scan.unit.kind is :parcel { notice_sighting(edit state, edit tx, scan) }
   }
 }
 
@@ -155,49 +124,8 @@ spec fn only_finds(before: State, after: State) -> Bool {
     }
 }
 
-// Marks the cases that an earlier build traced by other rules. No decision would trace a closed one
-// again, and its links have to follow today's rules too.
-pub fn mark_outdated_cases() {
-  if database.state().journey_version == journey.version { return }
-  for ids in database.state().cases.all().keys().chunks(10_000) {
-    database.change(rules.no_caller(), (state, tx) => mark_stale(edit state, ids, tx.now))
-  }
-
-  database.change(rules.no_caller(), (state, _) => state.journey_version = journey.version)
-}
-
-fn cases_about(state: State, parcel: Unit) -> List<Text> {
-  state.cases.all_with_key(it => it.parcel, parcel.label).keys()
-}
-
-// Those whose parcels were in the container until this time or later.
-fn cases_held_by(state: State, container: Text, at: Moment) -> List<Text> {
-  state.journeys.all_by(it => it.held_by).under(container).from((container, at)).keys()
-}
-
-fn mark_stale(edit state: State, ids: [Text], now: Moment) {
-  claim identical(state, State { ..old state, stale: state.stale, stale_links: state.stale_links })
-
-  for id in ids {
-    if state.is_retracing(id) { continue }
-    if state.has_final_timeline(id) {
-      state.stale_links.put(id, now)
-    } else {
-      state.stale.put(id, now)
-    }
-  }
-}
-
-fn keep_earliest(edit earliest: Map<Text, Moment>, container: Unit, at: Moment) {
-  edit time = earliest.get_or_insert("{container}", at)
-  time = min(time, at)
-}
-
 fn notice_sighting(edit state: State, edit tx: Tx, scan: Scan) {
   claim only_finds(old state, state)
-
-  // This comes first, so that a case which this scan closes gets it in its timeline.
-  mark_stale(edit state, cases_about(state, scan.unit), tx.now)
 
   (id, missing) = state.cases.find(it => it.missing, scan.unit.label) else return
   if missing.is_closed() { return }

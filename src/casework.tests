@@ -2,9 +2,7 @@ import random
 import server/scenarios { wait }
 import ./links { links_of }
 import ./paging { Wanted }
-import ./sample {
-  Span, hour, log_of, random_bagful, random_reuse, random_scan, random_unpacking, scan_of, unit,
-}
+import ./sample { Span, hour, log_of, random_scan, scan_of, unit }
 import ./scene { answer, depots, post_scans, with_team }
 
 test "searches follow the scans that come after a case is opened" with scenarios {
@@ -71,61 +69,6 @@ test "whatever fails, an acknowledged scan leads to its search" with scenarios {
     if reply.end is not :status(200) { expect post_scans(team.c, [late]).status() == 200 }
     expect team.searches(case) == "A open, B open, C open"
   })
-}
-
-// Opens a case on the first scans, and traces it again only when a batch of late ones marks it.
-fn check_late_scans(first: [Text], edit rng: random.Rng, draw: fn(edit random.Rng) -> Text) {
-  var state = State { scans: log_of(first) }, tx = saved_state.fake_tx("", hour(9_999))
-  trace_now = journey.trace(state.scans, unit("parcel:P")) else panic("it was scanned")
-  state.cases.put("case", Case("P", "A box", tx.now, trace_now.leads()))
-  state.journeys.put("case", trace_now)
-
-  for batch in 0..12 {
-    scans = List.filled_by(1 + rng.below(3), i => scan_of(draw(edit rng), "late-{batch}-{i}"))
-    for late in scans { expect state.scans.record(late) == :added }
-    notice_scans(edit state, edit tx, scans)
-    if state.stale.has("case") { retrace(edit state, edit tx, "case") }
-
-    traced = journey.trace(state.scans, unit("parcel:P")) else panic("it was scanned")
-    expect journey_of(state, "case") == traced
-    searching = case_of(state, "case").parties.filter(it => it.search is :open).map(it => it.depot)
-    expect searching.sorted() == Set.of(traced.leads().map(it => it.depot)).keys().sorted()
-  }
-}
-
-test "a case that isn't marked stale has missed no scan" (seed: u32) {
-  var rng = random.new(seed)
-  span = each(Span.all)
-  check_late_scans(
-    ["0 D0 parcel:P loaded bag:B", "1 D0 bag:B loaded cage:C", "2 D0 cage:C loaded truck:T"],
-    edit rng,
-    source => random_scan(edit source, span),
-  )
-}
-
-test "a case that isn't marked stale has missed no scan of what held its bag earlier" (seed: u32) {
-  var rng = random.new(seed)
-  span = each(Span.all)
-  hours = span.hours()
-  for unloaded in hours[2..] {
-    first: List<Text> = [
-      "0 D0 bag:B loaded cage:C",
-      "1 D0 cage:C loaded truck:T",
-      "{unloaded} D0 cage:C seen",
-      "{hours[rng.below(hours.size)]} D0 parcel:P loaded bag:B",
-    ]
-
-    check_late_scans(first, edit rng, source => random_reuse(edit source, span))
-  }
-}
-
-test "a case that isn't marked stale has missed no scan that bears on its companions" (seed: u32) {
-  var rng = random.new(seed)
-  span = each(Span.all)
-  for _ in 0..5 {
-    first = random_bagful(edit rng)
-    check_late_scans(first, edit rng, source => random_unpacking(edit source, span))
-  }
 }
 
 // The same changes as the routes make, with nobody's name in the history.
@@ -204,52 +147,13 @@ test "links depend on the scans, and not on when they came or a case closed" (se
   }
 }
 
-fn state_with_cases(lines: [Text], parcels: [Code], edit tx: Tx) -> State {
-  var state = State { scans: log_of(lines) }
-  for parcel in parcels { open_unsigned(edit state, edit tx, parcel, tx.now) }
-  state
-}
-
-fn marked_parcels(state: State) -> Text {
-  state.stale.all().keys().map(id => case_of(state, id).parcel).join(" ")
-}
-
-test "a parcel's next scan after its bag marks the bag's cases, and its later ones don't" {
-  var tx = saved_state.fake_tx("", hour(99))
-  lines: List<Text> = [
-    "0 A parcel:P loaded bag:B",
-    "0 A parcel:Q loaded bag:B",
-    "5 D parcel:Q seen",
-  ]
-  tie: List<Text> = each([], ["0 G parcel:Q seen"])  // The load still counts as the later one.
-  var state = state_with_cases(lines + tie, ["P"], edit tx)
-  at = each(4, 6)
-  late = scan_of("{at} E parcel:Q seen", "late")
-  expect state.scans.record(late) == :added
-  notice_scans(edit state, edit tx, [late])
-  expect marked_parcels(state) == if at == 4 { "P" } else { "" }
-}
-
-test "a finding marks just the cases in which its parcel is a companion" {
-  var tx = saved_state.fake_tx("", hour(99))
-  lines: List<Text> = [
-    "0 A parcel:Found loaded bag:B",
-    "0 G parcel:Elsewhere loaded bag:B",
-    "11 A parcel:Near loaded bag:B",
-    "12 A parcel:Late loaded bag:B",
-  ]
-
-  var state = state_with_cases(lines, ["Found", "Elsewhere", "Near", "Late"], edit tx)
-  close_unsigned(edit state, edit tx, cases_about(state, unit("parcel:Found"))[0], true)
-  expect marked_parcels(state) == "Near"
-}
-
 test "a case that an earlier build paid keeps its repeats" {
   var tx = saved_state.fake_tx("", hour(99))
   sightings: List<Text> = List.filled_by(5, n => "{n + 1} B truck:T seen")
   lines = sightings + ["0 A parcel:P loaded truck:T"]
-  var state = state_with_cases(lines, ["P"], edit tx)
-  id = cases_about(state, unit("parcel:P"))[0]
+  var state = State { scans: log_of(lines) }
+  open_unsigned(edit state, edit tx, "P", tx.now)
+  id = state.cases.all().keys()[0]
   close_unsigned(edit state, edit tx, id, false)
 
   var saved = journey_of(state, id)
@@ -259,7 +163,7 @@ test "a case that an earlier build paid keeps its repeats" {
   state.journeys.put(id, saved)
 
   paid = case_of(state, id)
-  mark_stale(edit state, [id], tx.now)
+  marking.mark_cases_about(edit state, unit("parcel:P"), tx.now)
   retrace(edit state, edit tx, id)
   expect shown_journey_of(state, id) == saved and case_of(state, id) == paid
   expect (saved.leads().size, journey_of(state, id).leads().size) == (6, 3)

@@ -12,16 +12,17 @@ import server/saved_state
 import ./accounts
 import ./answers
 import ./cases
-import ./casework
 import ./companion_lists
 import ./decisions
 import ./depots
 import ./links
+import ./marking
 import ./privacy
+import ./retracing
 import ./scanning
 import ./state { admin_role, database }
 
-fn add_routes(edit router: http.Router<Text>) {
+fn add_routes_and_jobs(edit router: http.Router<Text>) {
   accounts.add_routes(edit router)
   depots.add_routes(edit router)
   scanning.add_routes(edit router)
@@ -31,6 +32,7 @@ fn add_routes(edit router: http.Router<Text>) {
   links.add_routes(edit router)
   decisions.add_routes(edit router)
   router.health("/healthz", () => true)
+  retracing.add_jobs(edit router)
 }
 
 fn sign_in(request: http.SignInRequest) -> auth.SignIn<Text> {
@@ -49,7 +51,7 @@ pub fn main() {
     accounts.add_admin()
 
     // The server can run without this, since each decision traces its case first.
-    casework.mark_outdated_cases() catch e { Log.line("saved cases wait for the next start: {e}") }
+    marking.mark_outdated_cases() catch e { Log.line("saved cases wait for the next start: {e}") }
     cores.each(config.core_count(port), _ => {
       http.serve(
         host,
@@ -57,7 +59,7 @@ pub fn main() {
         http_config,
         sign_in,
         http.coded_errors,
-        add_routes,
+        add_routes_and_jobs,
         store: database.upkeep(),
       )
     })

@@ -2,7 +2,6 @@
 import error
 import json { Json }
 import server/http { Request, Response, SignedIn }
-import server/jobs
 import server/verbs { Verbs }
 import ./access
 import ./casework
@@ -16,13 +15,6 @@ import ./timeline { Timeline, timeline_of }
 pub fn add_routes(edit router: http.Router<Text>) {
   router.with(http.Options { max_body: 1 << 20 }, group => group.write("POST /scans", add_scans))
   router.read("GET /parcels/:label/journey", show_journey)
-  router.background(() => {
-    jobs.when_due(database, state => state.stale.times(it => it.since), casework.retrace)
-  })
-
-  router.background(() => {
-    jobs.when_due(database, state => state.stale_links.times(it => it.since), casework.retrace)
-  })
 }
 
 // A scanner's clock may be a little fast. A scan from further ahead would outweigh every true one

@@ -63,6 +63,8 @@ pub JourneyIndexes is store.Indexes<Text, Journey> {
   }
 }
 
+// These two are alike on purpose. The compiler tells due indexes apart by their types, so only with
+// a type for each table can it check that retracing.stet has a job for both.
 pub data StaleIndexes { since: store.Due }
 
 pub StaleIndexes is store.Indexes<Text, Moment> {
