@@ -1,5 +1,7 @@
 # Notes
 
+README.md explains the words used here, and gives the main rules of a case.
+
 ## Rules that must always hold
 1. A direct scan always outweighs a location inferred from a container.
 2. Every depot where a missing parcel could have strayed is asked to search. That includes one where a companion turned up while the parcel was taken to be in the bag, unless the parcel itself was scanned then or later.
@@ -48,9 +50,8 @@
 - A case closes as found when one of its depots says so, which counts as a direct scan whose `reference` begins with `found:`, or when a scan of the parcel arrives that's dated at or after the case's opening. The parcel can then have a new case.
 - Other scans change an open case in the background, while it shows `retracing`. That includes a scan that shows or disproves a bag's trip, even of a truck that the parcel was never in, and one that adds or removes a companion or changes where it turned up. A loss, an override, a ruling or a payment takes them into account first.
 - An open search is withdrawn if its depot drops off the trail, and opens again if it comes back.
-- A search that was answered or overridden opens again if the trail has a step at that depot which it doesn't cover, or gains that depot's delivery of the parcel, however that's dated. A lost case then goes back to `searching`, even after an override, and the depot may answer `not_found` again.
-- A trail *gains* a delivery or an emptying if, when the case was last traced, it had none by that depot at that instant. An emptying is also gained if the trail had it only as that of an outer container, and a late scan shows that the parcel was directly in that one.
-- Cases are linked if their parcels were in the same container at the same time, at any point in their journeys. That includes closed cases, and scans that come or are dated after they close. A closed case shows `retracing` while its links catch up.
+- A trail also gains an emptying that it had only as that of an outer container, if a late scan shows that the parcel was directly in that one.
+- Cases can be linked at any point in their journeys. That includes closed cases, and scans that come or are dated after they close. A closed case shows `retracing` while its links catch up.
 - `open_links` is current in the next reply after a linked case opens or closes. After a late scan, it changes when the links do. A change in it adds nothing to the history, and doesn't cause `retracing`.
 - If a scan closes a case, its timeline is final once `retracing` first ends, and has any other scans that came by then.
 - When the rules for journeys change, saved cases are traced again in the background at the next start, just as after a late scan.
